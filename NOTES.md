@@ -1,0 +1,15 @@
+# Notes
+
+## Open questions about the spec
+- **What can be closed, and what is a "place"?** Either may be a junction or a trail. Closing a junction closes every trail that meets it, and a loop has to pass all of the places, in any order.
+- **How short can a loop be?** A trail that returns to its own junction is a loop, and so are two different trails between the same two junctions. Going out and back on one trail isn't.
+- **May one run draw a loop twice?** No, since the community wants fresh suggestions. If fewer loops qualify than were asked for, it gets them all.
+- **Where does a count overflow?** At 2^63 - 1. Nothing is drawn from that many loops, since a fair draw needs the exact number.
+
+## Rules that must always hold
+1. Every suggestion is one closed loop that repeats no junction.
+2. No suggestion uses a closed trail, or misses a place that it must pass.
+3. Every qualifying loop is counted exactly once, under its own length. A loop and its reverse are one loop.
+4. A count that's too large is reported as an overflow, and never printed as a wrong number.
+5. Every qualifying loop is equally likely to be drawn.
+6. A network that's too tangled for the memory limit is refused, and never given a partial answer.
