@@ -1,0 +1,126 @@
+// A trail network, and the text that describes one.
+
+pub type Length = Int where it >= 0
+
+pub data Junction { name: Text, is_closed: Bool = false }
+
+// `from` and `to` are positions in the network's junctions. A trail can be walked either way.
+pub data Trail { name: Text, from: Size, to: Size, length: Length, is_closed: Bool = false }
+
+type Place = junction(Size) | trail(Size)
+
+pub type Network {
+  pub readonly junctions: List<Junction> = [],
+  pub readonly trails: List<Trail> = [],
+  pub readonly required_junctions: Set<Size> = Set(),
+  pub readonly required_trails: Set<Size> = Set(),
+  places: Map<Text, Place> = Map(),
+  total_length: Length = 0,  // Since this fits in an Int, so does the length of any route.
+}
+
+pub type Mistake =
+  | not_text
+  | unknown_keyword(Text)
+  | no_names(Text)
+  | bad_trail
+  | bad_length(Text)
+  | too_long
+  | name_taken(Text)
+  | unknown_junction(Text)
+  | unknown_place(Text)
+
+pub fn Mistake.message(self) -> Text {
+  match self {
+    :not_text => "expected UTF-8 text with no control characters"
+    :unknown_keyword(word) => "expected junction, trail, close or pass, but found {word}"
+    :no_names(keyword) => "expected a name after {keyword}"
+    :bad_trail => "expected trail NAME FROM TO LENGTH"
+    :bad_length(word) => "expected a whole number below 2^63 as the length, but found {word}"
+    :too_long => "the trails' lengths add up to 2^63 or more"
+    :name_taken(name) => "there's already a junction or a trail named {name}"
+    :unknown_junction(name) => "no junction named {name} has been declared"
+    :unknown_place(name) => "no junction or trail named {name} has been declared"
+  }
+}
+
+pub data BadLine { number: Int, mistake: Mistake }
+
+pub fn Network.parse(text: [u8]) -> Network {
+  var network = Network {}, number = 0
+  for line in (text.strip_prefix("\u{feff}") else text).split('\n') {
+    number += 1
+    network.add_line(line) catch mistake { fail BadLine { number, mistake } }
+  }
+
+  network
+}
+
+pub fn Network.close(edit self, name: Str) {
+  match @place_named(name) {
+    :junction(at) => @junctions[at].is_closed = true
+    :trail(at) => @trails[at].is_closed = true
+  }
+}
+
+pub fn Network.must_pass(edit self, name: Str) {
+  match @place_named(name) {
+    :junction(at) => @required_junctions.add(at)
+    :trail(at) => @required_trails.add(at)
+  }
+}
+
+pub fn Network.is_open(self, trail: Trail) -> Bool {
+  not (trail.is_closed or @junctions[trail.from].is_closed or @junctions[trail.to].is_closed)
+}
+
+pub fn Trail.other_end(self, junction: Size) -> Size {
+  if junction == @from { @to } else { @from }
+}
+
+fn Network.add_line(edit self, line: [u8]) {
+  text = line.utf8() else fail Mistake.not_text
+  var words = text.words().list()
+  if words.find_where(word => word.starts_with("#")) is some(comment) { words.truncate(comment) }
+  if words.any(word => word.chars.any(c => c.is_unsafe_to_print())) { fail Mistake.not_text }
+
+  keyword = words.first() else return
+  names = words[1..]
+  match keyword {
+    "junction" | "close" | "pass" if names.is_empty() => fail Mistake.no_names(keyword)
+    "junction" => for name in names { @add_junction(name) }
+    "trail" => @add_trail(names)
+    "close" => for name in names { @close(name) }
+    "pass" => for name in names { @must_pass(name) }
+    else => fail Mistake.unknown_keyword(keyword)
+  }
+}
+
+fn Network.add_junction(edit self, name: Str) {
+  @declare(name, :junction(@junctions.size))
+  @junctions.push(Junction { name })
+}
+
+fn Network.add_trail(edit self, words: [Str]) {
+  [name, from, to, digits] = words else fail Mistake.bad_trail
+  length = parse_length(digits) else fail Mistake.bad_length(digits)
+  trail = Trail { name, from: @junction_named(from), to: @junction_named(to), length }
+  @total_length = @total_length.checked_add(length) else fail Mistake.too_long
+  @declare(name, :trail(@trails.size))
+  @trails.push(trail)
+}
+
+fn parse_length(digits: Str) -> Length? { Length.of(try digits.to_int()) }
+
+fn Network.declare(edit self, name: Str, place: Place) {
+  if @places.has(name) { fail Mistake.name_taken(name) }
+  @places[name] = place
+}
+
+fn Network.place_named(self, name: Str) -> Place {
+  @places.get(name) else fail Mistake.unknown_place(name)
+}
+
+fn Network.junction_named(self, name: Str) -> Size {
+  some(:junction(at)) = @places.get(name) else fail Mistake.unknown_junction(name)
+  at
+}
