@@ -1,0 +1,118 @@
+// Splits a network into blocks, the parts that no single junction can cut in two. A loop can't
+// return through a junction, so it lies inside one block, and each block is searched by itself.
+import ./network { Length, Network }
+
+// A block is a graph of its own, which numbers its vertices and edges from 0.
+pub data Block { vertices: List<Vertex>, edges: List<Edge> }
+pub data Vertex { edges: List<Size>, is_required: Bool }
+
+// `trail` is the edge's position in the network's trails.
+pub data Edge { trail: Size, from: Size, to: Size, length: Length, is_required: Bool }
+
+pub fn Edge.other_end(self, vertex: Size) -> Size {
+  if vertex == @from { @to } else { @from }
+}
+
+// Returns the blocks of open trails that have a loop, and every place that a walk must pass.
+pub fn to_search(network: Network) -> List<Block> {
+  group_trails(network).filter_map(trails => {
+    block = Block.of(network, trails)
+    has_every_place = block.vertices.count(v => v.is_required) == network.required_junctions.size
+      and block.edges.count(edge => edge.is_required) == network.required_trails.size
+    if block.edges.size >= block.vertices.size and has_every_place { block } else { none }
+  })
+}
+
+fn Block.of(network: Network, trails: [Size]) -> Block {
+  var block = Block { vertices: [], edges: [] }, vertex_of = Map<Size, Size>()
+  for edge, at in trails {
+    trail = network.trails[at]
+    for junction in [trail.from, trail.to] {
+      if not vertex_of.has(junction) {
+        vertex_of[junction] = block.vertices.size
+        is_required = network.required_junctions.has(junction)
+        block.vertices.push(Vertex { edges: [], is_required })
+      }
+
+      edit edges = block.vertices[vertex_of[junction]].edges
+      if edges.last() != edge { edges.push(edge) }
+    }
+
+    block.edges.push(Edge {
+      trail: at,
+      from: vertex_of[trail.from],
+      to: vertex_of[trail.to],
+      length: trail.length,
+      is_required: network.required_trails.has(at),
+    })
+  }
+
+  block
+}
+
+// Returns the open trails of each block.
+fn group_trails(network: Network) -> List<List<Size>> {
+  var groups = List<List<Size>>(), trails_at = List.filled(network.junctions.size, List<Size>())
+  for at, trail in network.trails {
+    if not network.is_open(trail) { continue }
+    if trail.from == trail.to {
+      groups.push([at])
+    } else {
+      trails_at[trail.from].push(at)
+      trails_at[trail.to].push(at)
+    }
+  }
+
+  var depths: List<Size?> = List.filled(network.junctions.size, none)
+  for root in 0..depths.size {
+    if depths[root] is none {
+      groups.append(groups_from(root, network, trails_at, edit depths))
+    }
+  }
+
+  groups
+}
+
+// A junction on the path of the depth-first search.
+type Visit {
+  junction: Size,
+  entered_by: Size?,
+  first_pending: Size,  // where the trail that it was entered by is, among the pending ones
+  least_depth: Size,    // the nearest to the root that a trail from here or below leads
+  trails_tried: Size = 0,
+}
+
+// Hopcroft and Tarjan's search. It keeps its own stack, since a path may be very long.
+fn groups_from(
+  root: Size,
+  network: Network,
+  trails_at: [List<Size>],
+  edit depths: [Size?],
+) -> List<List<Size>> {
+  var groups = List<List<Size>>(), pending = List<Size>(), path = List<Visit>()
+  path.push(Visit { junction: root, entered_by: none, first_pending: 0, least_depth: 0 })
+  depths[root] = 0
+  loop {
+    depth = path.size - 1
+    visit = path[depth]
+    if trails_at[visit.junction].get(visit.trails_tried) is some(trail) {
+      path[depth].trails_tried += 1
+      next = network.trails[trail].other_end(visit.junction)
+      if depths[next] is some(next_depth) {
+        if next_depth > depth or visit.entered_by == trail { continue }
+        path[depth].least_depth = min(visit.least_depth, next_depth)
+      } else {
+        depths[next] = depth + 1
+        first_pending = pending.size
+        path.push(Visit { junction: next, entered_by: trail, first_pending, least_depth: depth })
+      }
+
+      pending.push(trail)
+    } else {
+      if depth == 0 { return groups }
+      path.pop()
+      if visit.least_depth == depth - 1 { groups.push(pending.split_off(visit.first_pending)) }
+      path[depth - 1].least_depth = min(path[depth - 1].least_depth, visit.least_depth)
+    }
+  }
+}
