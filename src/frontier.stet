@@ -24,16 +24,16 @@ const unused: u64 = 0
 const full: u64 = 15
 const all_slots: Slots = 0x1111_1111_1111_1111
 
-// What comes of adding a trail to a partial route.
-pub type Joined =
-  | blocked  // It would give a junction a third trail, or close a loop beside another piece.
+// What comes of a choice about a trail.
+pub type Outcome =
+  | blocked  // The route can never become one loop.
   | loop_closed
   | open(State)
 
 pub inline fn only(slot: Slot) -> Slots { u64(1) << (4 * slot) }
 
 // Adds a trail between the junctions in slots a and b.
-pub inline fn join(state: State, a: Slot, b: Slot) -> Joined {
+pub inline fn join(state: State, a: Slot, b: Slot) -> Outcome {
   at_a = field(state, a)
   at_b = field(state, b)
   if at_a == full or at_b == full { return :blocked }

@@ -1,0 +1,80 @@
+// Small random parks, and the slow, obvious way to find their loops. It calls none of the program.
+import random
+
+pub data Path { from: Int, to: Int, length: Int }
+
+// Junction 3 is named j3, and trail 3 is named t3.
+pub data Park {
+  junction_count: Int,
+  trails: List<Path>,
+  closed: List<Text> = [],
+  required: List<Text> = [],
+}
+
+// A loop is its set of trails, with a bit for each, so it's the same loop in reverse.
+pub data Loop { trails: u64, length: Int }
+
+// It may have parallel trails, rings, spurs and separate parts. Its lengths may be equal, zero,
+// close together, multiples of one unit or far apart.
+pub fn random_park(seed: u64) -> Park {
+  var rng = random.new(seed)
+  junction_count = rng.between(1, 9)
+  (shortest, longest, unit) =
+    [(1, 1, 1), (0, 3, 1), (1, 30, 1), (1, 9, 50), (1, 1 << 50, 1)][rng.below(5)]
+  trails = List.filled_by(junction_count + rng.below(10), _ => Path {
+    from: rng.below(junction_count),
+    to: rng.below(junction_count),
+    length: unit * rng.between(shortest, longest),
+  })
+
+  names = List.filled_by(junction_count, at => "j{at}") + List.filled_by(trails.size, at => "t{at}")
+  closed = rng.sample(names, [0, 0, 1, 2][rng.below(4)])
+  required = rng.sample(names, [0, 0, 1, 1, 2, 3][rng.below(6)])
+  Park { junction_count, trails, closed, required }
+}
+
+pub fn Park.text(self) -> Text {
+  var text = ""
+  for at in 0..@junction_count { text.add("junction j{at}\n") }
+  for at, path in @trails {
+    text.add("trail t{at} j{path.from} j{path.to} {path.length}\n")
+  }
+
+  for name in @closed { text.add("close {name}\n") }
+  for name in @required { text.add("pass {name}\n") }
+  text
+}
+
+// Tries every walk from every junction.
+pub fn Park.loops(self) -> List<Loop> {
+  var found = Set<Loop>()
+  for start in 0..@junction_count {
+    @explore(start, start, [], Loop { trails: 0, length: 0 }, edit found)
+  }
+
+  found.keys().sorted_by(loop_found => loop_found.trails)
+}
+
+fn Park.explore(
+  self,
+  start: Int,
+  here: Int,
+  passed: List<Text>,
+  so_far: Loop,
+  edit found: Set<Loop>,
+) {
+  for at, path in @trails {
+    if path.from != here and path.to != here { continue }
+    next = path.from + path.to - here
+    if next < start { continue }  // That loop was found from its lowest junction.
+    names: List<Text> = ["t{at}", "j{next}"]
+    if names.any(name => passed.has(name) or @closed.has(name)) { continue }
+
+    longer = Loop { trails: so_far.trails | (1 << at), length: so_far.length + path.length }
+    if next != start {
+      @explore(start, next, passed + names, longer, edit found)
+    } else if @required.all(name => passed.has(name) or names.has(name)) {
+      found.add(longer)
+    }
+  }
+}

@@ -1,0 +1,77 @@
+// Works out in advance all that the search needs to know at each trail, as masks of slots, so that
+// moving a state past a trail takes a few operations on its word.
+import ./blocks { Block, Edge }
+import ./frontier { Outcome, Slot, Slots, State }
+import ./limits { Refusal }
+
+pub type Step {
+  pub readonly edge: Edge,
+  from: Slot,
+  to: Slot,
+  fading: Slots,    // the junctions that this trail leaves with one more to consider
+  leaving: Slots,   // those that it leaves with none
+  required: Slots,  // the junctions of the frontier that a loop must pass
+  may_close: Bool,  // whether the search has reached every place that a loop must pass
+}
+
+// Returns a step for each of the block's edges, in the given order.
+pub fn steps(block: Block, order: [Size]) -> List<Step> {
+  var slots: List<Slot?> = List.filled(block.vertices.size, none)
+  var free_slots: List<Slot> = List.filled_by(frontier.slot_count, slot => slot)
+  var edges_left = block.vertices.map(vertex => vertex.edges.size), required: Slots = 0
+  var places_ahead =
+    block.vertices.count(v => v.is_required) + block.edges.count(e => e.is_required)
+  order.map(at => {
+    edge = block.edges[at]
+    if edge.is_required { places_ahead -= 1 }
+
+    var ends = List<Slot>(), fading: Slots = 0, leaving: Slots = 0
+    for vertex in Set.of([edge.from, edge.to]) {
+      slot = slots[vertex] else free_slots.pop() else fail Refusal.too_wide
+      if slots[vertex] is none and block.vertices[vertex].is_required {
+        required |= frontier.only(slot)
+        places_ahead -= 1
+      }
+
+      slots[vertex] = slot
+      ends.push(slot)
+      edges_left[vertex] -= 1
+      if edges_left[vertex] == 1 { fading |= frontier.only(slot) }
+      if edges_left[vertex] == 0 { leaving |= frontier.only(slot) }
+    }
+
+    (from, to) = (ends[0], ends[ends.size - 1])
+    step = Step { edge, from, to, fading, leaving, required, may_close: places_ahead == 0 }
+    required &= ~leaving
+    free_slots.append(ends.filter(slot => leaving & frontier.only(slot) != 0))
+    step
+  })
+}
+
+// What comes of a partial route that leaves this trail out.
+pub inline fn Step.skip(self, state: State) -> Outcome {
+  if @edge.is_required { :blocked } else { @settle(state) }
+}
+
+// What comes of a partial route that includes this trail.
+pub inline fn Step.walk(self, state: State) -> Outcome {
+  match frontier.join(state, @from, @to) {
+    :blocked => :blocked
+    :open(joined) => @settle(joined)
+    :loop_closed => {
+      touched = frontier.only(@from) | frontier.only(@to)
+      missed = frontier.unused_slots(state) & @required & ~touched
+      if @may_close and missed == 0 { :loop_closed } else { :blocked }
+    }
+  }
+}
+
+// Frees the slots of the junctions that have had all of their trails.
+inline fn Step.settle(self, state: State) -> Outcome {
+  // One trail isn't enough to take a loop through an unused junction. Calling that junction full
+  // merges this state with the one that did pass through it.
+  bypassed = frontier.unused_slots(state) & @fading
+  stranded = frontier.loose_ends(state) & @leaving
+  if stranded | (bypassed & @required) != 0 { return :blocked }
+  :open(frontier.clear(frontier.fill(state, bypassed), @leaving))
+}
