@@ -78,3 +78,14 @@ fn Park.explore(
     }
   }
 }
+
+// A rectangle of junctions, with a trail of length 1 between each pair of neighbors.
+pub fn grid(rows: Int, columns: Int) -> Park {
+  var trails = List<Path>()
+  for at in 0..rows * columns {
+    if at % columns > 0 { trails.push(Path { from: at - 1, to: at, length: 1 }) }
+    if at >= columns { trails.push(Path { from: at - columns, to: at, length: 1 }) }
+  }
+
+  Park { junction_count: rows * columns, trails }
+}
