@@ -1,0 +1,56 @@
+fn doubled(
+  histogram: Histogram,
+  shift_a: Int,
+  shift_b: Int,
+  window: Window = any_length,
+) -> Histogram {
+  sum = Sum { a: Term { histogram, shift: shift_a }, b: Term { histogram, shift: shift_b }, window }
+  built = sum.build(sum.shape())
+  expect built.shape() == sum.shape()
+  built
+}
+
+fn Histogram.rows(self) -> List<(Int, Int)> {
+  var rows = List<(Int, Int)>()
+  @each((length, count) => rows.push((length, Int(count))))
+  rows
+}
+
+type Shift = Int where 0 <= it <= 40
+
+test "sums agree with a Map" (rounds: [(Shift, Shift); 6], low: Shift, width: u8) {
+  window = Window { low, high: low + width }
+  var histogram = finished, model = Map.of_pairs([(0, 1)])
+  for (a, b) in rounds {
+    histogram = doubled(histogram, a, b, window)
+    var next = Map<Int, Int>()
+    for length, count in model {
+      for shift in [a, b] {
+        if window.low <= length + shift <= window.high {
+          next.get_or_insert(length + shift, 0) += count
+        }
+      }
+    }
+
+    model = next
+    expect histogram.rows() == model.map((length, count) => (length, count)).sorted()
+  }
+
+  for length in -1..250 {
+    expect Int(histogram.count_at(length)) == (model.get(length) else 0)
+  }
+}
+
+test "lengths that are far apart take no room between them" {
+  histogram = doubled(finished, 0, Int.max_value())
+  expect histogram.rows() == [(0, 1), (Int.max_value(), 1)]
+  expect histogram.shape() == Shape { runs: 2, counts: 2 }
+}
+
+test "a count is exact until it overflows, and then it stays an overflow" {
+  var histogram = finished
+  for round in 1..=70 {
+    histogram = doubled(histogram, 1, 1)
+    expect histogram.count_at(round) == if round < 63 { 1 << round } else { counts.overflow }
+  }
+}
