@@ -20,7 +20,7 @@ const batch_size = 32
 
 pub data Layer { trail: Size, length: Int, nodes: List<Node> }
 
-// The root is the first layer's only node.
+// The root is the first layer's only node. Every choice that isn't `blocked` leads to a loop.
 pub data Diagram { layers: List<Layer> }
 
 pub fn Diagram.build(steps: [Step], edit budget: Budget) -> Diagram {
@@ -37,17 +37,13 @@ pub fn Diagram.build(steps: [Step], edit budget: Budget) -> Diagram {
     budget.refund(replace(edit states_bytes, table_bytes))
   }
 
-  // A route that's still open after the last trail has no layer to go on to.
-  if edit layers.last() is some(last) {
-    for edit node in last.nodes {
-      if node.skip >= first_node { node.skip = blocked }
-      if node.walk >= first_node { node.walk = blocked }
-    }
-  }
-
   budget.refund(states_bytes)
+  block_dead_ends(edit layers, budget)
   Diagram { layers }
 }
+
+// Whether both choices lead to loops.
+pub fn Node.is_fork(self) -> Bool { (@skip != blocked) & (@walk != blocked) }
 
 // Makes both choices for every state. A large table isn't in the cache, so a batch's slots are all
 // fetched before any of them is needed.
@@ -77,5 +73,22 @@ inline fn target_of(outcome: Outcome, edit next: StateTable) -> Target {
     :blocked => blocked
     :loop_closed => loop_closed
     :open(state) => first_node + next.add(state)
+  }
+}
+
+// Blocks each choice that leads to no loop, such as one that's still open after the last trail.
+fn block_dead_ends(edit layers: [Layer], budget: Budget) {
+  var survivors: List<Target> = [blocked, loop_closed, blocked]
+  for edit layer in reverse layers {
+    budget.allow(4 * (survivors.size + first_node + layer.nodes.size))
+    var above = List.filled(first_node + layer.nodes.size, blocked)
+    above[loop_closed] = loop_closed
+    for at, edit node in layer.nodes {
+      node = Node { skip: survivors[node.skip], walk: survivors[node.walk] }
+      target = first_node + u32(at)
+      if node.skip != blocked or node.walk != blocked { above[target] = target }
+    }
+
+    survivors = above
   }
 }

@@ -13,8 +13,13 @@ pub fn Budget.spend(edit self, bytes: Int) {
   claim fails == (bytes > old @bytes_left)
   claim @bytes_left == if fails { old @bytes_left } else { old @bytes_left - bytes }
 
-  if bytes > @bytes_left { fail Refusal.out_of_memory }
+  @allow(bytes)
   @bytes_left -= bytes
+}
+
+// Checks that there's room for something that will be freed before anything else is allocated.
+pub fn Budget.allow(self, bytes: Int) {
+  if bytes > @bytes_left { fail Refusal.out_of_memory }
 }
 
 pub fn Budget.refund(edit self, bytes: Int) {
