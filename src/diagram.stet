@@ -42,6 +42,10 @@ pub fn Diagram.build(steps: [Step], edit budget: Budget) -> Diagram {
   Diagram { layers }
 }
 
+pub fn Diagram.bytes(self) -> Int {
+  @layers.sum(layer => layer_bytes + node_bytes * layer.nodes.size)
+}
+
 // Whether both choices lead to loops.
 pub fn Node.is_fork(self) -> Bool { (@skip != blocked) & (@walk != blocked) }
 

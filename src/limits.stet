@@ -3,6 +3,7 @@
 pub type Refusal =
   | too_wide  // The frontier needs more slots than a word has.
   | out_of_memory
+  | overflow  // There are too many loops to count exactly.
 
 // The bytes that a search may still allocate. It spends them first, and allocates afterward. A
 // function that frees all that it allocates just works on a copy.

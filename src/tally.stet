@@ -1,0 +1,92 @@
+// Works out, for forks, how many ways there are to finish a loop in each length.
+//
+// Histograms are most of a search's memory. So each has only the lengths that have been asked for,
+// and is freed as soon as the last fork that needs it is done.
+import parallel
+import ./counts { Count }
+import ./forks { Forks, Link, first_fork, loop_closed }
+import ./histogram { Histogram, Sum, Term, Window }
+import ./limits { Budget }
+
+// The lengths that are wanted from a fork, and the highest fork that wants any.
+data Need { window: Window = histogram.no_length, last_user: Int = 0 }
+
+const bytes_per_fork = 32
+const batch_size = 1024
+
+pub type Tally { needs: List<Need>, histograms: List<Box<Histogram>?> }
+
+pub fn Tally.new(source: Forks, edit budget: Budget) -> Tally {
+  budget.spend(bytes_per_fork * source.all.size)
+  var histograms: List<Box<Histogram>?> = List.filled_by(source.all.size, _ => none)
+  histograms[loop_closed] = Box.of(histogram.finished)
+  Tally { needs: List.filled(source.all.size, Need {}), histograms }
+}
+
+// Asks the next `work_out` for these lengths, which include the link's own.
+pub fn Tally.ask(edit self, link: Link, window: Window) { @need(link, window, Int.max_value()) }
+
+// Builds the histograms that have been asked for.
+pub fn Tally.work_out(edit self, source: Forks, edit budget: Budget) {
+  for at in reverse first_fork..source.all.size {
+    window = @needs[at].window
+    if window.is_empty() { continue }
+    for link in [source.all[at].skip, source.all[at].walk] {
+      if link.fork >= first_fork { @need(link, window, at) }
+    }
+  }
+
+  // No fork in a batch leads to another in it, so they can be built on all cores.
+  var batch = List<Size>()
+  for at in first_fork..source.all.size {
+    if @needs[at].window.is_empty() { continue }
+    nearest = max(source.all[at].skip.fork, source.all[at].walk.fork)
+    if batch.size == batch_size or (batch.size > 0 and nearest >= batch[0]) {
+      @build(source, batch, edit budget)
+      batch.clear()
+    }
+
+    batch.push(at)
+  }
+
+  @build(source, batch, edit budget)
+}
+
+pub fn Tally.term(self, link: Link) -> Term {
+  if @histograms[link.fork] is some(built) {
+    return Term { histogram: built.value, shift: link.length }
+  }
+
+  Term { histogram: histogram.empty, shift: link.length }
+}
+
+inline fn Tally.need(edit self, link: Link, window: Window, user: Int) {
+  if window.high < link.length { return }
+  edit need = @needs[link.fork]
+  need.window.low = min(need.window.low, window.low - link.length)
+  need.window.high = max(need.window.high, window.high - link.length)
+  need.last_user = max(need.last_user, user)
+}
+
+fn Tally.build(edit self, source: Forks, batch: [Size], edit budget: Budget) {
+  shapes = parallel.map(batch, fork => @sum_for(source, fork).shape())
+  budget.spend(shapes.sum(shape => shape.bytes()))
+  built =
+    parallel.filled_by(batch.size, at => Box.of(@sum_for(source, batch[at]).build(shapes[at])))
+  for at, sum in take built { @histograms[batch[at]] = sum }
+
+  for fork in batch {
+    for link in [source.all[fork].skip, source.all[fork].walk] {
+      if @needs[link.fork].last_user == fork { @free(link.fork, edit budget) }
+    }
+  }
+}
+
+fn Tally.sum_for(self, source: Forks, at: Size) -> Sum {
+  fork = source.all[at]
+  Sum { a: @term(fork.skip), b: @term(fork.walk), window: @needs[at].window }
+}
+
+fn Tally.free(edit self, fork: Size, edit budget: Budget) {
+  if @histograms[fork].take() is some(built) { budget.refund(built.value.shape().bytes()) }
+}
