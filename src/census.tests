@@ -1,4 +1,4 @@
-import ./model { Park, Path }
+import ./model { Park, Track, necklaces }
 
 fn census_of(park: Park, bytes: Int = 1 << 30) -> Census {
   Census.of(Network.parse(park.text()), Budget { bytes_left: bytes })
@@ -30,23 +30,6 @@ test "a small budget gives a refusal or the whole answer" (seed: u64) {
   }
 }
 
-// Blocks that meet at j0. Each is a ring whose every stretch has two trails, so a ring of n has 2^n
-// loops that go around it, and n that don't.
-fn necklaces(sizes: [Int], longer_length: Int) -> Park {
-  var park = Park { junction_count: 1, trails: [] }
-  for size in sizes {
-    stops = [0] + List.filled_by(size - 1, at => park.junction_count + at)
-    park.junction_count += size - 1
-    for at, from in stops {
-      for length in [1, longer_length] {
-        park.trails.push(Path { from, to: stops[(at + 1) % size], length })
-      }
-    }
-  }
-
-  park
-}
-
 test "huge counts are exact" {
   expect census_of(necklaces([62, 61], 1)).rows == [
     Row { length: 2, count: 123 },
@@ -62,7 +45,7 @@ test "an overflow is reported, whether it's in one length, across lengths or acr
 
 test "the longest possible lengths are exact" {
   longest = Int.max_value()
-  trails = [1, 0, longest - 1].map(length => Path { from: 0, to: 1, length })
+  trails = [1, 0, longest - 1].map(length => Track { from: 0, to: 1, length })
   expect census_of(Park { junction_count: 2, trails }).rows.map(row => row.length)
     == [1, longest - 1, longest]
 }

@@ -1,44 +1,107 @@
-// The command line: reads a network, and reports on it.
+// The command line: reads a network, runs a search, and prints the answer or the refusal.
 import cli
 import io
+import settings
 import system
+import ./census { Census }
+import ./limits { Budget, Refusal }
 import ./network { Network }
 
 // Counts and samples the circular walks of a trail network.
-data Options { file: cli.FileOrDash }
+data Options {
+  close: List<Text>,        // treat this trail or junction as closed
+  pass: List<Text>,         // a loop must pass this junction or trail
+  memory: ByteSize = "1G",  // the most memory that the search may use
+  command: Command,
+}
 
-Options is cli.Cli { file as "NETWORK" }
+type Command =
+  | count(network: cli.FileOrDash)  // print how many loops there are of each length
+
+type ByteSize = Text where parse_size(it) is not none, "must be a size, such as 500M or 4G"
+
+Options is cli.Cli {
+  close as "--close NAME", pass as "--pass NAME", memory as "--memory SIZE", command as "COMMAND"
+}
 
 table Problem | exit_code: u8 {
   bad_network | 1
-  unreadable  | 2
+  bad_usage   | 2
   output_lost | 3
+  too_tangled | 4
+  overflow    | 5
 }
 
 data Failure { problem: Problem, message: Text }
 
-fn read_network(options: Options) -> Network {
-  text = io.reader_or_stdin(options.file.path()).read_all() catch e {
-    fail Failure { problem: :unreadable, message: "{e}" }
-  }
-
-  Network.parse(text) catch line {
-    fail Failure { problem: :bad_network, message: "line {line.number}: {line.mistake.message()}" }
-  }
-}
-
-fn run(options: Options) {
-  park = read_network(options)
-  io.write_stdout("{park.junctions.size} junctions, {park.trails.size} trails\n") catch e {
-    fail Failure { problem: :output_lost, message: "the output is incomplete: {e}" }
-  }
-}
-
 fn main() -> u8 {
   options = cli.read<Options>("loops") catch e { return cli.report(e) }
-  run(options) catch failure {
+  run(options) catch e {
+    failure = match e {
+      Failure(failure) => failure
+      Refusal(refusal) => explain(refusal, options)
+      io.Error(lost) => Failure {
+        problem: :output_lost,
+        message: "the output is incomplete: {lost}",
+      }
+    }
+
     return io.report(failure.problem.exit_code, "loops: {system.unquoted_line(failure.message)}")
   }
 
   0
+}
+
+fn run(options: Options) {
+  budget = Budget { bytes_left: parse_size(options.memory) else panic("a ByteSize parses") }
+  match options.command {
+    :count(file) => print_census(Census.of(read_network(file.path(), options), budget))
+  }
+}
+
+fn parse_size(text: Str) -> Int? { settings.SizeBase.binary.parse_size(text) }
+
+// Reads standard input if there's no file.
+fn read_network(file: Path?, options: Options) -> Network {
+  text = io.reader_or_stdin(file).read_all() catch e {
+    fail Failure { problem: :bad_usage, message: "{e}" }
+  }
+
+  var park = Network.parse(text) catch line {
+    fail Failure { problem: :bad_network, message: "line {line.number}: {line.mistake.message()}" }
+  }
+
+  {
+    for name in options.close { park.close(name) }
+    for name in options.pass { park.must_pass(name) }
+  } catch mistake {
+    fail Failure { problem: :bad_usage, message: mistake.message() }
+  }
+
+  park
+}
+
+fn print_census(found: Census) {
+  io.with_stdout(add => {
+    add("length\tloops\n")
+    for row in found.rows { add("{row.length}\t{row.count}\n") }
+    add("total\t{found.total}\n")
+  })
+}
+
+fn explain(refusal: Refusal, options: Options) -> Failure {
+  match refusal {
+    :too_wide => Failure {
+      problem: :too_tangled,
+      message: "too tangled: found no order of the trails with at most 16 junctions unfinished at once",
+    }
+    :out_of_memory => Failure {
+      problem: :too_tangled,
+      message: "too tangled for the memory limit of {options.memory}, which --memory can raise",
+    }
+    :overflow => Failure {
+      problem: :overflow,
+      message: "overflow: 2^63 - 1 or more loops qualify, which is too many to count exactly",
+    }
+  }
 }

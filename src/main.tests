@@ -1,5 +1,6 @@
 // These tests run the real main on a simulated machine.
 import server/scenarios { CommandResult, run_command }
+import ./model { Park, Track }
 
 // A square with one diagonal, which has three loops.
 const square = """
@@ -19,11 +20,51 @@ fn refusal(exit_code: u8, message: Str) -> CommandResult {
   CommandResult { exit_code, stderr: "loops: {message}\n" }
 }
 
-test "it reads a network, or says why it can't" with scenarios {
+fn counted(rows: Str) -> CommandResult { CommandResult { stdout: "length\tloops\n{rows}\n" } }
+
+test "count prints a row for each length" with scenarios {
   with_tool(() => {
-    expect run_command("square") == CommandResult { stdout: "4 junctions, 5 trails\n" }
-    expect run_command("x") == refusal(2, "\"x\": no such file or folder")
-    expect run_command("-", input: "junction a\ntrail t a b 1")
+    expect run_command("count square") == counted("8\t1\n10\t1\n12\t1\ntotal\t3")
+    expect run_command("count -", input: "") == counted("total\t0")
+  })
+}
+
+test "options add to the file's closures and places" with scenarios {
+  with_tool(() => {
+    expect run_command("count square --close ac") == counted("10\t1\ntotal\t1")
+    expect run_command("count square --pass b --pass ac") == counted("8\t1\ntotal\t1")
+    expect run_command("count - --pass d", input: "{square}\npass b") == counted("10\t1\ntotal\t1")
+    expect run_command("count square --pass b --close b") == counted("total\t0")
+  })
+}
+
+test "bad input is explained" with scenarios {
+  with_tool(() => {
+    expect run_command("count x") == refusal(2, "\"x\": no such file or folder")
+    expect run_command("count -", input: "junction a\ntrail t a b 1")
       == refusal(1, "line 2: no junction named b has been declared")
+    expect run_command("count square --close bd")
+      == refusal(2, "no junction or trail named bd has been declared")
+    for size in ["lots", "-1", "99999999999G"] {
+      expect run_command("count square --memory={size}").stderr.contains("must be a size")
+    }
+  })
+}
+
+test "a refused search prints no counts" with scenarios {
+  var everything_joined = Park { junction_count: 17, trails: [] }
+  for from in 0..17 {
+    for to in 0..from { everything_joined.trails.push(Track { from, to, length: 1 }) }
+  }
+
+  with_tool(() => {
+    expect run_command("count square --memory 500")
+      == refusal(4, "too tangled for the memory limit of 500, which --memory can raise")
+    expect run_command("count -", input: everything_joined.text()) == refusal(
+      4,
+      "too tangled: found no order of the trails with at most 16 junctions unfinished at once",
+    )
+    expect run_command("count -", input: model.necklaces([63], 1).text())
+      == refusal(5, "overflow: 2^63 - 1 or more loops qualify, which is too many to count exactly")
   })
 }

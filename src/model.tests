@@ -1,12 +1,12 @@
 // Small random parks, and the slow, obvious way to find their loops. It calls none of the program.
 import random
 
-pub data Path { from: Int, to: Int, length: Int }
+pub data Track { from: Int, to: Int, length: Int }
 
 // Junction 3 is named j3, and trail 3 is named t3.
 pub data Park {
   junction_count: Int,
-  trails: List<Path>,
+  trails: List<Track>,
   closed: List<Text> = [],
   required: List<Text> = [],
 }
@@ -21,7 +21,7 @@ pub fn random_park(seed: u64) -> Park {
   junction_count = rng.between(1, 9)
   (shortest, longest, unit) =
     [(1, 1, 1), (0, 3, 1), (1, 30, 1), (1, 9, 50), (1, 1 << 50, 1)][rng.below(5)]
-  trails = List.filled_by(junction_count + rng.below(10), _ => Path {
+  trails = List.filled_by(junction_count + rng.below(10), _ => Track {
     from: rng.below(junction_count),
     to: rng.below(junction_count),
     length: unit * rng.between(shortest, longest),
@@ -36,8 +36,8 @@ pub fn random_park(seed: u64) -> Park {
 pub fn Park.text(self) -> Text {
   var text = ""
   for at in 0..@junction_count { text.add("junction j{at}\n") }
-  for at, path in @trails {
-    text.add("trail t{at} j{path.from} j{path.to} {path.length}\n")
+  for at, track in @trails {
+    text.add("trail t{at} j{track.from} j{track.to} {track.length}\n")
   }
 
   for name in @closed { text.add("close {name}\n") }
@@ -63,14 +63,14 @@ fn Park.explore(
   so_far: Loop,
   edit found: Set<Loop>,
 ) {
-  for at, path in @trails {
-    if path.from != here and path.to != here { continue }
-    next = path.from + path.to - here
+  for at, track in @trails {
+    if track.from != here and track.to != here { continue }
+    next = track.from + track.to - here
     if next < start { continue }  // That loop was found from its lowest junction.
     names: List<Text> = ["t{at}", "j{next}"]
     if names.any(name => passed.has(name) or @closed.has(name)) { continue }
 
-    longer = Loop { trails: so_far.trails | (1 << at), length: so_far.length + path.length }
+    longer = Loop { trails: so_far.trails | (1 << at), length: so_far.length + track.length }
     if next != start {
       @explore(start, next, passed + names, longer, edit found)
     } else if @required.all(name => passed.has(name) or names.has(name)) {
@@ -81,11 +81,28 @@ fn Park.explore(
 
 // A rectangle of junctions, with a trail of length 1 between each pair of neighbors.
 pub fn grid(rows: Int, columns: Int) -> Park {
-  var trails = List<Path>()
+  var trails = List<Track>()
   for at in 0..rows * columns {
-    if at % columns > 0 { trails.push(Path { from: at - 1, to: at, length: 1 }) }
-    if at >= columns { trails.push(Path { from: at - columns, to: at, length: 1 }) }
+    if at % columns > 0 { trails.push(Track { from: at - 1, to: at, length: 1 }) }
+    if at >= columns { trails.push(Track { from: at - columns, to: at, length: 1 }) }
   }
 
   Park { junction_count: rows * columns, trails }
+}
+
+// Blocks that meet at j0. Each is a ring whose every stretch has two trails, so a ring of n has 2^n
+// loops that go around it, and n that don't.
+pub fn necklaces(sizes: [Int], longer_length: Int) -> Park {
+  var park = Park { junction_count: 1, trails: [] }
+  for size in sizes {
+    stops = [0] + List.filled_by(size - 1, at => park.junction_count + at)
+    park.junction_count += size - 1
+    for at, from in stops {
+      for length in [1, longer_length] {
+        park.trails.push(Track { from, to: stops[(at + 1) % size], length })
+      }
+    }
+  }
+
+  park
 }

@@ -28,7 +28,7 @@ test "in any order of the trails, the steps accept each qualifying loop once" (s
 
 // Taking every other trail of a ring first puts all of its junctions on the frontier.
 fn spread_out_ring(size: Size) -> List<Step> {
-  trails = List.filled_by(size, at => model.Path { from: at, to: (at + 1) % size, length: 1 })
+  trails = List.filled_by(size, at => model.Track { from: at, to: (at + 1) % size, length: 1 })
   ring = blocks.to_search(Network.parse(model.Park { junction_count: size, trails }.text()))
   order: List<Size> = List.filled_by(size, at => at)
   steps(ring[0], order.sorted_by(at => at % 2))

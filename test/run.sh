@@ -18,12 +18,12 @@ expect_text() {
   grep -qF -- "$2" "$1" || { echo "expected '$2' in $1, but got: $(cat "$1")"; exit 1; }
 }
 
-printf 'junction a b\n' > in
-printf '2 junctions, 0 trails\n' > expected
-expect_exit 0 "$PROGRAM" in
+printf 'junction a b\ntrail high a b 3\ntrail low a b 4\n' > in
+printf 'length\tloops\n7\t1\ntotal\t1\n' > expected
+expect_exit 0 "$PROGRAM" count in
 diff expected out
 
-expect_exit 2 "$PROGRAM" missing
+expect_exit 2 "$PROGRAM" count missing
 expect_text err 'no such file or folder'
 
 expect_exit 0 "$PROGRAM" --help
