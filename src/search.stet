@@ -3,13 +3,13 @@ import ./blocks { Block }
 import ./diagram { Diagram }
 import ./forks { Forks }
 import ./limits { Budget }
+import ./order
 import ./plan
 
 pub data Search { diagram: Diagram, forks: Forks }
 
 pub fn Search.run(block: Block, edit budget: Budget) -> Search {
-  order: List<Size> = List.filled_by(block.edges.size, at => at)
-  built = Diagram.build(plan.steps(block, order), edit budget)
+  built = Diagram.build(plan.steps(block, order.edges(block)), edit budget)
   reduced = Forks.of(built, edit budget)
   Search { diagram: built, forks: reduced }
 }
