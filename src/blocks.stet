@@ -6,8 +6,8 @@ import ./network { Length, Network }
 pub data Block { vertices: List<Vertex>, edges: List<Edge> }
 pub data Vertex { edges: List<Size>, is_required: Bool }
 
-// `trail` is the edge's position in the network's trails.
-pub data Edge { trail: Size, from: Size, to: Size, length: Length, is_required: Bool }
+// An edge is one trail or a chain of them, which `trails` gives as positions in the network.
+pub data Edge { trails: List<Size>, from: Size, to: Size, length: Length, is_required: Bool }
 
 pub fn Edge.other_end(self, vertex: Size) -> Size {
   if vertex == @from { @to } else { @from }
@@ -19,27 +19,25 @@ pub fn to_search(network: Network) -> List<Block> {
     block = Block.of(network, trails)
     has_every_place = block.vertices.count(v => v.is_required) == network.required_junctions.size
       and block.edges.count(edge => edge.is_required) == network.required_trails.size
-    if block.edges.size >= block.vertices.size and has_every_place { block } else { none }
+    if block.edges.size >= block.vertices.size and has_every_place {
+      block.with_chains_joined()
+    } else {
+      none
+    }
   })
 }
 
 fn Block.of(network: Network, trails: [Size]) -> Block {
   var block = Block { vertices: [], edges: [] }, vertex_of = Map<Size, Size>()
-  for edge, at in trails {
+  for at in trails {
     trail = network.trails[at]
     for junction in [trail.from, trail.to] {
-      if not vertex_of.has(junction) {
-        vertex_of[junction] = block.vertices.size
-        is_required = network.required_junctions.has(junction)
-        block.vertices.push(Vertex { edges: [], is_required })
-      }
-
-      edit edges = block.vertices[vertex_of[junction]].edges
-      if edges.last() != edge { edges.push(edge) }
+      if vertex_of.has(junction) { continue }
+      vertex_of[junction] = block.add_vertex(network.required_junctions.has(junction))
     }
 
-    block.edges.push(Edge {
-      trail: at,
+    block.add_edge(Edge {
+      trails: [at],
       from: vertex_of[trail.from],
       to: vertex_of[trail.to],
       length: trail.length,
@@ -48,6 +46,57 @@ fn Block.of(network: Network, trails: [Size]) -> Block {
   }
 
   block
+}
+
+// A loop takes both trails of a junction that has just two, or neither. So a chain of such trails
+// becomes one edge, which is required if any place along it is. A ring keeps one of its junctions.
+fn Block.with_chains_joined(self) -> Block {
+  var joined = Block { vertices: [], edges: [] }, kept = Map<Size, Size>()
+  is_ring = @vertices.all(vertex => vertex.edges.size == 2)
+  for at, vertex in @vertices {
+    if vertex.edges.size != 2 or (is_ring and at == 0) {
+      kept[at] = joined.add_vertex(vertex.is_required)
+    }
+  }
+
+  var is_used = List.filled(@edges.size, false)
+  for start, from in kept {
+    for first in @vertices[start].edges {
+      if is_used[first] { continue }
+      chain = @follow_chain(start, first, edit is_used)
+      joined.add_edge(Edge { ..chain, from, to: kept[chain.to] })
+    }
+  }
+
+  joined
+}
+
+fn Block.follow_chain(self, start: Size, first: Size, edit is_used: [Bool]) -> Edge {
+  var chain = Edge { trails: [], from: start, to: start, length: 0, is_required: false }, at = first
+  loop {
+    edge = @edges[at]
+    is_used[at] = true
+    chain.trails.extend(edge.trails)
+    chain.to = edge.other_end(chain.to)
+    chain.length += edge.length
+    if edge.is_required { chain.is_required = true }
+
+    end = @vertices[chain.to]
+    if end.edges.size != 2 or chain.to == start { return chain }
+    if end.is_required { chain.is_required = true }
+    at = if end.edges[0] == at { end.edges[1] } else { end.edges[0] }
+  }
+}
+
+fn Block.add_vertex(edit self, is_required: Bool) -> Size {
+  @vertices.push(Vertex { edges: [], is_required })
+  @vertices.size - 1
+}
+
+fn Block.add_edge(edit self, take edge: Edge) {
+  @vertices[edge.from].edges.push(@edges.size)
+  if edge.to != edge.from { @vertices[edge.to].edges.push(@edges.size) }
+  @edges.push(edge)
 }
 
 // Returns the open trails of each block.

@@ -13,7 +13,12 @@ const park = """
 fn blocks_with(line: Str) -> List<Text> {
   network = Network.parse("{park}\n{line}")
   to_search(network)
-    .map(block => block.edges.map(edge => copy network.trails[edge.trail].name).sorted().join(" "))
+    .map(
+      block => block.edges
+        .flat_map(edge => edge.trails.map(at => copy network.trails[at].name))
+        .sorted()
+        .join(" ")
+    )
     .sorted()
 }
 
@@ -32,4 +37,13 @@ test "a block has to have every place that a walk must pass" {
   expect blocks_with("pass c high") == ["high low"]
   expect blocks_with("pass e") == ["ring"]
   expect blocks_with(each("pass a d", "pass alone", "pass spur", "pass a\nclose a")).is_empty()
+}
+
+test "a chain of trails becomes one edge, which is required if a place along it is" {
+  block = to_search(Network.parse("{park}\ntrail ea e a 1\npass {each("b", "bc")}"))[0]
+  expect block.vertices.size == 3 and block.edges.size == 5
+  expect block.edges
+      .filter(edge => edge.is_required)
+      .map(edge => (edge.trails.sorted(), edge.length))
+    == [([0, 1], 2)]
 }

@@ -18,7 +18,7 @@ const node_bytes = 8
 const layer_bytes = 64
 const batch_size = 32
 
-pub data Layer { trail: Size, length: Int, nodes: List<Node> }
+pub data Layer { trails: List<Size>, length: Int, nodes: List<Node> }
 
 // The root is the first layer's only node. Every choice that isn't `blocked` leads to a loop.
 pub data Diagram { layers: List<Layer> }
@@ -31,7 +31,7 @@ pub fn Diagram.build(steps: [Step], edit budget: Budget) -> Diagram {
     budget.spend(table_bytes + layer_bytes + node_bytes * states.size)
     var next = StateTable.new(2 * states.size)
     nodes = advance(step, states, edit next)
-    layers.push(Layer { trail: step.edge.trail, length: step.edge.length, nodes })
+    layers.push(Layer { trails: step.edge.trails, length: step.edge.length, nodes })
 
     states = next.into_states()
     budget.refund(replace(edit states_bytes, table_bytes))

@@ -7,7 +7,10 @@ fn grid_diagram(side: Int, bytes: Int) -> Diagram {
   block = blocks.to_search(Network.parse(model.grid(side, side).text()))[0]
   order: List<Size> = List.filled_by(block.edges.size, at => at)
   var budget = Budget { bytes_left: bytes }
-  Diagram.build(plan.steps(block, order.sorted_by(at => block.edges[at].trail)), edit budget)
+  Diagram.build(
+    plan.steps(block, order.sorted_by(at => block.edges[at].trails.max() else 0)),
+    edit budget,
+  )
 }
 
 fn Diagram.path_count(self) -> Int {

@@ -14,6 +14,8 @@ pub data Park {
 // A loop is its set of trails, with a bit for each, so it's the same loop in reverse.
 pub data Loop { trails: u64, length: Int }
 
+pub fn trail_bits(trails: [Size]) -> u64 { trails.sum(at => u64(1) << at) }
+
 // It may have parallel trails, rings, spurs and separate parts. Its lengths may be equal, zero,
 // close together, multiples of one unit or far apart.
 pub fn random_park(seed: u64) -> Park {

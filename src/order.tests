@@ -25,5 +25,5 @@ test "a shuffled grid needs no more states than a sweep by rows" {
   rng.shuffle(edit park.trails)
   shuffled = blocks_of(park)[0]
   expect node_count(shuffled, edges(shuffled))
-    <= node_count(tidy, by_rows.sorted_by(at => tidy.edges[at].trail))
+    <= node_count(tidy, by_rows.sorted_by(at => tidy.edges[at].trails.max() else 0))
 }

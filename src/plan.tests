@@ -9,7 +9,7 @@ fn collect(steps: [Step], outcome: Outcome, trails: u64, edit found: List<u64>) 
     :loop_closed => found.push(trails)
     :open(state) => if steps.first() is some(step) {
       collect(steps[1..], step.skip(state), trails, edit found)
-      collect(steps[1..], step.walk(state), trails | (1 << step.edge.trail), edit found)
+      collect(steps[1..], step.walk(state), trails | model.trail_bits(step.edge.trails), edit found)
     }
   }
 }
@@ -28,10 +28,22 @@ test "in any order of the trails, the steps accept each qualifying loop once" (s
 
 // Taking every other trail of a ring first puts all of its junctions on the frontier.
 fn spread_out_ring(size: Size) -> List<Step> {
-  trails = List.filled_by(size, at => model.Track { from: at, to: (at + 1) % size, length: 1 })
-  ring = blocks.to_search(Network.parse(model.Park { junction_count: size, trails }.text()))
+  ring = Block {
+    vertices: List.filled_by(size, at => blocks.Vertex {
+      edges: [at, (at + size - 1) % size],
+      is_required: false,
+    }),
+    edges: List.filled_by(size, at => Edge {
+      trails: [at],
+      from: at,
+      to: (at + 1) % size,
+      length: 1,
+      is_required: false,
+    }),
+  }
+
   order: List<Size> = List.filled_by(size, at => at)
-  steps(ring[0], order.sorted_by(at => at % 2))
+  steps(ring, order.sorted_by(at => at % 2))
 }
 
 test "a frontier can have 16 junctions, and no more" {
