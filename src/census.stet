@@ -2,7 +2,7 @@
 import ./blocks
 import ./counts { Count }
 import ./forks { Forks }
-import ./histogram
+import ./histogram { Window }
 import ./limits { Budget, Refusal }
 import ./network { Network }
 import ./search { Search }
@@ -16,7 +16,7 @@ pub data Census { rows: List<Row>, total: Count }
 // A row takes 16 bytes, and there has to be room to move it to a longer list and to sort that.
 const row_bytes = 64
 
-pub fn Census.of(network: Network, limit: Budget) -> Census {
+pub fn Census.of(network: Network, lengths: Window, limit: Budget) -> Census {
   // An overflow is never passed off as a count.
   claim if succeeds {
     every row in result.rows { row.count < counts.overflow }
@@ -30,7 +30,7 @@ pub fn Census.of(network: Network, limit: Budget) -> Census {
   for block in blocks.to_search(network) {
     var scratch = copy budget
     source = Search.run(block, edit scratch).into_forks(edit scratch)
-    more = rows_of(source, edit scratch)
+    more = rows_of(source, lengths, edit scratch)
     budget.spend(row_bytes * more.size)
     found.append(more)
   }
@@ -40,17 +40,26 @@ pub fn Census.of(network: Network, limit: Budget) -> Census {
 }
 
 // Counts one block's loops.
-pub fn rows_of(source: Forks, edit budget: Budget) -> List<Row> {
+pub fn rows_of(source: Forks, lengths: Window, edit budget: Budget) -> List<Row> {
   var scratch = copy budget
+
+  // If every length qualifies, an overflow can be found without any histograms.
+  if lengths == histogram.any_length {
+    _ = exact_total([source.totals(edit scratch)[source.root.fork]])
+  }
+
   var sums = Tally.new(source, edit scratch)
-  sums.ask(source.root, histogram.any_length)
+  sums.ask(source.root, lengths.in_units(source.unit))
   sums.work_out(source, edit scratch)
 
   var rows = List<Row>()
   root = sums.term(source.root)
   root.histogram.each((rest, count) => {
+    // A block with just one loop has no fork, so nothing has been cut to the range.
+    length = (root.shift + rest) * source.unit
+    if not lengths.has(length) { return }
     scratch.spend(row_bytes)
-    rows.push(Row { length: (root.shift + rest) * source.unit, count })
+    rows.push(Row { length, count })
   })
 
   budget.spend(row_bytes * rows.size)

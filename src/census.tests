@@ -1,7 +1,7 @@
 import ./model { Park, Track, necklaces }
 
-fn census_of(park: Park, bytes: Int = 1 << 30) -> Census {
-  Census.of(Network.parse(park.text()), Budget { bytes_left: bytes })
+fn census_of(park: Park, lengths: Window = histogram.any_length, bytes: Int = 1 << 30) -> Census {
+  Census.of(Network.parse(park.text()), lengths, Budget { bytes_left: bytes })
 }
 
 fn expected_census(park: Park) -> Census {
@@ -19,7 +19,7 @@ test "a small budget gives a refusal or the whole answer" (seed: u64) {
   park = model.random_park(seed)
   var bytes = 0
   loop {
-    census = census_of(park, bytes) catch Refusal(refusal) {
+    census = census_of(park, bytes: bytes) catch Refusal(refusal) {
       expect refusal == :out_of_memory and bytes < 1 << 20
       bytes += bytes / 2 + 64
       continue
@@ -48,4 +48,30 @@ test "the longest possible lengths are exact" {
   trails = [1, 0, longest - 1].map(length => Track { from: 0, to: 1, length })
   expect census_of(Park { junction_count: 2, trails }).rows.map(row => row.length)
     == [1, longest - 1, longest]
+}
+
+test "a range keeps just the rows that are in it" (seed: u64) {
+  park = model.random_park(seed)
+  (low, high) = model.random_range(park.loops(), seed)
+  rows = expected_census(park).rows.filter(row => low <= row.length <= high)
+  expect census_of(park, Window { low, high }) == Census { rows, total: rows.sum(row => row.count) }
+}
+
+test "an overflow outside the range doesn't matter" {
+  park = necklaces([100], 2)
+  expect census_of(park, Window { low: 198, high: 999 }).rows.map(row => row.count)
+    == [4950, 100, 1]
+  expect census_of(park, Window { low: 150, high: 150 }) fails :overflow
+}
+
+// The totals are sequence A140517 of the On-Line Encyclopedia of Integer Sequences.
+test "square grids have their published numbers of loops" {
+  for at, total in [1, 13, 213, 9349, 1_222_363, 487_150_371] {
+    expect Int(census_of(model.grid(at + 2, at + 2)).total) == total
+  }
+}
+
+test "a block's only loop is left out if it's not in the range" {
+  ring = Park { junction_count: 1, trails: [Track { from: 0, to: 0, length: 5 }] }
+  expect census_of(ring, each(Window { low: 0, high: 4 }, Window { low: 6, high: 20 })).total == 0
 }

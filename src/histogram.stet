@@ -11,6 +11,17 @@ pub const no_length = Window { low: Int.max_value(), high: -1 }
 
 pub fn Window.is_empty(self) -> Bool { @low > @high }
 
+pub fn Window.has(self, length: Int) -> Bool { @low <= length <= @high }
+
+pub fn Window.in_units(self, unit: Int) -> Window {
+  require unit > 0
+  claim every n: Int {
+    (result.low <= n <= result.high) == (@low <= n * unit <= @high)
+  }
+
+  Window { low: @low.ceil_div(unit), high: @high.floor_div(unit) }
+}
+
 // A run's counts end at position `end`, and begin where those of the run before it end.
 data Run { first_length: Int, end: Int }
 

@@ -4,16 +4,19 @@ import io
 import settings
 import system
 import ./census { Census }
+import ./histogram { Window }
 import ./limits { Budget, Refusal }
-import ./network { Network }
+import ./network { Length, Network }
 
 // Counts and samples the circular walks of a trail network.
 data Options {
   close: List<Text>,        // treat this trail or junction as closed
   pass: List<Text>,         // a loop must pass this junction or trail
+  min_length: Length = 0,   // leave out shorter loops
+  max_length: Length?,      // leave out longer loops
   memory: ByteSize = "1G",  // the most memory that the search may use
   command: Command,
-}
+} where min_length <= (max_length else min_length), "--min-length is above --max-length"
 
 type Command =
   | count(network: cli.FileOrDash)  // print how many loops there are of each length
@@ -54,8 +57,9 @@ fn main() -> u8 {
 
 fn run(options: Options) {
   budget = Budget { bytes_left: parse_size(options.memory) else panic("a ByteSize parses") }
+  lengths = Window { low: options.min_length, high: options.max_length else Int.max_value() }
   match options.command {
-    :count(file) => print_census(Census.of(read_network(file.path(), options), budget))
+    :count(file) => print_census(Census.of(read_network(file.path(), options), lengths, budget))
   }
 }
 

@@ -68,3 +68,13 @@ test "a refused search prints no counts" with scenarios {
       == refusal(5, "overflow: 2^63 - 1 or more loops qualify, which is too many to count exactly")
   })
 }
+
+test "a range of lengths includes both of its ends" with scenarios {
+  with_tool(() => {
+    expect run_command("count square --min-length 10") == counted("10\t1\n12\t1\ntotal\t2")
+    expect run_command("count square --max-length 10") == counted("8\t1\n10\t1\ntotal\t2")
+    backward = run_command("count square --min-length 3 --max-length 2")
+    expect backward.exit_code == 2
+      and backward.stderr.contains("--min-length is above --max-length")
+  })
+}

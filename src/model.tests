@@ -108,3 +108,10 @@ pub fn necklaces(sizes: [Int], longer_length: Int) -> Park {
 
   park
 }
+
+// Returns a range whose ends are at or next to the lengths of some of the loops.
+pub fn random_range(loops: [Loop], seed: u64) -> (Int, Int) {
+  var rng = random.stream(seed, 1)
+  ends = [0, 1].map(_ => max((rng.choice(loops)?.length else 0) + rng.between(-1, 1), 0)).sorted()
+  (ends[0], ends[1])
+}
