@@ -1,0 +1,86 @@
+// A loop as a hiker follows it. The only way to make one checks it against the network, and the
+// checks share no code with the search.
+import ./network { Network, Trail }
+
+// `trails[i]` leads from `junctions[i]` to `junctions[i + 1]`.
+pub type Walk {
+  pub readonly junctions: List<Size>,
+  pub readonly trails: List<Size>,
+  pub readonly length: Int,
+}
+
+// Puts a loop's trails in walking order, from the first junction that it must pass. If there's
+// none, it starts at whichever of its junctions was declared first.
+pub fn Walk.along(network: Network, loop_trails: [Size]) -> Walk {
+  claim is_one_loop(network, result)
+  claim avoids_closures(network, result)
+  claim passes_every_place(network, result)
+  claim result.length == result.trails.sum(at => network.trails[at].length)
+
+  (junctions, trails) = follow(network, loop_trails)
+  walk = Walk { junctions, trails, length: trails.sum(at => network.trails[at].length) }
+  if not is_one_loop(network, walk) { panic("the trails aren't one loop") }
+  if not avoids_closures(network, walk) { panic("the loop uses something that's closed") }
+  if not passes_every_place(network, walk) { panic("the loop misses a place that it must pass") }
+  walk
+}
+
+// Returns text such as "gate -ridge-> summit -steps-> gate".
+pub fn Walk.directions(self, network: Network) -> Text {
+  var text = copy network.junctions[@junctions[0]].name
+  for at, trail in @trails {
+    text.add(" -{network.trails[trail].name}-> {network.junctions[@junctions[at + 1]].name}")
+  }
+
+  text
+}
+
+fn is_one_loop(network: Network, walk: Walk) -> Bool {
+  stops = walk.junctions
+  if walk.trails.is_empty() or stops.size != walk.trails.size + 1 { return false }
+  for at, trail in walk.trails {
+    if not joins(network.trails[trail], stops[at], stops[at + 1]) { return false }
+  }
+
+  stops.first() == stops.last() and has_no_repeats(stops[1..]) and has_no_repeats(walk.trails)
+}
+
+fn avoids_closures(network: Network, walk: Walk) -> Bool {
+  walk.trails.all(at => not network.trails[at].is_closed)
+    and walk.junctions.all(at => not network.junctions[at].is_closed)
+}
+
+fn passes_every_place(network: Network, walk: Walk) -> Bool {
+  Set.of(walk.junctions).has_all(network.required_junctions)
+    and Set.of(walk.trails).has_all(network.required_trails)
+}
+
+fn joins(trail: Trail, a: Size, b: Size) -> Bool {
+  (trail.from == a and trail.to == b) or (trail.from == b and trail.to == a)
+}
+
+fn has_no_repeats(items: [Size]) -> Bool { Set.of(items).size == items.size }
+
+// Returns the junctions and trails that are met by taking as many steps as there are trails.
+fn follow(network: Network, loop_trails: [Size]) -> (List<Size>, List<Size>) {
+  // This has each junction's first and last trail, which on a loop are all of them.
+  var trails_at = Map<Size, (Size, Size)>()
+  for at in loop_trails.sorted() {
+    for end in [network.trails[at].from, network.trails[at].to] {
+      trails_at.get_or_insert(end, (at, at)).1 = at
+    }
+  }
+
+  lowest = trails_at.keys().min() else panic("a loop has a trail")
+  var here = network.required_junctions.keys().first() else lowest
+  var junctions: List<Size> = [here], trails = List<Size>()
+  for _ in loop_trails {
+    (first, last) = trails_at[here]
+    trail = if trails.last() == first { last } else { first }
+    here = network.trails[trail].other_end(here)
+    trails.push(trail)
+    junctions.push(here)
+  }
+
+  (junctions, trails)
+}

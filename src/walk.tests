@@ -1,0 +1,45 @@
+// Two triangles that meet at c, a second trail from a to b, and a ring.
+const bowtie = """
+  junction a b c d e
+  trail ab a b 1
+  trail bc b c 2
+  trail ca c a 3
+  trail cd c d 4
+  trail de d e 5
+  trail ec e c 6
+  trail ba b a 7
+  trail ring e e 8
+  """
+
+fn directions(trails: [Size], line: Str = "") -> Text {
+  network = Network.parse("{bowtie}\n{line}")
+  walk = Walk.along(network, trails)
+  "{walk.length}: {walk.directions(network)}"
+}
+
+test "trails are put in walking order" {
+  expect directions([2, 0, 1]) == "6: a -ab-> b -bc-> c -ca-> a"
+  expect directions([2, 0, 1], "pass c b") == "6: c -bc-> b -ab-> a -ca-> c"
+  expect directions([6, 0]) == "8: a -ab-> b -ba-> a"
+  expect directions([7]) == "8: e -ring-> e"
+}
+
+test "the check rejects whatever isn't one loop" {
+  not_loops: List<(List<Size>, List<Size>)> = [
+    ([0], []),                                    // standing still
+    ([0, 1, 2], [0, 1]),                          // not coming back
+    ([0, 1, 0], [0, 0]),                          // out and back
+    ([0, 1, 2, 0], [0, 1, 3]),                    // a jump
+    ([0, 1, 2, 3, 4, 2, 0], [0, 1, 3, 4, 5, 2]),  // a figure of eight
+    ([2, 3, 4, 2, 0, 1, 2], [3, 4, 5, 2, 0, 1]),  // the same, from its middle
+  ]
+  for (junctions, trails) in not_loops {
+    expect not is_one_loop(Network.parse(bowtie), Walk { junctions, trails, length: 0 })
+  }
+}
+
+test "the checks reject a closure, and a missed place" {
+  walk = Walk.along(Network.parse(bowtie), [0, 1, 2])
+  expect not avoids_closures(Network.parse("{bowtie}\nclose {each("a", "bc")}"), walk)
+  expect not passes_every_place(Network.parse("{bowtie}\npass a {each("d", "ba")}"), walk)
+}
