@@ -41,13 +41,10 @@ pub fn Census.of(network: Network, lengths: Window, limit: Budget) -> Census {
 
 // Counts one block's loops.
 pub fn rows_of(source: Forks, lengths: Window, edit budget: Budget) -> List<Row> {
-  var scratch = copy budget
-
   // If every length qualifies, an overflow can be found without any histograms.
-  if lengths == histogram.any_length {
-    _ = exact_total([source.totals(edit scratch)[source.root.fork]])
-  }
+  if lengths == histogram.any_length { _ = exact_total([source.total(budget)]) }
 
+  var scratch = copy budget
   var sums = Tally.new(source, edit scratch)
   sums.ask(source.root, lengths.in_units(source.unit))
   sums.work_out(source, edit scratch)

@@ -57,9 +57,11 @@ pub fn Forks.of(source: Diagram, edit budget: Budget) -> Forks {
   Forks { all, root: below[diagram.first_node], unit }
 }
 
+pub fn Forks.total(self, budget: Budget) -> Count { @totals(budget)[@root.fork] }
+
 // Returns the number of ways to finish a loop from each fork, whatever their lengths.
-pub fn Forks.totals(self, edit budget: Budget) -> List<Count> {
-  budget.spend(8 * @all.size)
+pub fn Forks.totals(self, budget: Budget) -> List<Count> {
+  budget.allow(8 * @all.size)
   var totals: List<Count> = List.filled(@all.size, 0)
   totals[loop_closed] = 1
   for at in first_fork..@all.size {

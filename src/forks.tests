@@ -21,7 +21,7 @@ test "the forks have a path of the right length for each loop" (seed: u64) {
     source = Diagram.build(plan.steps(block, order), edit budget)
     forks = Forks.of(source, edit budget)
     found = forks.lengths_from(forks.root)
-    expect Int(forks.totals(edit budget)[forks.root.fork]) == found.size
+    expect Int(forks.total(budget)) == found.size
     lengths.append(found)
   }
 

@@ -18,6 +18,10 @@ pub fn Budget.spend(edit self, bytes: Int) {
   @bytes_left -= bytes
 }
 
+pub fn Budget.spend_each(edit self, count: Int, bytes: Int) {
+  @spend(count.checked_mul(bytes) else fail Refusal.out_of_memory)
+}
+
 // Checks that there's room for something that will be freed before anything else is allocated.
 pub fn Budget.allow(self, bytes: Int) {
   if bytes > @bytes_left { fail Refusal.out_of_memory }

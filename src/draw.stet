@@ -1,0 +1,88 @@
+// Draws loops fairly, by numbering all that qualify and drawing numbers.
+import random { Rng }
+import ./blocks
+import ./census
+import ./counts { Count }
+import ./descent { Descent }
+import ./limits { Budget }
+import ./network { Network }
+import ./search { Search }
+import ./walk { Walk }
+
+// Loops of one block that are numbered together.
+data Group { search: Size, count: Count }
+
+// Where a suggestion is in `Draw.descents`.
+data Pick { search: Size, descent: Size }
+
+// What a group and a suggestion take, with room for the lists that hold them to grow.
+const group_bytes = 128
+const suggestion_bytes = 384
+
+// A suggestion is kept as a bit for each fork until it's printed.
+pub type Draw {
+  pub readonly total: Count,  // how many loops qualify
+  searches: List<Search>,
+  descents: List<List<Descent>>,  // for each search
+  picks: List<Pick>,
+}
+
+// Draws this many different loops, or all of them if there are fewer.
+pub fn Draw.new(network: Network, wanted: Int, edit rng: Rng, limit: Budget) -> Draw {
+  var budget = copy limit, searches = List<Search>(), groups = List<Group>()
+  for at, block in blocks.to_search(network) {
+    searches.push(Search.run(block, edit budget))
+    groups.append(groups_of(searches[at], at, edit budget))
+  }
+
+  total = census.exact_total(groups.map(group => group.count))
+  size = min(wanted, Int(total))
+  most_layers = searches.map(each => each.diagram.layers.size).max() else 0
+  budget.spend_each(size, suggestion_bytes + most_layers / 4)
+
+  var descents = List.filled(searches.size, List<Descent>())
+  firsts = first_ranks(groups)
+  picks = distinct_ranks(size, Int(total), edit rng).map(rank => {
+    at = firsts.partition_point(first => first <= rank) - 1
+    group = groups[at]
+    descents[group.search].push(Descent(searches[group.search].forks, u64(rank - firsts[at])))
+    Pick { search: group.search, descent: descents[group.search].size - 1 }
+  })
+
+  for at, edit own in descents {
+    if not own.is_empty() { descent.finish(searches[at].forks, edit own, budget) }
+  }
+
+  Draw { total, searches, descents, picks }
+}
+
+pub fn Draw.suggestion_count(self) -> Size { @picks.size }
+
+pub fn Draw.suggestion(self, network: Network, at: Size) -> Walk {
+  pick = @picks[at]
+  Walk.along(network, @descents[pick.search][pick.descent].trails(@searches[pick.search].diagram))
+}
+
+fn groups_of(searched: Search, at: Size, edit budget: Budget) -> List<Group> {
+  budget.spend(group_bytes)
+  [Group { search: at, count: searched.forks.total(budget) }]
+}
+
+fn first_ranks(groups: [Group]) -> List<Int> {
+  var next = 0
+  groups.map(group => replace(edit next, next + Int(group.count)))
+}
+
+// Returns the start of a Fisher-Yates shuffle of 0..total. Only the items that moved are stored.
+fn distinct_ranks(size: Int, total: Int, edit rng: Rng) -> List<Int> {
+  require 0 <= size <= total
+
+  var ranks = List<Int>(), moved = Map<Int, Int>()
+  for at in 0..size {
+    other = at + rng.below(total - at)
+    ranks.push(moved.get(other) else other)
+    moved[other] = moved.get(at) else at
+  }
+
+  ranks
+}

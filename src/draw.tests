@@ -1,0 +1,36 @@
+import ./model { Loop, Park }
+
+const plenty = Budget { bytes_left: 1 << 30 }
+
+fn drawn(park: Park, wanted: Int, seed: u64) -> List<Loop> {
+  network = Network.parse(park.text())
+  var rng = random.new(seed)
+  draw = Draw(network, wanted, edit rng, plenty)
+  List.filled_by(draw.suggestion_count(), at => {
+    walk = draw.suggestion(network, at)
+    Loop { trails: model.trail_bits(walk.trails), length: walk.length }
+  })
+}
+
+// So each loop has exactly one rank, and is as likely as any other.
+test "drawing every rank gives each qualifying loop once" (seed: u64) {
+  park = model.random_park(seed)
+  expect drawn(park, Int.max_value(), seed).sorted_by(found => found.trails) == park.loops()
+}
+
+test "each ordered pair of different ranks is drawn about as often" {
+  var rng = random.new(1), times = Map<List<Int>, Int>()
+  for _ in 0..20_000 { times.increment(distinct_ranks(2, 5, edit rng)) }
+
+  // Each is expected 1,000 times, and this allows four standard deviations.
+  expect times.size == 20
+  expect times.all((pair, count) => pair[0] != pair[1] and (count - 1000).abs() < 124)
+}
+
+test "more suggestions than fit in memory are refused" {
+  expect drawn(model.necklaces([62], 1), each(1 << 30, Int.max_value()), 0) fails :out_of_memory
+}
+
+test "nothing is drawn after an overflow" {
+  expect drawn(model.necklaces([62, 62], 1), 1, 0) fails :overflow
+}
