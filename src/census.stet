@@ -47,7 +47,7 @@ pub fn rows_of(source: Forks, lengths: Window, edit budget: Budget) -> List<Row>
   var scratch = copy budget
   var sums = Tally.new(source, edit scratch)
   sums.ask(source.root, lengths.in_units(source.unit))
-  sums.work_out(source, edit scratch)
+  sums.work_out(source, forks.first_fork, source.all.size, source.all.size, edit scratch)
 
   var rows = List<Row>()
   root = sums.term(source.root)

@@ -4,13 +4,14 @@ import ./blocks
 import ./census
 import ./counts { Count }
 import ./descent { Descent }
+import ./histogram { Window, any_length }
 import ./limits { Budget }
 import ./network { Network }
 import ./search { Search }
 import ./walk { Walk }
 
-// Loops of one block that are numbered together.
-data Group { search: Size, count: Count }
+// Loops of one block that are numbered together: those of one length, or all of them.
+data Group { search: Size, length: Int?, count: Count }
 
 // Where a suggestion is in `Draw.descents`.
 data Pick { search: Size, descent: Size }
@@ -28,11 +29,17 @@ pub type Draw {
 }
 
 // Draws this many different loops, or all of them if there are fewer.
-pub fn Draw.new(network: Network, wanted: Int, edit rng: Rng, limit: Budget) -> Draw {
+pub fn Draw.new(
+  network: Network,
+  lengths: Window,
+  wanted: Int,
+  edit rng: Rng,
+  limit: Budget,
+) -> Draw {
   var budget = copy limit, searches = List<Search>(), groups = List<Group>()
   for at, block in blocks.to_search(network) {
     searches.push(Search.run(block, edit budget))
-    groups.append(groups_of(searches[at], at, edit budget))
+    groups.append(groups_of(searches[at], at, lengths, edit budget))
   }
 
   total = census.exact_total(groups.map(group => group.count))
@@ -45,12 +52,18 @@ pub fn Draw.new(network: Network, wanted: Int, edit rng: Rng, limit: Budget) -> 
   picks = distinct_ranks(size, Int(total), edit rng).map(rank => {
     at = firsts.partition_point(first => first <= rank) - 1
     group = groups[at]
-    descents[group.search].push(Descent(searches[group.search].forks, u64(rank - firsts[at])))
+    start = Descent(searches[group.search].forks, u64(rank - firsts[at]), group.length)
+    descents[group.search].push(start)
     Pick { search: group.search, descent: descents[group.search].size - 1 }
   })
 
   for at, edit own in descents {
-    if not own.is_empty() { descent.finish(searches[at].forks, edit own, budget) }
+    if own.is_empty() { continue }
+    if lengths == any_length {
+      descent.finish(searches[at].forks, edit own, budget)
+    } else {
+      descent.finish_by_length(searches[at].forks, edit own, budget)
+    }
   }
 
   Draw { total, searches, descents, picks }
@@ -63,9 +76,16 @@ pub fn Draw.suggestion(self, network: Network, at: Size) -> Walk {
   Walk.along(network, @descents[pick.search][pick.descent].trails(@searches[pick.search].diagram))
 }
 
-fn groups_of(searched: Search, at: Size, edit budget: Budget) -> List<Group> {
-  budget.spend(group_bytes)
-  [Group { search: at, count: searched.forks.total(budget) }]
+// If every length qualifies, the draw ignores lengths, which saves most of its time and memory.
+fn groups_of(searched: Search, at: Size, lengths: Window, edit budget: Budget) -> List<Group> {
+  if lengths == any_length {
+    budget.spend(group_bytes)
+    return [Group { search: at, length: none, count: searched.forks.total(budget) }]
+  }
+
+  rows = census.rows_of(searched.forks, lengths, edit budget)
+  budget.spend_each(rows.size, group_bytes)
+  rows.map(row => Group { search: at, length: row.length, count: row.count })
 }
 
 fn first_ranks(groups: [Group]) -> List<Int> {

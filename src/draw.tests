@@ -2,10 +2,10 @@ import ./model { Loop, Park }
 
 const plenty = Budget { bytes_left: 1 << 30 }
 
-fn drawn(park: Park, wanted: Int, seed: u64) -> List<Loop> {
+fn drawn(park: Park, wanted: Int, seed: u64, lengths: Window = any_length) -> List<Loop> {
   network = Network.parse(park.text())
   var rng = random.new(seed)
-  draw = Draw(network, wanted, edit rng, plenty)
+  draw = Draw(network, lengths, wanted, edit rng, plenty)
   List.filled_by(draw.suggestion_count(), at => {
     walk = draw.suggestion(network, at)
     Loop { trails: model.trail_bits(walk.trails), length: walk.length }
@@ -16,6 +16,23 @@ fn drawn(park: Park, wanted: Int, seed: u64) -> List<Loop> {
 test "drawing every rank gives each qualifying loop once" (seed: u64) {
   park = model.random_park(seed)
   expect drawn(park, Int.max_value(), seed).sorted_by(found => found.trails) == park.loops()
+}
+
+test "drawing every rank in a range gives each of its loops once" (seed: u64) {
+  park = model.random_park(seed)
+  (low, high) = model.random_range(park.loops(), seed)
+  expect drawn(park, Int.max_value(), seed, Window { low, high }).sorted_by(found => found.trails)
+    == park.loops().filter(found => low <= found.length <= high)
+}
+
+// Fewer descents ask for fewer forks and lengths, which mustn't change where a rank leads.
+test "a rank leads to the same loop whatever else is drawn" (seed: u64) {
+  park = model.random_park(seed)
+  (low, high) = model.random_range(park.loops(), seed)
+  everything = drawn(park, Int.max_value(), seed, Window { low, high })
+  for wanted in 0..=3 {
+    expect drawn(park, wanted, seed, Window { low, high }) == everything.first_items(wanted)
+  }
 }
 
 test "each ordered pair of different ranks is drawn about as often" {

@@ -38,7 +38,7 @@ pub const empty = Histogram {}
 // There's one way to finish a loop that's closed, and it adds no length.
 pub const finished = Histogram { runs: [Run { first_length: 0, end: 1 }], counts: [1] }
 
-pub fn Histogram.count_at(self, length: Int) -> Count {
+fn Histogram.count_at(self, length: Int) -> Count {
   at = @runs.partition_point(run => run.first_length <= length) - 1
   if at < 0 { return 0 }
   @run_counts(at).get(length - @runs[at].first_length) else 0
@@ -66,6 +66,8 @@ pub fn Shape.bytes(self) -> Int { header_bytes + run_bytes * @runs + count_bytes
 
 // A histogram with `shift` added to all of its lengths.
 pub data Term { histogram: read Histogram, shift: Int }
+
+pub fn Term.count_at(self, length: Int) -> Count { @histogram.count_at(length - @shift) }
 
 // Two terms added together, for the lengths in a window.
 pub data Sum { a: Term, b: Term, window: Window }

@@ -26,19 +26,30 @@ pub fn Tally.new(source: Forks, edit budget: Budget) -> Tally {
 // Asks the next `work_out` for these lengths, which include the link's own.
 pub fn Tally.ask(edit self, link: Link, window: Window) { @need(link, window, Int.max_value()) }
 
-// Builds the histograms that have been asked for.
-pub fn Tally.work_out(edit self, source: Forks, edit budget: Budget) {
-  for at in reverse first_fork..source.all.size {
+// Follows what's been asked of the forks in `low..high`, and builds the histograms that it needs in
+// `low..end`. Of those, it keeps the ones that were asked for, or that a fork in `end..high` needs.
+// Any that it needs below `low` have to be built already.
+pub fn Tally.work_out(
+  edit self,
+  source: Forks,
+  low: Int,
+  end: Int,
+  high: Int,
+  edit budget: Budget,
+) {
+  require first_fork <= low <= end <= high
+
+  for at in reverse low..high {
     window = @needs[at].window
     if window.is_empty() { continue }
     for link in [source.all[at].skip, source.all[at].walk] {
-      if link.fork >= first_fork { @need(link, window, at) }
+      if link.fork >= low { @need(link, window, at) }
     }
   }
 
   // No fork in a batch leads to another in it, so they can be built on all cores.
   var batch = List<Size>()
-  for at in first_fork..source.all.size {
+  for at in low..end {
     if @needs[at].window.is_empty() { continue }
     nearest = max(source.all[at].skip.fork, source.all[at].walk.fork)
     if batch.size == batch_size or (batch.size > 0 and nearest >= batch[0]) {
@@ -50,6 +61,11 @@ pub fn Tally.work_out(edit self, source: Forks, edit budget: Budget) {
   }
 
   @build(source, batch, edit budget)
+  @needs[low..high].fill(Need {})
+}
+
+pub fn Tally.forget(edit self, low: Int, end: Int, edit budget: Budget) {
+  for fork in low..end { @free(fork, edit budget) }
 }
 
 pub fn Tally.term(self, link: Link) -> Term {
