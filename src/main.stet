@@ -1,9 +1,11 @@
 // The command line: reads a network, runs a search, and prints the answer or the refusal.
 import cli
 import io
+import random
 import settings
 import system
 import ./census { Census }
+import ./draw { Draw }
 import ./histogram { Window }
 import ./limits { Budget, Refusal }
 import ./network { Length, Network }
@@ -19,13 +21,23 @@ data Options {
 } where min_length <= (max_length else min_length), "--min-length is above --max-length"
 
 type Command =
-  | count(network: cli.FileOrDash)  // print how many loops there are of each length
+  | count(network: cli.FileOrDash)              // print how many loops there are of each length
+  | draw(network: cli.FileOrDash, DrawOptions)  // suggest some loops, chosen at random
+
+data DrawOptions {
+  number: Wanted = 3,  // how many different loops to suggest
+  seed: u64?,          // repeat the draw that had this seed
+}
+
+type Wanted = Int where it >= 1
 
 type ByteSize = Text where parse_size(it) is not none, "must be a size, such as 500M or 4G"
 
 Options is cli.Cli {
   close as "--close NAME", pass as "--pass NAME", memory as "--memory SIZE", command as "COMMAND"
 }
+
+DrawOptions is cli.Cli { number as "-n --number" }
 
 table Problem | exit_code: u8 {
   bad_network | 1
@@ -60,6 +72,12 @@ fn run(options: Options) {
   lengths = Window { low: options.min_length, high: options.max_length else Int.max_value() }
   match options.command {
     :count(file) => print_census(Census.of(read_network(file.path(), options), lengths, budget))
+    :draw(file, asked) => {
+      park = read_network(file.path(), options)
+      seed = asked.seed else Random.bytes(8).load_le64(0)
+      var rng = random.new(seed)
+      print_draw(park, Draw(park, lengths, asked.number, edit rng, budget), seed)
+    }
   }
 }
 
@@ -90,6 +108,18 @@ fn print_census(found: Census) {
     add("length\tloops\n")
     for row in found.rows { add("{row.length}\t{row.count}\n") }
     add("total\t{found.total}\n")
+  })
+}
+
+fn print_draw(park: Network, drawn: Draw, seed: u64) {
+  io.with_stdout(add => {
+    add(
+      "{drawn.suggestion_count()} of {Int(drawn.total).with_noun("loop", "loops")} (seed {seed})\n"
+    )
+    for at in 0..drawn.suggestion_count() {
+      walk = drawn.suggestion(park, at)
+      add("{walk.length}\t{walk.directions(park)}\n")
+    }
   })
 }
 

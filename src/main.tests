@@ -78,3 +78,24 @@ test "a range of lengths includes both of its ends" with scenarios {
       and backward.stderr.contains("--min-length is above --max-length")
   })
 }
+
+test "draw prints each loop's length and directions" with scenarios {
+  with_tool(() => {
+    expect run_command("draw square --pass d --close b --seed 7")
+      == CommandResult { stdout: "1 of 1 loop (seed 7)\n12\td -cd-> c -ac-> a -da-> d\n" }
+    expect run_command("draw square --max-length 7 --seed 7")
+      == CommandResult { stdout: "0 of 0 loops (seed 7)\n" }
+    expect run_command("draw square -n 0").exit_code == 2
+    expect run_command("draw square --memory 500")
+      == refusal(4, "too tangled for the memory limit of 500, which --memory can raise")
+  })
+}
+
+test "each draw has a fresh seed, which repeats it" with scenarios {
+  with_tool(() => {
+    first = run_command("draw square -n 2")
+    expect run_command("draw square -n 2") != first
+    seed = first.stdout.lines()[0].trim_prefix("2 of 3 loops (seed ").trim_suffix(")")
+    expect run_command("draw square -n 2 --seed {seed}") == first
+  })
+}
