@@ -62,7 +62,11 @@ inline fn Histogram.run_counts(self, at: Int) -> [Count] {
 // How large a histogram is. A sum's is found first, so that its memory can be refused.
 pub data Shape { runs: Int, counts: Int }
 
-pub fn Shape.bytes(self) -> Int { header_bytes + run_bytes * @runs + count_bytes * @counts }
+// Histograms come and go in every size, and the allocator was measured to lose up to a fifth as
+// much again to rounding and holes. This allows for half.
+pub fn Shape.bytes(self) -> Int {
+  (header_bytes + run_bytes * @runs + count_bytes * @counts) * 3 / 2
+}
 
 // A histogram with `shift` added to all of its lengths.
 pub data Term { histogram: read Histogram, shift: Int }
