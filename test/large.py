@@ -1,0 +1,85 @@
+#!/usr/bin/env python3
+"""Runs the built program, $PROGRAM, on large networks whose answers are known another way."""
+import collections
+import math
+import os
+import random
+import subprocess
+
+rng = random.Random(1)
+
+
+def run(trails, arguments, exit_code=0):
+    """Each trail is (from, to, length). They're shuffled, so that the file's order is no help."""
+    junctions = sorted({end for trail in trails for end in trail[:2]})
+    lines = [f"trail t{at} j{a} j{b} {length}" for at, (a, b, length) in enumerate(trails)]
+    rng.shuffle(lines)
+    text = "\n".join([f"junction j{at}" for at in junctions] + lines)
+    command = [os.environ["PROGRAM"], *arguments.split(), "-"]
+    result = subprocess.run(command, input=text, capture_output=True, text=True)
+    assert result.returncode == exit_code, (arguments, result.returncode, result.stderr)
+    return result
+
+
+def count(trails, options=""):
+    """Returns the counts by length."""
+    *rows, total = [line.split() for line in run(trails, f"count {options}").stdout.splitlines()[1:]]
+    counts = {int(length): int(loops) for length, loops in rows}
+    assert total == ["total", str(sum(counts.values()))]
+    return counts
+
+
+def draw(trails, options):
+    """Checks that the suggestions are different loops, and returns their lengths."""
+    loops, lengths = set(), []
+    for line in run(trails, f"draw --seed 1 {options}").stdout.splitlines()[1:]:
+        length, *words = line.split()
+        stops = [int(word[1:]) for word in words[0::2]]
+        taken = [int(word[2:-2]) for word in words[1::2]]
+        assert stops[0] == stops[-1] and len(set(stops)) == len(set(taken)) == len(taken), line
+        assert all({a, b} == set(trails[at][:2]) for a, b, at in zip(stops, stops[1:], taken)), line
+        assert int(length) == sum(trails[at][2] for at in taken), line
+        loops.add(frozenset(taken))
+        lengths.append(int(length))
+    assert len(loops) == len(lengths)
+    return lengths
+
+
+def grid(rows, columns, length=lambda: 1):
+    size = rows * columns
+    across = [(at - 1, at, length()) for at in range(size) if at % columns]
+    return across + [(at - columns, at, length()) for at in range(columns, size)]
+
+
+def complete(size):
+    return [(a, b, 1) for a in range(size) for b in range(a)]
+
+
+# A grid with lengths in meters. Its total is from sequence A140517 of the OEIS.
+park = grid(9, 9, lambda: rng.randint(100, 400))
+park_counts = count(park)
+assert sum(park_counts.values()) == 2_318_527_339_461_265
+
+# The lengths of a fair draw follow the counts. The bound is Kolmogorov's, for one chance in 1,000.
+in_range = {length: loops for length, loops in park_counts.items() if 9000 <= length <= 15000}
+drawn = collections.Counter(draw(park, "-n 10000 --min-length 9000 --max-length 15000"))
+assert sum(drawn.values()) == 10000 and drawn.keys() <= in_range.keys()
+qualifying, difference = sum(in_range.values()), 0
+for length, loops in in_range.items():
+    difference += drawn[length] / 10000 - loops / qualifying
+    assert abs(difference) < 1.95 / math.sqrt(10000), length
+
+# Every loop has a length of its own.
+scattered = count(grid(6, 6, lambda: rng.randint(1, 10**17)))
+assert len(scattered) == sum(scattered.values()) == 1_222_363
+
+# Trails cross, as they do at bridges.
+assert count(complete(12)) == {size: math.perm(12, size) // (2 * size) for size in range(3, 13)}
+
+# A very long block, a very long loop, and very many blocks.
+assert count(grid(2, 10001)) == {2 * cells + 2: 10001 - cells for cells in range(1, 10001)}
+assert draw([(at, (at + 1) % 200000, 7) for at in range(200000)], "") == [1_400_000]
+assert count([(at // 2, at // 2 + 1, 1) for at in range(200000)]) == {2: 100000}
+
+refused = run(complete(16), "count --memory 100M", exit_code=4)
+assert refused.stdout == "" and "memory limit of 100M" in refused.stderr
