@@ -9,6 +9,7 @@
 //
 // A label depends only on the slots of its two ends, so routes whose loose ends connect in the same
 // way have the same word, and can be merged.
+part frontier_meaning
 
 pub const slot_count = 16
 
@@ -49,15 +50,30 @@ pub inline fn join(state: State, a: Slot, b: Slot) -> Outcome {
 
   // The trail makes one piece out of those that it touches. A touched slot that was an end becomes
   // full, and one that wasn't becomes an end.
-  old_ends = (holding(state, at_a) | holding(state, at_b)) & nonzero(state)
+  old_ends = touched_ends(state, a, b)
   new_ends = old_ends ^ touched
   :open(write(write(state, old_ends, full), new_ends, label(new_ends)))
 }
 
-pub inline fn loose_ends(state: State) -> Slots { nonzero(state) & nonzero(~state) }
-pub inline fn unused_slots(state: State) -> Slots { nonzero(state) ^ all_slots }
+pub inline fn loose_ends(state: State) -> Slots {
+  claim every slot in 0..16 { field(result, slot) == u64(degree(state, slot) == 1) } by bits
+
+  nonzero(state) & nonzero(~state)
+}
+
+pub inline fn unused_slots(state: State) -> Slots {
+  claim every slot in 0..16 { field(result, slot) == u64(degree(state, slot) == 0) } by bits
+
+  nonzero(state) ^ all_slots
+}
+
 pub inline fn fill(state: State, slots: Slots) -> State { write(state, slots, full) }
 pub inline fn clear(state: State, slots: Slots) -> State { write(state, slots, unused) }
+
+// Returns both ends of each piece that has an end at a or b, neither of which is full.
+inline fn touched_ends(state: State, a: Slot, b: Slot) -> Slots {
+  (holding(state, field(state, a)) | holding(state, field(state, b))) & nonzero(state)
+}
 
 // A piece is labeled by the lower of its slots, plus one. The piece in slots 14 and 15 can't have
 // 15, but 14 is free for it, since a piece that starts at slot 13 would need one of those two.
