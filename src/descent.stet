@@ -124,3 +124,15 @@ fn choose(rank: Count, skip_count: Count) -> Choice {
   if rank < skip_count { return Choice { is_walked: false, rank } }
   Choice { is_walked: true, rank: rank - skip_count }
 }
+
+// No loop is favored at a fork: each one that lies either way is reached by exactly one rank.
+pub proof fn each_loop_has_one_rank(
+  skip_count: Count,
+  rank: Count,
+  is_walked: Bool,
+  rank_below: Count,
+) {
+  require is_walked or rank_below < skip_count
+  claim (choose(rank, skip_count) == Choice { is_walked, rank: rank_below })
+    == (rank == if is_walked { skip_count + rank_below } else { rank_below })
+}

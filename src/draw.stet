@@ -96,13 +96,25 @@ fn first_ranks(groups: [Group]) -> List<Int> {
 // Returns the start of a Fisher-Yates shuffle of 0..total. Only the items that moved are stored.
 fn distinct_ranks(size: Int, total: Int, edit rng: Rng) -> List<Int> {
   require 0 <= size <= total
+  claim result.size == size and every rank in result { 0 <= rank < total }
+  claim every later in 0..size, earlier in 0..later { result[earlier] != result[later] }
 
   var ranks = List<Int>(), moved = Map<Int, Int>()
   for at in 0..size {
+    invariant ranks.size == at and every rank in ranks { 0 <= rank < total }
+    invariant every later in 0..at, earlier in 0..later { ranks[earlier] != ranks[later] }
+    invariant every left in at..total { 0 <= rank_at(moved, left) < total }
+    invariant every left in at..total, done in 0..at { rank_at(moved, left) != ranks[done] }
+    invariant every a in at..total, b in at..total {
+      a == b or rank_at(moved, a) != rank_at(moved, b)
+    }
+
     other = at + rng.below(total - at)
-    ranks.push(moved.get(other) else other)
-    moved[other] = moved.get(at) else at
+    ranks.push(rank_at(moved, other))
+    moved[other] = rank_at(moved, at)
   }
 
   ranks
 }
+
+fn rank_at(moved: Map<Int, Int>, position: Int) -> Int { moved.get(position) else position }

@@ -13,9 +13,17 @@ pub type Walk {
 // none, it starts at whichever of its junctions was declared first.
 pub fn Walk.along(network: Network, loop_trails: [Size]) -> Walk {
   claim is_one_loop(network, result)
-  claim avoids_closures(network, result)
   claim passes_every_place(network, result)
   claim result.length == result.trails.sum(at => network.trails[at].length)
+
+  // A hiker ends up back at the start, reaches no junction twice, and never meets a closure.
+  claim result.junctions.size >= 2 and result.junctions.first() == result.junctions.last()
+  claim every later in 1..result.junctions.size, earlier in 1..later {
+    result.junctions[earlier] != result.junctions[later]
+  }
+
+  claim every at in result.trails { not network.trails[at].is_closed }
+  claim every at in result.junctions { not network.junctions[at].is_closed }
 
   (junctions, trails) = follow(network, loop_trails)
   walk = Walk { junctions, trails, length: trails.sum(at => network.trails[at].length) }
@@ -59,7 +67,18 @@ fn joins(trail: Trail, a: Size, b: Size) -> Bool {
   (trail.from == a and trail.to == b) or (trail.from == b and trail.to == a)
 }
 
-fn has_no_repeats(items: [Size]) -> Bool { Set.of(items).size == items.size }
+fn has_no_repeats(items: [Size]) -> Bool {
+  claim if result {
+    every later in 0..items.size, earlier in 0..later { items[earlier] != items[later] }
+  }
+
+  var seen = Set<Size>()
+  for item in items {
+    if not seen.add(item) { return false }
+  }
+
+  true
+}
 
 // Returns the junctions and trails that are met by taking as many steps as there are trails.
 fn follow(network: Network, loop_trails: [Size]) -> (List<Size>, List<Size>) {
