@@ -101,8 +101,6 @@ fn distinct_ranks(size: Int, total: Int, edit rng: Rng) -> List<Int> {
 
   var ranks = List<Int>(), moved = Map<Int, Int>()
   for at in 0..size {
-    invariant ranks.size == at and every rank in ranks { 0 <= rank < total }
-    invariant every later in 0..at, earlier in 0..later { ranks[earlier] != ranks[later] }
     invariant every left in at..total { 0 <= rank_at(moved, left) < total }
     invariant every left in at..total, done in 0..at { rank_at(moved, left) != ranks[done] }
     invariant every a in at..total, b in at..total {

@@ -82,7 +82,6 @@ pub proof fn join_stays_well_formed(
   require is_well_formed(state), join(state, a, b) == :open(after)
   claim is_well_formed_at(after, x, y)
 
-  join_relabels_far_ends(state, a, b, after, x)
   if degree(after, x) == 1 {
     partner_after_join(state, a, b, after, x, y)
     partner_after_join(state, a, b, after, x, far_end(after, x))
@@ -139,11 +138,9 @@ proof fn join_relabels_far_ends(state: State, a: Slot, b: Slot, after: State, x:
 
   spec ends = touched_ends(state, a, b) ^ (only(a) | only(b))
   prove every y in 0..16 { (field(ends, y) == 1) == (y == far_a or y == far_b) } by {
-    prove is_well_formed_at(state, a, y) and is_well_formed_at(state, b, y)
     ends_at(state, a, b, y)
   }
 
-  ends_at(state, a, b, x)
   label_of_pair(ends, far_a, far_b)
   field_after_join(state, a, b, after, x)
 }
@@ -189,7 +186,6 @@ proof fn ends_at(state: State, a: Slot, b: Slot, x: Slot) {
   claim (field(new_ends, x) == 1) == ((field(old_ends, x) == 1) != (x == a or x == b))
 
   holding_either_at(state, field(state, a), field(state, b), x)
-  toggle_at(old_ends, a, b, x)
 }
 
 proof fn holding_either_at(state: State, one: u64, other: u64, x: Slot) {
@@ -199,14 +195,6 @@ proof fn holding_either_at(state: State, one: u64, other: u64, x: Slot) {
   claim slots & ~all_slots == 0 by bits
   claim (field(slots, x) == 1)
     == (field(state, x) != 0 and (field(state, x) == one or field(state, x) == other)) by bits
-}
-
-proof fn toggle_at(slots: Slots, a: Slot, b: Slot, x: Slot) {
-  require slots & ~all_slots == 0
-
-  spec toggled = slots ^ (only(a) | only(b))
-  claim toggled & ~all_slots == 0 by bits
-  claim (field(toggled, x) == 1) == ((field(slots, x) == 1) != (x == a or x == b)) by bits
 }
 
 proof fn write_at(state: State, slots: Slots, value: u64, x: Slot) {
