@@ -13,3 +13,11 @@
 4. A count that's too large is reported as an overflow, and never printed as a wrong number.
 5. Every qualifying loop is equally likely to be drawn.
 6. A network that's too tangled for the memory limit is refused, and never given a partial answer.
+
+## Other rules
+- If no loop qualifies, the answer is 0 and the command succeeds. That includes a place that's both closed and required.
+- A trail's length may be 0. All the trails' lengths, closed ones too, must add up to less than 2^63.
+- A suggestion starts at the first junction that it must pass, or else at whichever of its junctions was declared first.
+- Suggestions come in random order. With the same network, options and seed, a larger `-n` begins with the same ones.
+- Names are compared exactly, including their case, and can't have control characters.
+- The units of `--memory` are powers of 1,024.
