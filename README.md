@@ -53,7 +53,7 @@ A network is too tangled if the best order that's found has more than 16 junctio
 
 ## What's proved and what's tested
 **Proved**
-- Adding a trail to a well-formed word gives no junction a third trail, pairs the right loose ends, closes a loop just when the trail joins the ends of the last piece, and leaves the word well formed (src/frontier_meaning.stet). Freeing the fields of finished junctions is only tested.
+- Adding a trail to a well-formed word gives no junction a third trail, pairs the right loose ends, closes a loop just when the trail completes one and no other piece is left, and leaves the word well formed (src/frontier_meaning.stet). Freeing the fields of finished junctions is only tested.
 - The hash table never merges different states.
 - Adding two counts gives the exact sum or an overflow. A finished count has no overflowed row, and its total is the exact sum of its rows.
 - The numbers in a draw are all different and in range. At one fork, given the right count, each loop that lies either way gets exactly one number.
