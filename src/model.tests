@@ -92,6 +92,27 @@ pub fn grid(rows: Int, columns: Int) -> Park {
   Park { junction_count: rows * columns, trails }
 }
 
+// A grid with too many loops to try every walk. A few trails are missing, doubled or diagonal, and
+// they come in any order.
+pub fn tangle(seed: u64, rows: Int, columns: Int) -> Park {
+  var rng = random.new(seed), park = grid(rows, columns)
+  for at in columns + 1..park.junction_count {
+    if rng.below(5) == 0 {
+      park.trails.push(Track {
+        from: at - [1, columns, columns + 1][rng.below(3)],
+        to: at,
+        length: 1,
+      })
+    }
+  }
+
+  (shortest, longest) = [(1, 1), (0, 9), (100, 400), (1, 5000)][seed % 4]
+  for edit track in park.trails { track.length = rng.between(shortest, longest) }
+  rng.shuffle(edit park.trails)
+  park.closed = List.filled_by(rng.below(4), at => "t{at}")
+  park
+}
+
 // Blocks that meet at j0. Each is a ring whose every stretch has two trails, so a ring of n has 2^n
 // loops that go around it, and n that don't.
 pub fn necklaces(sizes: [Int], longer_length: Int) -> Park {

@@ -1,8 +1,9 @@
 import random
 import ./diagram { Diagram }
 import ./limits { Budget }
-import ./model { Park }
+import ./model { Park, Track }
 import ./network { Network }
+import ./plain_beam
 import ./plan
 
 fn blocks_of(park: Park) -> List<Block> { blocks.to_search(Network.parse(park.text())) }
@@ -26,4 +27,31 @@ test "a shuffled grid needs no more states than a sweep by rows" {
   shuffled = blocks_of(park)[0]
   expect node_count(shuffled, edges(shuffled))
     <= node_count(tidy, by_rows.sorted_by(at => tidy.edges[at].trails.max() else 0))
+}
+
+fn expect_plain_order(park: Park) {
+  for block in blocks_of(park) {
+    expect cheapest_sweep(block) == plain_beam.cheapest_sweep(block, far_apart(block))
+  }
+}
+
+test "the sweep is the one that the plain search finds" (seed: u64) {
+  expect_plain_order(model.random_park(seed))
+}
+
+test "it's the same sweep when the beam is full" {
+  set_time_limit(120s)
+  expect_plain_order(model.tangle(u64(each(0..4)), 6, 5))
+}
+
+test "it's the same sweep when a junction has hundreds of trails, and the beam is narrow" {
+  set_time_limit(120s)
+  var park = model.tangle(1, 5, 4)
+  for at in 0..each(300, 3000) { park.trails.push(Track { from: 7, to: at % 5, length: 1 }) }
+  expect_plain_order(park)
+}
+
+test "it's the same sweep in a long strip, where searches from different starts merge" {
+  set_time_limit(120s)
+  expect_plain_order(model.tangle(u64(each(0..3)), 20, 3))
 }
