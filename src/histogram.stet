@@ -1,7 +1,9 @@
 // Counts by length. The lengths may be crowded together or very far apart, so a histogram is kept
 // as runs of consecutive lengths. The gaps between runs cost nothing, and runs are added as
 // vectors.
+import ./cells { Cells, Piece }
 import ./counts { Count }
+import ./limits { Budget }
 
 // The lengths from `low` to `high`, including both.
 pub data Window { low: Int, high: Int }
@@ -13,6 +15,11 @@ pub fn Window.is_empty(self) -> Bool { @low > @high }
 
 pub fn Window.has(self, length: Int) -> Bool { @low <= length <= @high }
 
+// The least window that covers both.
+pub inline fn Window.joined(self, other: Window) -> Window {
+  Window { low: min(@low, other.low), high: max(@high, other.high) }
+}
+
 pub fn Window.in_units(self, unit: Int) -> Window {
   require unit > 0
   claim every n: Int {
@@ -22,50 +29,48 @@ pub fn Window.in_units(self, unit: Int) -> Window {
   Window { low: @low.ceil_div(unit), high: @high.floor_div(unit) }
 }
 
-// A run's counts end at position `end`, and begin where those of the run before it end.
-data Run { first_length: Int, end: Int }
+// A run's counts begin at position `start`, and end where those of the next run begin.
+data Run { first_length: Int, start: Size }
 
-// A few zeros are cheaper than a new run.
-const longest_gap = 8
-const run_bytes = 16
-const count_bytes = 8
-const header_bytes = 96
+// Some zeros are cheaper than a new run.
+const longest_gap = 64
 
-pub type Histogram { runs: List<Run> = [], counts: List<Count> = [] }
+// These allow for a list that's half empty, or being sorted.
+const run_bytes = 32
+const piece_bytes = 80
+
+// Most have just one run, which isn't in the list.
+pub type Histogram { first_length: Int = 0, later_runs: List<Run> = [], cells: Cells = cells.empty }
 
 pub const empty = Histogram {}
 
 // There's one way to finish a loop that's closed, and it adds no length.
-pub const finished = Histogram { runs: [Run { first_length: 0, end: 1 }], counts: [1] }
+pub const finished = Histogram { cells: cells.just_one }
 
-fn Histogram.count_at(self, length: Int) -> Count {
-  at = @runs.partition_point(run => run.first_length <= length) - 1
-  if at < 0 { return 0 }
-  @run_counts(at).get(length - @runs[at].first_length) else 0
+// What it has taken from the budget.
+pub fn Histogram.bytes(self) -> Int { @cells.bytes + run_bytes * @later_runs.size }
+
+pub fn Histogram.count_at(self, length: Int) -> Count {
+  (run, size) = @run(@later_runs.partition_point(later => later.first_length <= length))
+  if length < run.first_length or length - run.first_length >= size { return 0 }
+  @cells.count_at(run.start + (length - run.first_length))
 }
 
 // Visits the lengths whose count isn't zero, shortest first.
 pub fn Histogram.each<E>(self, visit: fn(Int, Count) fails E) {
-  for at, run in @runs {
-    for offset, count in @run_counts(at) {
+  for at in 0..=@later_runs.size {
+    (run, size) = @run(at)
+    for offset in 0..size {
+      count = @cells.count_at(run.start + offset)
       if count != 0 { visit(run.first_length + offset, count) }
     }
   }
 }
 
-pub fn Histogram.shape(self) -> Shape { Shape { runs: @runs.size, counts: @counts.size } }
-
-inline fn Histogram.run_counts(self, at: Int) -> [Count] {
-  @counts[if at == 0 { 0 } else { @runs[at - 1].end }..@runs[at].end]
-}
-
-// How large a histogram is. A sum's is found first, so that its memory can be refused.
-pub data Shape { runs: Int, counts: Int }
-
-// Histograms come and go in every size, and the allocator was measured to lose up to a fifth as
-// much again to rounding and holes. This allows for half.
-pub fn Shape.bytes(self) -> Int {
-  (header_bytes + run_bytes * @runs + count_bytes * @counts) * 3 / 2
+// Returns a run and its size.
+inline fn Histogram.run(self, at: Size) -> (Run, Int) {
+  run = if at == 0 { Run { first_length: @first_length, start: 0 } } else { @later_runs[at - 1] }
+  (run, (@later_runs.get(at)?.start else @cells.size()) - run.start)
 }
 
 // A histogram with `shift` added to all of its lengths.
@@ -73,74 +78,65 @@ pub data Term { histogram: read Histogram, shift: Int }
 
 pub fn Term.count_at(self, length: Int) -> Count { @histogram.count_at(length - @shift) }
 
-// Two terms added together, for the lengths in a window.
-pub data Sum { a: Term, b: Term, window: Window }
+// Adds the terms together, for the lengths in a window.
+pub fn Histogram.sum(terms: [Term], window: Window, edit budget: Budget) -> Histogram {
+  most_pieces = terms.sum(term => 1 + term.histogram.later_runs.size)
+  budget.spend(piece_bytes * most_pieces)
+  var pieces = List<Piece>()
+  pieces.reserve_exact(most_pieces)
+  for term in terms {
+    for at in 0..=term.histogram.later_runs.size {
+      if term.piece(at, window) is some(piece) { pieces.push(piece) }
+    }
+  }
 
-pub fn Sum.shape(self) -> Shape {
-  var runs = 0, size = 0
-  @each_piece((piece, _) => {
-    runs += Int(piece.starts_run)
-    size = piece.size_after
-  })
+  var built = Histogram {}
+  if not pieces.is_empty() {
+    size = built.lay_out(edit pieces, edit budget)
+    built.cells = Cells.sum(pieces, size, edit budget)
+  }
 
-  Shape { runs, counts: size }
+  budget.refund(piece_bytes * most_pieces)
+  built
 }
 
-pub fn Sum.build(self, shape: Shape) -> Histogram {
-  var runs = List<Run>(), sums = List<Count>()
-  runs.reserve_exact(shape.runs)
-  sums.reserve_exact(shape.counts)
-  @each_piece((piece, addends) => {
-    if piece.starts_run { runs.push(Run { first_length: piece.first_length, end: 0 }) }
-    runs[runs.size - 1].end = piece.size_after
+// Returns the part of a run that's in the window. Its `to` is a length, until it's laid out.
+inline fn Term.piece(self, at: Size, window: Window) -> Piece? {
+  (run, size) = @histogram.run(at)
+  first = run.first_length + @shift
+  (low, high) = (max(first, window.low), min(first + (size - 1), window.high))
+  if low > high { return none }
+  Piece { source: @histogram.cells, from: run.start + (low - first), to: low, size: high - low + 1 }
+}
 
-    sums.grow_to(piece.position, 0)
-    overlap = min(sums.size - piece.position, addends.size)
-    if overlap > 0 {
-      add_into(edit sums[piece.position..][..overlap], addends[..overlap])
+// Makes runs that cover the pieces, and turns each one's length into a position. Returns how many
+// positions there are.
+inline fn Histogram.lay_out(edit self, edit pieces: [Piece], edit budget: Budget) -> Size {
+  var covered = no_length, room = 0
+  for piece in pieces {
+    covered = covered.joined(Window { low: piece.to, high: piece.to + (piece.size - 1) })
+    room += piece.size + longest_gap
+  }
+
+  @first_length = covered.low
+  if covered.high - covered.low < room {
+    for edit piece in pieces { piece.to -= covered.low }
+    return covered.high - covered.low + 1
+  }
+
+  pieces.sort_by(piece => piece.to)
+  var size = 0, last_length = covered.low - 1
+  for edit piece in pieces {
+    gap = piece.to - 1 - last_length
+    if gap > longest_gap {
+      budget.spend(run_bytes)
+      @later_runs.push(Run { first_length: piece.to, start: size })
     }
 
-    sums.extend(addends[overlap..])
-  })
-
-  Histogram { runs, counts: sums }
-}
-
-simd fn add_into(edit sums: [Count], addends: [Count]) {
-  require sums.size == addends.size
-
-  for at in 0..sums.size { sums[at] = counts.add(sums[at], addends[at]) }
-}
-
-// Where one of the terms' runs goes among the sum's counts.
-data Piece { first_length: Int, starts_run: Bool, position: Int, size_after: Int }
-
-// Visits the runs of both terms, cut to the window, in order of their first lengths.
-inline fn Sum.each_piece(self, visit: fn(Piece, [Count])) {
-  var in_a = 0, in_b = 0, size = 0, last_length = 0
-  (runs_a, runs_b) = (@a.histogram.runs.size, @b.histogram.runs.size)
-  while in_a < runs_a or in_b < runs_b {
-    is_a = in_b == runs_b or (in_a < runs_a and @a.start_of(in_a) <= @b.start_of(in_b))
-    (first_length, addends) = if is_a { @a.cut(in_a, @window) } else { @b.cut(in_b, @window) }
-    if is_a { in_a += 1 } else { in_b += 1 }
-    if addends.is_empty() { continue }
-
-    gap = first_length - last_length - 1
-    starts_run = size == 0 or gap > longest_gap
-    position = if starts_run { size } else { size + gap }
-    size = max(size, position + addends.size)
-    last_length = max(last_length, first_length + (addends.size - 1))
-    visit(Piece { first_length, starts_run, position, size_after: size }, addends)
+    last_length = max(last_length, piece.to + (piece.size - 1))
+    piece.to = if gap > longest_gap { size } else { size + gap }
+    size = max(size, piece.to + piece.size)
   }
-}
 
-inline fn Term.start_of(self, run: Int) -> Int { @histogram.runs[run].first_length + @shift }
-
-// Returns the part of a run that's in the window: its first length, and its counts.
-inline fn Term.cut(self, run: Int, window: Window) -> (Int, [Count]) {
-  whole = @histogram.run_counts(run)
-  start = @start_of(run)
-  low = max(start, window.low)
-  high = min(start + (whole.size - 1), window.high)
-  if low > high { (low, whole[..0]) } else { (low, whole[low - start..high - start + 1]) }
+  size
 }

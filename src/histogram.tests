@@ -4,9 +4,10 @@ fn doubled(
   shift_b: Int,
   window: Window = any_length,
 ) -> Histogram {
-  sum = Sum { a: Term { histogram, shift: shift_a }, b: Term { histogram, shift: shift_b }, window }
-  built = sum.build(sum.shape())
-  expect built.shape() == sum.shape()
+  var budget = Budget { bytes_left: 1 << 20 }
+  terms = [Term { histogram, shift: shift_a }, Term { histogram, shift: shift_b }]
+  built = Histogram.sum(terms, window, edit budget)
+  expect built.bytes() == (1 << 20) - budget.bytes_left
   built
 }
 
@@ -16,10 +17,10 @@ fn Histogram.rows(self) -> List<(Int, Int)> {
   rows
 }
 
-type Shift = Int where 0 <= it <= 40
+type Shift = Int where 0 <= it <= 400
 
 test "sums agree with a Map" (rounds: [(Shift, Shift); 6], low: Shift, width: u8) {
-  window = Window { low, high: low + width }
+  window = Window { low, high: low + 10 * Int(width) }
   var histogram = finished, model = Map.of_pairs([(0, 1)])
   for (a, b) in rounds {
     histogram = doubled(histogram, a, b, window)
@@ -36,7 +37,7 @@ test "sums agree with a Map" (rounds: [(Shift, Shift); 6], low: Shift, width: u8
     expect histogram.rows() == model.map((length, count) => (length, count)).sorted()
   }
 
-  for length in -1..250 {
+  for length in -1..2500 {
     expect Int(histogram.count_at(length)) == (model.get(length) else 0)
   }
 }
@@ -44,7 +45,7 @@ test "sums agree with a Map" (rounds: [(Shift, Shift); 6], low: Shift, width: u8
 test "lengths that are far apart take no room between them" {
   histogram = doubled(finished, 0, Int.max_value())
   expect histogram.rows() == [(0, 1), (Int.max_value(), 1)]
-  expect histogram.shape() == Shape { runs: 2, counts: 2 }
+  expect histogram.later_runs.size == 1 and histogram.cells.size() == 2
 }
 
 test "a count is exact until it overflows, and then it stays an overflow" {

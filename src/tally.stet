@@ -2,16 +2,16 @@
 //
 // Histograms are most of a search's memory. So each has only the lengths that have been asked for,
 // and is freed as soon as the last fork that needs it is done.
-import parallel
 import ./counts { Count }
 import ./forks { Forks, Link, first_fork, loop_closed }
-import ./histogram { Histogram, Sum, Term, Window }
+import ./histogram { Histogram, Term, Window }
 import ./limits { Budget }
 
 // The lengths that are wanted from a fork, and the highest fork that wants any.
 data Need { window: Window = histogram.no_length, last_user: Int = 0 }
 
 const bytes_per_fork = 32
+const box_bytes = 160
 const batch_size = 1024
 
 pub type Tally { needs: List<Need>, histograms: List<Box<Histogram>?> }
@@ -85,10 +85,12 @@ inline fn Tally.need(edit self, link: Link, window: Window, user: Int) {
 }
 
 fn Tally.build(edit self, source: Forks, batch: [Size], edit budget: Budget) {
-  shapes = parallel.map(batch, fork => @sum_for(source, fork).shape())
-  budget.spend(shapes.sum(shape => shape.bytes()))
-  built =
-    parallel.filled_by(batch.size, at => Box.of(@sum_for(source, batch[at]).build(shapes[at])))
+  budget.spend_each(batch.size, box_bytes)
+  built = budget.share(batch.size, true, (at, edit own) => {
+    fork = source.all[batch[at]]
+    Box.of(Histogram.sum([@term(fork.skip), @term(fork.walk)], @needs[batch[at]].window, edit own))
+  })
+
   for at, sum in take built { @histograms[batch[at]] = sum }
 
   for fork in batch {
@@ -98,11 +100,6 @@ fn Tally.build(edit self, source: Forks, batch: [Size], edit budget: Budget) {
   }
 }
 
-fn Tally.sum_for(self, source: Forks, at: Size) -> Sum {
-  fork = source.all[at]
-  Sum { a: @term(fork.skip), b: @term(fork.walk), window: @needs[at].window }
-}
-
 fn Tally.free(edit self, fork: Size, edit budget: Budget) {
-  if @histograms[fork].take() is some(built) { budget.refund(built.value.shape().bytes()) }
+  if @histograms[fork].take() is some(built) { budget.refund(box_bytes + built.value.bytes()) }
 }

@@ -1,0 +1,198 @@
+// A list of counts that takes as few bytes as it can, since adding them is most of a search's work,
+// and that goes at the speed of memory.
+//
+// Counts tend to grow with the length. So the list begins with cells of one byte, and changes to
+// two, four and then eight at the first count that needs them.
+import cpu/simd512
+import ./counts { Count }
+import ./limits { Budget }
+
+pub type Cells {
+  ones: List<u8> = [],
+  twos: List<u16> = [],
+  fours: List<u32> = [],
+  eights: List<u64> = [],
+  pub readonly bytes: Size = 0,  // what it has taken from the budget
+}
+
+pub const empty = Cells {}
+pub const just_one = Cells { ones: [1] }
+
+pub inline fn Cells.size(self) -> Int { @ones.size + @twos.size + @fours.size + @eights.size }
+
+pub inline fn Cells.count_at(self, position: Int) -> Count {
+  var at = position
+  if at < @ones.size { return u64(@ones[at]) }
+  at -= @ones.size
+  if at < @twos.size { return u64(@twos[at]) }
+  at -= @twos.size
+  if at < @fours.size { u64(@fours[at]) } else { @eights[at - @fours.size] }
+}
+
+// Some counts to add to a sum: `size` of them, at `from` in their source and at `to` in the sum.
+pub data Piece { source: read Cells, from: Size, to: Int, size: Size }
+
+// Adds up the pieces in the narrowest cells, and does so again in wider ones from the first that's
+// full. So only the widest can hold a count that isn't exact, which is an overflow.
+pub simd fn Cells.sum(pieces: [Piece], size: Size, edit budget: Budget) -> Cells {
+  simd512.enable()
+
+  // A cell can't be narrower than any that's added to it.
+  var ends: [Int; 3] = [size; 3]
+  for piece in pieces {
+    var wider_from = -piece.from
+    for width, cells in [piece.source.ones.size, piece.source.twos.size, piece.source.fours.size] {
+      wider_from += cells
+      ends[width] =
+        min(ends[width], if wider_from < piece.size { piece.to + max(wider_from, 0) } else { size })
+    }
+  }
+
+  had = budget.bytes_left
+  var sums = Cells {}
+  sums.ones = sum_until_full<u8, 64>(pieces, 0, ends[0], edit budget)
+  sums.twos = sum_until_full<u16, 32>(pieces, sums.size(), ends[1], edit budget)
+  sums.fours = sum_until_full<u32, 16>(pieces, sums.size(), ends[2], edit budget)
+  sums.eights = sum_until_full<u64, 8>(pieces, sums.size(), size, edit budget)
+  sums.bytes = had - budget.bytes_left
+  sums
+}
+
+trait Cell: Plain + Ordered {
+  const bytes: Int
+  const full: Self  // This stands for any count from here up.
+
+  count(self) -> u64
+  holding(count: u64) -> Self  // The count has to come from a cell that's no wider.
+  plus(self, other: Self) -> Self
+}
+
+u8 is Cell {
+  bytes = 1
+  full = 0xff
+
+  inline fn count(self) -> u64 { u64(self) }
+  inline fn holding(count: u64) -> u8 { u8(count) }
+  inline fn plus(self, other: u8) -> u8 { @saturating_add(other) }
+}
+
+u16 is Cell {
+  bytes = 2
+  full = 0xffff
+
+  inline fn count(self) -> u64 { u64(self) }
+  inline fn holding(count: u64) -> u16 { u16(count) }
+  inline fn plus(self, other: u16) -> u16 { @saturating_add(other) }
+}
+
+u32 is Cell {
+  bytes = 4
+  full = 0xffff_ffff
+
+  inline fn count(self) -> u64 { u64(self) }
+  inline fn holding(count: u64) -> u32 { u32(count) }
+  inline fn plus(self, other: u32) -> u32 { min(self, ~other) + other }
+}
+
+u64 is Cell {
+  bytes = 8
+  full = counts.overflow
+
+  inline fn count(self) -> u64 { self }
+  inline fn holding(count: u64) -> u64 { count }
+  inline fn plus(self, other: u64) -> u64 { min(self +% other, counts.overflow) }
+}
+
+// Returns the sums from `start` up to `end`, or up to the first that needs a wider cell. A vector
+// has room for `n` cells.
+inline fn sum_until_full<C: Cell, n>(
+  pieces: [Piece],
+  start: Int,
+  end: Int,
+  edit budget: Budget,
+) -> List<C> {
+  if start >= end { return [] }
+  budget.spend(limits.list_bytes(C.bytes * (end - start)))
+  var sums = List.filled(end - start, C.holding(0))
+  for piece in pieces {
+    (low, high) = (max(piece.to, start), min(piece.to + piece.size, end))
+    if low >= high { continue }
+
+    source = piece.source
+    var span = Span { low: low - start, high: high - start, shift: piece.to - piece.from - start }
+    add_part<C, u8, n>(edit sums, source.ones, edit span)
+    if C.bytes >= 2 { add_part<C, u16, n>(edit sums, source.twos, edit span) }
+    if C.bytes >= 4 { add_part<C, u32, n>(edit sums, source.fours, edit span) }
+    if C.bytes >= 8 { add_part<C, u64, n>(edit sums, source.eights, edit span) }
+  }
+
+  if C.bytes < 8 { sums.truncate(first_full(sums)) }
+  sums
+}
+
+inline fn first_full<C: Cell>(cells: [C]) -> Size {
+  for at, cell in cells {
+    if cell == C.full { return at }
+  }
+
+  cells.size
+}
+
+// The sums from `low` up to `high`, and where among them the first addend would go.
+data Span { low: Size, high: Size, shift: Int }
+
+// Adds the addends that fall in the span, and moves its shift past them all.
+inline fn add_part<C: Cell, A: Cell, n>(edit sums: [C], addends: [A], edit span: Span) {
+  (low, high) = (max(span.low, span.shift), min(span.high, span.shift + addends.size))
+  if low < high {
+    add_all<C, A, n>(edit sums[low..high], addends[low - span.shift..high - span.shift], low)
+  }
+
+  span.shift += addends.size
+}
+
+// Adds whole vectors, even at the two ends, where some of their lanes add nothing. The sums begin
+// at `offset` in their list, whose cache lines the vectors between the ends keep to.
+inline fn add_all<C: Cell, A: Cell, n>(edit sums: [C], addends: [A], offset: Size) {
+  require sums.size == addends.size
+
+  if sums.size < n {
+    for at, edit sum in sums { sum = sum.plus(C.holding(addends[at].count())) }
+    return
+  }
+
+  var at: Size = n - offset % n
+  add_vector<C, A, n>(edit sums, addends, 0, 0, at)
+  while at + n <= sums.size {
+    for k in 0..n {
+      sums[at + k] = sums[at + k].plus(C.holding(addends[at + k].count()))
+    }
+
+    at += n
+  }
+
+  add_vector<C, A, n>(edit sums, addends, sums.size - n, at + n - sums.size, n)
+}
+
+inline fn add_vector<C: Cell, A: Cell, n>(
+  edit sums: [C],
+  addends: [A],
+  at: Size,
+  first_lane: Int,
+  end_lane: Int,
+) {
+  require at + n <= sums.size, at + n <= addends.size
+
+  (first, end) = (C.holding(u64(first_lane)), C.holding(u64(end_lane)))
+  var row = [C.holding(0); n]
+  for k in 0..n { row[k] = C.holding(addends[at + k].count()) }
+  for k in 0..n {
+    row[k] = if (first <= C.holding(u64(k))) & (C.holding(u64(k)) < end) {
+      row[k]
+    } else {
+      C.holding(0)
+    }
+  }
+
+  for k in 0..n { sums[at + k] = sums[at + k].plus(row[k]) }
+}
