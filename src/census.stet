@@ -29,7 +29,7 @@ pub fn Census.of(network: Network, lengths: Window, limit: Budget) -> Census {
   var budget = limit, found = List<Row>()
   for block in blocks.to_search(network) {
     var scratch = copy budget
-    source = Search.run(block, edit scratch).into_forks(edit scratch)
+    source = Search.run(block, lengths.high, edit scratch).into_forks(edit scratch)
     more = rows_of(source, lengths, edit scratch)
     budget.spend(row_bytes * more.size)
     found.append(more)

@@ -38,7 +38,7 @@ pub fn Draw.new(
 ) -> Draw {
   var budget = copy limit, searches = List<Search>(), groups = List<Group>()
   for at, block in blocks.to_search(network) {
-    searches.push(Search.run(block, edit budget))
+    searches.push(Search.run(block, lengths.high, edit budget))
     groups.append(groups_of(searches[at], at, lengths, edit budget))
   }
 

@@ -29,7 +29,7 @@ pub fn Forks.of(source: Diagram, edit budget: Budget) -> Forks {
   all.reserve_exact(size - first_fork)
 
   // These say where each target of two neighboring layers leads.
-  widest = endings.size + (source.layers.map(layer => layer.nodes.size).max() else 0)
+  widest = endings.size + (source.layers.map(layer => layer.nodes.size).max() else 1)
   budget.allow(2 * link_bytes * widest)
   var below: List<Link> = copy endings
   below.grow_to(widest, endings[blocked])

@@ -14,11 +14,17 @@ pub type Step {
   may_close: Bool,  // whether the search has reached every place that a loop must pass
 }
 
-// Returns a step for each of the block's edges, in the given order.
+// Returns a step for each of these edges, which mustn't leave any vertex with just one.
 pub fn steps(block: Block, order: [Size]) -> List<Step> {
   var slots: List<Slot?> = List.filled(block.vertices.size, none)
   var free_slots: List<Slot> = List.filled_by(frontier.slot_count, slot => slot)
-  var edges_left = block.vertices.map(vertex => vertex.edges.size), required: Slots = 0
+  var edges_left = List.filled(block.vertices.size, 0), required: Slots = 0
+  for at in order {
+    edge = block.edges[at]
+    edges_left[edge.from] += 1
+    edges_left[edge.to] += Int(edge.to != edge.from)
+  }
+
   var places_ahead =
     block.vertices.count(v => v.is_required) + block.edges.count(e => e.is_required)
   order.map(at => {
@@ -26,7 +32,7 @@ pub fn steps(block: Block, order: [Size]) -> List<Step> {
     if edge.is_required { places_ahead -= 1 }
 
     var ends = List<Slot>(), fading: Slots = 0, leaving: Slots = 0
-    for vertex in Set.of([edge.from, edge.to]) {
+    for vertex in [edge.from, edge.to].first_items(1 + Int(edge.to != edge.from)) {
       slot = slots[vertex] else free_slots.pop() else fail Refusal.too_wide
       if slots[vertex] is none and block.vertices[vertex].is_required {
         required |= frontier.only(slot)

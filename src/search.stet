@@ -3,13 +3,17 @@ import ./blocks { Block }
 import ./diagram { Diagram }
 import ./forks { Forks }
 import ./limits { Budget }
+import ./network { Length }
 import ./order
 import ./plan
+import ./reach
 
 pub data Search { diagram: Diagram, forks: Forks }
 
-pub fn Search.run(block: Block, edit budget: Budget) -> Search {
-  built = Diagram.build(plan.steps(block, order.edges(block)), edit budget)
+pub fn Search.run(block: Block, max_length: Length, edit budget: Budget) -> Search {
+  is_usable = reach.usable_edges(block, max_length)
+  edges = order.edges(block).filter(at => is_usable[at])
+  built = Diagram.build(plan.steps(block, edges), edit budget)
   reduced = Forks.of(built, edit budget)
   Search { diagram: built, forks: reduced }
 }
