@@ -1,138 +1,123 @@
-// Finds the loop that has a given rank. At each fork, the loops that skip its trail are numbered
-// before those that walk it, so each rank leads to a different loop.
-import bitset { BitSet }
+// Finds the loop that has a given length and rank. The loops that lie along a node's first link are
+// numbered first, and so on, so each rank leads to a different loop.
 import ./counts { Count }
-import ./diagram { Diagram }
-import ./forks { Fork, Forks, Link, first_fork }
+import ./diagram { Band, Diagram, first_node, loop_closed }
 import ./histogram { Window }
 import ./limits { Budget }
-import ./tally { Tally }
+import ./parts { Choices }
+import ./tally { Layer, Need, Tally }
 
-// An index takes 8 bytes, in a list that may be half empty.
-const index_bytes = 16
-
-// One loop's way down through the forks. Its rank is among the ways to finish from `fork`, or just
-// those that add `length_left` if it has one.
+// One loop's way down the diagram. Its rank is among the ways to finish from `node` that add just
+// `length_left`.
 pub type Descent {
-  fork: Size,
+  node: Size = first_node,
   rank: Count,
-  length_left: Int?,
-  forks_passed: Size = 0,
-  walked_at: BitSet = BitSet(),  // which of those forks' trails it took
+  length_left: Int,
+  choices: List<Choices> = [],  // in each band so far
 }
 
-pub fn Descent.new(source: Forks, rank: Count, length: Int?) -> Descent {
-  length_left = length.map(whole => whole / source.unit - source.root.length)
-  Descent { fork: source.root.fork, rank, length_left }
-}
+pub fn Descent.new(rank: Count, length: Int) -> Descent { Descent { rank, length_left: length } }
 
-// Takes descents that have no length down to their loops.
-pub fn finish(source: Forks, edit descents: [Descent], budget: Budget) {
-  totals = source.totals(budget)
-  for edit descent in descents {
-    while descent.fork >= first_fork {
-      fork = source.all[descent.fork]
-      descent.pass(fork, totals[fork.skip.fork])
-    }
-  }
-}
-
-// Takes descents that have lengths down to their loops.
-pub fn finish_by_length(source: Forks, edit descents: [Descent], limit: Budget) {
-  var budget = copy limit
-  var sums = Tally.new(source, edit budget)
-  everyone: List<Size> = List.filled_by(descents.size, at => at)
-  descend_below(first_fork, source, edit descents, everyone, edit sums, edit budget)
-}
-
-// Takes the chosen descents to forks below `low`, whose histograms have to be built already.
+// Takes descents from the root down to their loops. `layers` begins with the diagram's last, and
+// may go on with any that are higher.
 //
 // Histograms are built from the bottom up and used from the top down, and keeping them all would
-// take far more memory than counting does. So this keeps only those at the middle, descends to
-// there, and then builds the lower half again, for just the forks and lengths still in reach.
-fn descend_below(
-  low: Int,
-  source: Forks,
+// take far more memory than counting does. So only a few layers are kept. If the next is near, the
+// descents try every path to it. Otherwise nearer ones are built from it, for just the nodes and
+// lengths that are still in reach.
+pub fn finish(
+  source: Diagram,
   edit descents: [Descent],
-  chosen: [Size],
-  edit sums: Tally,
+  take layers: List<Layer>,
   edit budget: Budget,
 ) {
-  loop {
-    var high = low
-    for at in chosen { high = max(high, descents[at].fork + 1) }
-    if high <= low + 1 { break }
-
-    middle = (low + high) / 2
-    budget.spend_each(chosen.size, index_bytes)
-    upper = chosen.filter(at => descents[at].fork >= middle)
-    for at in upper {
-      length = descents[at].wanted_length()
-      sums.ask(Link { fork: descents[at].fork, length: 0 }, Window { low: length, high: length })
+  var top = 0
+  while descents.any(descent => descent.node != loop_closed) {
+    var asked = List.filled(source.bands[top].node_count(), Need {})
+    for descent in descents {
+      window = Window { low: descent.length_left, high: descent.length_left }
+      asked[descent.node].add(Need { window, paths: 1.0 })
     }
 
-    sums.work_out(source, low, middle, high, edit budget)
-    descend_below(middle, source, edit descents, upper, edit sums, edit budget)
-    sums.forget(low, middle, edit budget)
-    budget.refund(chosen.size * index_bytes)
-  }
+    next = layers.pop() else panic("every descent ends by the last band")
+    sums = Tally(source, top, next.band, asked, edit budget)
+    if top + sums.stride == next.band {
+      bands = source.bands[top..=next.band]
+      if bands.any(band => band.is_worth_threads()) {
+        descents.parallel_each((_, edit descent) => descent.go_through(bands, next))
+      } else {
+        for edit descent in descents { descent.go_through(bands, next) }
+      }
 
-  for at in chosen {
-    edit descent = descents[at]
-    if descent.fork != low { continue }
-    fork = source.all[low]
-    descent.pass(fork, sums.term(fork.skip).count_at(descent.wanted_length()))
-  }
-}
-
-fn Descent.wanted_length(self) -> Int { @length_left else panic("this descent has no length") }
-
-// Returns a finished descent's trails, by making its choices again in the whole diagram.
-pub fn Descent.trails(self, source: Diagram) -> List<Size> {
-  var trails = List<Size>(), target = diagram.first_node, forks_seen = 0
-  for layer in source.layers {
-    node = layer.nodes[target - diagram.first_node]
-    is_walked = if node.is_fork() {
-      @walked_at.has(forks_seen)
+      top = next.band
+      budget.refund(next.bytes())
     } else {
-      node.skip == diagram.blocked
+      nearer = sums.work_out(source, next, top + sums.stride, true, edit budget)
+      layers.push(next)
+      layers.append(nearer)
     }
 
-    if node.is_fork() { forks_seen += 1 }
-    if is_walked { trails.extend(layer.trails) }
-    target = if is_walked { node.walk } else { node.skip }
-    if target == diagram.loop_closed { return trails }
+    budget.refund(sums.bytes())
   }
 
-  panic("a descent ends at a closed loop")
+  budget.refund(layers.sum(layer => layer.bytes()))
 }
 
-fn Descent.pass(edit self, fork: Fork, skip_count: Count) {
-  choice = choose(@rank, skip_count)
-  link = if choice.is_walked { fork.walk } else { fork.skip }
-  if choice.is_walked { @walked_at.add(@forks_passed) }
-  @forks_passed += 1
-  @fork = link.fork
-  @rank = choice.rank
-  @length_left = @length_left.map(length => length - link.length)
+// Returns a finished descent's trails.
+pub fn Descent.trails(self, source: Diagram) -> List<Size> {
+  var trails = List<Size>()
+  for band, choices in @choices {
+    if choices != 0 { source.bands[band].add_trails(choices, edit trails) }
+  }
+
+  trails
 }
 
-// A way to go at a fork, and a rank among the loops that lie that way.
-data Choice { is_walked: Bool, rank: Count }
+// Goes from the first of these bands to the last, which the layer is for.
+fn Descent.go_through(edit self, bands: [Band], layer: Layer) {
+  if @node == loop_closed { return }
+  @choices.grow_to(layer.band, 0)
+  if not @seek(bands, @node, @length_left, layer) { panic("a rank is less than its count") }
+}
 
-fn choose(rank: Count, skip_count: Count) -> Choice {
-  if rank < skip_count { return Choice { is_walked: false, rank } }
-  Choice { is_walked: true, rank: rank - skip_count }
+// Returns whether the loop lies below this node. If not, it takes those that do off the rank.
+fn Descent.seek(edit self, bands: [Band], node: Size, length: Int, layer: Layer) -> Bool {
+  part = bands[0].part_with(node)
+  for link in part.links_of(node) {
+    (next, rest) = (Int(part.exits[link.exit]), length - bands[0].lengths[link.choices])
+    if not bands[1].can_finish(next, rest) { continue }
+    if bands.size > 2 and next != loop_closed {
+      if not @seek(bands[1..], next, rest, layer) { continue }
+    } else {
+      choice = choose(@rank, layer.histograms[next].count_at(rest))
+      @rank = choice.rank
+      if choice.is_later { continue }
+      (@node, @length_left) = (next, rest)
+    }
+
+    @choices[layer.band + 1 - bands.size] = link.choices
+    return true
+  }
+
+  false
+}
+
+// Whether a loop lies along one path or a later one, and its rank among the loops that do.
+data Choice { is_later: Bool, rank: Count }
+
+fn choose(rank: Count, count_here: Count) -> Choice {
+  if rank < count_here { return Choice { is_later: false, rank } }
+  Choice { is_later: true, rank: rank - count_here }
 }
 
 // No loop is favored at a fork: each one that lies either way is reached by exactly one rank.
 pub proof fn each_loop_has_one_rank(
-  skip_count: Count,
+  count_here: Count,
   rank: Count,
-  is_walked: Bool,
+  is_later: Bool,
   rank_below: Count,
 ) {
-  require is_walked or rank_below < skip_count
-  claim (choose(rank, skip_count) == Choice { is_walked, rank: rank_below })
-    == (rank == if is_walked { skip_count + rank_below } else { rank_below })
+  require is_later or rank_below < count_here
+  claim (choose(rank, count_here) == Choice { is_later, rank: rank_below })
+    == (rank == if is_later { count_here + rank_below } else { rank_below })
 }

@@ -7,27 +7,47 @@ fn grid_diagram(side: Int, bytes: Int) -> Diagram {
   block = blocks.to_search(Network.parse(model.grid(side, side).text()))[0]
   order: List<Size> = List.filled_by(block.edges.size, at => at)
   var budget = Budget { bytes_left: bytes }
-  Diagram.build(
-    plan.steps(block, order.sorted_by(at => block.edges[at].trails.max() else 0)),
-    edit budget,
-  )
+  steps = plan.steps(block, order.sorted_by(at => block.edges[at].trails.max() else 0))
+  Diagram.build(steps, steps.map(step => step.edge.length), Int.max_value(), edit budget)
 }
 
-fn Diagram.path_count(self) -> Int {
-  var paths: List<Int> = [0, 1]
-  for layer in reverse @layers {
-    paths = [0, 1] + layer.nodes.map(node => paths[node.skip] + paths[node.walk])
-  }
-
-  paths[first_node]
-}
-
-test "merging states lets a few thousand nodes hold a million loops" {
+test "merging states lets a few hundred nodes hold a million loops" {
   diagram = grid_diagram(6, 1 << 20)
-  expect diagram.path_count() == 1_222_363
-  expect diagram.layers.sum(layer => layer.nodes.size) < 5000
+  expect diagram.total() == 1_222_363
+  expect diagram.bands.sum(band => band.node_count()) < 700
 }
 
 test "a diagram that outgrows its budget is refused" {
   expect grid_diagram(6, 10_000) fails :out_of_memory
+}
+
+fn lengths_from(bands: [Band], node: Size) -> List<Int> {
+  if node < first_node {
+    return if node == loop_closed { [0] } else { [] }
+  }
+
+  part = bands[0].part_with(node)
+  found = part.links_of(node).flat_map(link => {
+    rests = lengths_from(bands[1..], Int(part.exits[link.exit]))
+    rests.map(rest => rest + bands[0].lengths[link.choices])
+  })
+
+  expect bands[0].shortest_rests[node] == (found.map(length => u64(length)).min() else endless)
+  found
+}
+
+test "there's a path of the right length for each loop that's short enough" (seed: u64) {
+  park = model.random_park(seed)
+  max_length = each(Int.max_value(), model.random_range(park.loops(), seed).1)
+  var lengths = List<Int>(), budget = Budget { bytes_left: 1 << 30 }
+  for block in blocks.to_search(Network.parse(park.text())) {
+    steps = plan.steps(block, List<Size>.filled_by(block.edges.size, at => at))
+    built = Diagram.build(steps, steps.map(step => step.edge.length), max_length, edit budget)
+    found = lengths_from(built.bands, first_node)
+    expect Int(built.total()) == found.size
+    lengths.append(found)
+  }
+
+  expect lengths.filter(length => length <= max_length).sorted()
+    == park.loops().map(found => found.length).filter(length => length <= max_length).sorted()
 }

@@ -1,6 +1,6 @@
 // Draws loops fairly, by numbering all that qualify and drawing numbers.
 import random { Rng }
-import ./blocks
+import ./blocks { Block }
 import ./census
 import ./counts { Count }
 import ./descent { Descent }
@@ -8,10 +8,11 @@ import ./histogram { Window, any_length }
 import ./limits { Budget }
 import ./network { Network }
 import ./search { Search }
+import ./tally { Layer }
 import ./walk { Walk }
 
-// Loops of one block that are numbered together: those of one length, or all of them.
-data Group { search: Size, length: Int?, count: Count }
+// Loops of one block that are numbered together: those of one length in its diagram.
+data Group { search: Size, length: Int, count: Count }
 
 // Where a suggestion is in `Draw.descents`.
 data Pick { search: Size, descent: Size }
@@ -19,8 +20,9 @@ data Pick { search: Size, descent: Size }
 // What a group and a suggestion take, with room for the lists that hold them to grow.
 const group_bytes = 128
 const suggestion_bytes = 384
+const choices_bytes = 4
 
-// A suggestion is kept as a bit for each fork until it's printed.
+// A suggestion is kept as a bit for each trail until it's printed.
 pub type Draw {
   pub readonly total: Count,  // how many loops qualify
   searches: List<Search>,
@@ -37,33 +39,47 @@ pub fn Draw.new(
   limit: Budget,
 ) -> Draw {
   var budget = copy limit, searches = List<Search>(), groups = List<Group>()
-  for at, block in blocks.to_search(network) {
-    searches.push(Search.run(block, lengths.high, edit budget))
-    groups.append(groups_of(searches[at], at, lengths, edit budget))
+
+  // Counting leaves some layers that descents can use. They're kept for the block that has the
+  // most.
+  var kept = List<Layer>(), kept_for = 0, kept_bytes = 0
+  for at, block in take blocks.to_search(network) {
+    searches.push(Search.run(as_drawn(block, lengths), lengths, edit budget))
+    (rows, layers) = searches[at].count(wanted, edit budget)
+    budget.spend_each(rows.size, group_bytes)
+    for row in rows {
+      groups.push(Group { search: at, length: row.length / searches[at].unit, count: row.count })
+    }
+
+    bytes = layers.sum(layer => layer.bytes())
+    budget.refund(min(bytes, kept_bytes))
+    if bytes > kept_bytes { (kept, kept_for, kept_bytes) = (layers, at, bytes) }
   }
 
   total = census.exact_total(groups.map(group => group.count))
   size = min(wanted, Int(total))
-  most_layers = searches.map(each => each.diagram.layers.size).max() else 0
-  budget.spend_each(size, suggestion_bytes + most_layers / 4)
+  most_bands = searches.map(each => each.diagram.bands.size).max() else 0
+  budget.spend_each(size, suggestion_bytes + choices_bytes * most_bands)
 
   var descents = List.filled(searches.size, List<Descent>())
   firsts = first_ranks(groups)
   picks = distinct_ranks(size, Int(total), edit rng).map(rank => {
     at = firsts.partition_point(first => first <= rank) - 1
     group = groups[at]
-    start = Descent(searches[group.search].forks, u64(rank - firsts[at]), group.length)
+    start = Descent(u64(rank - firsts[at]), group.length)
     descents[group.search].push(start)
     Pick { search: group.search, descent: descents[group.search].size - 1 }
   })
 
   for at, edit own in descents {
     if own.is_empty() { continue }
-    if lengths == any_length {
-      descent.finish(searches[at].forks, edit own, budget)
+    layers: List<Layer> = if at == kept_for {
+      kept.take()
     } else {
-      descent.finish_by_length(searches[at].forks, edit own, budget)
+      [Layer.last(searches[at].diagram, edit budget)]
     }
+
+    descent.finish(searches[at].diagram, edit own, layers, edit budget)
   }
 
   Draw { total, searches, descents, picks }
@@ -77,15 +93,12 @@ pub fn Draw.suggestion(self, network: Network, at: Size) -> Walk {
 }
 
 // If every length qualifies, the draw ignores lengths, which saves most of its time and memory.
-fn groups_of(searched: Search, at: Size, lengths: Window, edit budget: Budget) -> List<Group> {
+fn as_drawn(take block: Block, lengths: Window) -> Block {
   if lengths == any_length {
-    budget.spend(group_bytes)
-    return [Group { search: at, length: none, count: searched.forks.total(budget) }]
+    for edit edge in block.edges { edge.length = 0 }
   }
 
-  rows = census.rows_of(searched.forks, lengths, edit budget)
-  budget.spend_each(rows.size, group_bytes)
-  rows.map(row => Group { search: at, length: row.length, count: row.count })
+  block
 }
 
 fn first_ranks(groups: [Group]) -> List<Int> {

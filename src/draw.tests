@@ -1,4 +1,5 @@
 import ./model { Loop, Park }
+import ./plain_search { PlainSearch }
 
 const plenty = Budget { bytes_left: 1 << 30 }
 
@@ -50,4 +51,47 @@ test "more suggestions than fit in memory are refused" {
 
 test "nothing is drawn after an overflow" {
   expect drawn(model.necklaces([62, 62], 1), 1, 0) fails :overflow
+}
+
+fn expect_plain_answers(park: Park, seed: u64) {
+  network = Network.parse(park.text())
+  plain = PlainSearch(network)
+  (low, high) = model.random_range(plain.lengths().map(length => Loop { trails: 0, length }), seed)
+  for window in [any_length, Window { low: 0, high: low }, Window { low, high }] {
+    lengths = plain.lengths().filter(length => window.has(length))
+    found = census.Census.of(network, window, plenty)
+    expect found.rows.map(row => (row.length, Int(row.count)))
+      == lengths.map(length => (length, plain.count(length)))
+
+    groups: List<Int?> = if window == any_length {
+      [none]
+    } else {
+      lengths.map(length => some(length))
+    }
+
+    var rng = random.new(seed), same_rng = random.new(seed)
+    wanted = [1, 5, 100][seed % 3]
+    draw = Draw(network, window, wanted, edit rng, plenty)
+    ranks = distinct_ranks(min(wanted, Int(found.total)), Int(found.total), edit same_rng)
+    expect draw.total == found.total
+    expect List.filled_by(
+      draw.suggestion_count(),
+      at => draw.suggestion(network, at).trails.sorted(),
+    ) == ranks.map(rank => plain.loop_at(rank, groups))
+  }
+}
+
+test "a seed draws the loops that the plain search gives those ranks" (seed: u64) {
+  expect_plain_answers(model.random_park(seed), seed)
+}
+
+test "it does so in a park with many bands" {
+  set_time_limit(120s)
+  seed = u64(each(0..8))
+  var park = model.tangle(seed, 6, 4)
+  if seed >= 4 {
+    park.required = [["j3"], ["j14"], ["t9"], ["j0"]][seed % 4].map(name => copy name)
+  }
+
+  expect_plain_answers(park, seed)
 }

@@ -40,9 +40,9 @@ const run_bytes = 32
 const piece_bytes = 80
 
 // Most have just one run, which isn't in the list.
-pub type Histogram { first_length: Int = 0, later_runs: List<Run> = [], cells: Cells = cells.empty }
+pub type Histogram { first_length: Int = 0, later_runs: List<Run> = [], cells: Cells = Cells() }
 
-pub const empty = Histogram {}
+pub inline fn Histogram.new() -> Histogram { Histogram {} }
 
 // There's one way to finish a loop that's closed, and it adds no length.
 pub const finished = Histogram { cells: cells.just_one }
@@ -75,8 +75,6 @@ inline fn Histogram.run(self, at: Size) -> (Run, Int) {
 
 // A histogram with `shift` added to all of its lengths.
 pub data Term { histogram: read Histogram, shift: Int }
-
-pub fn Term.count_at(self, length: Int) -> Count { @histogram.count_at(length - @shift) }
 
 // Adds the terms together, for the lengths in a window.
 pub fn Histogram.sum(terms: [Term], window: Window, edit budget: Budget) -> Histogram {

@@ -1,6 +1,5 @@
 import random
-import ./diagram { Diagram }
-import ./limits { Budget }
+import ./frontier
 import ./model { Park, Track }
 import ./network { Network }
 import ./plain_beam
@@ -15,8 +14,17 @@ test "every edge is considered once" (seed: u64) {
 }
 
 fn node_count(block: Block, order: [Size]) -> Int {
-  var budget = Budget { bytes_left: 1 << 24 }
-  Diagram.build(plan.steps(block, order), edit budget).layers.sum(layer => layer.nodes.size)
+  var states = Set.of([frontier.no_route]), count = 0
+  for step in plan.steps(block, order) {
+    count += states.size
+    for state in replace(edit states, Set()) {
+      for outcome in [step.skip(state), step.walk(state)] {
+        if outcome is :open(next) { states.add(next) }
+      }
+    }
+  }
+
+  count
 }
 
 test "a shuffled grid needs no more states than a sweep by rows" {

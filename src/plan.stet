@@ -6,6 +6,7 @@ import ./limits { Refusal }
 
 pub type Step {
   pub readonly edge: Edge,
+  pub readonly width_after: Int,  // how many junctions it leaves on the frontier
   from: Slot,
   to: Slot,
   fading: Slots,    // the junctions that this trail leaves with one more to consider
@@ -47,12 +48,25 @@ pub fn steps(block: Block, order: [Size]) -> List<Step> {
     }
 
     (from, to) = (ends[0], ends[ends.size - 1])
-    step = Step { edge, from, to, fading, leaving, required, may_close: places_ahead == 0 }
+    width_after = frontier.slot_count - free_slots.size - leaving.count_ones()
+    step = Step {
+      edge,
+      width_after,
+      from,
+      to,
+      fading,
+      leaving,
+      required,
+      may_close: places_ahead == 0,
+    }
+
     required &= ~leaving
     free_slots.append(ends.filter(slot => leaving & frontier.only(slot) != 0))
     step
   })
 }
+
+pub inline fn Step.touched(self) -> Slots { frontier.only(@from) | frontier.only(@to) }
 
 // What comes of a partial route that leaves this trail out.
 pub inline fn Step.skip(self, state: State) -> Outcome {
@@ -65,8 +79,7 @@ pub inline fn Step.walk(self, state: State) -> Outcome {
     :blocked => :blocked
     :open(joined) => @settle(joined)
     :loop_closed => {
-      touched = frontier.only(@from) | frontier.only(@to)
-      missed = frontier.unused_slots(state) & @required & ~touched
+      missed = frontier.unused_slots(state) & @required & ~@touched()
       if @may_close and missed == 0 { :loop_closed } else { :blocked }
     }
   }

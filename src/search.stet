@@ -1,25 +1,51 @@
 // Takes one block through the stages of the search.
 import ./blocks { Block }
-import ./diagram { Diagram }
-import ./forks { Forks }
+import ./counts { Count }
+import ./diagram { Diagram, first_node }
+import ./histogram { Window }
 import ./limits { Budget }
-import ./network { Length }
 import ./order
 import ./plan
 import ./reach
+import ./tally { Layer, Need, Tally }
 
-pub data Search { diagram: Diagram, forks: Forks }
+// The diagram's lengths are in multiples of `unit`, which keeps them close together even if every
+// trail is measured to the nearest 50 meters. `window` has those that qualify.
+pub data Search { diagram: Diagram, unit: Int, window: Window } where unit > 0
 
-pub fn Search.run(block: Block, max_length: Length, edit budget: Budget) -> Search {
-  is_usable = reach.usable_edges(block, max_length)
-  edges = order.edges(block).filter(at => is_usable[at])
-  built = Diagram.build(plan.steps(block, edges), edit budget)
-  reduced = Forks.of(built, edit budget)
-  Search { diagram: built, forks: reduced }
+pub data Row { length: Int, count: Count }
+
+// A row takes 16 bytes, and there has to be room to move it to a longer list and to sort that.
+pub const row_bytes = 64
+
+pub fn Search.run(block: Block, lengths: Window, edit budget: Budget) -> Search {
+  is_usable = reach.usable_edges(block, lengths.high)
+  steps = plan.steps(block, order.edges(block).filter(at => is_usable[at]))
+
+  var divisor = 0
+  for step in steps { divisor = divisor.gcd(step.edge.length) }
+  unit = max(divisor, 1)
+  window = lengths.in_units(unit)
+  built = Diagram.build(steps, steps.map(step => step.edge.length / unit), window.high, edit budget)
+  Search { diagram: built, unit, window }
 }
 
-// Frees the diagram, which is only needed to tell which trails a loop has.
-pub fn Search.into_forks(take self, edit budget: Budget) -> Forks {
-  budget.refund(@diagram.bytes())
-  take @forks
+// Counts the loops by length. It also returns layers from which this many descents could start.
+pub fn Search.count(self, descents: Int, edit budget: Budget) -> (List<Row>, List<Layer>) {
+  var rows = List<Row>(), layers: List<Layer> = [Layer.last(@diagram, edit budget)]
+  if layers[0].band == 0 { return (rows, layers) }
+
+  var asked = List.filled(first_node, Need {})
+  asked.push(Need { window: @window, paths: F64(descents) })
+  sums = Tally(@diagram, 0, layers[0].band, asked, edit budget)
+  layers.append(sums.work_out(@diagram, layers[0], 0, descents > 0, edit budget))
+
+  top = layers.remove(layers.size - 1)
+  top.histograms[first_node].each((length, count) => {
+    budget.spend(row_bytes)
+    rows.push(Row { length: length * @unit, count })
+  })
+
+  budget.refund(sums.bytes() + top.bytes())
+  (rows, layers)
 }

@@ -5,19 +5,21 @@ import ./frontier { State }
 // than 2^31 ways that make sense, so the number fits.
 pub type StateTable { pub readonly states: List<State>, slots: List<u32> }
 
-// At least half of the slots stay empty, so that a search soon reaches one.
-fn slot_count(capacity: Size) -> Int { 2 * capacity + 1 }
+pub fn StateTable.new() -> StateTable { StateTable { states: [], slots: [] } }
 
-pub fn StateTable.bytes_for(capacity: Size) -> Int { 8 * capacity + 4 * slot_count(capacity) }
+// This has to be called before states are added. It keeps most of the slots empty, so that a search
+// soon reaches one.
+pub fn StateTable.make_room(edit self, more: Size) {
+  claim @states == old @states
 
-// The table never grows, so it mustn't be given more than `capacity` different states.
-pub fn StateTable.new(capacity: Size) -> StateTable {
-  var states = List<State>()
-  states.reserve_exact(capacity)
-  StateTable { states, slots: List.filled(slot_count(capacity), u32(0)) }
+  if @slots.size > 3 * @states.size + more { return }
+  @slots = List.filled(6 * @states.size + 2 * more + 1, 0)
+  for number, state in @states {
+    var slot = @home_slot(state)
+    while @slots[slot] != 0 { slot = @slot_after(slot) }
+    @slots[slot] = u32(number + 1)
+  }
 }
-
-pub inline fn StateTable.prefetch(self, state: State) { @slots.prefetch(@home_slot(state)) }
 
 // Adds the state if it's new, and returns its position in `states`.
 pub inline fn StateTable.add(edit self, state: State) -> u32 {
@@ -29,7 +31,7 @@ pub inline fn StateTable.add(edit self, state: State) -> u32 {
   while @slots[slot] != 0 {
     number = @slots[slot] - 1
     if @states[number] == state { return number }
-    slot = if slot + 1 == @slots.size { 0 } else { slot + 1 }
+    slot = @slot_after(slot)
   }
 
   @states.push(state)
@@ -37,7 +39,9 @@ pub inline fn StateTable.add(edit self, state: State) -> u32 {
   @slots[slot] - 1
 }
 
-pub fn StateTable.into_states(take self) -> List<State> { take @states }
+inline fn StateTable.slot_after(self, slot: Int) -> Int {
+  if slot + 1 == @slots.size { 0 } else { slot + 1 }
+}
 
 // The factor is 2^64 over the golden ratio.
 inline fn StateTable.home_slot(self, state: State) -> Int {

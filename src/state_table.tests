@@ -3,7 +3,11 @@
 test "it numbers states as the built-in Set orders them" (bytes: List<u8>) {
   states = bytes.map(byte => u64(byte) << 56)
   distinct = Set.of(states).keys()
-  var table = StateTable.new(distinct.size)
-  for state in states { expect distinct[table.add(state)] == state }
+  var table = StateTable()
+  for state in states {
+    table.make_room(1)
+    expect distinct[table.add(state)] == state
+  }
+
   expect table.states == distinct
 }

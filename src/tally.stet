@@ -1,105 +1,189 @@
-// Works out, for forks, how many ways there are to finish a loop in each length.
+// Works out, for the diagram's nodes, how many ways there are to finish a loop in each length.
 //
 // Histograms are most of a search's memory. So each has only the lengths that have been asked for,
-// and is freed as soon as the last fork that needs it is done.
-import ./counts { Count }
-import ./forks { Forks, Link, first_fork, loop_closed }
+// and is freed as soon as the part that needs it is done.
+import ./diagram { Band, Diagram, loop_closed }
 import ./histogram { Histogram, Term, Window }
 import ./limits { Budget }
+import ./parts { Part }
 
-// The lengths that are wanted from a fork, and the highest fork that wants any.
-data Need { window: Window = histogram.no_length, last_user: Int = 0 }
+// The lengths that are wanted from a node, and about how many paths bring descents to it.
+pub data Need { window: Window = histogram.no_length, paths: F64 = 0.0 }
 
-const bytes_per_fork = 32
-const box_bytes = 160
-const batch_size = 1024
-
-pub type Tally { needs: List<Need>, histograms: List<Box<Histogram>?> }
-
-pub fn Tally.new(source: Forks, edit budget: Budget) -> Tally {
-  budget.spend(bytes_per_fork * source.all.size)
-  var histograms: List<Box<Histogram>?> = List.filled_by(source.all.size, _ => none)
-  histograms[loop_closed] = Box.of(histogram.finished)
-  Tally { needs: List.filled(source.all.size, Need {}), histograms }
+pub inline fn Need.add(edit self, other: Need) {
+  self = Need { window: @window.joined(other.window), paths: @paths + other.paths }
 }
 
-// Asks the next `work_out` for these lengths, which include the link's own.
-pub fn Tally.ask(edit self, link: Link, window: Window) { @need(link, window, Int.max_value()) }
+const need_bytes = 24
+const histogram_bytes = 144
 
-// Follows what's been asked of the forks in `low..high`, and builds the histograms that it needs in
-// `low..end`. Of those, it keeps the ones that were asked for, or that a fork in `end..high` needs.
-// Any that it needs below `low` have to be built already.
+// Working out a link's histogram takes about as long as following this many paths.
+const paths_per_link = 1.0
+
+// Paths are followed by recursion, which this keeps shallow.
+const longest_stride = 200
+
+// A band is worked out in this many waves, and the histograms that each one has used are freed.
+const wave_count = 8
+const least_wave = 64
+
+// Less than this takes less time than sharing it out does.
+const bytes_for_threads = 1 << 16
+
+// The histograms of one band's nodes.
+pub type Layer { pub readonly band: Size, pub readonly histograms: List<Histogram> }
+
+fn Layer.new(source: Diagram, band: Size, edit budget: Budget) -> Layer {
+  size = source.bands[band].node_count()
+  budget.spend(histogram_bytes * size)
+  var histograms = List.filled_by(size, _ => Histogram())
+  histograms[loop_closed] = histogram.finished
+  Layer { band, histograms }
+}
+
+pub fn Layer.last(source: Diagram, edit budget: Budget) -> Layer {
+  Layer(source, source.bands.size - 1, edit budget)
+}
+
+pub fn Layer.bytes(self) -> Int { @histograms.sum(each => histogram_bytes + each.bytes()) }
+
+// What's needed of each node in the bands from `top` down to a layer that's already worked out.
+pub type Tally {
+  top: Size,
+  needs: List<List<Need>>,
+  pub readonly stride: Size,  // For this many bands, it's quicker to follow every path.
+}
+
+pub fn Tally.new(
+  source: Diagram,
+  top: Size,
+  bottom: Size,
+  take asked: List<Need>,
+  edit budget: Budget,
+) -> Tally {
+  require top < bottom
+
+  budget.spend(need_bytes * source.bands[top..=bottom].sum(band => band.node_count()))
+  var needs: List<List<Need>> = [asked], links = 0
+  for at in top..bottom {
+    (band, below) = (source.bands[at], source.bands[at + 1])
+    passed = budget.share(band.parts.size, band.is_worth_threads(), (part, edit _) => {
+      needs_at_exits(band.parts[part], band, below, needs[at - top])
+    })
+
+    var next = List.filled(below.node_count(), Need {})
+    for part, (at_exits, part_links) in passed {
+      for exit, node in band.parts[part].exits { next[node] = at_exits[exit] }
+      links += part_links
+    }
+
+    needs.push(next)
+  }
+
+  var stride = 0, paths = 0.0
+  for later in needs[1..].first_items(longest_stride) {
+    paths += later.sum(need => need.paths)
+    if stride > 0 and paths > paths_per_link * F64(links) { break }
+    stride += 1
+  }
+
+  Tally { top, needs, stride }
+}
+
+pub fn Tally.bytes(self) -> Int { need_bytes * @needs.sum(each => each.size) }
+
+// Works upward from the bottom to the band `end`, and returns the layers that it keeps, ending
+// with that one. For descents it also keeps those that are 1, 2, 4… strides from the top.
 pub fn Tally.work_out(
+  self,
+  source: Diagram,
+  bottom: Layer,
+  end: Size,
+  is_for_descents: Bool,
+  edit budget: Budget,
+) -> List<Layer> {
+  require @top <= end < bottom.band
+
+  var layers = List<Layer>(), is_spent = false
+  for at in reverse end..bottom.band {
+    (band, needs) = (source.bands[at], @needs[at - @top])
+    var layer = Layer(source, at, edit budget)
+    for wave in waves(band) {
+      layer.add_up(wave, band, needs, layers.last() else bottom, edit budget)
+      if is_spent { layers[layers.size - 1].free_exits(wave, edit budget) }
+    }
+
+    if is_spent and layers.pop() is some(spent) { budget.refund(spent.bytes()) }
+    layers.push(layer)
+    depth = at - @top
+    is_spent =
+      not (is_for_descents and depth % @stride == 0 and (depth / @stride).is_power_of_two())
+  }
+
+  layers
+}
+
+// Also returns how many links are needed.
+fn needs_at_exits(part: Part, band: Band, below: Band, needs: [Need]) -> (List<Need>, Int) {
+  var at_exits = List.filled(part.exits.size, Need {}), links = 0
+  for node in part.first_node..part.end_node() {
+    Need { window, paths } = needs[node]
+    if window.is_empty() { continue }
+    for link in part.links_of(node) {
+      length = band.lengths[link.choices]
+      rest = Window { low: window.low - length, high: window.high - length }
+      if not below.can_finish(part.exits[link.exit], rest.high) { continue }
+      at_exits[link.exit].add(Need { window: rest, paths })
+      links += 1
+    }
+  }
+
+  (at_exits, links)
+}
+
+fn waves(band: Band) -> List<[Part]> {
+  size = max(band.node_count() / wave_count, least_wave)
+  band.parts.chunks_by(part => part.first_node / size)
+}
+
+fn Layer.add_up(
   edit self,
-  source: Forks,
-  low: Int,
-  end: Int,
-  high: Int,
+  wave: [Part],
+  band: Band,
+  needs: [Need],
+  below: Layer,
   edit budget: Budget,
 ) {
-  require first_fork <= low <= end <= high
+  var jobs = List<(Size, Size)>(), bytes = 0
+  for at, part in wave {
+    for node in part.first_node..part.end_node() {
+      if not needs[node].window.is_empty() { jobs.push((at, node)) }
+    }
 
-  for at in reverse low..high {
-    window = @needs[at].window
-    if window.is_empty() { continue }
-    for link in [source.all[at].skip, source.all[at].walk] {
-      if link.fork >= low { @need(link, window, at) }
+    if bytes < bytes_for_threads {
+      bytes += part.exits.sum(node => below.histograms[node].bytes())
     }
   }
 
-  // No fork in a batch leads to another in it, so they can be built on all cores.
-  var batch = List<Size>()
-  for at in low..end {
-    if @needs[at].window.is_empty() { continue }
-    nearest = max(source.all[at].skip.fork, source.all[at].walk.fork)
-    if batch.size == batch_size or (batch.size > 0 and nearest >= batch[0]) {
-      @build(source, batch, edit budget)
-      batch.clear()
-    }
+  sums = budget.share(jobs.size, bytes + 512 * jobs.size >= bytes_for_threads, (job, edit own) => {
+    (at, node) = jobs[job]
+    terms = wave[at].links_of(node).map(link => Term {
+      histogram: below.histograms[wave[at].exits[link.exit]],
+      shift: band.lengths[link.choices],
+    })
 
-    batch.push(at)
-  }
-
-  @build(source, batch, edit budget)
-  @needs[low..high].fill(Need {})
-}
-
-pub fn Tally.forget(edit self, low: Int, end: Int, edit budget: Budget) {
-  for fork in low..end { @free(fork, edit budget) }
-}
-
-pub fn Tally.term(self, link: Link) -> Term {
-  if @histograms[link.fork] is some(built) {
-    return Term { histogram: built.value, shift: link.length }
-  }
-
-  Term { histogram: histogram.empty, shift: link.length }
-}
-
-inline fn Tally.need(edit self, link: Link, window: Window, user: Int) {
-  if window.high < link.length { return }
-  edit need = @needs[link.fork]
-  need.window.low = min(need.window.low, window.low - link.length)
-  need.window.high = max(need.window.high, window.high - link.length)
-  need.last_user = max(need.last_user, user)
-}
-
-fn Tally.build(edit self, source: Forks, batch: [Size], edit budget: Budget) {
-  budget.spend_each(batch.size, box_bytes)
-  built = budget.share(batch.size, true, (at, edit own) => {
-    fork = source.all[batch[at]]
-    Box.of(Histogram.sum([@term(fork.skip), @term(fork.walk)], @needs[batch[at]].window, edit own))
+    Histogram.sum(terms, needs[node].window, edit own)
   })
 
-  for at, sum in take built { @histograms[batch[at]] = sum }
-
-  for fork in batch {
-    for link in [source.all[fork].skip, source.all[fork].walk] {
-      if @needs[link.fork].last_user == fork { @free(link.fork, edit budget) }
-    }
-  }
+  for job, sum in take sums { @histograms[jobs[job].1] = sum }
 }
 
-fn Tally.free(edit self, fork: Size, edit budget: Budget) {
-  if @histograms[fork].take() is some(built) { budget.refund(box_bytes + built.value.bytes()) }
+fn Layer.free_exits(edit self, wave: [Part], edit budget: Budget) {
+  for part in wave {
+    for node in part.exits {
+      if node != loop_closed {
+        budget.refund(replace(edit @histograms[node], Histogram()).bytes())
+      }
+    }
+  }
 }

@@ -1,0 +1,179 @@
+// Takes some states through a band of trails, and merges those that come out the same.
+import cpu/simd512
+import ./frontier { Outcome, State }
+import ./limits { Budget }
+import ./plan { Step }
+import ./state_table { StateTable }
+
+// Which of a band's trails are walked, with a bit for each.
+pub type Choices = u16
+
+// A state, and the length of the shortest route to it.
+pub data Arrival { state: State, shortest: Int }
+
+// One way through the band, and which of the part's exits it comes out at.
+pub data Link { exit: u32, choices: Choices }
+
+// A lone loose end is no route's state, so these words are free to stand for the other outcomes.
+pub const closed_word: State = 1
+const blocked_word: State = 2
+
+pub type Part {
+  pub readonly first_node: Size,
+  pub exits: List<u32> = [],  // nodes of the next band
+  bounds: List<Size>,         // where each node's links begin and end
+  links: List<Link> = [],
+}
+
+pub inline fn Part.end_node(self) -> Size { @first_node + @bounds.size - 1 }
+
+// Of two links, the one that skips the first trail that they differ on comes first.
+pub inline fn Part.links_of(self, node: Size) -> [Link] {
+  @links[@bounds[node - @first_node]..@bounds[node - @first_node + 1]]
+}
+
+pub fn Part.link_count(self) -> Size { @links.size }
+
+// This many states' routes stay in the cache.
+const batch_size = 32
+
+// These allow for lists that are half empty. An exit is also a state in a table, and then an
+// arrival that's waiting to be sorted.
+const part_bytes = 192
+const node_bytes = 16
+const link_bytes = 16
+const exit_bytes = 4
+pub const arrival_bytes = 64
+
+// Returns the part, whose exits are still to be numbered, and what arrives at each of those.
+// `lengths` has the length of each set of choices.
+pub fn Part.explore(
+  first_node: Size,
+  starts: [Arrival],
+  steps: [Step],
+  lengths: [Int],
+  max_length: Int,
+  edit budget: Budget,
+) -> (Part, List<Arrival>) {
+  budget.spend(part_bytes + node_bytes * starts.size)
+  var links = List<Link>(), bounds: List<Size> = List.filled(starts.size + 1, 0)
+  var table = StateTable(), shortest = List<Int>(), routes = Routes {}
+  for first in 0..starts.size by batch_size {
+    batch = starts[first..].first_items(batch_size)
+    routes.follow(batch, steps)
+    budget.allow((link_bytes + exit_bytes + arrival_bytes) * routes.size)
+    table.make_room(routes.size)
+    (had_links, had_exits) = (links.size, table.states.size)
+    shortest.grow_to(had_exits + routes.size, Int.max_value())
+    for at, tag in routes.tags[..routes.size] {
+      (start, choices) = (Int(tag >> 16), u16(tag & 0xffff))
+      length = batch[start].shortest + lengths[choices]
+      if length > max_length { continue }
+      exit = table.add(routes.words[at])
+      shortest[exit] = min(shortest[exit], length)
+      links.push(Link { exit, choices })
+      bounds[first + start + 1] = links.size
+    }
+
+    budget.spend(link_bytes * (links.size - had_links))
+    budget.spend((exit_bytes + arrival_bytes) * (table.states.size - had_exits))
+  }
+
+  for at in 1..bounds.size { bounds[at] = max(bounds[at], bounds[at - 1]) }
+  links.shrink_to_fit()
+  arrivals = List.filled_by(table.states.size, at => Arrival {
+    state: table.states[at],
+    shortest: shortest[at],
+  })
+
+  (Part { first_node, bounds, links }, arrivals)
+}
+
+// A route's tag has its start in the upper half and its choices in the lower. The lists are reused,
+// so they may be longer than `size`.
+type Routes {
+  size: Size = 0,
+  words: List<State> = [],
+  tags: List<u32> = [],
+  skipped: List<State> = [],
+  walked: List<State> = [],
+  old_tags: List<u32> = [],
+}
+
+// Finds every route from the starts through the steps, in the order of their links.
+simd fn Routes.follow(edit self, starts: [Arrival], steps: [Step]) {
+  simd512.enable()
+
+  @size = starts.size
+  @make_room()
+  for at, start in starts { (@words[at], @tags[at]) = (start.state, u32(at) << 16) }
+  for number, step in steps {
+    @make_room()
+    size = @size.round_up(8)
+    choose_both_ways(step, @words[..size], edit @skipped[..size], edit @walked[..size])
+    swap(edit @tags, edit @old_tags)
+    @size = keep_unblocked(
+      @skipped[..@size],
+      @walked[..@size],
+      @old_tags[..@size],
+      1 << number,
+      edit @words,
+      edit @tags,
+    )
+  }
+}
+
+inline fn Routes.make_room(edit self) {
+  if @words.size >= 2 * @size + 8 { return }
+  room = 4 * @size + 8
+  @words.grow_to(room, 0)
+  @tags.grow_to(room, 0)
+  @skipped.grow_to(room, 0)
+  @walked.grow_to(room, 0)
+  @old_tags.grow_to(room, 0)
+}
+
+// A loop that's closed skips all the trails that are left.
+inline fn choose_both_ways(
+  step: Step,
+  words: [State],
+  edit skipped: [State],
+  edit walked: [State],
+) {
+  require skipped.size == words.size, walked.size == words.size
+
+  for at, word in words {
+    skipped[at] = if word == closed_word { closed_word } else { word_for(step.skip(word)) }
+    walked[at] = if word == closed_word { blocked_word } else { word_for(step.walk(word)) }
+  }
+}
+
+inline fn word_for(outcome: Outcome) -> State {
+  match outcome {
+    :blocked => blocked_word
+    :loop_closed => closed_word
+    :open(state) => state
+  }
+}
+
+// Returns how many routes it kept.
+inline fn keep_unblocked(
+  skipped: [State],
+  walked: [State],
+  old_tags: [u32],
+  choice: u32,
+  edit words: [State],
+  edit tags: [u32],
+) -> Size {
+  require skipped.size == old_tags.size, walked.size == old_tags.size, words.size == tags.size
+
+  var size = 0
+  for at, tag in old_tags {
+    (words[size], tags[size]) = (skipped[at], tag)
+    size += Int(skipped[at] != blocked_word)
+    (words[size], tags[size]) = (walked[at], tag | choice)
+    size += Int(walked[at] != blocked_word)
+  }
+
+  size
+}
