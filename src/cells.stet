@@ -15,8 +15,7 @@ pub type Cells {
   pub readonly bytes: Size = 0,  // what it has taken from the budget
 }
 
-pub inline fn Cells.new() -> Cells { Cells {} }
-
+pub const empty = Cells {}
 pub const just_one = Cells { ones: [1] }
 
 pub inline fn Cells.size(self) -> Int { @ones.size + @twos.size + @fours.size + @eights.size }

@@ -3,9 +3,10 @@
 import ./counts { Count }
 import ./diagram { Band, Diagram, first_node, loop_closed }
 import ./histogram { Window }
+import ./layer { Layer }
 import ./limits { Budget }
 import ./parts { Choices }
-import ./tally { Layer, Need, Tally }
+import ./tally { Need, Tally }
 
 // One loop's way down the diagram. Its rank is among the ways to finish from `node` that add just
 // `length_left`.
@@ -52,9 +53,8 @@ pub fn finish(
       top = next.band
       budget.refund(next.bytes())
     } else {
-      nearer = sums.work_out(source, next, top + sums.stride, true, edit budget)
       layers.push(next)
-      layers.append(nearer)
+      sums.work_out(source, edit layers, top + sums.stride, true, edit budget)
     }
 
     budget.refund(sums.bytes())
@@ -74,28 +74,35 @@ pub fn Descent.trails(self, source: Diagram) -> List<Size> {
 }
 
 // Goes from the first of these bands to the last, which the layer is for.
-fn Descent.go_through(edit self, bands: [Band], layer: Layer) {
+fn Descent.go_through(edit self, bands: [Band], below: Layer) {
   if @node == loop_closed { return }
-  @choices.grow_to(layer.band, 0)
-  if not @seek(bands, @node, @length_left, layer) { panic("a rank is less than its count") }
+  @choices.grow_to(below.band, 0)
+  if not @seek(bands, @node, @length_left, below) { panic("a rank is less than its count") }
 }
 
 // Returns whether the loop lies below this node. If not, it takes those that do off the rank.
-fn Descent.seek(edit self, bands: [Band], node: Size, length: Int, layer: Layer) -> Bool {
-  part = bands[0].part_with(node)
+fn Descent.seek(edit self, bands: [Band], node: Size, length: Int, below: Layer) -> Bool {
+  at = bands[0].part_with(node)
+  part = bands[0].parts[at]
   for link in part.links_of(node) {
     (next, rest) = (Int(part.exits[link.exit]), length - bands[0].lengths[link.choices])
     if not bands[1].can_finish(next, rest) { continue }
     if bands.size > 2 and next != loop_closed {
-      if not @seek(bands[1..], next, rest, layer) { continue }
+      if not @seek(bands[1..], next, rest, below) { continue }
     } else {
-      choice = choose(@rank, layer.histograms[next].count_at(rest))
+      count = if next == loop_closed {
+        u64(rest == 0)
+      } else {
+        below.at_exit(at, link.exit).count_at(rest)
+      }
+
+      choice = choose(@rank, count)
       @rank = choice.rank
       if choice.is_later { continue }
       (@node, @length_left) = (next, rest)
     }
 
-    @choices[layer.band + 1 - bands.size] = link.choices
+    @choices[below.band + 1 - bands.size] = link.choices
     return true
   }
 

@@ -2,9 +2,10 @@
 // in each band a node for each different state that comes to it. The paths from its root to
 // `loop_closed` are the loops.
 //
-// A band can't change how many trails a route has at a junction that it doesn't touch. So states
-// that differ in that never merge there, and the band falls into *parts* that share no exit, which
-// are explored on all cores.
+// A band can't change how many trails a route has at a junction that it doesn't touch, or whether
+// a connected set of its trails meets an odd number of loose ends. So states that differ in those
+// never merge there, and the band falls into *parts* that share no exit, which are explored on all
+// cores.
 import parallel
 import splitmix
 import ./counts { Count }
@@ -21,8 +22,12 @@ pub const first_node = 2
 // This is longer than any length.
 const endless: u64 = 1 << 63
 
-const least_height = 6
-const most_height = 9
+// These were measured. The costs are of a node and of a set of choices, next to a link's.
+const most_height = 14
+const links_per_choice = 1.65
+const node_cost = 8.0
+const choices_cost = 4
+
 const band_bytes = 256
 const states_in_part = 32
 
@@ -48,11 +53,12 @@ pub fn Diagram.build(
   max_length: Int,
   edit budget: Budget,
 ) -> Diagram {
+  ends = band_ends(steps)
   var bands = List<Band>(), first = 0
   var arrivals: List<List<Arrival>> = [[Arrival { state: frontier.no_route, shortest: 0 }]]
   budget.spend(parts.arrival_bytes)
   loop {
-    end = first + band_height(steps[first..])
+    end = ends[first]
     own_steps = steps[first..end]
     budget.spend(band_bytes + (8 << own_steps.size))
     var band = Band {
@@ -115,8 +121,8 @@ pub fn Diagram.total(self) -> Count {
 
 pub fn Band.node_count(self) -> Size { @parts.last().map(part => part.end_node()) else first_node }
 
-pub fn Band.part_with(self, node: Size) -> read Part {
-  @parts[@parts.partition_point(part => part.first_node <= node) - 1]
+pub fn Band.part_with(self, node: Size) -> Size {
+  @parts.partition_point(part => part.first_node <= node) - 1
 }
 
 // Whether a loop can be finished from a node by adding no more than this length.
@@ -124,9 +130,9 @@ pub inline fn Band.can_finish(self, node: Size, length: Int) -> Bool {
   (length >= 0) & (@shortest_rests[node] <= u64.wrap(length))
 }
 
-pub fn Band.is_worth_threads(self) -> Bool {
-  @parts.sum(part => part.link_count()) >= links_for_threads
-}
+pub fn Band.link_count(self) -> Int { @parts.sum(part => part.link_count()) }
+
+pub fn Band.is_worth_threads(self) -> Bool { @link_count() >= links_for_threads }
 
 pub fn Band.add_trails(self, choices: Choices, edit walked: List<Size>) {
   for step, trails in @trails {
@@ -134,16 +140,23 @@ pub fn Band.add_trails(self, choices: Choices, edit walked: List<Size>) {
   }
 }
 
-// A taller band keeps fewer states, but has more links for each. It ends where the frontier is
-// narrowest.
-fn band_height(steps: [Step]) -> Size {
-  if steps.size <= most_height { return steps.size }
-  var best = least_height
-  for height in least_height..=most_height {
-    if steps[height - 1].width_after <= steps[best - 1].width_after { best = height }
+// Returns, for each step, where a band that starts there should end. Fewer bands have fewer nodes,
+// but each choice in a band multiplies its links.
+fn band_ends(steps: [Step]) -> List<Size> {
+  var ends: List<Size> = List.filled(steps.size + 1, steps.size)
+  var costs = List.filled(ends.size, 0.0)
+  for first in reverse 0..steps.size {
+    states = if first == 0 { 1.0 } else { F64(steps[first - 1].states_after) }
+    var links = 1.0
+    costs[first] = F64.infinity()
+    for end in first + 1..=min(first + most_height, steps.size) {
+      if steps[end - 1].is_a_choice() { links *= links_per_choice }
+      cost = costs[end] + states * (node_cost + links) + F64(choices_cost << (end - first))
+      if cost < costs[first] { (costs[first], ends[first]) = (cost, end) }
+    }
   }
 
-  best
+  ends
 }
 
 fn lengths_of_choices(lengths: [Int]) -> List<Int> {
@@ -159,17 +172,13 @@ fn lengths_of_choices(lengths: [Int]) -> List<Int> {
 data Nodes { starts: List<Arrival>, bounds: List<Size>, numbers: List<List<u32>> }
 
 // This is a counting sort, by a hash of what the steps can't change.
-fn Nodes.of(arrivals: [List<Arrival>], steps: [Step]) -> Nodes {
-  var touched: Slots = 0
-  for step in steps { touched |= step.touched() }
-
+simd fn Nodes.of(arrivals: [List<Arrival>], steps: [Step]) -> Nodes {
+  patches = Patches.of(steps)
   part_count = arrivals.sum(some_arrivals => some_arrivals.size) / states_in_part + 1
   var bounds: List<Size> = List.filled(part_count + 1, 0)
   for some_arrivals in arrivals {
     for arrival in some_arrivals {
-      if ending(arrival, steps) is none {
-        bounds[part_for(arrival.state, touched, part_count)] += 1
-      }
+      if ending(arrival, steps) is none { bounds[patches.part_for(arrival.state, part_count)] += 1 }
     }
   }
 
@@ -177,7 +186,7 @@ fn Nodes.of(arrivals: [List<Arrival>], steps: [Step]) -> Nodes {
   var starts = List.filled(bounds[part_count], Arrival { state: 0, shortest: 0 })
   numbers = arrivals.map(some_arrivals => some_arrivals.map(arrival => {
     if ending(arrival, steps) is some(node) { return node }
-    edit at = bounds[part_for(arrival.state, touched, part_count)]
+    edit at = bounds[patches.part_for(arrival.state, part_count)]
     at -= 1
     starts[at] = arrival
     u32(first_node + at)
@@ -192,10 +201,32 @@ inline fn ending(arrival: Arrival, steps_ahead: [Step]) -> u32? {
   if steps_ahead.is_empty() { blocked } else { none }
 }
 
-inline fn part_for(state: State, touched: Slots, part_count: Size) -> Size {
-  rest = frontier.clear(state, touched)
-  degrees = frontier.loose_ends(rest) | frontier.unused_slots(rest) << 1
-  Int(splitmix.mix(degrees).mul_high(u64(part_count)))
+// The slots that a band touches, and those of each connected set of its trails as it begins.
+data Patches { touched: Slots, each: List<Slots> }
+
+fn Patches.of(steps: [Step]) -> Patches {
+  var touched: Slots = 0, patches = List<(List<Size>, Slots)>()
+  for step in steps {
+    ends = [step.edge.from, step.edge.to]
+    var vertices: List<Size> = copy ends, slots = step.touched() & ~touched
+    touched |= slots
+    while patches.find_where(((others, _)) => ends.any(end => others.has(end))) is some(at) {
+      (others, other_slots) = patches.swap_remove(at)
+      vertices.extend(others)
+      slots |= other_slots
+    }
+
+    patches.push((vertices, slots))
+  }
+
+  Patches { touched, each: patches.map(((_, slots)) => slots) }
+}
+
+inline fn Patches.part_for(self, state: State, part_count: Size) -> Size {
+  loose = frontier.loose_ends(state)
+  var key = (loose & ~@touched) | (frontier.unused_slots(state) & ~@touched) << 1
+  for at, slots in @each { key |= u64((loose & slots).count_ones() & 1) << (4 * at + 2) }
+  Int(splitmix.mix(key).mul_high(u64(part_count)))
 }
 
 fn Band.find_shortest_rests(self, below: Band) -> List<u64> {

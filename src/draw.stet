@@ -5,10 +5,10 @@ import ./census
 import ./counts { Count }
 import ./descent { Descent }
 import ./histogram { Window, any_length }
+import ./layer { Layer }
 import ./limits { Budget }
 import ./network { Network }
 import ./search { Search }
-import ./tally { Layer }
 import ./walk { Walk }
 
 // Loops of one block that are numbered together: those of one length in its diagram.

@@ -38,6 +38,10 @@ inline fn share_of_shape(edges_left: u8, edges_done: u8) -> u8 {
   if min(edges_left, edges_done) >= 2 { 17 } else if edges_left > 0 { 16 } else { 0 }
 }
 
+pub fn estimate_states(size: Int, fours: Int) -> Int {
+  Int(3).pow(size - fours) * Int(4).pow(fours)
+}
+
 // Numbers the shapes in order of their states. Four more fours count for a little more than one
 // more vertex.
 inline fn grade_of(shape: u8) -> u8 {
@@ -55,7 +59,7 @@ fn list_states() -> [States; 256] {
   var states: [States; 256] = [1 << 30; 256]
   for size in 0..frontier.slot_count {
     for fours in 0..=size {
-      states[grade_of(u8(16 * size + fours))] = Int(3).pow(size - fours) * Int(4).pow(fours)
+      states[grade_of(u8(16 * size + fours))] = estimate_states(size, fours)
     }
   }
 

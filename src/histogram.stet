@@ -40,9 +40,9 @@ const run_bytes = 32
 const piece_bytes = 80
 
 // Most have just one run, which isn't in the list.
-pub type Histogram { first_length: Int = 0, later_runs: List<Run> = [], cells: Cells = Cells() }
+pub type Histogram { first_length: Int = 0, later_runs: List<Run> = [], cells: Cells = cells.empty }
 
-pub inline fn Histogram.new() -> Histogram { Histogram {} }
+pub const empty = Histogram {}
 
 // There's one way to finish a loop that's closed, and it adds no length.
 pub const finished = Histogram { cells: cells.just_one }

@@ -1,12 +1,13 @@
 // Works out in advance all that the search needs to know at each trail, as masks of slots, so that
 // moving a state past a trail takes a few operations on its word.
 import ./blocks { Block, Edge }
+import ./fringe
 import ./frontier { Outcome, Slot, Slots, State }
 import ./limits { Refusal }
 
 pub type Step {
   pub readonly edge: Edge,
-  pub readonly width_after: Int,  // how many junctions it leaves on the frontier
+  pub readonly states_after: Int,  // an estimate, which the order was chosen by
   from: Slot,
   to: Slot,
   fading: Slots,    // the junctions that this trail leaves with one more to consider
@@ -28,6 +29,7 @@ pub fn steps(block: Block, order: [Size]) -> List<Step> {
 
   var places_ahead =
     block.vertices.count(v => v.is_required) + block.edges.count(e => e.is_required)
+  var midway: Slots = 0  // the junctions that have two trails on each side
   order.map(at => {
     edge = block.edges[at]
     if edge.is_required { places_ahead -= 1 }
@@ -40,18 +42,21 @@ pub fn steps(block: Block, order: [Size]) -> List<Step> {
         places_ahead -= 1
       }
 
+      edges_left[vertex] -= 1
+      midway &= ~frontier.only(slot)
+      if slots[vertex] is not none and edges_left[vertex] >= 2 { midway |= frontier.only(slot) }
       slots[vertex] = slot
       ends.push(slot)
-      edges_left[vertex] -= 1
       if edges_left[vertex] == 1 { fading |= frontier.only(slot) }
       if edges_left[vertex] == 0 { leaving |= frontier.only(slot) }
     }
 
     (from, to) = (ends[0], ends[ends.size - 1])
-    width_after = frontier.slot_count - free_slots.size - leaving.count_ones()
+    width = frontier.slot_count - free_slots.size - leaving.count_ones()
+    states_after = fringe.estimate_states(width, midway.count_ones())
     step = Step {
       edge,
-      width_after,
+      states_after,
       from,
       to,
       fading,
@@ -65,6 +70,9 @@ pub fn steps(block: Block, order: [Size]) -> List<Step> {
     step
   })
 }
+
+// A route has no choice about a junction's last trail.
+pub fn Step.is_a_choice(self) -> Bool { @leaving == 0 }
 
 pub inline fn Step.touched(self) -> Slots { frontier.only(@from) | frontier.only(@to) }
 

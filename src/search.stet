@@ -3,11 +3,12 @@ import ./blocks { Block }
 import ./counts { Count }
 import ./diagram { Diagram, first_node }
 import ./histogram { Window }
+import ./layer { Layer }
 import ./limits { Budget }
 import ./order
 import ./plan
 import ./reach
-import ./tally { Layer, Need, Tally }
+import ./tally { Need, Tally }
 
 // The diagram's lengths are in multiples of `unit`, which keeps them close together even if every
 // trail is measured to the nearest 50 meters. `window` has those that qualify.
@@ -38,10 +39,10 @@ pub fn Search.count(self, descents: Int, edit budget: Budget) -> (List<Row>, Lis
   var asked = List.filled(first_node, Need {})
   asked.push(Need { window: @window, paths: F64(descents) })
   sums = Tally(@diagram, 0, layers[0].band, asked, edit budget)
-  layers.append(sums.work_out(@diagram, layers[0], 0, descents > 0, edit budget))
+  sums.work_out(@diagram, edit layers, 0, descents > 0, edit budget)
 
   top = layers.remove(layers.size - 1)
-  top.histograms[first_node].each((length, count) => {
+  top.at_exit(0, 0).each((length, count) => {
     budget.spend(row_bytes)
     rows.push(Row { length: length * @unit, count })
   })

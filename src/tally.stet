@@ -1,9 +1,8 @@
-// Works out, for the diagram's nodes, how many ways there are to finish a loop in each length.
-//
-// Histograms are most of a search's memory. So each has only the lengths that have been asked for,
-// and is freed as soon as the part that needs it is done.
-import ./diagram { Band, Diagram, loop_closed }
-import ./histogram { Histogram, Term, Window }
+// Works out which lengths are needed from each of the diagram's nodes, and builds layers with just
+// those, since histograms are most of a search's time and memory.
+import ./diagram { Band, Diagram }
+import ./histogram { Window }
+import ./layer { Layer }
 import ./limits { Budget }
 import ./parts { Part }
 
@@ -15,37 +14,12 @@ pub inline fn Need.add(edit self, other: Need) {
 }
 
 const need_bytes = 24
-const histogram_bytes = 144
 
 // Working out a link's histogram takes about as long as following this many paths.
 const paths_per_link = 1.0
 
 // Paths are followed by recursion, which this keeps shallow.
 const longest_stride = 200
-
-// A band is worked out in this many waves, and the histograms that each one has used are freed.
-const wave_count = 8
-const least_wave = 64
-
-// Less than this takes less time than sharing it out does.
-const bytes_for_threads = 1 << 16
-
-// The histograms of one band's nodes.
-pub type Layer { pub readonly band: Size, pub readonly histograms: List<Histogram> }
-
-fn Layer.new(source: Diagram, band: Size, edit budget: Budget) -> Layer {
-  size = source.bands[band].node_count()
-  budget.spend(histogram_bytes * size)
-  var histograms = List.filled_by(size, _ => Histogram())
-  histograms[loop_closed] = histogram.finished
-  Layer { band, histograms }
-}
-
-pub fn Layer.last(source: Diagram, edit budget: Budget) -> Layer {
-  Layer(source, source.bands.size - 1, edit budget)
-}
-
-pub fn Layer.bytes(self) -> Int { @histograms.sum(each => histogram_bytes + each.bytes()) }
 
 // What's needed of each node in the bands from `top` down to a layer that's already worked out.
 pub type Tally {
@@ -92,35 +66,24 @@ pub fn Tally.new(
 
 pub fn Tally.bytes(self) -> Int { need_bytes * @needs.sum(each => each.size) }
 
-// Works upward from the bottom to the band `end`, and returns the layers that it keeps, ending
-// with that one. For descents it also keeps those that are 1, 2, 4… strides from the top.
+// Works upward from the last of the layers to the band `end`, whose layer it adds to them. For
+// descents it also adds those that are 1, 2, 4… strides from the top.
 pub fn Tally.work_out(
   self,
   source: Diagram,
-  bottom: Layer,
+  edit layers: List<Layer>,
   end: Size,
   is_for_descents: Bool,
   edit budget: Budget,
-) -> List<Layer> {
-  require @top <= end < bottom.band
-
-  var layers = List<Layer>(), is_spent = false
-  for at in reverse end..bottom.band {
-    (band, needs) = (source.bands[at], @needs[at - @top])
-    var layer = Layer(source, at, edit budget)
-    for wave in waves(band) {
-      layer.add_up(wave, band, needs, layers.last() else bottom, edit budget)
-      if is_spent { layers[layers.size - 1].free_exits(wave, edit budget) }
-    }
-
-    if is_spent and layers.pop() is some(spent) { budget.refund(spent.bytes()) }
-    layers.push(layer)
+) {
+  var is_kept = true
+  for at in reverse end..@top + @needs.size - 1 {
     depth = at - @top
-    is_spent =
-      not (is_for_descents and depth % @stride == 0 and (depth / @stride).is_power_of_two())
+    above = layers[layers.size - 1].next_up(source, @needs[depth], is_kept, edit budget)
+    if not is_kept and layers.pop() is some(spent) { budget.refund(spent.bytes()) }
+    layers.push(above)
+    is_kept = is_for_descents and depth % @stride == 0 and (depth / @stride).is_power_of_two()
   }
-
-  layers
 }
 
 // Also returns how many links are needed.
@@ -139,51 +102,4 @@ fn needs_at_exits(part: Part, band: Band, below: Band, needs: [Need]) -> (List<N
   }
 
   (at_exits, links)
-}
-
-fn waves(band: Band) -> List<[Part]> {
-  size = max(band.node_count() / wave_count, least_wave)
-  band.parts.chunks_by(part => part.first_node / size)
-}
-
-fn Layer.add_up(
-  edit self,
-  wave: [Part],
-  band: Band,
-  needs: [Need],
-  below: Layer,
-  edit budget: Budget,
-) {
-  var jobs = List<(Size, Size)>(), bytes = 0
-  for at, part in wave {
-    for node in part.first_node..part.end_node() {
-      if not needs[node].window.is_empty() { jobs.push((at, node)) }
-    }
-
-    if bytes < bytes_for_threads {
-      bytes += part.exits.sum(node => below.histograms[node].bytes())
-    }
-  }
-
-  sums = budget.share(jobs.size, bytes + 512 * jobs.size >= bytes_for_threads, (job, edit own) => {
-    (at, node) = jobs[job]
-    terms = wave[at].links_of(node).map(link => Term {
-      histogram: below.histograms[wave[at].exits[link.exit]],
-      shift: band.lengths[link.choices],
-    })
-
-    Histogram.sum(terms, needs[node].window, edit own)
-  })
-
-  for job, sum in take sums { @histograms[jobs[job].1] = sum }
-}
-
-fn Layer.free_exits(edit self, wave: [Part], edit budget: Budget) {
-  for part in wave {
-    for node in part.exits {
-      if node != loop_closed {
-        budget.refund(replace(edit @histograms[node], Histogram()).bytes())
-      }
-    }
-  }
 }

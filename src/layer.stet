@@ -1,0 +1,167 @@
+// The histograms of one band's nodes: how many ways each has to finish a loop in each length.
+//
+// They're grouped by the part of the band above whose exits they are. One core adds up a whole part
+// while those are in its cache, and frees each after its last use, so the next layer takes their
+// place in memory.
+import ./diagram { Band, Diagram, first_node, loop_closed }
+import ./histogram { Histogram, Term }
+import ./limits { Budget }
+import ./parts { Part }
+import ./tally { Need }
+
+// This is none for an ending, and for a node that isn't needed.
+type Entry = Box<Histogram>?
+
+const entry_bytes = 24
+const box_bytes = 160
+
+// A band whose histograms are smaller than this takes less time than sharing it out does.
+const bytes_for_threads = 1 << 16
+
+// A part that has this much of its band's work shares out batches of nodes in turn.
+const large_share = 4
+const shared_batch = 32
+
+pub type Layer { pub readonly band: Size, groups: List<List<Entry>>, bytes: Size }
+
+// The layer of the last band, which has only the endings.
+pub fn Layer.last(source: Diagram, edit budget: Budget) -> Layer {
+  Layer.of(source, source.bands.size - 1, [none, none], 0, edit budget)
+}
+
+pub fn Layer.bytes(self) -> Int { @bytes }
+
+// The root counts as the only exit of a part above the first band.
+pub fn Layer.at_exit(self, part: Size, exit: u32) -> read Histogram {
+  if @groups[part][exit] is some(built) { built.value } else { histogram.empty }
+}
+
+// Returns the layer of the band above. That uses this one up, unless it's to be kept.
+pub fn Layer.next_up(
+  edit self,
+  source: Diagram,
+  needs: [Need],
+  is_kept: Bool,
+  edit budget: Budget,
+) -> Layer {
+  band = source.bands[@band - 1]
+  var jobs = List<Job>()
+  for inputs in take @groups.take() { jobs.push(Job { inputs, is_kept }) }
+
+  // A job that needs more than its share of the budget stops, and goes on afterward with all of it.
+  if @bytes >= bytes_for_threads {
+    (share, links) = (budget.bytes_left / jobs.size, band.link_count())
+    jobs.parallel_each((at, edit job) => {
+      var own = Budget { bytes_left: share }
+      job.is_large = band.parts[at].link_count() >= links / large_share
+      job.run(band.parts[at], band, needs, edit own) catch _ {}
+    })
+
+    budget.refund(jobs.sum(job => job.freed_bytes))
+    budget.spend(jobs.sum(job => job.made_bytes))
+  }
+
+  var by_node: List<Entry> = [none, none], made_bytes = 0
+  by_node.reserve_exact(band.node_count())
+  for at, edit job in jobs {
+    job.run(band.parts[at], band, needs, edit budget)
+    by_node.append(job.outputs.take())
+    @groups.push(job.inputs.take())
+    @bytes -= job.freed_bytes
+    made_bytes += job.made_bytes
+  }
+
+  Layer.of(source, @band - 1, by_node, made_bytes, edit budget)
+}
+
+fn Layer.of(
+  source: Diagram,
+  band: Size,
+  take by_node: List<Entry>,
+  bytes: Size,
+  edit budget: Budget,
+) -> Layer {
+  if band == 0 {
+    return Layer { band, groups: [by_node.split_off(first_node)], bytes }
+  }
+
+  above = source.bands[band - 1].parts
+  own_bytes = entry_bytes * above.sum(part => part.exits.size)
+  budget.spend(own_bytes)
+  groups = above.map(part => part.exits.map(node => by_node[node].take()))
+  Layer { band, groups, bytes: bytes + own_bytes }
+}
+
+// Adds up the histograms of one part's nodes, from those of its exits.
+type Job {
+  inputs: List<Entry>,
+  is_kept: Bool,
+  is_large: Bool = false,
+  outputs: List<Entry> = [],
+  made_bytes: Size = 0,
+  freed_bytes: Size = 0,
+}
+
+fn Job.run(edit self, part: Part, band: Band, needs: [Need], edit budget: Budget) {
+  start = part.first_node + @outputs.size
+  if start == part.end_node() { return }
+
+  var last_users = List.filled(@inputs.size, 0)
+  for node in start..part.end_node() {
+    for link in part.links_of(node) { last_users[link.exit] = node }
+  }
+
+  batch_size = if @is_large { shared_batch } else { 4 }
+  while part.first_node + @outputs.size < part.end_node() {
+    first = part.first_node + @outputs.size
+    end = min(first + batch_size, part.end_node())
+    sums = budget.share(end - first, @is_large, (at, edit own) => {
+      sum_for(first + at, part, band, needs, @inputs, edit own)
+    })
+
+    @made_bytes += sums.sum(sum => bytes_of(sum))
+    @outputs.append(sums)
+    if @is_kept { continue }
+    for node in first..end {
+      for link in part.links_of(node) {
+        if last_users[link.exit] == node { @free(link.exit, edit budget) }
+      }
+    }
+  }
+}
+
+fn Job.free(edit self, exit: u32, edit budget: Budget) {
+  bytes = bytes_of(@inputs[exit].take())
+  @freed_bytes += bytes
+  budget.refund(bytes)
+}
+
+fn sum_for(
+  node: Size,
+  part: Part,
+  band: Band,
+  needs: [Need],
+  inputs: [Entry],
+  edit budget: Budget,
+) -> Entry {
+  window = needs[node].window
+  if window.is_empty() { return none }
+
+  var terms = List<Term>()
+  terms.reserve_exact(part.links_of(node).size)
+  for link in part.links_of(node) {
+    shift = band.lengths[link.choices]
+    if inputs[link.exit] is some(built) {
+      terms.push(Term { histogram: built.value, shift })
+    } else if part.exits[link.exit] == loop_closed {
+      terms.push(Term { histogram: histogram.finished, shift })
+    }
+  }
+
+  budget.spend(box_bytes)
+  Box.of(Histogram.sum(terms, window, edit budget))
+}
+
+fn bytes_of(entry: Entry) -> Int {
+  if entry is some(built) { box_bytes + built.value.bytes() } else { 0 }
+}
