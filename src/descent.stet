@@ -42,7 +42,7 @@ pub fn finish(
 
     next = layers.pop() else panic("every descent ends by the last band")
     sums = Tally(source, top, next.band, asked, edit budget)
-    if top + sums.stride == next.band {
+    if sums.is_shallow() {
       bands = source.bands[top..=next.band]
       if bands.any(band => band.is_worth_threads()) {
         descents.parallel_each((_, edit descent) => descent.go_through(bands, next))
@@ -51,16 +51,16 @@ pub fn finish(
       }
 
       top = next.band
-      budget.refund(next.bytes())
+      next.free(edit budget)
     } else {
       layers.push(next)
-      sums.work_out(source, edit layers, top + sums.stride, true, edit budget)
+      sums.work_out(source, edit layers, sums.stops(), edit budget)
     }
 
     budget.refund(sums.bytes())
   }
 
-  budget.refund(layers.sum(layer => layer.bytes()))
+  for unused in take layers { unused.free(edit budget) }
 }
 
 // Returns a finished descent's trails.

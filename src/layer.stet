@@ -31,6 +31,11 @@ pub fn Layer.last(source: Diagram, edit budget: Budget) -> Layer {
 
 pub fn Layer.bytes(self) -> Int { @bytes }
 
+pub fn Layer.free(take self, edit budget: Budget) {
+  if @bytes >= 16 * bytes_for_threads { @groups.parallel_each((_, edit group) => group.clear()) }
+  budget.refund(@bytes())
+}
+
 // The root counts as the only exit of a part above the first band.
 pub fn Layer.at_exit(self, part: Size, exit: u32) -> read Histogram {
   if @groups[part][exit] is some(built) { built.value } else { histogram.empty }

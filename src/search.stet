@@ -39,7 +39,8 @@ pub fn Search.count(self, descents: Int, edit budget: Budget) -> (List<Row>, Lis
   var asked = List.filled(first_node, Need {})
   asked.push(Need { window: @window, paths: F64(descents) })
   sums = Tally(@diagram, 0, layers[0].band, asked, edit budget)
-  sums.work_out(@diagram, edit layers, 0, descents > 0, edit budget)
+  stops: List<Size> = if descents == 0 { [0] } else { [0] + sums.stops() }
+  sums.work_out(@diagram, edit layers, stops, edit budget)
 
   top = layers.remove(layers.size - 1)
   top.at_exit(0, 0).each((length, count) => {

@@ -15,8 +15,11 @@ pub inline fn Need.add(edit self, other: Need) {
 
 const need_bytes = 24
 
-// Working out a link's histogram takes about as long as following this many paths.
-const paths_per_link = 1.0
+// Working out a link's histogram takes about as long as trying this many paths.
+const paths_per_link = 16.0
+
+// If layers have to be worked out anyway, they're kept close enough for this many.
+const paths_between_stops = 2.0
 
 // Paths are followed by recursion, which this keeps shallow.
 const longest_stride = 200
@@ -25,7 +28,8 @@ const longest_stride = 200
 pub type Tally {
   top: Size,
   needs: List<List<Need>>,
-  pub readonly stride: Size,  // For this many bands, it's quicker to follow every path.
+  paths: List<F64>,  // to each band
+  links: Int,
 }
 
 pub fn Tally.new(
@@ -54,35 +58,47 @@ pub fn Tally.new(
     needs.push(next)
   }
 
-  var stride = 0, paths = 0.0
-  for later in needs[1..].first_items(longest_stride) {
-    paths += later.sum(need => need.paths)
-    if stride > 0 and paths > paths_per_link * F64(links) { break }
-    stride += 1
+  Tally { top, paths: needs.map(each => each.sum(need => need.paths)), needs, links }
+}
+
+// Whether it's quicker for descents to try every path to the bottom than to work out a nearer
+// layer.
+pub fn Tally.is_shallow(self) -> Bool {
+  @stops().is_empty()
+    or (@paths.size <= longest_stride and @paths.sum() <= paths_per_link * F64(@links))
+}
+
+// Returns the bands between the top and the bottom whose layers descents should be given. After the
+// first few they get ever further apart, to save memory.
+pub fn Tally.stops(self) -> List<Size> {
+  var stops = List<Size>(), last = 0, strides = 0
+  for depth in 1..@paths.size - 1 {
+    paths_ahead = @paths[0] * @paths[depth + 1] / @paths[last]
+    if paths_ahead > paths_between_stops * F64(@links) or depth - last == longest_stride {
+      (last, strides) = (depth, strides + 1)
+      if strides <= 3 or (strides - 1).is_power_of_two() { stops.push(@top + depth) }
+    }
   }
 
-  Tally { top, needs, stride }
+  stops
 }
 
 pub fn Tally.bytes(self) -> Int { need_bytes * @needs.sum(each => each.size) }
 
-// Works upward from the last of the layers to the band `end`, whose layer it adds to them. For
-// descents it also adds those that are 1, 2, 4… strides from the top.
+// Works upward from the last of the layers, and adds those of these bands, which are in order.
 pub fn Tally.work_out(
   self,
   source: Diagram,
   edit layers: List<Layer>,
-  end: Size,
-  is_for_descents: Bool,
+  bands: [Size],
   edit budget: Budget,
 ) {
   var is_kept = true
-  for at in reverse end..@top + @needs.size - 1 {
-    depth = at - @top
-    above = layers[layers.size - 1].next_up(source, @needs[depth], is_kept, edit budget)
-    if not is_kept and layers.pop() is some(spent) { budget.refund(spent.bytes()) }
+  for at in reverse bands[0]..@top + @needs.size - 1 {
+    above = layers[layers.size - 1].next_up(source, @needs[at - @top], is_kept, edit budget)
+    if not is_kept and layers.pop() is some(spent) { spent.free(edit budget) }
     layers.push(above)
-    is_kept = is_for_descents and depth % @stride == 0 and (depth / @stride).is_power_of_two()
+    is_kept = bands.has(at)
   }
 }
 
