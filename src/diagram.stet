@@ -11,7 +11,8 @@ import splitmix
 import ./counts { Count }
 import ./frontier { Slots, State }
 import ./limits { Budget }
-import ./parts { Arrival, Choices, Part }
+import ./outlook
+import ./parts { Arrival, Choices, Part, Terrain }
 import ./plan { Step }
 
 // The two endings are the first nodes of every band.
@@ -53,12 +54,15 @@ pub fn Diagram.build(
   max_length: Int,
   edit budget: Budget,
 ) -> Diagram {
-  ends = band_ends(steps)
-  var bands = List<Band>(), first = 0
+  firsts = first_steps(steps)
+  outlook_count = if lengths.sum() > max_length { firsts.size - 1 } else { 0 }
+  budget.spend(parts.arrival_bytes + outlook.outlook_bytes * outlook_count)
+  outlooks = outlook.before_steps(firsts.last_items(outlook_count), steps, lengths, max_length)
+
+  var bands = List<Band>()
   var arrivals: List<List<Arrival>> = [[Arrival { state: frontier.no_route, shortest: 0 }]]
-  budget.spend(parts.arrival_bytes)
-  loop {
-    end = ends[first]
+  for number, first in firsts {
+    end = firsts.get(number + 1) else first
     own_steps = steps[first..end]
     budget.spend(band_bytes + (8 << own_steps.size))
     var band = Band {
@@ -72,16 +76,15 @@ pub fn Diagram.build(
       for at, exits in take numbers { above.parts[at].exits = exits }
     }
 
+    terrain = Terrain {
+      steps: own_steps,
+      lengths: band.lengths,
+      max_length,
+      ahead: outlooks.get(number),
+    }
+
     explored = budget.share(bounds.size - 1, starts.size >= states_for_threads, (at, edit own) => {
-      part_starts = starts[bounds[at]..bounds[at + 1]]
-      Part.explore(
-        first_node + bounds[at],
-        part_starts,
-        own_steps,
-        band.lengths,
-        max_length,
-        edit own,
-      )
+      Part.explore(first_node + bounds[at], starts[bounds[at]..bounds[at + 1]], terrain, edit own)
     })
 
     for (part, part_arrivals) in take explored {
@@ -91,10 +94,9 @@ pub fn Diagram.build(
 
     budget.refund(parts.arrival_bytes * arrival_count)
     bands.push(band)
-    if first == end { break }
-    first = end
   }
 
+  budget.refund(outlook.outlook_bytes * outlook_count)
   for at in reverse 0..bands.size {
     bands[at].shortest_rests = bands[at].find_shortest_rests(bands[min(at + 1, bands.size - 1)])
   }
@@ -140,9 +142,9 @@ pub fn Band.add_trails(self, choices: Choices, edit walked: List<Size>) {
   }
 }
 
-// Returns, for each step, where a band that starts there should end. Fewer bands have fewer nodes,
-// but each choice in a band multiplies its links.
-fn band_ends(steps: [Step]) -> List<Size> {
+// Returns the step that each band starts at. Fewer bands have fewer nodes, but each choice in a
+// band multiplies its links.
+fn first_steps(steps: [Step]) -> List<Size> {
   var ends: List<Size> = List.filled(steps.size + 1, steps.size)
   var costs = List.filled(ends.size, 0.0)
   for first in reverse 0..steps.size {
@@ -156,7 +158,9 @@ fn band_ends(steps: [Step]) -> List<Size> {
     }
   }
 
-  ends
+  var firsts: List<Size> = [0]
+  while firsts.last() is some(first) and first < steps.size { firsts.push(ends[first]) }
+  firsts
 }
 
 fn lengths_of_choices(lengths: [Int]) -> List<Int> {
@@ -198,7 +202,7 @@ simd fn Nodes.of(arrivals: [List<Arrival>], steps: [Step]) -> Nodes {
 
 inline fn ending(arrival: Arrival, steps_ahead: [Step]) -> u32? {
   if arrival.state == parts.closed_word { return loop_closed }
-  if steps_ahead.is_empty() { blocked } else { none }
+  if arrival.state == parts.blocked_word or steps_ahead.is_empty() { blocked } else { none }
 }
 
 // The slots that a band touches, and those of each connected set of its trails as it begins.

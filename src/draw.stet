@@ -42,7 +42,7 @@ pub fn Draw.new(
 
   // Counting leaves some layers that descents can use. They're kept for the block that has the
   // most.
-  var kept = List<Layer>(), kept_for = 0, kept_bytes = 0
+  var kept = List<Layer>(), kept_for: Size? = none, kept_bytes = 0
   for at, block in take blocks.to_search(network) {
     searches.push(Search.run(as_drawn(block, lengths), lengths, edit budget))
     (rows, layers) = searches[at].count(wanted, edit budget)

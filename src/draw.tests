@@ -95,3 +95,8 @@ test "it does so in a park with many bands" {
 
   expect_plain_answers(park, seed)
 }
+
+test "a draw works when no route lasts until the last band" {
+  seed: u64 = 15_221_128_883_379_433_513
+  expect_plain_answers(model.random_park(seed), seed)
+}

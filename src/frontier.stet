@@ -67,6 +67,11 @@ pub inline fn unused_slots(state: State) -> Slots {
   nonzero(state) ^ all_slots
 }
 
+// Returns the other end of the piece that has a loose end in this slot.
+pub inline fn other_end(state: State, slot: Slot) -> Slot {
+  (holding(state, field(state, slot)) ^ only(slot)).trailing_zeros() / 4
+}
+
 pub inline fn fill(state: State, slots: Slots) -> State { write(state, slots, full) }
 pub inline fn clear(state: State, slots: Slots) -> State { write(state, slots, unused) }
 

@@ -2,6 +2,7 @@
 import cpu/simd512
 import ./frontier { Outcome, State }
 import ./limits { Budget }
+import ./outlook { Outlook }
 import ./plan { Step }
 import ./state_table { StateTable }
 
@@ -16,7 +17,7 @@ pub data Link { exit: u32, choices: Choices }
 
 // A lone loose end is no route's state, so these words are free to stand for the other outcomes.
 pub const closed_word: State = 1
-const blocked_word: State = 2
+pub const blocked_word: State = 2
 
 pub type Part {
   pub readonly first_node: Size,
@@ -45,16 +46,22 @@ const link_bytes = 16
 const exit_bytes = 4
 pub const arrival_bytes = 64
 
+// What all of a band's parts are explored with.
+pub data Terrain {
+  steps: [Step],
+  lengths: [Int],  // of each set of choices
+  max_length: Int,
+  ahead: read Outlook?,  // after the band, if any loop could be too long
+}
+
 // Returns the part, whose exits are still to be numbered, and what arrives at each of those.
-// `lengths` has the length of each set of choices.
 pub fn Part.explore(
   first_node: Size,
   starts: [Arrival],
-  steps: [Step],
-  lengths: [Int],
-  max_length: Int,
+  terrain: Terrain,
   edit budget: Budget,
 ) -> (Part, List<Arrival>) {
+  Terrain { steps, lengths, max_length, ahead } = terrain
   budget.spend(part_bytes + node_bytes * starts.size)
   var links = List<Link>(), bounds: List<Size> = List.filled(starts.size + 1, 0)
   var table = StateTable(), shortest = List<Int>(), routes = Routes {}
@@ -80,13 +87,34 @@ pub fn Part.explore(
   }
 
   for at in 1..bounds.size { bounds[at] = max(bounds[at], bounds[at - 1]) }
-  links.shrink_to_fit()
-  arrivals = List.filled_by(table.states.size, at => Arrival {
-    state: table.states[at],
-    shortest: shortest[at],
+  arrivals = List.filled_by(table.states.size, at => {
+    state = table.states[at]
+    may_finish =
+      state == closed_word or (ahead?.may_finish(state, max_length - shortest[at]) else true)
+    Arrival { state: if may_finish { state } else { blocked_word }, shortest: shortest[at] }
   })
 
-  (Part { first_node, bounds, links }, arrivals)
+  var part = Part { first_node, bounds, links }
+  budget.refund(link_bytes * part.links.size)
+  if arrivals.any(arrival => arrival.state == blocked_word) { part.drop_blocked_links(arrivals) }
+  part.links.shrink_to_fit()
+  budget.spend(link_bytes / 2 * part.links.size)
+  (part, arrivals)
+}
+
+fn Part.drop_blocked_links(edit self, arrivals: [Arrival]) {
+  var kept = 0, start = 0
+  for edit end in @bounds {
+    for at in start..end {
+      link = @links[at]
+      @links[kept] = link
+      kept += Int(arrivals[link.exit].state != blocked_word)
+    }
+
+    start = replace(edit end, kept)
+  }
+
+  @links.truncate(kept)
 }
 
 // A route's tag has its start in the upper half and its choices in the lower. The lists are reused,

@@ -8,12 +8,12 @@ import ./limits { Refusal }
 pub type Step {
   pub readonly edge: Edge,
   pub readonly states_after: Int,  // an estimate, which the order was chosen by
-  from: Slot,
-  to: Slot,
-  fading: Slots,    // the junctions that this trail leaves with one more to consider
-  leaving: Slots,   // those that it leaves with none
-  required: Slots,  // the junctions of the frontier that a loop must pass
-  may_close: Bool,  // whether the search has reached every place that a loop must pass
+  pub readonly from: Slot,
+  pub readonly to: Slot,
+  fading: Slots,                 // the junctions that this trail leaves with one more to consider
+  pub readonly leaving: Slots,   // those that it leaves with none
+  required: Slots,               // the junctions of the frontier that a loop must pass
+  pub readonly may_close: Bool,  // whether the search has reached every place that a loop must pass
 }
 
 // Returns a step for each of these edges, which mustn't leave any vertex with just one.

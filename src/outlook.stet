@@ -1,0 +1,123 @@
+// Rules out states whose loose ends are too far apart to be joined within the maximum length.
+//
+// It uses the shortest paths by the trails ahead, and lets them cross, so it never rules out a
+// state that can be finished in time.
+import masks
+import ./frontier { Slot, Slots, State, slot_count }
+import ./plan { Step }
+
+// Lengths are shifted right to fit, which rounds them down. `far` is more than the maximum.
+const distance_bits = 28
+const far = 1 << distance_bits
+
+// There can be very many ways to join the pieces. After trying this many paths, it assumes that one
+// of them would do.
+const most_tries = 100
+
+type Distance = u32 where it <= far
+type Distances = [Distance; slot_count]
+
+pub type Outlook {
+  shift: Int where 0 <= it < 64,
+  between: [Distances; slot_count] = [[far; slot_count]; slot_count],
+  to_place: Distances = [0; slot_count],  // the last that a loop must pass, if that's still ahead
+}
+
+pub const outlook_bytes = 1152
+
+// Returns the outlook before each of these steps, which are in order.
+pub fn before_steps(
+  firsts: [Size],
+  steps: [Step],
+  lengths: [Int],
+  max_length: Int,
+) -> List<Outlook> {
+  var ahead = Outlook { shift: max(max_length.bit_width() - distance_bits, 0) }
+  var outlooks = List.filled(firsts.size, ahead)
+  for number, first in reverse firsts {
+    for at in reverse first..(firsts.get(number + 1) else steps.size) {
+      reaches_last_place = at > 0 and steps[at].may_close and not steps[at - 1].may_close
+      ahead.step_back(steps[at], lengths[at], reaches_last_place)
+    }
+
+    outlooks[number] = ahead
+  }
+
+  outlooks
+}
+
+// Turns the outlook after a step into the one before it.
+simd fn Outlook.step_back(edit self, step: Step, length: Int, reaches_last_place: Bool) {
+  for slot in [step.from, step.to] {
+    if step.leaving & frontier.only(slot) == 0 { continue }
+    @between[slot] = [far; slot_count]
+    for edit row in @between { row[slot] = far }
+    @between[slot][slot] = 0
+    if not step.may_close { @to_place[slot] = far }
+  }
+
+  (from_a, from_b) = (copy @between[step.from], copy @between[step.to])
+  distance = u32(min(length >> @shift, far))
+  for edit row in @between { shorten(edit row, step, distance, from_a, from_b) }
+  shorten(edit @to_place, step, distance, from_a, from_b)
+  if reaches_last_place {
+    for slot in 0..slot_count { @to_place[slot] = min(from_a[slot], from_b[slot]) }
+  }
+}
+
+// Lets the paths from one point take the step's trail, whose ends have the other distances.
+inline fn shorten(
+  edit row: Distances,
+  step: Step,
+  length: Distance,
+  from_a: Distances,
+  from_b: Distances,
+) {
+  (past_a, past_b) = (row[step.to] + length, row[step.from] + length)
+  for slot in 0..slot_count {
+    row[slot] = min(row[slot], min(past_a + from_a[slot], past_b + from_b[slot]))
+  }
+}
+
+pub fn Outlook.may_finish(self, state: State, length_left: Int) -> Bool {
+  loose = frontier.loose_ends(state)
+  if loose == 0 { return true }
+
+  start = masks.first_set_bit(loose) / 4
+  home = frontier.other_end(state, start)
+  var tour = Tour { state, home, tries: 0 }
+  others = loose & ~frontier.only(start) & ~frontier.only(home)
+  tour.goes_on(self, start, others, length_left >> @shift, far)
+}
+
+type Tour { state: State, home: Slot, tries: Int }
+
+// Whether it can get home from here by way of the other pieces. `detour` is the least that passing
+// the place would add to one of its paths so far.
+fn Tour.goes_on(
+  edit self,
+  ahead: Outlook,
+  here: Slot,
+  others: Slots,
+  left: Int,
+  detour: Int,
+) -> Bool {
+  var ends = if others == 0 { frontier.only(@home) } else { others }
+  while ends != 0 {
+    end = masks.first_set_bit(ends) / 4
+    ends = masks.clear_first_set_bit(ends)
+    direct = Int(ahead.between[here][end])
+    if direct > left { continue }
+
+    least_detour = min(detour, Int(ahead.to_place[here] + ahead.to_place[end]) - direct)
+    if others == 0 { return least_detour <= left - direct }
+    @tries += 1
+    if @tries > most_tries { return true }
+
+    next = frontier.other_end(@state, end)
+    rest = others & ~frontier.only(end) & ~frontier.only(next)
+    if @goes_on(ahead, next, rest, left - direct, least_detour) { return true }
+  }
+
+  false
+}
