@@ -57,7 +57,8 @@ fn expect_plain_answers(park: Park, seed: u64) {
   network = Network.parse(park.text())
   plain = PlainSearch(network)
   (low, high) = model.random_range(plain.lengths().map(length => Loop { trails: 0, length }), seed)
-  for window in [any_length, Window { low: 0, high: low }, Window { low, high }] {
+  shortest_few = Window { low: 0, high: plain.lengths().get(3) else 0 }
+  for window in [any_length, shortest_few, Window { low: 0, high: low }, Window { low, high }] {
     lengths = plain.lengths().filter(length => window.has(length))
     found = census.Census.of(network, window, plenty)
     expect found.rows.map(row => (row.length, Int(row.count)))

@@ -21,8 +21,15 @@ const rounds_in_turn = 16
 const worth_threads = 16
 
 pub fn edges(block: Block) -> List<Size> {
-  vertices = cheapest_sweep(block) else fail Refusal.too_wide
+  edges_of_sweep(block, cheapest_sweep(block) else fail Refusal.too_wide)
+}
 
+// An order that takes no time to find, and is good enough for the edges near the start.
+pub fn edges_outward(block: Block, start: Size) -> List<Size> {
+  edges_of_sweep(block, outward_from(block, [start]))
+}
+
+fn edges_of_sweep(block: Block, vertices: [Size]) -> List<Size> {
   var order = List<Size>(), visited = BitSet(), edges_left = block.vertices.map(v => v.edges.size)
   for vertex in vertices {
     visited.add(vertex)
@@ -91,6 +98,10 @@ fn far_apart(block: Block) -> List<Size> {
 }
 
 fn farthest_from(block: Block, sources: [Size]) -> Size {
+  outward_from(block, sources)[block.vertices.size - 1]
+}
+
+fn outward_from(block: Block, sources: [Size]) -> List<Size> {
   var queue: List<Size> = copy sources, reached = BitSet.of(sources), done = 0
   while done < queue.size {
     vertex = queue[done]
@@ -102,5 +113,5 @@ fn farthest_from(block: Block, sources: [Size]) -> Size {
     done += 1
   }
 
-  queue[queue.size - 1]
+  queue
 }

@@ -19,10 +19,42 @@ pub data Row { length: Int, count: Count }
 // A row takes 16 bytes, and there has to be room to move it to a longer list and to sort that.
 pub const row_bytes = 64
 
+// Any order will do for this many edges.
+const few_edges = 64
+
 pub fn Search.run(block: Block, lengths: Window, edit budget: Budget) -> Search {
   is_usable = reach.usable_edges(block, lengths.high)
-  steps = plan.steps(block, order.edges(block).filter(at => is_usable[at]))
 
+  // The order of the whole block decides how loops of the same length are numbered, and so what a
+  // seed draws. Finding it is most of a short draw's time, and isn't needed if no two are the same.
+  var trial = copy budget
+  if Search.without_ties(block, is_usable, lengths, edit trial) is some(quick) {
+    budget = trial
+    return quick
+  }
+
+  Search.along(order.edges(block).filter(at => is_usable[at]), block, lengths, edit budget)
+}
+
+// Searches a few edges of a larger block in a quick order, unless two loops have the same length.
+fn Search.without_ties(
+  block: Block,
+  is_usable: [Bool],
+  lengths: Window,
+  edit budget: Budget,
+) -> Search? {
+  if is_usable.count(usable => usable) > min(few_edges, block.edges.size / 2) { return none }
+
+  start = block.edges[is_usable.find(true) else 0].from
+  edges = order.edges_outward(block, start).filter(at => is_usable[at])
+  quick = Search.along(edges, block, lengths, edit budget) catch _ { return none }
+  var scratch = copy budget
+  (rows, _) = quick.count(0, edit scratch) catch _ { return none }
+  if rows.all(row => row.count == 1) { quick } else { none }
+}
+
+fn Search.along(edges: [Size], block: Block, lengths: Window, edit budget: Budget) -> Search {
+  steps = plan.steps(block, edges)
   var divisor = 0
   for step in steps { divisor = divisor.gcd(step.edge.length) }
   unit = max(divisor, 1)
