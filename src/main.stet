@@ -1,6 +1,7 @@
 // The command line: reads a network, runs a search, and prints the answer or the refusal.
 import cli
 import io
+import parallel
 import random
 import settings
 import system
@@ -111,16 +112,33 @@ fn print_census(found: Census) {
   })
 }
 
+const names_in_batch = 1 << 17
+const lines_for_threads = 64
+
 fn print_draw(park: Network, drawn: Draw, seed: u64) {
   io.with_stdout(add => {
     add(
       "{drawn.suggestion_count()} of {Int(drawn.total).with_noun("loop", "loops")} (seed {seed})\n"
     )
-    for at in 0..drawn.suggestion_count() {
-      walk = drawn.suggestion(park, at)
-      add("{walk.length}\t{walk.directions(park)}\n")
+
+    // A suggestion may name every trail, so a batch is smaller for a larger network.
+    batch_size = max(names_in_batch / max(park.trails.size, 1), 1)
+    for first in 0..drawn.suggestion_count() by batch_size {
+      size = min(batch_size, drawn.suggestion_count() - first)
+      lines = if size < lines_for_threads {
+        List.filled_by(size, at => suggestion_line(park, drawn, first + at))
+      } else {
+        parallel.filled_by(size, at => suggestion_line(park, drawn, first + at))
+      }
+
+      for line in lines { add(line) }
     }
   })
+}
+
+fn suggestion_line(park: Network, drawn: Draw, at: Size) -> Text {
+  walk = drawn.suggestion(park, at)
+  "{walk.length}\t{walk.directions(park)}\n"
 }
 
 fn explain(refusal: Refusal, options: Options) -> Failure {
