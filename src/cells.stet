@@ -112,7 +112,8 @@ inline fn sum_until_full<C: Cell, n>(
   edit budget: Budget,
 ) -> List<C> {
   if start >= end { return [] }
-  budget.spend(limits.list_bytes(C.bytes * (end - start)))
+  bytes = limits.list_bytes(C.bytes * (end - start))
+  budget.spend(bytes)
   var sums = List.filled(end - start, C.holding(0))
   for piece in pieces {
     (low, high) = (max(piece.to, start), min(piece.to + piece.size, end))
@@ -127,6 +128,14 @@ inline fn sum_until_full<C: Cell, n>(
   }
 
   if C.bytes < 8 { sums.truncate(first_full(sums)) }
+
+  // A little spare room isn't worth a copy.
+  if 8 * sums.size < 7 * (end - start) {
+    budget.spend(limits.list_bytes(C.bytes * sums.size))
+    sums.shrink_to_fit()
+    budget.refund(bytes)
+  }
+
   sums
 }
 

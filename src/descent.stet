@@ -85,7 +85,7 @@ fn Descent.seek(edit self, bands: [Band], node: Size, length: Int, below: Layer)
   at = bands[0].part_with(node)
   part = bands[0].parts[at]
   for link in part.links_of(node) {
-    (next, rest) = (Int(part.exits[link.exit]), length - bands[0].lengths[link.choices])
+    (next, rest) = (Int(part.exits[link.exit()]), length - bands[0].lengths[link.choices])
     if not bands[1].can_finish(next, rest) { continue }
     if bands.size > 2 and next != loop_closed {
       if not @seek(bands[1..], next, rest, below) { continue }
@@ -93,7 +93,7 @@ fn Descent.seek(edit self, bands: [Band], node: Size, length: Int, below: Layer)
       count = if next == loop_closed {
         u64(rest == 0)
       } else {
-        below.at_exit(at, link.exit).count_at(rest)
+        below.at_exit(at, link.exit()).count_at(rest)
       }
 
       choice = choose(@rank, count)

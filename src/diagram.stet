@@ -112,7 +112,7 @@ pub fn Diagram.total(self) -> Count {
     for part in band.parts {
       for node in part.first_node..part.end_node() {
         var sum: Count = 0
-        for link in part.links_of(node) { sum = counts.add(sum, below[part.exits[link.exit]]) }
+        for link in part.links_of(node) { sum = counts.add(sum, below[part.exits[link.exit()]]) }
         totals.push(sum)
       }
     }
@@ -252,7 +252,7 @@ fn Band.shorten(self, part: Part, below: Band, edit rests: [u64]) {
   at_exits = part.exits.map(node => below.shortest_rests[node])
   for at, edit rest in rests {
     for link in part.links_of(part.first_node + at) {
-      rest = min(rest, at_exits[link.exit] + u64(@lengths[link.choices]))
+      rest = min(rest, at_exits[link.exit()] + u64(@lengths[link.choices]))
     }
   }
 }

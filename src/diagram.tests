@@ -28,7 +28,7 @@ fn lengths_from(bands: [Band], node: Size) -> List<Int> {
 
   part = bands[0].parts[bands[0].part_with(node)]
   found = part.links_of(node).flat_map(link => {
-    rests = lengths_from(bands[1..], Int(part.exits[link.exit]))
+    rests = lengths_from(bands[1..], Int(part.exits[link.exit()]))
     rests.map(rest => rest + bands[0].lengths[link.choices])
   })
 

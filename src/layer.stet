@@ -4,10 +4,9 @@
 // while those are in its cache, and frees each after its last use, so the next layer takes their
 // place in memory.
 import ./diagram { Band, Diagram, first_node, loop_closed }
-import ./histogram { Histogram, Term }
+import ./histogram { Histogram, Term, Window }
 import ./limits { Budget }
 import ./parts { Part }
-import ./tally { Need }
 
 // This is none for an ending, and for a node that isn't needed.
 type Entry = Box<Histogram>?
@@ -45,7 +44,7 @@ pub fn Layer.at_exit(self, part: Size, exit: u32) -> read Histogram {
 pub fn Layer.next_up(
   edit self,
   source: Diagram,
-  needs: [Need],
+  windows: [Window],
   is_kept: Bool,
   edit budget: Budget,
 ) -> Layer {
@@ -59,7 +58,7 @@ pub fn Layer.next_up(
     jobs.parallel_each((at, edit job) => {
       var own = Budget { bytes_left: share }
       job.is_large = band.parts[at].link_count() >= links / large_share
-      job.run(band.parts[at], band, needs, edit own) catch _ {}
+      job.run(band.parts[at], band, windows, edit own) catch _ {}
     })
 
     budget.refund(jobs.sum(job => job.freed_bytes))
@@ -69,7 +68,7 @@ pub fn Layer.next_up(
   var by_node: List<Entry> = [none, none], made_bytes = 0
   by_node.reserve_exact(band.node_count())
   for at, edit job in jobs {
-    job.run(band.parts[at], band, needs, edit budget)
+    job.run(band.parts[at], band, windows, edit budget)
     by_node.append(job.outputs.take())
     @groups.push(job.inputs.take())
     @bytes -= job.freed_bytes
@@ -107,13 +106,13 @@ type Job {
   freed_bytes: Size = 0,
 }
 
-fn Job.run(edit self, part: Part, band: Band, needs: [Need], edit budget: Budget) {
+fn Job.run(edit self, part: Part, band: Band, windows: [Window], edit budget: Budget) {
   start = part.first_node + @outputs.size
   if start == part.end_node() { return }
 
   var last_users = List.filled(@inputs.size, 0)
   for node in start..part.end_node() {
-    for link in part.links_of(node) { last_users[link.exit] = node }
+    for link in part.links_of(node) { last_users[link.exit()] = node }
   }
 
   batch_size = if @is_large { shared_batch } else { 4 }
@@ -121,7 +120,7 @@ fn Job.run(edit self, part: Part, band: Band, needs: [Need], edit budget: Budget
     first = part.first_node + @outputs.size
     end = min(first + batch_size, part.end_node())
     sums = budget.share(end - first, @is_large, (at, edit own) => {
-      sum_for(first + at, part, band, needs, @inputs, edit own)
+      sum_for(first + at, part, band, windows, @inputs, edit own)
     })
 
     @made_bytes += sums.sum(sum => bytes_of(sum))
@@ -129,7 +128,7 @@ fn Job.run(edit self, part: Part, band: Band, needs: [Need], edit budget: Budget
     if @is_kept { continue }
     for node in first..end {
       for link in part.links_of(node) {
-        if last_users[link.exit] == node { @free(link.exit, edit budget) }
+        if last_users[link.exit()] == node { @free(link.exit(), edit budget) }
       }
     }
   }
@@ -145,20 +144,20 @@ fn sum_for(
   node: Size,
   part: Part,
   band: Band,
-  needs: [Need],
+  windows: [Window],
   inputs: [Entry],
   edit budget: Budget,
 ) -> Entry {
-  window = needs[node].window
+  window = windows[node]
   if window.is_empty() { return none }
 
   var terms = List<Term>()
   terms.reserve_exact(part.links_of(node).size)
   for link in part.links_of(node) {
     shift = band.lengths[link.choices]
-    if inputs[link.exit] is some(built) {
+    if inputs[link.exit()] is some(built) {
       terms.push(Term { histogram: built.value, shift })
-    } else if part.exits[link.exit] == loop_closed {
+    } else if part.exits[link.exit()] == loop_closed {
       terms.push(Term { histogram: histogram.finished, shift })
     }
   }

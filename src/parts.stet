@@ -13,7 +13,10 @@ pub type Choices = u16
 pub data Arrival { state: State, shortest: Int }
 
 // One way through the band, and which of the part's exits it comes out at.
-pub data Link { exit: u32, choices: Choices }
+// That's kept in halves, so that a link needs no padding.
+pub data Link { exit_halves: [u16; 2], choices: Choices }
+
+pub inline fn Link.exit(self) -> u32 { u32(@exit_halves[0]) | u32(@exit_halves[1]) << 16 }
 
 // A lone loose end is no route's state, so these words are free to stand for the other outcomes.
 pub const closed_word: State = 1
@@ -38,11 +41,11 @@ pub fn Part.link_count(self) -> Size { @links.size }
 // This many states' routes stay in the cache.
 const batch_size = 32
 
-// These allow for lists that are half empty. An exit is also a state in a table, and then an
-// arrival that's waiting to be sorted.
+// While a part is explored, its list of links may be half empty, and each exit is also a state in a
+// table, and then an arrival that's waiting to be sorted.
 const part_bytes = 192
 const node_bytes = 16
-const link_bytes = 16
+const link_bytes = 14
 const exit_bytes = 4
 pub const arrival_bytes = 64
 
@@ -78,7 +81,7 @@ pub fn Part.explore(
       if length > max_length { continue }
       exit = table.add(routes.words[at])
       shortest[exit] = min(shortest[exit], length)
-      links.push(Link { exit, choices })
+      links.push(Link { exit_halves: [u16(exit & 0xffff), u16(exit >> 16)], choices })
       bounds[first + start + 1] = links.size
     }
 
@@ -108,7 +111,7 @@ fn Part.drop_blocked_links(edit self, arrivals: [Arrival]) {
     for at in start..end {
       link = @links[at]
       @links[kept] = link
-      kept += Int(arrivals[link.exit].state != blocked_word)
+      kept += Int(arrivals[link.exit()].state != blocked_word)
     }
 
     start = replace(edit end, kept)

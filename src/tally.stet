@@ -14,6 +14,7 @@ pub inline fn Need.add(edit self, other: Need) {
 }
 
 const need_bytes = 24
+const window_bytes = 16
 
 // Working out a link's histogram takes about as long as trying this many paths.
 const paths_per_link = 16.0
@@ -27,7 +28,7 @@ const longest_stride = 200
 // What's needed of each node in the bands from `top` down to a layer that's already worked out.
 pub type Tally {
   top: Size,
-  needs: List<List<Need>>,
+  windows: List<List<Window>>,
   paths: List<F64>,  // to each band
   links: Int,
 }
@@ -41,24 +42,32 @@ pub fn Tally.new(
 ) -> Tally {
   require top < bottom
 
-  budget.spend(need_bytes * source.bands[top..=bottom].sum(band => band.node_count()))
-  var needs: List<List<Need>> = [asked], links = 0
+  budget.spend(window_bytes * source.bands[top..=bottom].sum(band => band.node_count()))
+  var tally = Tally { top, windows: [], paths: [], links: 0 }, needs = asked
   for at in top..bottom {
     (band, below) = (source.bands[at], source.bands[at + 1])
+    budget.allow(need_bytes * (needs.size + 2 * below.node_count()))
+    tally.add_band(needs)
     passed = budget.share(band.parts.size, band.is_worth_threads(), (part, edit _) => {
-      needs_at_exits(band.parts[part], band, below, needs[at - top])
+      needs_at_exits(band.parts[part], band, below, needs)
     })
 
     var next = List.filled(below.node_count(), Need {})
     for part, (at_exits, part_links) in passed {
       for exit, node in band.parts[part].exits { next[node] = at_exits[exit] }
-      links += part_links
+      tally.links += part_links
     }
 
-    needs.push(next)
+    needs = next
   }
 
-  Tally { top, paths: needs.map(each => each.sum(need => need.paths)), needs, links }
+  tally.add_band(needs)
+  tally
+}
+
+fn Tally.add_band(edit self, needs: [Need]) {
+  @windows.push(needs.map(need => need.window))
+  @paths.push(needs.sum(need => need.paths))
 }
 
 // Whether it's quicker for descents to try every path to the bottom than to work out a nearer
@@ -83,7 +92,7 @@ pub fn Tally.stops(self) -> List<Size> {
   stops
 }
 
-pub fn Tally.bytes(self) -> Int { need_bytes * @needs.sum(each => each.size) }
+pub fn Tally.bytes(self) -> Int { window_bytes * @windows.sum(each => each.size) }
 
 // Works upward from the last of the layers, and adds those of these bands, which are in order.
 pub fn Tally.work_out(
@@ -94,11 +103,11 @@ pub fn Tally.work_out(
   edit budget: Budget,
 ) {
   var is_kept = true
-  for at in reverse bands[0]..@top + @needs.size - 1 {
-    above = layers[layers.size - 1].next_up(source, @needs[at - @top], is_kept, edit budget)
+  for at in reverse bands[0]..@top + @windows.size - 1 {
+    above = layers[layers.size - 1].next_up(source, @windows[at - @top], is_kept, edit budget)
     if not is_kept and layers.pop() is some(spent) { spent.free(edit budget) }
     layers.push(above)
-    is_kept = bands.has(at)
+    is_kept = bands.has(Size(at))
   }
 }
 
@@ -111,8 +120,8 @@ fn needs_at_exits(part: Part, band: Band, below: Band, needs: [Need]) -> (List<N
     for link in part.links_of(node) {
       length = band.lengths[link.choices]
       rest = Window { low: window.low - length, high: window.high - length }
-      if not below.can_finish(part.exits[link.exit], rest.high) { continue }
-      at_exits[link.exit].add(Need { window: rest, paths })
+      if not below.can_finish(part.exits[link.exit()], rest.high) { continue }
+      at_exits[link.exit()].add(Need { window: rest, paths })
       links += 1
     }
   }
