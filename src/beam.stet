@@ -38,7 +38,7 @@ pub fn Graph.of(block: Block) -> Graph {
 // is the part that all of a sweep's moves share. A sweep whose cost doesn't fit is at least 2^40
 // states behind the best one, so those are all equally hopeless.
 inline fn Graph.pack_sweep(self, cost: Int, lane: Int) -> u64 {
-  u64.wrap(min(cost, (1 << 62) >> @move_bits)) <<% @move_bits | u64.wrap(lane) <<% @vertex_bits
+  u64(min(cost, (1 << 62) >> @move_bits)) << @move_bits | u64(lane) << @vertex_bits
 }
 
 inline fn Graph.unpack(self, move: u64) -> (u8, u32) {
@@ -180,7 +180,7 @@ simd fn Beam.cut_for(self, wanted: Int, floor: Int) -> Cut {
 
 inline fn Beam.cut_at(self, limit: Int) -> Cut {
   var buckets = [u16(0); lane_count], grades = fringe.blank
-  for lane in 0..lane_count { buckets[lane] = bucket_of(limit -% @sweeps.costs[lane]) }
+  for lane in 0..lane_count { buckets[lane] = bucket_of(limit - @sweeps.costs[lane]) }
   for chunk in 0..4 {
     for k in 0..64 { grades[chunk][k] = grades_above[buckets[64 * chunk + k]] }
   }
@@ -189,7 +189,7 @@ inline fn Beam.cut_at(self, limit: Int) -> Cut {
 }
 
 // A float's exponent and first six bits tell a number to within 2%.
-inline fn bucket_of(rank: Int) -> u16 { u16.wrap((F32(max(rank, 1)).bits() >> 17) -% (127 << 6)) }
+inline fn bucket_of(rank: Int) -> u16 { u16((F32(max(rank, 1)).bits() >> 17) - (127 << 6)) }
 
 // For each bucket, a grade from which the states alone give a move a higher rank.
 const grades_above: List<u8> = List.filled_by(1 << 12, bucket => {
@@ -239,7 +239,7 @@ simd fn Beam.try_moves(edit self, graph: Graph, tried: Row, cut: Cut) {
     states = u64(fringe.states_by_grade[spots[spot].grades[lane / 64][lane % 64]])
     Offer {
       fingerprint: @sweeps.fingerprints[lane] ^ spots[spot].hash,
-      move: (packed[lane] +% states *% per_state) | u64(spots[spot].vertex),
+      move: (packed[lane] + states * per_state) | u64(spots[spot].vertex),
     }
   })
 }

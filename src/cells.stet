@@ -73,7 +73,12 @@ u8 is Cell {
 
   inline fn count(self) -> u64 { u64(self) }
   inline fn holding(count: u64) -> u8 { u8(count) }
-  inline fn plus(self, other: u8) -> u8 { @saturating_add(other) }
+
+  inline fn plus(self, other: u8) -> u8 {
+    claim result == min(Int(self) + Int(other), 0xff)
+
+    @saturating_add(other)
+  }
 }
 
 u16 is Cell {
@@ -82,7 +87,12 @@ u16 is Cell {
 
   inline fn count(self) -> u64 { u64(self) }
   inline fn holding(count: u64) -> u16 { u16(count) }
-  inline fn plus(self, other: u16) -> u16 { @saturating_add(other) }
+
+  inline fn plus(self, other: u16) -> u16 {
+    claim result == min(Int(self) + Int(other), 0xffff)
+
+    @saturating_add(other)
+  }
 }
 
 u32 is Cell {
@@ -91,7 +101,12 @@ u32 is Cell {
 
   inline fn count(self) -> u64 { u64(self) }
   inline fn holding(count: u64) -> u32 { u32(count) }
-  inline fn plus(self, other: u32) -> u32 { min(self, ~other) + other }
+
+  inline fn plus(self, other: u32) -> u32 {
+    claim result == min(Int(self) + Int(other), 0xffff_ffff)
+
+    min(self, ~other) + other
+  }
 }
 
 u64 is Cell {
@@ -100,7 +115,7 @@ u64 is Cell {
 
   inline fn count(self) -> u64 { self }
   inline fn holding(count: u64) -> u64 { count }
-  inline fn plus(self, other: u64) -> u64 { min(self +% other, counts.overflow) }
+  inline fn plus(self, other: u64) -> u64 { counts.add(self, other) }
 }
 
 // Returns the sums from `start` up to `end`, or up to the first that needs a wider cell. A vector
