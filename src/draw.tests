@@ -59,7 +59,7 @@ fn expect_plain_answers(park: Park, seed: u64) {
   (low, high) = model.random_range(plain.lengths().map(length => Loop { trails: 0, length }), seed)
   shortest_few = Window { low: 0, high: plain.lengths().get(3) else 0 }
   for window in [any_length, shortest_few, Window { low: 0, high: low }, Window { low, high }] {
-    lengths = plain.lengths().filter(length => window.has(length))
+    lengths = plain.lengths().filter(length => window.low <= length <= window.high)
     found = census.Census.of(network, window, plenty)
     expect found.rows.map(row => (row.length, Int(row.count)))
       == lengths.map(length => (length, plain.count(length)))
@@ -100,4 +100,16 @@ test "it does so in a park with many bands" {
 test "a draw works when no route lasts until the last band" {
   seed: u64 = 15_221_128_883_379_433_513
   expect_plain_answers(model.random_park(seed), seed)
+}
+
+test "a few short loops can be drawn beside a tangle that's too wide to search" {
+  var park = model.grid(2, 3)
+  park.junction_count += 17
+  for from in 6..23 {
+    for to in 4..from { park.trails.push(model.Track { from, to, length: 100 }) }
+  }
+
+  park.required = ["j0"]
+  expect drawn(park, 9, 0, Window { low: 0, high: 9 }).map(found => found.length).sorted() == [4, 6]
+  expect drawn(park, 9, 0) fails :too_wide
 }

@@ -13,8 +13,6 @@ pub const no_length = Window { low: Int.max_value(), high: -1 }
 
 pub fn Window.is_empty(self) -> Bool { @low > @high }
 
-pub fn Window.has(self, length: Int) -> Bool { @low <= length <= @high }
-
 // The least window that covers both.
 pub inline fn Window.joined(self, other: Window) -> Window {
   Window { low: min(@low, other.low), high: max(@high, other.high) }

@@ -5,6 +5,7 @@ import math
 import os
 import random
 import subprocess
+import zlib
 
 rng = random.Random(1)
 
@@ -83,3 +84,12 @@ assert count([(at // 2, at // 2 + 1, 1) for at in range(200000)]) == {2: 100000}
 
 refused = run(complete(16), "count --memory 100M", exit_code=4)
 assert refused.stdout == "" and "memory limit of 100M" in refused.stderr
+
+# A seed draws what it did in the first version of the program, on any number of cores.
+rng.seed(2)
+town = grid(11, 11, lambda: rng.randint(100, 400))
+for cores in "14":
+    os.environ["STET_CORES"] = cores
+    rng.seed(3)
+    printed = run(town, "draw -n 100 --seed 1 --pass j40 --min-length 8000 --max-length 12000").stdout
+    assert zlib.crc32(printed.encode()) == 2316133250, cores
