@@ -25,6 +25,7 @@ const choices_bytes = 4
 // A suggestion is kept as a bit for each trail until it's printed.
 pub type Draw {
   pub readonly total: Count,  // how many loops qualify
+  pub readonly lengths: Window,
   searches: List<Search>,
   descents: List<List<Descent>>,  // for each search
   picks: List<Pick>,
@@ -38,6 +39,8 @@ pub fn Draw.new(
   edit rng: Rng,
   limit: Budget,
 ) -> Draw {
+  claim if succeeds { result.lengths == lengths }
+
   var budget = copy limit, searches = List<Search>(), groups = List<Group>()
 
   // Counting leaves some layers that descents can use. They're kept for the block that has the
@@ -82,14 +85,17 @@ pub fn Draw.new(
     descent.finish(searches[at].diagram, edit own, layers, edit budget)
   }
 
-  Draw { total, searches, descents, picks }
+  Draw { total, lengths, searches, descents, picks }
 }
 
 pub fn Draw.suggestion_count(self) -> Size { @picks.size }
 
 pub fn Draw.suggestion(self, network: Network, at: Size) -> Walk {
+  claim @lengths.low <= result.length <= @lengths.high
+
   pick = @picks[at]
-  Walk.along(network, @descents[pick.search][pick.descent].trails(@searches[pick.search].diagram))
+  trails = @descents[pick.search][pick.descent].trails(@searches[pick.search].diagram)
+  Walk.along(network, @lengths, trails)
 }
 
 // If every length qualifies, the draw ignores lengths, which saves most of its time and memory.

@@ -69,6 +69,12 @@ fn main() -> u8 {
 }
 
 fn run(options: Options) {
+  // Suggestions are checked against the range that was asked for.
+  claim before print_draw(_, drawn, _) {
+    drawn.lengths.low == options.min_length
+      and if options.max_length is some(most) { drawn.lengths.high == most }
+  }
+
   budget = Budget { bytes_left: parse_size(options.memory) else panic("a ByteSize parses") }
   lengths = Window { low: options.min_length, high: options.max_length else Int.max_value() }
   match options.command {

@@ -1,5 +1,6 @@
 // A loop as a hiker follows it. The only way to make one checks it against the network, and the
 // checks share no code with the search.
+import ./histogram { Window }
 import ./network { Network, Trail }
 
 // `trails[i]` leads from `junctions[i]` to `junctions[i + 1]`.
@@ -11,10 +12,11 @@ pub type Walk {
 
 // Puts a loop's trails in walking order, from the first junction that it must pass. If there's
 // none, it starts at whichever of its junctions was declared first.
-pub fn Walk.along(network: Network, loop_trails: [Size]) -> Walk {
+pub fn Walk.along(network: Network, lengths: Window, loop_trails: [Size]) -> Walk {
   claim is_one_loop(network, result)
   claim passes_every_place(network, result)
   claim result.length == result.trails.sum(at => network.trails[at].length)
+  claim lengths.low <= result.length <= lengths.high
 
   // A hiker ends up back at the start, reaches no junction twice, and never meets a closure.
   claim result.junctions.size >= 2 and result.junctions.first() == result.junctions.last()
@@ -30,6 +32,7 @@ pub fn Walk.along(network: Network, loop_trails: [Size]) -> Walk {
   if not is_one_loop(network, walk) { panic("the trails aren't one loop") }
   if not avoids_closures(network, walk) { panic("the loop uses something that's closed") }
   if not passes_every_place(network, walk) { panic("the loop misses a place that it must pass") }
+  if not is_in_range(lengths, walk) { panic("the loop's length isn't in the range") }
   walk
 }
 
@@ -62,6 +65,8 @@ fn passes_every_place(network: Network, walk: Walk) -> Bool {
   Set.of(walk.junctions).has_all(network.required_junctions)
     and Set.of(walk.trails).has_all(network.required_trails)
 }
+
+fn is_in_range(lengths: Window, walk: Walk) -> Bool { lengths.low <= walk.length <= lengths.high }
 
 fn joins(trail: Trail, a: Size, b: Size) -> Bool {
   (trail.from == a and trail.to == b) or (trail.from == b and trail.to == a)
