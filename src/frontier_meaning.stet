@@ -1,18 +1,21 @@
-// What a word means, a slot at a time. The lemmas below say that `join` agrees with it.
+// What a word means, a slot at a time. The lemmas below say that the code agrees with it.
 part of frontier
 
+pub spec fn is_set(slots: Slots) -> Bool { slots & ~all_slots == 0 }
+pub spec fn has(slots: Slots, slot: Slot) -> Bool { field(slots, slot) == 1 }
+
 // How many of the route's trails meet at a junction.
-spec fn degree(state: State, slot: Slot) -> Int {
+pub spec fn degree(state: State, slot: Slot) -> Int {
   if field(state, slot) == 0 { 0 } else if field(state, slot) == 15 { 2 } else { 1 }
 }
 
 // Whether two slots are the ends of one piece.
-spec fn are_paired(state: State, x: Slot, y: Slot) -> Bool {
+pub spec fn are_paired(state: State, x: Slot, y: Slot) -> Bool {
   x != y and degree(state, x) == 1 and field(state, x) == field(state, y)
 }
 
 // The other end of a slot's piece, or the slot itself if it isn't an end.
-spec fn far_end(state: State, slot: Slot) -> Int {
+pub spec fn far_end(state: State, slot: Slot) -> Int {
   opaque
 
   claim 0 <= result < 16
@@ -35,11 +38,13 @@ spec fn partner_below(state: State, slot: Slot, limit: Int) -> Int {
 spec fn label_for(x: Slot, y: Slot) -> Int { min(min(x, y) + 1, 14) }
 
 // Each loose end has just one partner, and the label for their two slots.
-spec fn is_well_formed(state: State) -> Bool {
+pub spec fn is_well_formed(state: State) -> Bool {
+  opaque
+
   every x in 0..16, y in 0..16 { is_well_formed_at(state, x, y) }
 }
 
-spec fn is_well_formed_at(state: State, x: Slot, y: Slot) -> Bool {
+pub spec fn is_well_formed_at(state: State, x: Slot, y: Slot) -> Bool {
   partner = far_end(state, x)
   degree(state, x) != 1
     or (partner != x
@@ -99,7 +104,58 @@ pub proof fn join_closes_only_the_last_piece(state: State, a: Slot, b: Slot) {
   claim (join(state, a, b) is :loop_closed) == (closes and is_last_piece) by bits
 }
 
-// The rest are steps toward those four.
+// The search starts with a well-formed word, and a word with a lone loose end isn't one.
+pub proof fn first_words() {
+  claim is_well_formed(no_route) and not is_well_formed(1) and not is_well_formed(2)
+
+  prove every y in 0..16 { not are_paired(1, 0, y) and not are_paired(2, 0, y) } by bits
+  prove not is_well_formed_at(1, 0, 0) and not is_well_formed_at(2, 0, 0)
+}
+
+// Filling and clearing slots that aren't loose ends changes just their degrees.
+pub proof fn freeing_keeps_pieces(state: State, filled: Slots, cleared: Slots, after: State) {
+  require is_set(filled), is_set(cleared), loose_ends(state) & (filled | cleared) == 0
+  require after == clear(fill(state, filled), cleared)
+  claim every x in 0..16 {
+    degree(after, x)
+      == if has(cleared, x) { 0 } else if has(filled, x) { 2 } else { degree(state, x) }
+  }
+
+  claim every x in 0..16, y in 0..16 { are_paired(after, x, y) == are_paired(state, x, y) }
+  claim if is_well_formed(state) { is_well_formed(after) }
+
+  prove every x in 0..16 {
+    degree(state, x) != 1 or not (has(filled, x) or has(cleared, x))
+  } by bits
+
+  prove every x in 0..16 {
+    field(after, x)
+      == if has(cleared, x) { 0 } else if has(filled, x) { 15 } else { field(state, x) }
+  } by {
+    write_at(state, filled, full, x)
+    write_at(fill(state, filled), cleared, unused, x)
+  }
+}
+
+pub proof fn other_end_is_the_partner(state: State, slot: Slot) {
+  require is_well_formed(state), degree(state, slot) == 1
+  claim are_paired(state, slot, other_end(state, slot))
+
+  spec partner = far_end(state, slot)
+  prove every y in 0..16 { are_paired(state, slot, y) == (y == partner) } by {
+    prove is_well_formed_at(state, slot, y)
+  }
+
+  spec others = holding(state, field(state, slot)) ^ only(slot)
+  prove is_set(others) by bits
+  prove every y in 0..16 { has(others, y) == (y == partner) } by {
+    holding_besides_at(state, field(state, slot), slot, y)
+  }
+
+  lowest_of_one(others, partner)
+}
+
+// The rest are steps toward those.
 
 spec fn new_partner(state: State, a: Slot, b: Slot, x: Slot) -> Int {
   if x == far_end(state, a) { return far_end(state, b) }
@@ -209,4 +265,15 @@ proof fn label_of_pair(ends: Slots, x: Slot, y: Slot) {
   require ends & ~all_slots == 0
   require every slot in 0..16 { (field(ends, slot) == 1) == (slot == x or slot == y) }
   claim label(ends) == label_for(x, y) by bits
+}
+
+proof fn holding_besides_at(state: State, value: u64, slot: Slot, x: Slot) {
+  require value <= 15
+  claim has(holding(state, value) ^ only(slot), x)
+    == ((field(state, x) == value) != (x == slot)) by bits
+}
+
+proof fn lowest_of_one(slots: Slots, x: Slot) {
+  require is_set(slots), every slot in 0..16 { has(slots, slot) == (slot == x) }
+  claim slots.trailing_zeros() / 4 == x by bits
 }

@@ -1,8 +1,12 @@
 // Works out in advance all that the search needs to know at each trail, as masks of slots, so that
 // moving a state past a trail takes a few operations on its word.
+part plan_meaning
+
 import ./blocks { Block, Edge }
 import ./fringe
-import ./frontier { Outcome, Slot, Slots, State }
+import ./frontier {
+  Outcome, Slot, Slots, State, are_paired, degree, far_end, has, is_set, is_well_formed,
+}
 import ./limits { Refusal }
 
 pub type Step {
@@ -15,6 +19,7 @@ pub type Step {
   required: Slots,               // the junctions of the frontier that a loop must pass
   pub readonly may_close: Bool,  // whether the search has reached every place that a loop must pass
 }
+  claim is_set(@fading) and is_set(@leaving) and is_set(@required)
 
 // Returns a step for each of these edges, which mustn't leave any vertex with just one.
 pub fn steps(block: Block, order: [Size]) -> List<Step> {
@@ -31,11 +36,15 @@ pub fn steps(block: Block, order: [Size]) -> List<Step> {
     block.vertices.count(v => v.is_required) + block.edges.count(e => e.is_required)
   var midway: Slots = 0  // the junctions that have two trails on each side
   order.map(at => {
+    invariant is_set(required)
+
     edge = block.edges[at]
     if edge.is_required { places_ahead -= 1 }
 
     var ends = List<Slot>(), fading: Slots = 0, leaving: Slots = 0
     for vertex in [edge.from, edge.to].first_items(1 + Int(edge.to != edge.from)) {
+      invariant is_set(fading) and is_set(leaving) and is_set(required)
+
       slot = slots[vertex] else free_slots.pop() else fail Refusal.too_wide
       if slots[vertex] is none and block.vertices[vertex].is_required {
         required |= frontier.only(slot)
