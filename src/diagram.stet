@@ -60,7 +60,7 @@ pub fn Diagram.build(
   outlooks = outlook.before_steps(firsts.last_items(outlook_count), steps, lengths, max_length)
 
   var bands = List<Band>()
-  var arrivals: List<List<Arrival>> = [[Arrival { state: frontier.no_route, shortest: 0 }]]
+  var arrivals: List<List<Arrival>> = [[Arrival.at_root()]]
   for number, first in firsts {
     end = firsts.get(number + 1) else first
     own_steps = steps[first..end]
@@ -177,6 +177,8 @@ data Nodes { starts: List<Arrival>, bounds: List<Size>, numbers: List<List<u32>>
 
 // This is a counting sort, by a hash of what the steps can't change.
 simd fn Nodes.of(arrivals: [List<Arrival>], steps: [Step]) -> Nodes {
+  claim every start in result.starts { start.state != parts.blocked_word }
+
   patches = Patches.of(steps)
   part_count = arrivals.sum(some_arrivals => some_arrivals.size) / states_in_part + 1
   var bounds: List<Size> = List.filled(part_count + 1, 0)
@@ -187,7 +189,7 @@ simd fn Nodes.of(arrivals: [List<Arrival>], steps: [Step]) -> Nodes {
   }
 
   for at in 1..bounds.size { bounds[at] += bounds[at - 1] }
-  var starts = List.filled(bounds[part_count], Arrival { state: 0, shortest: 0 })
+  var starts = List.filled(bounds[part_count], Arrival.at_root())
   numbers = arrivals.map(some_arrivals => some_arrivals.map(arrival => {
     if ending(arrival, steps) is some(node) { return node }
     edit at = bounds[patches.part_for(arrival.state, part_count)]

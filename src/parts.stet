@@ -1,6 +1,6 @@
 // Takes some states through a band of trails, and merges those that come out the same.
 import cpu/simd512
-import ./frontier { Outcome, State }
+import ./frontier { Outcome, State, is_well_formed }
 import ./limits { Budget }
 import ./outlook { Outlook }
 import ./plan { Step }
@@ -10,7 +10,13 @@ import ./state_table { StateTable }
 pub type Choices = u16
 
 // A state, and the length of the shortest route to it.
-pub data Arrival { state: State, shortest: Int }
+pub type Arrival { pub readonly state: State, pub readonly shortest: Int }
+  claim is_outcome(@state)
+
+pub fn Arrival.at_root() -> Arrival {
+  proof frontier.first_words()
+  Arrival { state: frontier.no_route, shortest: 0 }
+}
 
 // One way through the band, and which of the part's exits it comes out at.
 // That's kept in halves, so that a link needs no padding.
@@ -21,6 +27,16 @@ pub inline fn Link.exit(self) -> u32 { u32(@exit_halves[0]) | u32(@exit_halves[1
 // A lone loose end is no route's state, so these words are free to stand for the other outcomes.
 pub const closed_word: State = 1
 pub const blocked_word: State = 2
+
+spec fn is_route(word: State) -> Bool { word == closed_word or is_well_formed(word) }
+spec fn is_outcome(word: State) -> Bool { word == blocked_word or is_route(word) }
+
+// No route is mistaken for one that has ended.
+pub proof fn endings_are_not_states() {
+  claim not is_well_formed(closed_word) and not is_well_formed(blocked_word)
+
+  frontier.first_words()
+}
 
 pub type Part {
   pub readonly first_node: Size,
@@ -64,11 +80,15 @@ pub fn Part.explore(
   terrain: Terrain,
   edit budget: Budget,
 ) -> (Part, List<Arrival>) {
+  proved require every start in starts { start.state != blocked_word }
+
   Terrain { steps, lengths, max_length, ahead } = terrain
   budget.spend(part_bytes + node_bytes * starts.size)
   var links = List<Link>(), bounds: List<Size> = List.filled(starts.size + 1, 0)
   var table = StateTable(), shortest = List<Int>(), routes = Routes {}
   for first in 0..starts.size by batch_size {
+    invariant every state in table.states { is_route(state) }
+
     batch = starts[first..].first_items(batch_size)
     routes.follow(batch, steps)
     budget.allow((link_bytes + exit_bytes + arrival_bytes) * routes.size)
@@ -76,6 +96,8 @@ pub fn Part.explore(
     (had_links, had_exits) = (links.size, table.states.size)
     shortest.grow_to(had_exits + routes.size, Int.max_value())
     for at, tag in routes.tags[..routes.size] {
+      invariant every state in table.states { is_route(state) }
+
       (start, choices) = (Int(tag >> 16), u16(tag & 0xffff))
       length = batch[start].shortest + lengths[choices]
       if length > max_length { continue }
@@ -133,12 +155,17 @@ type Routes {
 
 // Finds every route from the starts through the steps, in the order of their links.
 simd fn Routes.follow(edit self, starts: [Arrival], steps: [Step]) {
+  proved require every start in starts { start.state != blocked_word }
+  claim @size <= @words.size and every at in 0..@size { is_route(@words[at]) }
+
   simd512.enable()
 
   @size = starts.size
   @make_room()
   for at, start in starts { (@words[at], @tags[at]) = (start.state, u32(at) << 16) }
   for number, step in steps {
+    invariant @size <= @words.size and every at in 0..@size { is_route(@words[at]) }
+
     @make_room()
     size = @size.round_up(8)
     choose_both_ways(step, @words[..size], edit @skipped[..size], edit @walked[..size])
@@ -172,8 +199,16 @@ inline fn choose_both_ways(
   edit walked: [State],
 ) {
   require skipped.size == words.size, walked.size == words.size
+  claim every at in 0..words.size {
+    if is_route(words[at]) { is_outcome(skipped[at]) and is_outcome(walked[at]) }
+  }
 
   for at, word in words {
+    invariant every done in 0..at {
+      if is_route(words[done]) { is_outcome(skipped[done]) and is_outcome(walked[done]) }
+    }
+
+    proof plan.step_stays_well_formed(step, word)
     skipped[at] = if word == closed_word { closed_word } else { word_for(step.skip(word)) }
     walked[at] = if word == closed_word { blocked_word } else { word_for(step.walk(word)) }
   }
@@ -197,9 +232,13 @@ inline fn keep_unblocked(
   edit tags: [u32],
 ) -> Size {
   require skipped.size == old_tags.size, walked.size == old_tags.size, words.size == tags.size
+  proved require every at in 0..old_tags.size { is_outcome(skipped[at]) and is_outcome(walked[at]) }
+  claim result <= words.size and every at in 0..result { is_route(words[at]) }
 
   var size = 0
   for at, tag in old_tags {
+    invariant 0 <= size <= words.size and every kept in 0..size { is_route(words[kept]) }
+
     (words[size], tags[size]) = (skipped[at], tag)
     size += Int(skipped[at] != blocked_word)
     (words[size], tags[size]) = (walked[at], tag | choice)

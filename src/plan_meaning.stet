@@ -87,6 +87,17 @@ pub proof fn walking_loses_no_route(step: Step, state: State) {
   if joining is :open(joined) { settling_keeps_the_route(step, joined) }
 }
 
+// Either choice takes a well-formed word to another.
+pub proof fn step_stays_well_formed(step: Step, state: State) {
+  claim if is_well_formed(state) and step.skip(state) is :open(after) { is_well_formed(after) }
+  claim if is_well_formed(state) and step.walk(state) is :open(after) { is_well_formed(after) }
+
+  skipping_keeps_the_route(step, state)
+  if is_well_formed(state) and step.walk(state) is :open(after) {
+    walking_extends_the_route(step, state, after)
+  }
+}
+
 proof fn settling_keeps_the_route(step: Step, state: State) {
   claim step.settle(state) is not :loop_closed
   claim (step.settle(state) is :open(_))

@@ -26,6 +26,7 @@ pub inline fn StateTable.add(edit self, state: State) -> u32 {
   // Different states are never merged.
   claim result < @states.size and @states[result] == state
   claim @states.starts_with(old @states)
+  claim @states == old @states or @states == old @states + [state]
 
   var slot = @home_slot(state)
   while @slots[slot] != 0 {
