@@ -3,6 +3,8 @@
 //
 // Counts tend to grow with the length. So the list begins with cells of one byte, and changes to
 // two, four and then eight at the first count that needs them.
+part cells_meaning
+
 import cpu/simd512
 import ./counts { Count }
 import ./limits { Budget }
@@ -21,6 +23,8 @@ pub const just_one = Cells { ones: [1] }
 pub inline fn Cells.size(self) -> Int { @ones.size + @twos.size + @fours.size + @eights.size }
 
 pub inline fn Cells.count_at(self, position: Int) -> Count {
+  claim result == @held_at(position)
+
   var at = position
   if at < @ones.size { return u64(@ones[at]) }
   at -= @ones.size
@@ -35,11 +39,22 @@ pub data Piece { source: read Cells, from: Size, to: Int, size: Size }
 // Adds up the pieces in the narrowest cells, and does so again in wider ones from the first that's
 // full. So only the widest can hold a count that isn't exact, which is an overflow.
 pub simd fn Cells.sum(pieces: [Piece], size: Size, edit budget: Budget) -> Cells {
+  claim if succeeds {
+    result.size() == size and every at in 0..size {
+      result.held_at(at) == min(exact_sum(pieces, at), counts.overflow)
+    }
+  }
+
   simd512.enable()
 
   // A cell can't be narrower than any that's added to it.
   var ends: [Int; 3] = [size; 3]
-  for piece in pieces {
+  for number, piece in pieces {
+    invariant every end in ends { end <= size }
+    invariant every done in pieces[..number] {
+      done.fits(1, ends[0]) and done.fits(2, ends[1]) and done.fits(4, ends[2])
+    }
+
     var wider_from = -piece.from
     for width, cells in [piece.source.ones.size, piece.source.twos.size, piece.source.fours.size] {
       wider_from += cells
@@ -126,20 +141,26 @@ inline fn sum_until_full<C: Cell, n>(
   end: Int,
   edit budget: Budget,
 ) -> List<C> {
+  proved require every piece in pieces { piece.fits(C.bytes, end) }
+  claim if succeeds { result.size <= max(end - start, 0) }
+  claim if succeeds and C.bytes == 8 { result.size == max(end - start, 0) }
+  claim if succeeds {
+    every at in 0..result.size {
+      result[at].count() == min(exact_sum(pieces, start + at), counts.overflow)
+    }
+  }
+
   if start >= end { return [] }
   bytes = limits.list_bytes(C.bytes * (end - start))
   budget.spend(bytes)
   var sums = List.filled(end - start, C.holding(0))
-  for piece in pieces {
-    (low, high) = (max(piece.to, start), min(piece.to + piece.size, end))
-    if low >= high { continue }
+  for number, piece in pieces {
+    invariant sums.size == end - start
+    invariant every at in 0..sums.size {
+      sums[at].count() == min(exact_sum(pieces[..number], start + at), C.full.count())
+    }
 
-    source = piece.source
-    var span = Span { low: low - start, high: high - start, shift: piece.to - piece.from - start }
-    add_part<C, u8, n>(edit sums, source.ones, edit span)
-    if C.bytes >= 2 { add_part<C, u16, n>(edit sums, source.twos, edit span) }
-    if C.bytes >= 4 { add_part<C, u32, n>(edit sums, source.fours, edit span) }
-    if C.bytes >= 8 { add_part<C, u64, n>(edit sums, source.eights, edit span) }
+    add_piece<C, n>(edit sums, piece, start)
   }
 
   if C.bytes < 8 { sums.truncate(first_full(sums)) }
@@ -154,7 +175,25 @@ inline fn sum_until_full<C: Cell, n>(
   sums
 }
 
+// The first of the sums is at `start`.
+inline fn add_piece<C: Cell, n>(edit sums: [C], piece: Piece, start: Int) {
+  proved require are_counts(sums), piece.fits(C.bytes, start + sums.size)
+  claim every at in 0..sums.size { has_gained(sums[at], (old sums)[at], piece.adds(start + at)) }
+
+  (low, high) = (max(piece.to, start), min(piece.to + piece.size, start + sums.size))
+  if low >= high { return }
+
+  source = piece.source
+  var span = Span { low: low - start, high: high - start, shift: piece.to - piece.from - start }
+  add_part<C, u8, n>(edit sums, source.ones, edit span)
+  if C.bytes >= 2 { add_part<C, u16, n>(edit sums, source.twos, edit span) }
+  if C.bytes >= 4 { add_part<C, u32, n>(edit sums, source.fours, edit span) }
+  if C.bytes >= 8 { add_part<C, u64, n>(edit sums, source.eights, edit span) }
+}
+
 inline fn first_full<C: Cell>(cells: [C]) -> Size {
+  claim result <= cells.size and every at in 0..result { cells[at] != C.full }
+
   for at, cell in cells {
     if cell == C.full { return at }
   }
@@ -167,6 +206,18 @@ data Span { low: Size, high: Size, shift: Int }
 
 // Adds the addends that fall in the span, and moves its shift past them all.
 inline fn add_part<C: Cell, A: Cell, n>(edit sums: [C], addends: [A], edit span: Span) {
+  proved require are_counts(sums)
+  claim span.low == old span.low and span.high == old span.high
+  claim span.shift == old span.shift + addends.size
+  claim every at in 0..sums.size {
+    is_added = span.low <= at < span.high and old span.shift <= at < span.shift
+    has_gained(
+      sums[at],
+      (old sums)[at],
+      if is_added { addends[at - old span.shift].count() } else { 0 },
+    )
+  }
+
   (low, high) = (max(span.low, span.shift), min(span.high, span.shift + addends.size))
   if low < high {
     add_all<C, A, n>(edit sums[low..high], addends[low - span.shift..high - span.shift], low)
@@ -179,6 +230,8 @@ inline fn add_part<C: Cell, A: Cell, n>(edit sums: [C], addends: [A], edit span:
 // at `offset` in their list, whose cache lines the vectors between the ends keep to.
 inline fn add_all<C: Cell, A: Cell, n>(edit sums: [C], addends: [A], offset: Size) {
   require sums.size == addends.size
+  proved require are_counts(sums)
+  claim has_added(sums, old sums, addends, 0, sums.size)
 
   if sums.size < n {
     for at, edit sum in sums { sum = sum.plus(C.holding(addends[at].count())) }
@@ -188,7 +241,11 @@ inline fn add_all<C: Cell, A: Cell, n>(edit sums: [C], addends: [A], offset: Siz
   var at: Size = n - offset % n
   add_vector<C, A, n>(edit sums, addends, 0, 0, at)
   while at + n <= sums.size {
+    invariant at <= sums.size and has_added(sums, old sums, addends, 0, at)
+
     for k in 0..n {
+      invariant has_added(sums, old sums, addends, 0, at + k)
+
       sums[at + k] = sums[at + k].plus(C.holding(addends[at + k].count()))
     }
 
@@ -206,6 +263,8 @@ inline fn add_vector<C: Cell, A: Cell, n>(
   end_lane: Int,
 ) {
   require at + n <= sums.size, at + n <= addends.size
+  proved require are_counts(sums), 0 <= first_lane, end_lane <= n, sums.size == addends.size
+  claim has_added(sums, old sums, addends, at + first_lane, at + end_lane)
 
   (first, end) = (C.holding(u64(first_lane)), C.holding(u64(end_lane)))
   var row = [C.holding(0); n]
