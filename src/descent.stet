@@ -12,8 +12,8 @@ import ./tally { Need, Tally }
 // `length_left`.
 pub type Descent {
   node: Size = first_node,
-  rank: Count,
-  length_left: Int,
+  pub readonly rank: Count,
+  pub readonly length_left: Int,
   choices: List<Choices> = [],  // in each band so far
 }
 

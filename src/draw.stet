@@ -8,14 +8,9 @@ import ./histogram { Window, any_length }
 import ./layer { Layer }
 import ./limits { Budget }
 import ./network { Network }
+import ./numbering { Group, Pick }
 import ./search { Search }
 import ./walk { Walk }
-
-// Loops of one block that are numbered together: those of one length in its diagram.
-data Group { search: Size, length: Int, count: Count }
-
-// Where a suggestion is in `Draw.descents`.
-data Pick { search: Size, descent: Size }
 
 // What a group and a suggestion take, with room for the lists that hold them to grow.
 const group_bytes = 128
@@ -40,6 +35,14 @@ pub fn Draw.new(
   limit: Budget,
 ) -> Draw {
   claim if succeeds { result.lengths == lengths }
+  claim if succeeds { result.suggestion_count() == min(wanted, result.total) }
+
+  // The ranks are drawn from all that the groups have.
+  claim before numbering.start_descents(numbered, started, _) {
+    last distinct_ranks(_, drawn_from, _) returned drawn
+      and drawn == started
+      and drawn_from == numbering.loops_in(numbered)
+  }
 
   var budget = copy limit, searches = List<Search>(), groups = List<Group>()
 
@@ -64,16 +67,9 @@ pub fn Draw.new(
   most_bands = searches.map(each => each.diagram.bands.size).max() else 0
   budget.spend_each(size, suggestion_bytes + choices_bytes * most_bands)
 
+  ranks = distinct_ranks(size, Int(total), edit rng)
   var descents = List.filled(searches.size, List<Descent>())
-  firsts = first_ranks(groups)
-  picks = distinct_ranks(size, Int(total), edit rng).map(rank => {
-    at = firsts.partition_point(first => first <= rank) - 1
-    group = groups[at]
-    start = Descent(u64(rank - firsts[at]), group.length)
-    descents[group.search].push(start)
-    Pick { search: group.search, descent: descents[group.search].size - 1 }
-  })
-
+  picks = numbering.start_descents(groups, ranks, edit descents)
   for at, edit own in descents {
     if own.is_empty() { continue }
     layers: List<Layer> = if at == kept_for {
@@ -105,11 +101,6 @@ fn as_drawn(take block: Block, lengths: Window) -> Block {
   }
 
   block
-}
-
-fn first_ranks(groups: [Group]) -> List<Int> {
-  var next = 0
-  groups.map(group => replace(edit next, next + Int(group.count)))
 }
 
 // Returns the start of a Fisher-Yates shuffle of 0..total. Only the items that moved are stored.
