@@ -1,11 +1,13 @@
 // Finds the loop that has a given length and rank. The loops that lie along a node's first link are
 // numbered first, and so on, so each rank leads to a different loop.
+part descent_meaning
+
 import ./counts { Count }
 import ./diagram { Band, Diagram, first_node, loop_closed }
 import ./histogram { Window }
 import ./layer { Layer }
 import ./limits { Budget }
-import ./parts { Choices }
+import ./parts { Choices, Link }
 import ./tally { Need, Tally }
 
 // One loop's way down the diagram. Its rank is among the ways to finish from `node` that add just
@@ -75,6 +77,9 @@ pub fn Descent.trails(self, source: Diagram) -> List<Size> {
 
 // Goes from the first of these bands to the last, which the layer is for.
 fn Descent.go_through(edit self, bands: [Band], below: Layer) {
+  spec ways = ways_from(bands, old @node, old @length_left, below)
+  claim if old @node != loop_closed { ways.get(Int(old @rank)) is some(way) and @is_at_end_of(way) }
+
   if @node == loop_closed { return }
   @choices.grow_to(below.band, 0)
   if not @seek(bands, @node, @length_left, below) { panic("a rank is less than its count") }
@@ -82,12 +87,27 @@ fn Descent.go_through(edit self, bands: [Band], below: Layer) {
 
 // Returns whether the loop lies below this node. If not, it takes those that do off the rank.
 fn Descent.seek(edit self, bands: [Band], node: Size, length: Int, below: Layer) -> Bool {
+  spec ways = ways_from(bands, node, length, below)
+  claim result == (old @rank < ways.size)
+  claim if result {
+    @has_taken(ways[old @rank], old @choices, below.band + 1 - bands.size)
+  }
+
+  claim if not result { @has_passed(ways.size, old self) }
+
   at = bands[0].part_with(node)
   part = bands[0].parts[at]
-  for link in part.links_of(node) {
+  prove at == part_number(bands[0], node)
+  for tried, link in part.links_of(node) {
+    invariant @has_passed(ways_by_first(bands, node, length, below, tried).size, old self)
+
+    spec rank_here = @rank
+    spec here = ways_by(bands, node, length, below, tried)
+    proof ways_grow(bands, node, length, below, tried + 1, part.links_of(node).size)
     (next, rest) = (Int(part.exits[link.exit()]), length - bands[0].lengths[link.choices])
     if not bands[1].can_finish(next, rest) { continue }
     if bands.size > 2 and next != loop_closed {
+      prove here.size == ways_from(bands[1..], next, rest, below).size
       if not @seek(bands[1..], next, rest, below) { continue }
     } else {
       count = if next == loop_closed {
@@ -96,16 +116,26 @@ fn Descent.seek(edit self, bands: [Band], node: Size, length: Int, below: Layer)
         below.at_exit(at, link.exit()).count_at(rest)
       }
 
+      prove here.size == count
       choice = choose(@rank, count)
       @rank = choice.rank
       if choice.is_later { continue }
       (@node, @length_left) = (next, rest)
     }
 
+    spec way = here[rank_here]
+    prove way == ways[old @rank]
+    prove way.choices.size > 0 and way.choices[0] == link.choices
+    prove @has_taken(
+      Way { ..way, choices: way.choices[1..] },
+      old @choices,
+      below.band + 2 - bands.size,
+    )
     @choices[below.band + 1 - bands.size] = link.choices
     return true
   }
 
+  prove ways == ways_by_first(bands, node, length, below, part.links_of(node).size)
   false
 }
 

@@ -48,7 +48,19 @@ pub const finished = Histogram { cells: cells.just_one }
 // What it has taken from the budget.
 pub fn Histogram.bytes(self) -> Int { @cells.bytes + run_bytes * @later_runs.size }
 
+pub spec fn Histogram.held_at(self, length: Int) -> Int {
+  claim result >= 0
+
+  at = @later_runs.partition_point(later => later.first_length <= length)
+  run = if at == 0 { Run { first_length: @first_length, start: 0 } } else { @later_runs[at - 1] }
+  position = run.start + (length - run.first_length)
+  is_past_run = at < @later_runs.size and position >= @later_runs[at].start
+  if length < run.first_length or is_past_run { 0 } else { @cells.held_at(position) }
+}
+
 pub fn Histogram.count_at(self, length: Int) -> Count {
+  claim result == @held_at(length)
+
   (run, size) = @run(@later_runs.partition_point(later => later.first_length <= length))
   if length < run.first_length or length - run.first_length >= size { return 0 }
   @cells.count_at(run.start + (length - run.first_length))

@@ -40,6 +40,17 @@ pub fn Layer.at_exit(self, part: Size, exit: u32) -> read Histogram {
   if @groups[part][exit] is some(built) { built.value } else { histogram.empty }
 }
 
+pub spec fn Layer.held_at(self, part: Int, exit: Int, length: Int) -> Int {
+  claim result >= 0
+
+  group = @groups.get(part) else return 0
+  if 0 <= exit < group.size and group[exit] is some(built) {
+    built.value.held_at(length)
+  } else {
+    0
+  }
+}
+
 // Returns the layer of the band above. That uses this one up, unless it's to be kept.
 pub fn Layer.next_up(
   edit self,

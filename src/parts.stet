@@ -49,7 +49,15 @@ pub inline fn Part.end_node(self) -> Size { @first_node + @bounds.size - 1 }
 
 // Of two links, the one that skips the first trail that they differ on comes first.
 pub inline fn Part.links_of(self, node: Size) -> [Link] {
+  claim result == @links_at(node)
+
   @links[@bounds[node - @first_node]..@bounds[node - @first_node + 1]]
+}
+
+pub spec fn Part.links_at(self, node: Int) -> [Link] {
+  start = @bounds.get(node - @first_node) else return []
+  end = @bounds.get(node - @first_node + 1) else return []
+  if start <= end <= @links.size { @links[start..end] } else { [] }
 }
 
 pub fn Part.link_count(self) -> Size { @links.size }
