@@ -3,11 +3,28 @@
 import ./network { Length, Network }
 
 // A block is a graph of its own, which numbers its vertices and edges from 0.
-pub data Block { vertices: List<Vertex>, edges: List<Edge> }
+pub type Block { pub readonly vertices: List<Vertex>, pub readonly edges: List<Edge> }
+  // A vertex lists just the edges that meet it.
+  claim every edge in @edges { edge.from < @vertices.size and edge.to < @vertices.size }
+  claim every at, edge in @edges {
+    @vertices[edge.from].edges.has(at) and @vertices[edge.to].edges.has(at)
+  }
+  claim every at, vertex in @vertices {
+    every edge in vertex.edges {
+      edge < @edges.size and (@edges[edge].from == at or @edges[edge].to == at)
+    }
+  }
+
 pub data Vertex { edges: List<Size>, is_required: Bool }
 
 // An edge is one trail or a chain of them, which `trails` gives as positions in the network.
 pub data Edge { trails: List<Size>, from: Size, to: Size, length: Length, is_required: Bool }
+
+pub fn Block.new() -> Block { Block { vertices: [], edges: [] } }
+
+pub fn Block.ignore_lengths(edit self) {
+  for edit edge in @edges { edge.length = 0 }
+}
 
 pub fn Edge.other_end(self, vertex: Size) -> Size {
   if vertex == @from { @to } else { @from }
@@ -28,7 +45,7 @@ pub fn to_search(network: Network) -> List<Block> {
 }
 
 fn Block.of(network: Network, trails: [Size]) -> Block {
-  var block = Block { vertices: [], edges: [] }, vertex_of = Map<Size, Size>()
+  var block = Block(), vertex_of = Map<Size, Size>()
   for at in trails {
     trail = network.trails[at]
     for junction in [trail.from, trail.to] {
@@ -51,7 +68,7 @@ fn Block.of(network: Network, trails: [Size]) -> Block {
 // A loop takes both trails of a junction that has just two, or neither. So a chain of such trails
 // becomes one edge, which is required if any place along it is. A ring keeps one of its junctions.
 fn Block.with_chains_joined(self) -> Block {
-  var joined = Block { vertices: [], edges: [] }, kept = Map<Size, Size>()
+  var joined = Block(), kept = Map<Size, Size>()
   is_ring = @vertices.all(vertex => vertex.edges.size == 2)
   for at, vertex in @vertices {
     if vertex.edges.size != 2 or (is_ring and at == 0) {
@@ -88,12 +105,12 @@ fn Block.follow_chain(self, start: Size, first: Size, edit is_used: [Bool]) -> E
   }
 }
 
-fn Block.add_vertex(edit self, is_required: Bool) -> Size {
+pub fn Block.add_vertex(edit self, is_required: Bool) -> Size {
   @vertices.push(Vertex { edges: [], is_required })
   @vertices.size - 1
 }
 
-fn Block.add_edge(edit self, take edge: Edge) {
+pub fn Block.add_edge(edit self, take edge: Edge) {
   @vertices[edge.from].edges.push(@edges.size)
   if edge.to != edge.from { @vertices[edge.to].edges.push(@edges.size) }
   @edges.push(edge)

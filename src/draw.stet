@@ -96,10 +96,7 @@ pub fn Draw.suggestion(self, network: Network, at: Size) -> Walk {
 
 // If every length qualifies, the draw ignores lengths, which saves most of its time and memory.
 fn as_drawn(take block: Block, lengths: Window) -> Block {
-  if lengths == any_length {
-    for edit edge in block.edges { edge.length = 0 }
-  }
-
+  if lengths == any_length { block.ignore_lengths() }
   block
 }
 

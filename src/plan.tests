@@ -28,18 +28,16 @@ test "in any order of the trails, the steps accept each qualifying loop once" (s
 
 // Taking every other trail of a ring first puts all of its junctions on the frontier.
 fn spread_out_ring(size: Size) -> List<Step> {
-  ring = Block {
-    vertices: List.filled_by(size, at => blocks.Vertex {
-      edges: [at, (at + size - 1) % size],
-      is_required: false,
-    }),
-    edges: List.filled_by(size, at => Edge {
+  var ring = Block()
+  for _ in 0..size { _ = ring.add_vertex(false) }
+  for at in 0..size {
+    ring.add_edge(Edge {
       trails: [at],
       from: at,
       to: (at + 1) % size,
       length: 1,
       is_required: false,
-    }),
+    })
   }
 
   order: List<Size> = List.filled_by(size, at => at)
