@@ -140,6 +140,7 @@ pub proof fn freeing_keeps_pieces(state: State, filled: Slots, cleared: Slots, a
 pub proof fn other_end_is_the_partner(state: State, slot: Slot) {
   require is_well_formed(state), degree(state, slot) == 1
   claim are_paired(state, slot, other_end(state, slot))
+  claim other_end(state, slot) == far_end(state, slot)
 
   spec partner = far_end(state, slot)
   prove every y in 0..16 { are_paired(state, slot, y) == (y == partner) } by {

@@ -2,8 +2,11 @@
 //
 // It uses the shortest paths by the trails ahead, and lets them cross, so it never rules out a
 // state that can be finished in time.
+part outlook_tours
+
 import masks
-import ./frontier { Slot, Slots, State, slot_count }
+import ./frontier { Slot, Slots, State, degree, far_end, has, is_set, is_well_formed, slot_count }
+import ./pairings { Paths, is_end, other, pieces_of }
 import ./plan { Step }
 
 // Lengths are shifted right to fit, which rounds them down. `far` is more than the maximum.
@@ -80,6 +83,11 @@ inline fn shorten(
 }
 
 pub fn Outlook.may_finish(self, state: State, length_left: Int) -> Bool {
+  // It allows for any paths that finish the state in time, if none is shorter than it expects.
+  claim every paths: Paths {
+    if @allows_for(state, paths) and paths.lengths.sum() <= 2 * (length_left >> @shift) { result }
+  }
+
   loose = frontier.loose_ends(state)
   if loose == 0 { return true }
 
@@ -87,6 +95,14 @@ pub fn Outlook.may_finish(self, state: State, length_left: Int) -> Bool {
   home = frontier.other_end(state, start)
   var tour = Tour { state, home, tries: 0 }
   others = loose & ~frontier.only(start) & ~frontier.only(home)
+  prove every paths: Paths {
+    if @allows_for(state, paths) and paths.lengths.sum() <= 2 * (length_left >> @shift) {
+      gets_home(self, state, paths, home, start, others, length_left >> @shift, far)
+    }
+  } by {
+    whole_tour_gets_home(self, state, paths, start, length_left >> @shift)
+  }
+
   tour.goes_on(self, start, others, length_left >> @shift, far)
 }
 
@@ -102,8 +118,22 @@ fn Tour.goes_on(
   left: Int,
   detour: Int,
 ) -> Bool {
+  claim @state == old @state and @home == old @home
+  claim every paths: Paths {
+    if gets_home(ahead, @state, paths, @home, here, others, left, detour) { result }
+  }
+
   var ends = if others == 0 { frontier.only(@home) } else { others }
   while ends != 0 {
+    invariant @state == old @state and @home == old @home
+    invariant others != 0 or ends == 0 or ends == frontier.only(@home)
+    invariant every paths: Paths {
+      if gets_home(ahead, @state, paths, @home, here, others, left, detour) {
+        has(ends, other(paths.ends, here))
+      }
+    }
+
+    proof taking_the_first(ends)
     end = masks.first_set_bit(ends) / 4
     ends = masks.clear_first_set_bit(ends)
     direct = Int(ahead.between[here][end])
@@ -115,6 +145,12 @@ fn Tour.goes_on(
     if @tries > most_tries { return true }
 
     next = frontier.other_end(@state, end)
+    prove if is_well_formed(@state) and degree(@state, end) == 1 {
+      next == far_end(@state, end)
+    } by {
+      frontier.other_end_is_the_partner(@state, end)
+    }
+
     rest = others & ~frontier.only(end) & ~frontier.only(next)
     if @goes_on(ahead, next, rest, left - direct, least_detour) { return true }
   }
