@@ -83,6 +83,9 @@ pub fn Diagram.build(
       ahead: outlooks.get(number),
     }
 
+    // The outlook is for the step that comes after the band.
+    holds(proof_only(if terrain.ahead is some(ahead) { ahead.is_before(steps, lengths, end) }))
+
     explored = budget.share(bounds.size - 1, starts.size >= states_for_threads, (at, edit own) => {
       Part.explore(first_node + bounds[at], starts[bounds[at]..bounds[at + 1]], terrain, edit own)
     })
@@ -102,6 +105,11 @@ pub fn Diagram.build(
   }
 
   Diagram { bands }
+}
+
+// Makes a claim partway through a function.
+inline fn holds(fact: ProofOnly<Bool>) {
+  proved require fact
 }
 
 // Counts the paths to `loop_closed`, whatever their lengths.

@@ -2,11 +2,13 @@
 //
 // It uses the shortest paths by the trails ahead, and lets them cross, so it never rules out a
 // state that can be finished in time.
-part outlook_tours
+part outlook_meaning, outlook_tours
 
 import masks
-import ./frontier { Slot, Slots, State, degree, far_end, has, is_set, is_well_formed, slot_count }
-import ./pairings { Paths, is_end, other, pieces_of }
+import ./frontier {
+  Outcome, Slot, Slots, State, degree, far_end, has, is_set, is_well_formed, slot_count,
+}
+import ./pairings { Paths, has_ends, is_end, other, pieces_of }
 import ./plan { Step }
 
 // Lengths are shifted right to fit, which rounds them down. `far` is more than the maximum.
@@ -17,13 +19,24 @@ const far = 1 << distance_bits
 // of them would do.
 const most_tries = 100
 
+type Shift = Int where 0 <= it < 64
 type Distance = u32 where it <= far
 type Distances = [Distance; slot_count]
 
 pub type Outlook {
-  shift: Int where 0 <= it < 64,
-  between: [Distances; slot_count] = [[far; slot_count]; slot_count],
+  shift: Shift,
+  between: [Distances; slot_count] = no_trails(),
   to_place: Distances = [0; slot_count],  // the last that a loop must pass, if that's still ahead
+}
+
+fn no_trails() -> [Distances; slot_count] {
+  claim every x in 0..16, y in 0..16 {
+    result[x][y] == if x == y { 0 } else { far }
+  }
+
+  var between: [Distances; slot_count] = [[far; slot_count]; slot_count]
+  for slot in 0..slot_count { between[slot][slot] = 0 }
+  between
 }
 
 pub const outlook_bytes = 1152
@@ -35,12 +48,31 @@ pub fn before_steps(
   lengths: [Int],
   max_length: Int,
 ) -> List<Outlook> {
+  require every at in 1..firsts.size { firsts[at - 1] <= firsts[at] }
+  require every first in firsts { first <= steps.size }
+  require every at in 1..steps.size { steps[at].may_close or not steps[at - 1].may_close }
+  require lengths.size == steps.size, every length in lengths { length >= 0 }
+  claim result.size == firsts.size
+  claim every number, first in firsts { result[number].is_before(steps, lengths, first) }
+
   var ahead = Outlook { shift: max(max_length.bit_width() - distance_bits, 0) }
   var outlooks = List.filled(firsts.size, ahead)
   for number, first in reverse firsts {
+    invariant outlooks.size == firsts.size
+    invariant ahead.is_before(steps, lengths, firsts.get(number) else steps.size)
+    invariant every done in number..firsts.size {
+      outlooks[done].is_before(steps, lengths, firsts[done])
+    }
+
     for at in reverse first..(firsts.get(number + 1) else steps.size) {
+      invariant ahead.is_before(steps, lengths, at)
+
       reaches_last_place = at > 0 and steps[at].may_close and not steps[at - 1].may_close
-      ahead.step_back(steps[at], lengths[at], reaches_last_place)
+      spec later = ahead
+      ahead.forget_leaving(steps[at])
+      spec midway = ahead
+      ahead.add_trail(steps[at], lengths[at], reaches_last_place)
+      proof stepping_back(steps, lengths, at, later, midway, ahead)
     }
 
     outlooks[number] = ahead
@@ -49,19 +81,52 @@ pub fn before_steps(
   outlooks
 }
 
-// Turns the outlook after a step into the one before it.
-simd fn Outlook.step_back(edit self, step: Step, length: Int, reaches_last_place: Bool) {
+// A slot that a step frees has another junction afterward, whose distances don't apply before it.
+fn Outlook.forget_leaving(edit self, step: Step) {
+  claim @has_forgotten(step, old self)
+
   for slot in [step.from, step.to] {
+    invariant @has_forgotten(step, old self)
+
     if step.leaving & frontier.only(slot) == 0 { continue }
-    @between[slot] = [far; slot_count]
-    for edit row in @between { row[slot] = far }
-    @between[slot][slot] = 0
+    prove has(step.leaving, slot)
+    cut_off(edit @between, slot)
     if not step.may_close { @to_place[slot] = far }
   }
+}
+
+inline fn cut_off(edit between: [Distances; slot_count], slot: Slot) {
+  claim every x in 0..16, y in 0..16 {
+    between[x][y]
+      == if x != slot and y != slot { (old between)[x][y] } else if x == y { 0 } else { far }
+  }
+
+  for row in 0..slot_count {
+    invariant every x in 0..16, y in 0..16 {
+      between[x][y] == if x < row and y == slot { far } else { (old between)[x][y] }
+    }
+
+    between[row][slot] = far
+  }
+
+  between[slot] = [far; slot_count]
+  between[slot][slot] = 0
+}
+
+simd fn Outlook.add_trail(edit self, step: Step, length: Int, reaches_last_place: Bool) {
+  claim @has_added(step, min(length >> @shift, far), reaches_last_place, old self)
 
   (from_a, from_b) = (copy @between[step.from], copy @between[step.to])
   distance = u32(min(length >> @shift, far))
-  for edit row in @between { shorten(edit row, step, distance, from_a, from_b) }
+  for slot in 0..slot_count {
+    invariant every x in slot..16 { @between[x] == (old @between)[x] }
+    invariant every x in 0..slot {
+      is_shortened(@between[x], (old @between)[x], step, distance, from_a, from_b)
+    }
+
+    shorten(edit @between[slot], step, distance, from_a, from_b)
+  }
+
   shorten(edit @to_place, step, distance, from_a, from_b)
   if reaches_last_place {
     for slot in 0..slot_count { @to_place[slot] = min(from_a[slot], from_b[slot]) }
@@ -76,6 +141,8 @@ inline fn shorten(
   from_a: Distances,
   from_b: Distances,
 ) {
+  claim is_shortened(row, old row, step, length, from_a, from_b)
+
   (past_a, past_b) = (row[step.to] + length, row[step.from] + length)
   for slot in 0..slot_count {
     row[slot] = min(row[slot], min(past_a + from_a[slot], past_b + from_b[slot]))
