@@ -97,6 +97,11 @@ test "it does so in a park with many bands" {
   expect_plain_answers(park, seed)
 }
 
+test "it does so with many places to pass" (seed: u64) {
+  set_time_limit(120s)
+  expect_plain_answers(model.tight_request(seed, 5, 4).0, seed)
+}
+
 test "a draw works when no route lasts until the last band" {
   seed: u64 = 15_221_128_883_379_433_513
   expect_plain_answers(model.random_park(seed), seed)

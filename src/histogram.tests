@@ -1,3 +1,5 @@
+import random
+
 fn doubled(
   histogram: Histogram,
   shift_a: Int,
@@ -39,6 +41,35 @@ test "sums agree with a Map" (rounds: [(Shift, Shift); 6], low: Shift, width: u8
 
   for length in -1..2500 {
     expect Int(histogram.count_at(length)) == (model.get(length) else 0)
+  }
+}
+
+// A node has a term for each of its links, and those may have several runs that interleave.
+test "sums of many different histograms agree with a Map" (seed: u64) {
+  var rng = random.new(seed), budget = Budget { bytes_left: 1 << 30 }
+  var made: List<Histogram> = [finished]
+  for _ in 0..8 {
+    window = Window { low: rng.below(200), high: rng.between(200, 20_000) }
+    terms = List.filled_by(rng.between(1, 6), _ => Term {
+      histogram: made[rng.below(made.size)],
+      shift: [0, 64, 130, 5000][rng.below(4)] + rng.below(3),
+    })
+
+    var model = Map<Int, Int>()
+    for term in terms {
+      for (length, count) in term.histogram.rows() {
+        model.get_or_insert(length + term.shift, 0) += count
+      }
+    }
+
+    model.retain((length, _) => window.low <= length <= window.high)
+    sum = Histogram.sum(terms, window, edit budget)
+    expect sum.rows() == model.map((length, count) => (length, count)).sorted()
+    for length in model.keys().flat_map(length => [length - 1, length, length + 1]) {
+      expect Int(sum.count_at(length)) == (model.get(length) else 0)
+    }
+
+    made.push(sum)
   }
 }
 

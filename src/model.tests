@@ -48,10 +48,10 @@ pub fn Park.text(self) -> Text {
 }
 
 // Tries every walk from every junction.
-pub fn Park.loops(self) -> List<Loop> {
+pub fn Park.loops(self, max_length: Int = Int.max_value()) -> List<Loop> {
   var found = Set<Loop>()
   for start in 0..@junction_count {
-    @explore(start, start, [], Loop { trails: 0, length: 0 }, edit found)
+    @explore(start, start, [], Loop { trails: 0, length: 0 }, max_length, edit found)
   }
 
   found.keys().sorted_by(loop_found => loop_found.trails)
@@ -63,18 +63,20 @@ fn Park.explore(
   here: Int,
   passed: List<Text>,
   so_far: Loop,
+  max_length: Int,
   edit found: Set<Loop>,
 ) {
   for at, track in @trails {
     if track.from != here and track.to != here { continue }
     next = track.from + track.to - here
     if next < start { continue }  // That loop was found from its lowest junction.
+    if track.length > max_length - so_far.length { continue }
     names: List<Text> = ["t{at}", "j{next}"]
     if names.any(name => passed.has(name) or @closed.has(name)) { continue }
 
     longer = Loop { trails: so_far.trails | (1 << at), length: so_far.length + track.length }
     if next != start {
-      @explore(start, next, passed + names, longer, edit found)
+      @explore(start, next, passed + names, longer, max_length, edit found)
     } else if @required.all(name => passed.has(name) or names.has(name)) {
       found.add(longer)
     }
@@ -111,6 +113,36 @@ pub fn tangle(seed: u64, rows: Int, columns: Int) -> Park {
   rng.shuffle(edit park.trails)
   park.closed = List.filled_by(rng.below(4), at => "t{at}")
   park
+}
+
+// A tangle with up to eight places to pass, which are all on one loop, and that loop's length. As a
+// maximum, it leaves no slack to hide a distance that's too long.
+pub fn tight_request(seed: u64, rows: Int, columns: Int) -> (Park, Int) {
+  var rng = random.stream(seed, 2), park = Park { ..tangle(seed, rows, columns), closed: [] }
+  if rng.below(3) == 0 {
+    for edit track in park.trails { track.length = (track.length << 40) + rng.below(1 << 40) }
+  }
+
+  trails = List.filled_by(3, _ => park.wander(edit rng)).sorted_by(found => found.size)[2]
+  names = trails.flat_map(at => ["t{at}", "j{park.trails[at].from}", "j{park.trails[at].to}"])
+  park.required = rng.sample(names, min(rng.between(0, 8), names.size))
+  (park, trails.sum(at => park.trails[at].length))
+}
+
+// Walks at random until it comes to a junction again, and returns the trails of that loop.
+fn Park.wander(self, edit rng: random.Rng) -> List<Int> {
+  var stops: List<Int> = [rng.below(@junction_count)], walked = List<Int>()
+  loop {
+    here = stops[walked.size]
+    at = rng.below(@trails.size)
+    track = @trails[at]
+    if (track.from != here and track.to != here) or walked.has(at) { continue }
+
+    walked.push(at)
+    next = track.from + track.to - here
+    if stops.find(next) is some(earlier) { return walked[earlier..] }
+    stops.push(next)
+  }
 }
 
 // Blocks that meet at j0. Each is a ring whose every stretch has two trails, so a ring of n has 2^n

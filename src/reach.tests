@@ -1,9 +1,7 @@
 import ./model
 import ./network { Network }
 
-test "no trail of a qualifying loop is ruled out" (seed: u64) {
-  park = model.random_park(seed)
-  (_, high) = model.random_range(park.loops(), seed)
+fn keeps_every_loop(park: model.Park, high: Int) -> Bool {
   var kept: u64 = 0
   for block in blocks.to_search(Network.parse(park.text())) {
     for at, is_usable in usable_edges(block, high) {
@@ -11,7 +9,17 @@ test "no trail of a qualifying loop is ruled out" (seed: u64) {
     }
   }
 
-  expect park.loops().all(found => found.length > high or found.trails & ~kept == 0)
+  park.loops(high).all(found => found.trails & ~kept == 0)
+}
+
+test "no trail of a qualifying loop is ruled out" (seed: u64) {
+  park = model.random_park(seed)
+  expect keeps_every_loop(park, model.random_range(park.loops(), seed).1)
+}
+
+test "nor is one when there are many places, and no length to spare" (seed: u64) {
+  (park, high) = model.tight_request(seed, 5, 4)
+  expect keeps_every_loop(park, high)
 }
 
 test "a short loop stays near its trailhead" {
