@@ -118,7 +118,7 @@ fn print_census(found: Census) {
   })
 }
 
-const names_in_batch = 1 << 17
+const bytes_in_batch = 1 << 21
 const lines_for_threads = 64
 
 fn print_draw(park: Network, drawn: Draw, seed: u64) {
@@ -127,8 +127,7 @@ fn print_draw(park: Network, drawn: Draw, seed: u64) {
       "{drawn.suggestion_count()} of {Int(drawn.total).with_noun("loop", "loops")} (seed {seed})\n"
     )
 
-    // A suggestion may name every trail, so a batch is smaller for a larger network.
-    batch_size = max(names_in_batch / max(park.trails.size, 1), 1)
+    batch_size = max(bytes_in_batch / longest_line(park), 1)
     for first in 0..drawn.suggestion_count() by batch_size {
       size = min(batch_size, drawn.suggestion_count() - first)
       lines = if size < lines_for_threads {
@@ -140,6 +139,13 @@ fn print_draw(park: Network, drawn: Draw, seed: u64) {
       for line in lines { add(line) }
     }
   })
+}
+
+// After its length, a suggestion may name every junction, and every trail inside an arrow.
+fn longest_line(park: Network) -> Int {
+  21
+    + park.junctions.sum(junction => junction.name.size)
+    + park.trails.sum(trail => trail.name.size + " --> ".size)
 }
 
 fn suggestion_line(park: Network, drawn: Draw, at: Size) -> Text {
