@@ -45,6 +45,12 @@ pub simd fn Cells.sum(pieces: [Piece], size: Size, edit budget: Budget) -> Cells
     }
   }
 
+  // It pays for its cells, and knows how much to give back.
+  claim if succeeds {
+    held = result.ones.size + 2 * result.twos.size + 4 * result.fours.size + 8 * result.eights.size
+    held <= result.bytes == old budget.bytes_left - budget.bytes_left
+  }
+
   simd512.enable()
 
   // A cell can't be narrower than any that's added to it.
@@ -142,6 +148,10 @@ inline fn sum_until_full<C: Cell, n>(
   edit budget: Budget,
 ) -> List<C> {
   proved require every piece in pieces { piece.fits(C.bytes, end) }
+  claim if succeeds {
+    budget.bytes_left <= old budget.bytes_left - C.bytes * result.size
+  }
+
   claim if succeeds { result.size <= max(end - start, 0) }
   claim if succeeds and C.bytes == 8 { result.size == max(end - start, 0) }
   claim if succeeds {

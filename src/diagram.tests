@@ -1,13 +1,14 @@
 import ./blocks
 import ./model
 import ./network { Network }
+import ./order
 
 // Sweeps a square grid a row at a time.
 fn grid_diagram(side: Int, bytes: Int) -> Diagram {
   block = blocks.to_search(Network.parse(model.grid(side, side).text()))[0]
-  order: List<Size> = List.filled_by(block.edges.size, at => at)
+  edges: List<Size> = List.filled_by(block.edges.size, at => at)
   var budget = Budget { bytes_left: bytes }
-  steps = plan.steps(block, order.sorted_by(at => block.edges[at].trails.max() else 0))
+  steps = plan.steps(block, edges.sorted_by(at => block.edges[at].trails.max() else 0))
   Diagram.build(steps, steps.map(step => step.edge.length), Int.max_value(), edit budget)
 }
 
@@ -19,6 +20,25 @@ test "merging states lets a few hundred nodes hold a million loops" {
 
 test "a diagram that outgrows its budget is refused" {
   expect grid_diagram(6, 10_000) fails :out_of_memory
+}
+
+test "a finished diagram has paid for all that it holds, and little more" (seed: u64) {
+  (park, tight) = model.tight_request(seed, 6, 5)
+  max_length = each(tight, 3 * tight, Int.max_value())
+  for block in blocks.to_search(Network.parse(park.text())) {
+    var budget = Budget { bytes_left: 1 << 30 }
+    steps = plan.steps(block, order.edges_outward(block, 0))
+    built = Diagram.build(steps, steps.map(step => step.edge.length), max_length, edit budget)
+    records = built.bands.sum(band => 1 + band.parts.size)
+    links = built.bands.sum(band => band.link_count())
+    in_lists = 6 * links + built.bands.sum(band => {
+      8 * band.lengths.size
+        + 16 * (band.node_count() - first_node)
+        + 4 * band.parts.sum(part => part.exits.size)
+    })
+
+    expect 128 * records <= (1 << 30) - budget.bytes_left - in_lists <= 256 * records + links
+  }
 }
 
 fn lengths_from(bands: [Band], node: Size) -> List<Int> {

@@ -1,0 +1,60 @@
+import ./blocks
+import ./descent { Descent }
+import ./model
+import ./network { Network }
+import ./search { Row, Search }
+
+const plenty = 1 << 30
+
+fn searches_of(park: model.Park, max_length: Int) -> List<Search> {
+  var budget = Budget { bytes_left: plenty }
+  lengths = Window { low: 0, high: max_length }
+  blocks.to_search(Network.parse(park.text())).map(block => Search.run(block, lengths, edit budget))
+}
+
+fn Layer.bytes_held(self) -> Int {
+  own_bytes = if @band == 0 { 0 } else { entry_bytes }
+  @groups.sum(group => group.sum(entry => own_bytes + bytes_of(entry)))
+}
+
+// Counts and then descends. After each, the budget has to be short by just what's still held.
+fn audited_rows(searched: Search, bytes: Int) -> List<Row> {
+  var budget = Budget { bytes_left: bytes }
+  (rows, layers) = searched.count(20, edit budget)
+  without_rows = bytes - search.row_bytes * rows.size
+  expect layers.all(kept => kept.bytes() == kept.bytes_held())
+  expect budget.bytes_left == without_rows - layers.sum(kept => kept.bytes())
+
+  var descents = rows.last_items(20).map(row => Descent(row.count - 1, row.length / searched.unit))
+  descent.finish(searched.diagram, edit descents, layers, edit budget)
+  expect budget.bytes_left == without_rows
+  rows
+}
+
+test "layers give back just what they took from the budget" (seed: u64) {
+  (park, max_length) = model.tight_request(seed, 5, 4)
+  for searched in searches_of(park, each(max_length, Int.max_value())) {
+    _ = audited_rows(searched, plenty)
+  }
+}
+
+// These layers are large enough to share out. Near the limit, jobs outgrow their shares and resume.
+test "they do so on all cores, and a budget that's barely enough changes no count" {
+  set_time_limit(120s)
+  searched =
+    searches_of(model.tangle(2, 7, 7), Int.max_value()).sorted_by(one => -one.diagram.bands.size)[0]
+  expected = audited_rows(searched, plenty)
+  var too_little = 0, enough = 1 << 25
+  while enough - too_little > enough / 50 {
+    bytes = (too_little + enough) / 2
+    rows = audited_rows(searched, bytes) catch :out_of_memory {
+      too_little = bytes
+      continue
+    }
+
+    expect rows == expected
+    enough = bytes
+  }
+
+  expect 8 * bytes_for_threads < too_little and enough < 1 << 25
+}
