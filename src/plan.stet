@@ -35,7 +35,9 @@ pub fn steps(block: Block, order: [Size]) -> List<Step> {
   var places_ahead =
     block.vertices.count(v => v.is_required) + block.edges.count(e => e.is_required)
   var midway: Slots = 0  // the junctions that have two trails on each side
-  order.map(at => {
+  var planned = List<Step>()
+  planned.reserve_exact(order.size)
+  for at in order {
     invariant is_set(required)
 
     edge = block.edges[at]
@@ -63,7 +65,7 @@ pub fn steps(block: Block, order: [Size]) -> List<Step> {
     (from, to) = (ends[0], ends[ends.size - 1])
     width = frontier.slot_count - free_slots.size - leaving.count_ones()
     states_after = fringe.estimate_states(width, midway.count_ones())
-    step = Step {
+    planned.push(Step {
       edge,
       states_after,
       from,
@@ -72,12 +74,13 @@ pub fn steps(block: Block, order: [Size]) -> List<Step> {
       leaving,
       required,
       may_close: places_ahead == 0,
-    }
+    })
 
     required &= ~leaving
     free_slots.append(ends.filter(slot => leaving & frontier.only(slot) != 0))
-    step
-  })
+  }
+
+  planned
 }
 
 // A route has no choice about a junction's last trail.
