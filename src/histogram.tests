@@ -63,7 +63,10 @@ test "sums of many different histograms agree with a Map" (seed: u64) {
     }
 
     model.retain((length, _) => window.low <= length <= window.high)
+    had = budget.bytes_left
     sum = Histogram.sum(terms, window, edit budget)
+    expect sum.bytes() == had - budget.bytes_left
+    expect sum.bytes() >= sum.cells.bytes + 16 * sum.later_runs.size
     expect sum.rows() == model.map((length, count) => (length, count)).sorted()
     for length in model.keys().flat_map(length => [length - 1, length, length + 1]) {
       expect Int(sum.count_at(length)) == (model.get(length) else 0)
