@@ -57,6 +57,8 @@ pub simd fn Cells.sum(pieces: [Piece], size: Size, edit budget: Budget) -> Cells
   var ends: [Int; 3] = [size; 3]
   for number, piece in pieces {
     invariant every end in ends { end <= size }
+
+    // Each width ends before any piece so far has a wider cell.
     invariant every done in pieces[..number] {
       done.fits(1, ends[0]) and done.fits(2, ends[1]) and done.fits(4, ends[2])
     }
@@ -165,7 +167,6 @@ inline fn sum_until_full<C: Cell, n>(
   budget.spend(bytes)
   var sums = List.filled(end - start, C.holding(0))
   for number, piece in pieces {
-    invariant sums.size == end - start
     invariant every at in 0..sums.size {
       sums[at].count() == min(exact_sum(pieces[..number], start + at), C.full.count())
     }
@@ -254,8 +255,6 @@ inline fn add_all<C: Cell, A: Cell, n>(edit sums: [C], addends: [A], offset: Siz
     invariant at <= sums.size and has_added(sums, old sums, addends, 0, at)
 
     for k in 0..n {
-      invariant has_added(sums, old sums, addends, 0, at + k)
-
       sums[at + k] = sums[at + k].plus(C.holding(addends[at + k].count()))
     }
 

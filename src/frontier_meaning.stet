@@ -107,9 +107,6 @@ pub proof fn join_closes_only_the_last_piece(state: State, a: Slot, b: Slot) {
 // The search starts with a well-formed word, and a word with a lone loose end isn't one.
 pub proof fn first_words() {
   claim is_well_formed(no_route) and not is_well_formed(1) and not is_well_formed(2)
-
-  prove every y in 0..16 { not are_paired(1, 0, y) and not are_paired(2, 0, y) } by bits
-  prove not is_well_formed_at(1, 0, 0) and not is_well_formed_at(2, 0, 0)
 }
 
 // Filling and clearing slots that aren't loose ends changes just their degrees.
@@ -143,9 +140,6 @@ pub proof fn other_end_is_the_partner(state: State, slot: Slot) {
   claim other_end(state, slot) == far_end(state, slot)
 
   spec partner = far_end(state, slot)
-  prove every y in 0..16 { are_paired(state, slot, y) == (y == partner) } by {
-    prove is_well_formed_at(state, slot, y)
-  }
 
   spec others = holding(state, field(state, slot)) ^ only(slot)
   prove is_set(others) by bits

@@ -42,10 +42,7 @@ pub fn start_descents(groups: [Group], ranks: [Int], edit descents: [List<Descen
   firsts = first_ranks(groups)
   var picks = List<Pick>()
   picks.reserve_exact(ranks.size)
-  for done, rank in ranks {
-    invariant picks.size == done
-    invariant every at, pick in picks { is_started(groups, ranks[at], pick, descents) }
-
+  for rank in ranks {
     at = firsts.partition_point(first => first <= rank) - 1
     group = groups[at]
     prove stands_for(groups, rank, at, rank - firsts[at])

@@ -58,15 +58,9 @@ pub fn before_steps(
   var ahead = Outlook { shift: max(max_length.bit_width() - distance_bits, 0) }
   var outlooks = List.filled(firsts.size, ahead)
   for number, first in reverse firsts {
-    invariant outlooks.size == firsts.size
     invariant ahead.is_before(steps, lengths, firsts.get(number) else steps.size)
-    invariant every done in number..firsts.size {
-      outlooks[done].is_before(steps, lengths, firsts[done])
-    }
 
     for at in reverse first..(firsts.get(number + 1) else steps.size) {
-      invariant ahead.is_before(steps, lengths, at)
-
       reaches_last_place = at > 0 and steps[at].may_close and not steps[at - 1].may_close
       spec later = ahead
       ahead.forget_leaving(steps[at])
@@ -86,8 +80,6 @@ fn Outlook.forget_leaving(edit self, step: Step) {
   claim @has_forgotten(step, old self)
 
   for slot in [step.from, step.to] {
-    invariant @has_forgotten(step, old self)
-
     if step.leaving & frontier.only(slot) == 0 { continue }
     prove has(step.leaving, slot)
     cut_off(edit @between, slot)
@@ -101,13 +93,7 @@ inline fn cut_off(edit between: [Distances; slot_count], slot: Slot) {
       == if x != slot and y != slot { (old between)[x][y] } else if x == y { 0 } else { far }
   }
 
-  for row in 0..slot_count {
-    invariant every x in 0..16, y in 0..16 {
-      between[x][y] == if x < row and y == slot { far } else { (old between)[x][y] }
-    }
-
-    between[row][slot] = far
-  }
+  for row in 0..slot_count { between[row][slot] = far }
 
   between[slot] = [far; slot_count]
   between[slot][slot] = 0
@@ -119,7 +105,6 @@ simd fn Outlook.add_trail(edit self, step: Step, length: Int, reaches_last_place
   (from_a, from_b) = (copy @between[step.from], copy @between[step.to])
   distance = u32(min(length >> @shift, far))
   for slot in 0..slot_count {
-    invariant every x in slot..16 { @between[x] == (old @between)[x] }
     invariant every x in 0..slot {
       is_shortened(@between[x], (old @between)[x], step, distance, from_a, from_b)
     }
@@ -192,7 +177,6 @@ fn Tour.goes_on(
 
   var ends = if others == 0 { frontier.only(@home) } else { others }
   while ends != 0 {
-    invariant @state == old @state and @home == old @home
     invariant others != 0 or ends == 0 or ends == frontier.only(@home)
     invariant every paths: Paths {
       if gets_home(ahead, @state, paths, @home, here, others, left, detour) {

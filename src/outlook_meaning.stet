@@ -66,9 +66,7 @@ pub proof fn no_loop_is_lost(
 
   if frontier.loose_ends(state) != 0 {
     paths = paths_from(steps, lengths, walked, at, ahead.shift)
-    pairings.pieces_pair_the_loose_ends(state)
     prove any x in 0..16 { degree(state, x) == 1 } by bits
-    prove has_ends(pieces_of(state))
     the_rest_is_paths(steps, lengths, walked, at, ahead.shift, state)
     shifting_rounds_down(lengths, walked, at, ahead.shift, length_left)
     prove ahead.bounds_paths(steps, lengths, walked, at)
@@ -214,7 +212,6 @@ proof fn stepping_back(
   )
   claim ahead.is_before(steps, lengths, at)
 
-  prove is_two_way(midway.between)
   prove is_two_way(ahead.between)
   prove has_place_ahead(steps, at) == (is_last_place(steps, at) or has_place_ahead(steps, at + 1))
   prove every walked: List<Bool> { ahead.bounds_paths(steps, lengths, walked, at) } by {
@@ -242,8 +239,6 @@ proof fn stepping_back(
 
       prove if has_place_ahead(steps, at) and visits_last_place(steps, walked, at) {
         passes(paths, ahead.to_place)
-      } by {
-        cases is_last_place(steps, at)
       }
     }
   }
@@ -258,10 +253,6 @@ proof fn forgetting_keeps_bounds(step: Step, later: Outlook, midway: Outlook, re
     if passes(rest, later.between[x]) and not has(step.leaving, x) {
       passes(rest, midway.between[x])
     }
-  }
-
-  prove every x in 0..16 {
-    if is_end(rest.ends, x) { not has(step.leaving, other(rest.ends, x)) }
   }
 }
 
@@ -296,9 +287,6 @@ proof fn adding_keeps_bounds(
 
   if is_walked {
     pairings.adding_a_trail(rest, step.from, step.to, length)
-    end = other(rest.ends, step.from)
-    prove passes_from(paths, ahead.between[step.from], end)
-      and passes_from(paths, ahead.between[step.to], end)
     prove every x in 0..16 {
       if passes(rest, midway.between[x]) { passes(paths, ahead.between[x]) }
     } by {
@@ -307,12 +295,6 @@ proof fn adding_keeps_bounds(
 
     if not reaches_last_place {
       longer_path_passes(step, length, midway, rest, paths, midway.to_place, ahead.to_place)
-    }
-  }
-
-  prove if reaches_last_place {
-    every x in 0..16 {
-      ahead.to_place[x] <= min(ahead.between[step.from][x], ahead.between[step.to][x])
     }
   }
 }
@@ -338,14 +320,6 @@ proof fn longer_path_passes(
     midway.between[step.to],
   )
   claim if passes(rest, point) { passes(paths, nearer) }
-
-  (end_a, end_b) = (other(rest.ends, step.from), other(rest.ends, step.to))
-  prove every x in 0..16 {
-    is_joined = x == step.from or x == step.to or x == end_a or x == end_b
-    if passes_from(rest, point, x) {
-      passes_from(paths, nearer, if is_joined { end_a } else { x })
-    }
-  }
 }
 
 proof fn shifting_rounds_down(lengths: [Int], walked: [Bool], at: Int, shift: Shift, most: Int) {
@@ -356,7 +330,6 @@ proof fn shifting_rounds_down(lengths: [Int], walked: [Bool], at: Int, shift: Sh
   if 0 <= at < walked.size <= lengths.size {
     length = if walked[at] { max(lengths[at], 0) } else { 0 }
     shifting_rounds_down(lengths, walked, at + 1, shift, most - length)
-    prove ((most - length) >> shift) + (length >> shift) <= most >> shift by { cases shift }
   }
 }
 
@@ -384,7 +357,6 @@ proof fn the_rest_is_paths(
   rest = paths_from(steps, lengths, walked, at + 1, shift)
   length = max(lengths[at], 0) >> shift
   if not walked[at] {
-    plan.skipping_keeps_the_route(step, state)
     if step.skip(state) is :open(after) {
       pieces_after_skipping(step, state, after)
       the_rest_is_paths(steps, lengths, walked, at + 1, shift, after)
@@ -417,7 +389,6 @@ proof fn pieces_after_skipping(step: Step, state: State, after: State) {
     and ends_stay(step, pieces_of(after))
 
   plan.skipping_keeps_the_route(step, state)
-  pairings.pieces_pair_the_loose_ends(state)
   pairings.pieces_pair_the_loose_ends(after)
   prove every x in 0..16 { other(pieces_of(after), x) == other(pieces_of(state), x) }
 }
@@ -429,7 +400,6 @@ proof fn pieces_after_walking(step: Step, state: State, after: State) {
   claim has_ends(pieces_of(after)) and ends_stay(step, pieces_of(after))
 
   plan.walking_extends_the_route(step, state, after)
-  frontier.join_closes_only_the_last_piece(state, step.from, step.to)
   pairings.pieces_pair_the_loose_ends(state)
   pairings.pieces_pair_the_loose_ends(after)
   prove step.from != step.to and other(pieces_of(state), step.from) != step.to

@@ -129,8 +129,6 @@ proof fn rest_gets_home(
   direct = Int(ahead.between[here][end])
   least_detour = min(detour, Int(ahead.to_place[here]) + ahead.to_place[end] - direct)
   later = to_go.with_item_at(here, 0).with_item_at(end, 0)
-  prove later.sum() == to_go.sum() - 2 * paths.length(here)
-  prove every length in later { length >= 0 }
   prove later.sum() >= 0 and direct <= paths.length(here)
   if others != 0 {
     pairings.pieces_pair_the_loose_ends(state)
@@ -176,7 +174,6 @@ proof fn tour_ends_last(pieces: [Slot], paths: [Slot], home: Slot, here: Slot, o
   sides = range_list(0, 16).map(x => has(others, x))
   prove every x in 0..16 { pairings.side(sides, x) == has(others, x) }
   prove any x in 0..16 { has(others, x) } by bits
-  prove pairings.never_crosses(pieces, sides) and not pairings.is_on_one_side(pieces, sides)
   prove if other(paths, here) == home { pairings.never_crosses(paths, sides) }
 }
 

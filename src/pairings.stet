@@ -25,24 +25,7 @@ pub proof fn pieces_pair_the_loose_ends(state: State) {
   claim every x in 0..16 { is_end(pieces_of(state), x) == (degree(state, x) == 1) }
   claim every x in 0..16, y in 0..16 {
     frontier.are_paired(state, x, y) == (x != y and other(pieces_of(state), x) == y)
-  } by {
-    prove frontier.is_well_formed_at(state, x, y)
   }
-
-  prove every x in 0..16 {
-    far_end(state, far_end(state, x)) == x and (far_end(state, x) != x) == (degree(state, x) == 1)
-  } by {
-    far_end_is_mutual(state, x)
-  }
-}
-
-proof fn far_end_is_mutual(state: State, x: Slot) {
-  require is_well_formed(state)
-  claim far_end(state, far_end(state, x)) == x
-    and (far_end(state, x) != x) == (degree(state, x) == 1)
-
-  prove frontier.is_well_formed_at(state, x, x)
-  prove frontier.is_well_formed_at(state, far_end(state, x), x)
 }
 
 // Each path's length is listed at both of its ends.
@@ -140,17 +123,6 @@ pub proof fn adding_a_trail(paths: Paths, a: Slot, b: Slot, length: Int) {
   claim longer.lengths.sum() == paths.lengths.sum() + 2 * length
 
   prove is_joined(paths.ends, a, b, longer.ends)
-  prove longer.lengths.size == 16 and every x in 0..16 {
-    is_new_end = x == other(paths.ends, a) or x == other(paths.ends, b)
-    longer.length(x)
-      == if is_new_end {
-        paths.length(a) + length + paths.length(b)
-      } else if x == a or x == b {
-        0
-      } else {
-        paths.length(x)
-      }
-  }
 }
 
 // It's the same loop, whether a trail is counted among its pieces or among its paths.
@@ -167,7 +139,6 @@ pub proof fn moving_a_trail(
   claim make_one_loop(pieces, more_paths)
 
   prove is_end(pieces, a) != is_end(paths, a) and is_end(pieces, b) != is_end(paths, b)
-  prove have_same_ends(pieces, more_paths)
   prove every sides: List<Bool> {
     if sides.size == 16 and never_crosses(pieces, sides) and never_crosses(more_paths, sides) {
       is_on_one_side(pieces, sides)
@@ -175,17 +146,7 @@ pub proof fn moving_a_trail(
   } by {
     trail_side = side(sides, other(paths, a))
     moved = sides.with_item_at(a, trail_side).with_item_at(b, trail_side)
-    prove side(sides, other(paths, b)) == trail_side
-    prove every x in 0..16 {
-      side(moved, x) == if x == a or x == b { trail_side } else { side(sides, x) }
-    }
 
-    prove every x in 0..16 {
-      if is_end(pieces, x) { side(moved, x) == side(sides, x) }
-    }
-
-    prove side(moved, other(pieces, a)) == trail_side
-      and side(moved, other(pieces, b)) == trail_side
     prove never_crosses(more_pieces, moved) and never_crosses(paths, moved)
     prove is_on_one_side(more_pieces, moved) and is_end(more_pieces, other(pieces, a))
     prove every x in 0..16 {

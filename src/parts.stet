@@ -34,8 +34,6 @@ spec fn is_outcome(word: State) -> Bool { word == blocked_word or is_route(word)
 // No route is mistaken for one that has ended.
 pub proof fn endings_are_not_states() {
   claim not is_well_formed(closed_word) and not is_well_formed(blocked_word)
-
-  frontier.first_words()
 }
 
 pub type Part {
@@ -104,8 +102,6 @@ pub fn Part.explore(
     (had_links, had_exits) = (links.size, table.states.size)
     shortest.grow_to(had_exits + routes.size, Int.max_value())
     for at, tag in routes.tags[..routes.size] {
-      invariant every state in table.states { is_route(state) }
-
       (start, choices) = (Int(tag >> 16), u16(tag & 0xffff))
       length = batch[start].shortest + lengths[choices]
       if length > max_length { continue }
@@ -172,8 +168,6 @@ simd fn Routes.follow(edit self, starts: [Arrival], steps: [Step]) {
   @make_room()
   for at, start in starts { (@words[at], @tags[at]) = (start.state, u32(at) << 16) }
   for number, step in steps {
-    invariant @size <= @words.size and every at in 0..@size { is_route(@words[at]) }
-
     @make_room()
     size = @size.round_up(8)
     choose_both_ways(step, @words[..size], edit @skipped[..size], edit @walked[..size])
@@ -212,10 +206,6 @@ inline fn choose_both_ways(
   }
 
   for at, word in words {
-    invariant every done in 0..at {
-      if is_route(words[done]) { is_outcome(skipped[done]) and is_outcome(walked[done]) }
-    }
-
     proof plan.step_stays_well_formed(step, word)
     skipped[at] = if word == closed_word { closed_word } else { word_for(step.skip(word)) }
     walked[at] = if word == closed_word { blocked_word } else { word_for(step.walk(word)) }
@@ -245,8 +235,6 @@ inline fn keep_unblocked(
 
   var size = 0
   for at, tag in old_tags {
-    invariant 0 <= size <= words.size and every kept in 0..size { is_route(words[kept]) }
-
     (words[size], tags[size]) = (skipped[at], tag)
     size += Int(skipped[at] != blocked_word)
     (words[size], tags[size]) = (walked[at], tag | choice)

@@ -50,7 +50,6 @@ pub proof fn walking_extends_the_route(step: Step, state: State, after: State) {
       frontier.join_stays_well_formed(state, a, b, joined, x, y)
     }
 
-    prove is_well_formed(joined)
     prove every x in 0..16 {
       degree(joined, x) == degree(state, x) + Int(x == a) + Int(x == b)
     } by {

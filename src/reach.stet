@@ -25,8 +25,6 @@ pub fn usable_edges(block: Block, max_length: Length) -> List<Bool> {
 
   prove every found: Loop {
     if found.is_in(block) and found.qualifies(block, max_length) { found.is_within(is_usable) }
-  } by {
-    no_edge_is_longer(block, found)
   }
 
   for place in places.first_items(places_to_try) {
@@ -34,8 +32,6 @@ pub fn usable_edges(block: Block, max_length: Length) -> List<Bool> {
 
     distances = distances_from(place, block, max_length / 2)
     for at, edge in block.edges {
-      invariant keeps_loops(block, max_length, is_usable)
-
       if distances[edge.from] is some(there) and distances[edge.to] is some(back) {
         if edge.length <= max_length - there - back { continue }
       }
@@ -68,7 +64,6 @@ fn distances_from(start: Size, block: Block, limit: Length) -> List<Length?> {
       queued <= limit and are_at_most(distances, queued)
     }
 
-    invariant is_offered(distances, queue.items(), start, 0)
     invariant every from in 0..distances.size {
       has_offered(block, limit, distances, queue.items(), from, block.vertices[from].edges.size)
     }
@@ -76,8 +71,9 @@ fn distances_from(start: Size, block: Block, limit: Length) -> List<Length?> {
     if distances[vertex] is not none { continue }
     distances[vertex] = distance
     for tried, at in block.vertices[vertex].edges {
-      invariant is_heap(queue.items(), (a, b) => a < b)
+      // Nothing that's waiting is nearer, so a vertex's first distance is its least.
       invariant every (queued, _) in queue.items() { distance <= queued <= limit }
+      invariant is_heap(queue.items(), (a, b) => a < b)
       invariant is_offered(distances, queue.items(), start, 0)
       invariant every from in 0..distances.size {
         edges = if from == vertex { tried } else { block.vertices[from].edges.size }
@@ -92,11 +88,6 @@ fn distances_from(start: Size, block: Block, limit: Length) -> List<Length?> {
     }
   }
 
-  prove every at, edge in block.edges { is_no_short_cut(edge, limit, distances) } by {
-    all_were_offered(block, limit, distances, at, edge.from)
-    all_were_offered(block, limit, distances, at, edge.to)
-  }
-
   distances
 }
 
@@ -107,7 +98,7 @@ fn drop_dead_ends(block: Block, edit is_usable: [Bool]) {
 
   var ends = List.filled(block.vertices.size, 0)
   for at, edge in block.edges {
-    invariant ends.size == block.vertices.size
+    // `ends` counts the ends of usable edges at each vertex.
     invariant every vertex, count in ends { count == usable_ends(block, is_usable, vertex, at) }
 
     for vertex in [edge.from, edge.to] { ends[vertex] += Int(is_usable[at]) }
@@ -119,9 +110,6 @@ fn drop_dead_ends(block: Block, edit is_usable: [Bool]) {
 
     var vertex = start
     while ends[vertex] == 1 {
-      invariant are_end_counts(block, is_usable, ends)
-        and keeps_same_loops(block, old is_usable, is_usable)
-
       at = block.vertices[vertex].edges.first_where(edge => is_usable[edge])
         else panic("a dead end has an edge")
       proof dropping_a_dead_end(block, is_usable, vertex, at)

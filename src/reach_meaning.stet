@@ -106,33 +106,6 @@ spec fn has_offered(
   }
 }
 
-proof fn all_were_offered(block: Block, limit: Int, distances: [Length?], at: Size, from: Size) {
-  require from < block.vertices.size,
-    block.vertices[from].edges.has(at),
-    are_at_most(distances, limit)
-  require has_offered(block, limit, distances, [], from, block.vertices[from].edges.size)
-
-  spec edge = block.edges[at]
-  claim distance_to(distances, limit, edge.other_end(from))
-    <= distance_to(distances, limit, from) + edge.length
-}
-
-proof fn lengths_grow(block: Block, found: Loop, fewer: Int, more: Int) {
-  require 0 <= fewer <= more <= found.edges.size
-  claim found.length_of_first(block, fewer) <= found.length_of_first(block, more)
-
-  if fewer < more { lengths_grow(block, found, fewer, more - 1) }
-}
-
-proof fn no_edge_is_longer(block: Block, found: Loop) {
-  require found.is_in(block)
-  claim every i, at in found.edges {
-    block.edges[at].length <= found.length_of_first(block, found.edges.size)
-  } by {
-    lengths_grow(block, found, i + 1, found.edges.size)
-  }
-}
-
 proof fn no_path_is_shorter(
   block: Block,
   start: Size,
@@ -176,7 +149,6 @@ proof fn loop_is_in_reach(
     there <= limit and back <= limit and there + block.edges[at].length + back <= max_length
   }
 
-  prove found.stops.has(place)
   if found.edges.find(at) is some(i) and found.stops.find(place) is some(p) {
     (first, last) = if p <= i { (p, i + 1) } else { (i, p) }
     (inner_first, inner_last) = if p <= i { (p, i) } else { (i + 1, p) }
@@ -250,8 +222,6 @@ proof fn loop_has_no_dead_end(block: Block, is_usable: [Bool], vertex: Int, at: 
     before = if i == 0 { last } else { i - 1 }
     after = if i == last { 0 } else { i + 1 }
     neighbor = found.edges[if found.stops[i] == vertex { before } else { after }]
-    prove usable_ends_of(block, is_usable, vertex, neighbor) > 0
-    ends_without(block, is_usable, vertex, block.edges.size, at)
     ends_without(block, is_usable.with_item_at(at, false), vertex, block.edges.size, neighbor)
   }
 }
