@@ -22,6 +22,12 @@ pub fn Arrival.at_root() -> Arrival {
 // That's kept in halves, so that a link needs no padding.
 pub data Link { exit_halves: [u16; 2], choices: Choices }
 
+inline fn Link.new(exit: u32, choices: Choices) -> Link {
+  claim result.exit() == exit and result.choices == choices
+
+  Link { exit_halves: [u16(exit & 0xffff), u16(exit >> 16)], choices }
+}
+
 pub inline fn Link.exit(self) -> u32 { u32(@exit_halves[0]) | u32(@exit_halves[1]) << 16 }
 
 // A lone loose end is no route's state, so these words are free to stand for the other outcomes.
@@ -107,7 +113,7 @@ pub fn Part.explore(
       if length > max_length { continue }
       exit = table.add(routes.words[at])
       shortest[exit] = min(shortest[exit], length)
-      links.push(Link { exit_halves: [u16(exit & 0xffff), u16(exit >> 16)], choices })
+      links.push(Link(exit, choices))
       bounds[first + start + 1] = links.size
     }
 
