@@ -9,11 +9,11 @@
 
 ## Rules that must always hold
 1. Every suggestion is one closed loop that repeats no junction.
-2. No suggestion uses a closed trail, or misses a place that it must pass.
+2. No suggestion uses a closed trail, misses a place that it must pass, or has a length outside the range that was asked for.
 3. Every qualifying loop is counted exactly once, under its own length. A loop and its reverse are one loop.
 4. A count that's too large is reported as an overflow, and never printed as a wrong number.
 5. Every qualifying loop is equally likely to be drawn.
-6. A network that's too tangled for the memory limit is refused, and never given a partial answer.
+6. A network that's too tangled for the memory limit is refused, and never given a partial answer. No run takes more than the limit and the allowance that README.md gives.
 
 ## Other rules
 - If no loop qualifies, the answer is 0 and the command succeeds. That includes a place that's both closed and required.

@@ -42,11 +42,11 @@ A network is a text file such as [examples/park.txt](examples/park.txt), or `-` 
 | frontier | Pack how a partial route's loose ends connect into the 16 four-bit fields of a word |
 | search, diagram, parts, state_table, outlook | Skip and walk a band of trails at a time, merge identical states, and drop those that can only be too long |
 | counts, cells, histogram, layer, tally, census | Count by length, in cells of one to eight bytes |
-| draw, descent, walk | Number the loops, draw numbers, find their loops and check them |
+| draw, numbering, descent, walk | Number the loops, draw numbers, find their loops and check them |
 
 Ordering, searching and counting use all cores, and give the same answers on any number.
 
-A network is too tangled if the best order that's found has more than 16 junctions unfinished at once, or if the search would outgrow `--memory`. That limit covers states, counts and suggestions. The program itself takes up to about 30 MB more, and the network about 500 bytes for each trail.
+A network is too tangled if the best order that's found has more than 16 junctions unfinished at once, or if the search would outgrow `--memory`. That limit covers states, counts and suggestions. The program itself takes up to about 30 MB more, and the network about 500 bytes for each trail, or a few times its file's size if that's more.
 
 | Measured on four cores | Time | Peak memory |
 |-|-|-|
@@ -57,17 +57,25 @@ A network is too tangled if the best order that's found has more than 16 junctio
 | Counting the loops of up to 30 trails in a 15 by 15 grid, which needs all 16 fields | 0.4 s | 80 MB |
 
 ## What's proved and what's tested
-**Proved**
-- Adding a trail to a well-formed word gives no junction a third trail, pairs the right loose ends, closes a loop just when the trail completes one and no other piece is left, and leaves the word well formed (src/frontier_meaning.stet). Freeing the fields of finished junctions is only tested.
-- The hash table never merges different states.
-- Adding two counts gives the exact sum or an overflow, and adding two narrower cells gives the exact sum or a full cell. Redoing a full cell's sum in a wider one is only tested.
-- A finished count has no overflowed row, and its total is the exact sum of its rows.
-- The numbers in a draw are all different and in range. At one fork, given the right count, each loop that lies either way gets exactly one number.
+The proofs cover the search's stages one at a time, for calls that don't panic. **That the stages together count each loop once, and so draw it fairly, is only tested.** The longer proofs are in src/*_meaning.stet, outlook_tours.stet and pairings.stet.
 
-**Checked on every suggestion,** before it's printed: it's one closed loop, repeats no junction, uses nothing that's closed and passes every required place.
+| Proved | Where the proof stops, and tests take over |
+|-|-|
+| **A step.** Skipping or walking a trail, and then freeing the finished junctions' fields, gives no junction a third trail and pairs the right loose ends. A loop closes just when the trail completes one, no other piece is left and the step's plan shows no place missed. | Making that plan: which field a junction has, when it's finished, and whether it's required |
+| **Step after step.** Every word that the search keeps is well formed, and none can be mistaken for an ending. The hash table never merges different states. | That the diagram has each route's link just once, with the right choices and next node |
+| **Trails out of reach.** No trail is left out that's on one of the block's loops that passes every place and is short enough. | Splitting the network into blocks, and joining chains of trails |
+| **States that are too long.** The outlook drops no state that the steps ahead can finish, by way of the last place, in the length that's left. Each band gets the outlook for the step after it. | Working out the length that's left, and later skipping the nodes and lengths that a count or a draw can't need |
+| **Sums.** Each count that `Cells.sum` returns is the exact sum of its pieces, or an overflow if that's 2^63 - 1 or more. That covers the vectors, their two ends and the change to wider cells. | Choosing those pieces, and lining them up by length |
+| **Totals.** A finished count has no overflowed row, and its total is the exact sum of its rows. | Merging the blocks' rows |
+| **Drawn numbers.** They're all different, and are drawn from all that were counted. Each stands for one block, length and rank among those loops, and each of those has just one number. | That each number is equally likely. The generator is pseudorandom, with a 64-bit seed |
+| **Finding a loop.** Of all the ways on from a node, by any of its links and down to the next layer of counts, rank r takes way number r. So each way has just one rank. | That the layer's counts are right, going from layer to layer, and turning choices into trails |
+| **Memory.** The budget refuses a charge that it can't cover, and a sum of cells pays at least their size. | Every other charge, and the refunds |
 
-**Only tested**
-- The counts are right. They're compared with trying every walk on small random networks, with a plain frontier search on those and middling ones, and with published totals and formulas on large ones.
-- Every qualifying loop is equally likely. Drawing all the numbers gives each loop in the range exactly once, each number gives the loop that the plain search does, and statistical tests check the draws. The generator is pseudorandom, with a 64-bit seed.
-- A search that runs out of its memory budget prints no partial answer. That the budget matches real memory was measured by hand.
-- Reading the network and the options, and printing the answers.
+**Checked on every suggestion,** before it's printed: it's one closed loop, repeats no junction, uses nothing that's closed, passes every required place and has a length in the range that was asked for. One that failed would stop the program.
+
+**How the rest is tested**
+- Counts are compared with trying every walk on small random networks, with a plain frontier search on those and middling ones, and with published totals and formulas on large ones.
+- A maximum length loses no loop, even with no length to spare. test/pruning.py tries that with up to 121 junctions and ten places to pass, against trying every walk or a count with no maximum.
+- Drawing all the numbers gives each loop in the range exactly once, each number gives the loop that the plain search does, and statistical tests check the draws.
+- A search that runs out of its budget prints no partial answer, and the budget is compared with what diagrams and layers hold. test/memory.py compares the built program's real peak with `--memory` on 14 kinds of load, on both sides of the least limit that's enough.
+- Reading the network and the options, and printing the answers, have examples.
