@@ -99,3 +99,13 @@ test "each draw has a fresh seed, which repeats it" with scenarios {
     expect run_command("draw square -n 2 --seed {seed}") == first
   })
 }
+
+test "a comment doesn't hide the lines after a lone carriage return" with scenarios {
+  broken = "found a line break that isn't LF or CR LF"
+  with_tool(() => {
+    expect run_command("draw - --pass ac", input: "{square}\n# washed out\rclose ac\r")
+      == refusal(1, "line 7: {broken}")
+    expect run_command("count -", input: "# A square.\n{square}".replace("\n", "\r"))
+      == refusal(1, "line 1: {broken}")
+  })
+}
