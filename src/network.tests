@@ -1,3 +1,6 @@
+import random
+import ./model
+
 test "it reads junctions, trails, closures and places to pass" {
   network = Network.parse("""
     # A comment, and then a blank line.
@@ -53,4 +56,26 @@ test "damaged text is refused, or read as a sound network" (position: u8, new_by
   if new_byte is some(byte) { text[at] = byte } else { text.truncate(at) }
   network = Network.parse(text) catch _ { return }
   expect network.trails.all(trail => max(trail.from, trail.to) < network.junctions.size)
+}
+
+// These are all of Unicode's line endings, and the two that a careless conversion makes.
+const usual_endings: List<Text> = ["\n", "\r\n", "\r\r\n", "\n\r"]
+const odd_endings: List<Text> = ["\r", "\u{b}", "\u{c}", "\u{85}", "\u{2028}", "\u{2029}"]
+
+test "however its lines end, a network is read in full or refused" (seed: u64) {
+  var rng = random.stream(seed, 1), text = ""
+  plain = model.random_park(seed).text()
+  lines = plain.lines()
+  odd_line = rng.below(2 * lines.size)
+  for at, line in lines {
+    endings = if at == odd_line { odd_endings } else { usual_endings }
+    text.add("{line}{["", " #", " # café ☕"][rng.below(3)]}{endings[rng.below(endings.size)]}")
+  }
+
+  network = Network.parse(text) catch bad {
+    expect bad.number == odd_line + 1
+    return
+  }
+
+  expect network == Network.parse(plain)
 }
