@@ -22,4 +22,5 @@
 - A suggestion starts at the first junction that it must pass, or else at whichever of its junctions was declared first.
 - Suggestions come in random order. With the same network, options and seed, a larger `-n` begins with the same ones.
 - Names are compared exactly, including their case, and can't have control characters.
+- Lines end with LF or CR LF. Any other line break inside a line, such as a lone CR, is a mistake, even in a comment.
 - The units of `--memory` are powers of 1,024.

@@ -20,6 +20,7 @@ pub type Network {
 
 pub type Mistake =
   | not_text
+  | odd_line_break
   | unknown_keyword(Text)
   | no_names(Text)
   | bad_trail
@@ -32,6 +33,7 @@ pub type Mistake =
 pub fn Mistake.message(self) -> Text {
   match self {
     :not_text => "expected UTF-8 text with no control characters"
+    :odd_line_break => "found a line break that isn't LF or CR LF"
     :unknown_keyword(word) => "expected junction, trail, close or pass, but found {word}"
     :no_names(keyword) => "expected a name after {keyword}"
     :bad_trail => "expected trail NAME FROM TO LENGTH"
@@ -79,6 +81,10 @@ pub fn Trail.other_end(self, junction: Size) -> Size {
 
 fn Network.add_line(edit self, line: [u8]) {
   text = line.utf8() else fail Mistake.not_text
+
+  // A comment would hide what looks like the next line.
+  if text.trim().chars.any(c => is_line_break(c)) { fail Mistake.odd_line_break }
+
   var words = text.words().list()
   if words.find_where(word => word.starts_with("#")) is some(comment) { words.truncate(comment) }
   if words.any(word => word.chars.any(c => c.is_unsafe_to_print())) { fail Mistake.not_text }
@@ -94,6 +100,8 @@ fn Network.add_line(edit self, line: [u8]) {
     else => fail Mistake.unknown_keyword(keyword)
   }
 }
+
+fn is_line_break(c: Char) -> Bool { c is '\n'..='\r' | '\u{85}' | '\u{2028}' | '\u{2029}' }
 
 fn Network.add_junction(edit self, name: Str) {
   @declare(name, :junction(@junctions.size))
