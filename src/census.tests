@@ -75,3 +75,9 @@ test "a block's only loop is left out if it's not in the range" {
   ring = Park { junction_count: 1, trails: [Track { from: 0, to: 0, length: 5 }] }
   expect census_of(ring, each(Window { low: 0, high: 4 }, Window { low: 6, high: 20 })).total == 0
 }
+
+test "the four blocks around a trailhead are counted in a town that's too wide to search" {
+  var town = model.grid(17, 17)
+  town.required = ["j144"]
+  expect census_of(town, Window { low: 0, high: 4 }).rows == [Row { length: 4, count: 4 }]
+}
