@@ -118,3 +118,17 @@ test "a few short loops can be drawn beside a tangle that's too wide to search" 
   expect drawn(park, 9, 0, Window { low: 0, high: 9 }).map(found => found.length).sorted() == [4, 6]
   expect drawn(park, 9, 0) fails :too_wide
 }
+
+test "trails that are out of reach change no answer, however tangled they are" (seed: u64) {
+  park = model.random_park(seed)
+  (low, high) = model.random_range(park.loops(), seed)
+  expected = park.loops().filter(found => low <= found.length <= high)
+
+  // Without a place to pass, a trail is only out of reach if it's too long by itself.
+  wider = park.in_wilderness(if park.required.is_empty() { high + 1 } else { high / 2 + 1 })
+  counted = census.Census.of(Network.parse(wider.text()), Window { low, high }, plenty)
+  expect counted.rows.flat_map(row => List.filled(Int(row.count), row.length))
+    == expected.map(found => found.length).sorted()
+  expect drawn(wider, Int.max_value(), seed, Window { low, high }).sorted_by(found => found.trails)
+    == expected
+}

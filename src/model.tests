@@ -145,6 +145,21 @@ fn Park.wander(self, edit rng: random.Rng) -> List<Int> {
   }
 }
 
+// Joins each junction twice to 17 more that are all joined to each other, so that the whole park is
+// one block, and is too wide to search.
+pub fn Park.in_wilderness(self, new_length: Int) -> Park {
+  var park = Park { ..self, junction_count: @junction_count + 17 }
+  for from in @junction_count..park.junction_count {
+    for to in 0..from {
+      if to >= @junction_count or from < @junction_count + 2 {
+        park.trails.push(Track { from, to, length: new_length })
+      }
+    }
+  }
+
+  park
+}
+
 // Blocks that meet at j0. Each is a ring whose every stretch has two trails, so a ring of n has 2^n
 // loops that go around it, and n that don't.
 pub fn necklaces(sizes: [Int], longer_length: Int) -> Park {
