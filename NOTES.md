@@ -5,7 +5,7 @@
 - **How short can a loop be?** A trail that returns to its own junction is a loop, and so are two different trails between the same two junctions. Going out and back on one trail isn't.
 - **May one run draw a loop twice?** No, since the community wants fresh suggestions. If fewer loops qualify than were asked for, it gets them all.
 - **Where does a count overflow?** At 2^63 - 1. Nothing is drawn from that many loops, since a fair draw needs the exact number.
-- **Must a seed draw the same loops in later versions?** Yes, in case people have saved theirs. So loops are numbered by block, by length (if there's a range) and then by the order that src/order.stet gives the whole block's trails, and that order mustn't change. Finding it is most of the time of a draw in a large, sparse network.
+- **Must a seed draw the same loops in later versions?** Yes, in case people have saved theirs. So loops are numbered by block, by length (if there's a range) and then by the order that src/order.stet gives the whole block's trails (or those within reach, if the whole is too wide), and that order mustn't change. Finding it is most of the time of a draw in a large, sparse network.
 
 ## Rules that must always hold
 1. Every suggestion is one closed loop that repeats no junction.
@@ -17,7 +17,7 @@
 
 ## Other rules
 - If no loop qualifies, the answer is 0 and the command succeeds. That includes a place that's both closed and required.
-- A network that's too tangled as a whole is still answered if only a few trails are within reach of the places to pass and the maximum length, and no two of their qualifying loops have the same length.
+- A network that has too many junctions unfinished at once is still answered if the trails within reach don't. Those are the ones that are no longer than the maximum length, and near enough to the first few places to pass.
 - A trail's length may be 0. All the trails' lengths, closed ones too, must add up to less than 2^63.
 - A suggestion starts at the first junction that it must pass, or else at whichever of its junctions was declared first.
 - Suggestions come in random order. With the same network, options and seed, a larger `-n` begins with the same ones.

@@ -105,6 +105,42 @@ fn Block.follow_chain(self, start: Size, first: Size, edit is_used: [Bool]) -> E
   }
 }
 
+// Some connected edges as a graph of their own, and their positions in the block that they're from.
+pub data Island { block: Block, positions: List<Size> }
+
+// Splits the edges that are kept into those that are connected.
+pub fn Block.islands(self, is_kept: [Bool]) -> List<Island> {
+  var islands = List<Island>(), is_left: List<Bool> = copy is_kept
+  for at, edge in @edges {
+    if is_left[at] { islands.push(@island_at(edge.from, edit is_left)) }
+  }
+
+  islands
+}
+
+fn Block.island_at(self, start: Size, edit is_left: [Bool]) -> Island {
+  var block = Block(), positions = List<Size>()
+  var vertex_of = Map<Size, Size>(), waiting: List<Size> = [start]
+  vertex_of[start] = block.add_vertex(@vertices[start].is_required)
+  while waiting.pop() is some(vertex) {
+    for at in @vertices[vertex].edges {
+      if not is_left[at] { continue }
+      is_left[at] = false
+      edge = @edges[at]
+      next = edge.other_end(vertex)
+      if not vertex_of.has(next) {
+        vertex_of[next] = block.add_vertex(@vertices[next].is_required)
+        waiting.push(next)
+      }
+
+      block.add_edge(Edge { ..edge, from: vertex_of[edge.from], to: vertex_of[edge.to] })
+      positions.push(at)
+    }
+  }
+
+  Island { block, positions }
+}
+
 pub fn Block.add_vertex(edit self, is_required: Bool) -> Size {
   @vertices.push(Vertex { edges: [], is_required })
   @vertices.size - 1

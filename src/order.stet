@@ -24,6 +24,17 @@ pub fn edges(block: Block) -> List<Size> {
   edges_of_sweep(block, cheapest_sweep(block) else fail Refusal.too_wide)
 }
 
+// Returns the usable edges in the whole block's order. If that's too wide, they may still be narrow
+// enough by themselves.
+pub fn edges_among(block: Block, is_usable: [Bool]) -> List<Size> {
+  whole = edges(block) catch :too_wide {
+    islands = block.islands(is_usable)
+    return islands.flat_map(island => edges(island.block).map(at => island.positions[at]))
+  }
+
+  whole.filter(at => is_usable[at])
+}
+
 // An order that takes no time to find, and is good enough for the edges near the start.
 pub fn edges_outward(block: Block, start: Size) -> List<Size> {
   edges_of_sweep(block, outward_from(block, [start]))

@@ -44,3 +44,12 @@ for cores in "14":
     rng.seed(3)
     printed = run(town, "draw -n 100 --seed 1 --pass j40 --min-length 8000 --max-length 12000").stdout
     assert zlib.crc32(printed.encode()) == 2316133250, cores
+
+# This town is too wide as a whole. A walk of 14 can't tell it from its middle, which isn't.
+wide = grid(31, 31)
+assert count(wide, "--pass j480 --max-length 14") == count(grid(15, 15), "--pass j112 --max-length 14")
+
+# Its trails within reach have an order of their own, which a seed depends on too.
+rng.seed(4)
+printed = run(wide, "draw -n 100 --seed 1 --pass j480 --max-length 14").stdout
+assert zlib.crc32(printed.encode()) == 2482376422
