@@ -46,7 +46,7 @@ A network is a text file such as [examples/park.txt](examples/park.txt), or `-` 
 
 Ordering, searching and counting use all cores, and give the same answers on any number.
 
-A network is too tangled if the best order that's found has more than 16 junctions unfinished at once, or if the search would outgrow `--memory`. That limit covers states, counts and suggestions. The program itself takes up to about 30 MB more, and the network about 500 bytes for each trail, or a few times its file's size if that's more.
+A network is too tangled if the best order that's found has more than 16 junctions unfinished at once, or if the search would outgrow `--memory`. That limit covers states, counts and suggestions. The program itself takes up to about 30 MB more, and the network about 500 bytes for each trail and 200 for each junction, or ten times its file's size if that's more.
 
 | Measured on four cores | Time | Peak memory |
 |-|-|-|
