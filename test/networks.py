@@ -53,3 +53,7 @@ def grid(rows, columns, length=lambda: 1):
 
 def complete(size):
     return [(a, b, 1) for a in range(size) for b in range(a)]
+
+
+def wheel(spokes):
+    return [(at, end, 1) for at in range(spokes) for end in (spokes, (at + 1) % spokes)]
