@@ -9,6 +9,7 @@ import cpu/simd512
 import sorted/numbers
 import ./blocks { Block }
 import ./fringe { Fringe, Neighbor, Row, lane_count }
+import ./limits { Budget }
 
 // A larger block gets a narrower beam, so that the search takes about this many steps at most.
 const effort = 1 << 20
@@ -90,9 +91,9 @@ pub fn Beam.is_stuck(self) -> Bool { @sweeps.size == 0 }
 
 pub fn Beam.is_complete(self) -> Bool { @rounds_left == 0 and not @is_stuck() }
 
-pub fn Beam.take_turn(edit self, graph: Graph, rounds: Int) {
+pub fn Beam.take_turn(edit self, graph: Graph, rounds: Int, budget: Budget) {
   for _ in 0..min(rounds, @rounds_left) {
-    @fringe.grade_moves(graph.neighbors)
+    @fringe.grade_moves(graph.neighbors, budget)
     moves = @best_moves(graph)
     @make_moves(graph, moves)
     if @is_stuck() { break }

@@ -6,6 +6,7 @@ import masks
 import splitmix
 import ./blocks { Block }
 import ./frontier
+import ./limits { Budget }
 
 pub const lane_count = 256
 
@@ -84,6 +85,10 @@ const unreached: u32 = 0
 const finished: u32 = 1
 const first_spot = 2
 
+// Every neighbor of a hub needs a spot. Up to `free_spots` count as part of the program itself.
+const spot_bytes = 1088
+const free_spots = 256
+
 pub type Fringe {
   pub readonly spots: List<Spot>,
   pub readonly next_spots: List<u32> = [],  // those that some sweep can move to
@@ -108,8 +113,8 @@ pub fn Fringe.new(vertex_count: Size, start: u32) -> Fringe {
 
 pub inline fn Fringe.spot_of(self, vertex: u32) -> read Spot { @spots[@places[vertex]] }
 
-pub simd fn Fringe.grade_moves(edit self, neighbors: [List<Neighbor>]) {
-  @update_spots(neighbors)
+pub simd fn Fringe.grade_moves(edit self, neighbors: [List<Neighbor>], budget: Budget) {
+  @update_spots(neighbors, budget)
   @next_spots.clear()
   for at in first_spot..@spots.size {
     @count_edges(at, neighbors[@spots[at].vertex])
@@ -257,13 +262,17 @@ inline fn change_of_share(left: u8, done: u8, edges: u8) -> u8 {
 }
 
 // Keeps a spot for each vertex where there's both a visit and a lack of one, at it or next to it.
-fn Fringe.update_spots(edit self, neighbors: [List<Neighbor>]) {
+fn Fringe.update_spots(edit self, neighbors: [List<Neighbor>], budget: Budget) {
   for at in reverse first_spot..@spots.size {
     vertex = @spots[at].vertex
     is_visited = @spots[at].is_anywhere
     var is_reached = is_visited, is_finished = @spots[at].is_everywhere
     for neighbor in neighbors[vertex] {
-      if is_visited & (@places[neighbor.vertex] == unreached) { @add_spot(neighbor.vertex) }
+      if is_visited & (@places[neighbor.vertex] == unreached) {
+        if @spots.size >= free_spots { budget.allow(limits.list_bytes(spot_bytes * @spots.size)) }
+        @add_spot(neighbor.vertex)
+      }
+
       other = @spot_of(neighbor.vertex)
       is_reached = is_reached | other.is_anywhere
       is_finished = is_finished & other.is_everywhere

@@ -9,7 +9,7 @@
 import bitset { BitSet }
 import ./beam { Beam, Graph }
 import ./blocks { Block }
-import ./limits { Refusal }
+import ./limits { Budget, Refusal }
 
 const start_count = 8
 
@@ -20,16 +20,16 @@ const rounds_in_turn = 16
 // A block with fewer vertices takes less time than starting threads does.
 const worth_threads = 16
 
-pub fn edges(block: Block) -> List<Size> {
-  edges_of_sweep(block, cheapest_sweep(block) else fail Refusal.too_wide)
+pub fn edges(block: Block, budget: Budget) -> List<Size> {
+  edges_of_sweep(block, cheapest_sweep(block, budget) else fail Refusal.too_wide)
 }
 
 // Returns the usable edges in the whole block's order. If that's too wide, they may still be narrow
 // enough by themselves.
-pub fn edges_among(block: Block, is_usable: [Bool]) -> List<Size> {
-  whole = edges(block) catch :too_wide {
+pub fn edges_among(block: Block, is_usable: [Bool], budget: Budget) -> List<Size> {
+  whole = edges(block, budget) catch :too_wide {
     islands = block.islands(is_usable)
-    return islands.flat_map(island => edges(island.block).map(at => island.positions[at]))
+    return islands.flat_map(island => edges(island.block, budget).map(at => island.positions[at]))
   }
 
   whole.filter(at => is_usable[at])
@@ -63,11 +63,12 @@ fn edges_of_sweep(block: Block, vertices: [Size]) -> List<Size> {
 // Returns the vertices in order, unless every sweep gets too wide. Of equally cheap sweeps, it's
 // the one from the earliest start. Costs only grow, so the cheapest searches go first, and the rest
 // may never finish.
-fn cheapest_sweep(block: Block) -> List<Size>? {
+fn cheapest_sweep(block: Block, budget: Budget) -> List<Size>? {
   if block.vertices.size == 1 { return [0] }
 
   graph = Graph.of(block)
   starts = far_apart(block)
+  share = Budget { bytes_left: budget.bytes_left / starts.size }
   var searches = List.filled_by(starts.size, at => Box.of(Beam(graph, starts[at], at)))
   loop {
     searches.retain(search => not search.value.is_stuck())
@@ -77,10 +78,12 @@ fn cheapest_sweep(block: Block) -> List<Size>? {
 
     playing = min(contenders, searches_at_once)
     if block.vertices.size < worth_threads {
-      for edit search in searches[..playing] { search.value.take_turn(graph, rounds_in_turn) }
+      for edit search in searches[..playing] {
+        search.value.take_turn(graph, rounds_in_turn, share)
+      }
     } else {
       searches[..playing].parallel_each(
-        (_, edit search) => search.value.take_turn(graph, rounds_in_turn)
+        (_, edit search) => search.value.take_turn(graph, rounds_in_turn, share)
       )
     }
 

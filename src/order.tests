@@ -5,11 +5,13 @@ import ./network { Network }
 import ./plain_beam
 import ./plan
 
+const plenty = Budget { bytes_left: 1 << 30 }
+
 fn blocks_of(park: Park) -> List<Block> { blocks.to_search(Network.parse(park.text())) }
 
 test "every edge is considered once" (seed: u64) {
   for block in blocks_of(model.random_park(seed)) {
-    expect edges(block).sorted() == List.filled_by(block.edges.size, at => at)
+    expect edges(block, plenty).sorted() == List.filled_by(block.edges.size, at => at)
   }
 }
 
@@ -33,13 +35,13 @@ test "a shuffled grid needs no more states than a sweep by rows" {
   by_rows: List<Size> = List.filled_by(tidy.edges.size, at => at)
   rng.shuffle(edit park.trails)
   shuffled = blocks_of(park)[0]
-  expect node_count(shuffled, edges(shuffled))
+  expect node_count(shuffled, edges(shuffled, plenty))
     <= node_count(tidy, by_rows.sorted_by(at => tidy.edges[at].trails.max() else 0))
 }
 
 fn expect_plain_order(park: Park) {
   for block in blocks_of(park) {
-    expect cheapest_sweep(block) == plain_beam.cheapest_sweep(block, far_apart(block))
+    expect cheapest_sweep(block, plenty) == plain_beam.cheapest_sweep(block, far_apart(block))
   }
 }
 
@@ -62,4 +64,16 @@ test "it's the same sweep when a junction has hundreds of trails, and the beam i
 test "it's the same sweep in a long strip, where searches from different starts merge" {
   set_time_limit(120s)
   expect_plain_order(model.tangle(u64(each(0..3)), 20, 3))
+}
+
+// Another order would make a seed's loops depend on the memory limit.
+test "a hub's neighbors need room, and too little is a refusal and not another order" {
+  var wheel = Park { junction_count: 401, trails: [] }
+  for from in 0..400 {
+    for to in [400, (from + 1) % 400] { wheel.trails.push(Track { from, to, length: 1 }) }
+  }
+
+  block = blocks_of(wheel)[0]
+  is_usable = List.filled_by(block.edges.size, at => at < 20)
+  expect edges_among(block, is_usable, Budget { bytes_left: 1 << 20 }) fails :out_of_memory
 }

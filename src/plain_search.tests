@@ -2,6 +2,7 @@
 // being too long. The fast one has to give the same counts, and the same loop for each rank.
 import ./blocks
 import ./frontier { Outcome, State }
+import ./limits { Budget }
 import ./network { Network }
 import ./order
 import ./plan { Step }
@@ -14,7 +15,8 @@ pub type PlainSearch { blocks: List<Block> }
 pub fn PlainSearch.new(network: Network) -> PlainSearch {
   PlainSearch {
     blocks: blocks.to_search(network).map(block => {
-      var searched = Block { steps: plan.steps(block, order.edges(block)) }
+      edges = order.edges(block, Budget { bytes_left: 1 << 30 })
+      var searched = Block { steps: plan.steps(block, edges) }
       _ = searched.work_out(0, :open(frontier.no_route))
       searched
     }),

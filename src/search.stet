@@ -33,7 +33,7 @@ pub fn Search.run(block: Block, lengths: Window, edit budget: Budget) -> Search 
     return quick
   }
 
-  Search.along(order.edges_among(block, is_usable), block, lengths, edit budget)
+  Search.along(order.edges_among(block, is_usable, budget), block, lengths, edit budget)
 }
 
 // Searches a few edges of a larger block in a quick order, unless two loops have the same length.

@@ -5,7 +5,7 @@ import math
 import os
 import zlib
 
-from networks import complete, count, draw, grid, rng, run
+from networks import complete, count, draw, grid, rng, run, wheel
 
 # A grid with lengths in meters. Its total is from sequence A140517 of the OEIS.
 park = grid(9, 9, lambda: rng.randint(100, 400))
@@ -53,3 +53,6 @@ assert count(wide, "--pass j480 --max-length 14") == count(grid(15, 15), "--pass
 rng.seed(4)
 printed = run(wide, "draw -n 100 --seed 1 --pass j480 --max-length 14").stdout
 assert zlib.crc32(printed.encode()) == 2482376422
+
+# Any two spokes make two loops, and the rim is one more. Ordering them takes a few megabytes.
+assert sum(count(wheel(1000), "--memory 16M").values()) == 1000 * 999 + 1
