@@ -48,3 +48,6 @@ check("small blocks", text_of([(0, 0, 1)] * 100000), "draw --seed 1")
 check("suggestions", text_of(grid(6, 6)), "draw --seed 1 -n 500000")
 check("choices", text_of(grid(2, 3000)), "draw --seed 1 -n 10000 --max-length 20")
 check("long names", text_of(grid(7, 7)).replace(" j", " " + "j" * 2000), "draw --seed 1 -n 3000")
+
+# A charge that's a little too small only outgrows the allowance under a large limit.
+measure("windows", text_of(grid(14, 200)), "count --max-length 30", 900 * MB)
