@@ -42,11 +42,12 @@ pub fn Tally.new(
 ) -> Tally {
   require top < bottom
 
-  budget.spend(window_bytes * source.bands[top..=bottom].sum(band => band.node_count()))
+  budget.spend(source.bands[top..=bottom].sum(band => bytes_of_windows(band.node_count())))
   var tally = Tally { top, windows: [], paths: [], links: 0 }, needs = asked
   for at in top..bottom {
     (band, below) = (source.bands[at], source.bands[at + 1])
-    budget.allow(need_bytes * (needs.size + 2 * below.node_count()))
+    exit_count = band.parts.sum(part => part.exits.size)
+    budget.allow(need_bytes * (needs.size + exit_count + below.node_count()))
     tally.add_band(needs)
     passed = budget.share(band.parts.size, band.is_worth_threads(), (part, edit _) => {
       needs_at_exits(band.parts[part], band, below, needs)
@@ -92,7 +93,9 @@ pub fn Tally.stops(self) -> List<Size> {
   stops
 }
 
-pub fn Tally.bytes(self) -> Int { window_bytes * @windows.sum(each => each.size) }
+pub fn Tally.bytes(self) -> Int { @windows.sum(each => bytes_of_windows(each.size)) }
+
+fn bytes_of_windows(count: Int) -> Int { limits.list_bytes(window_bytes * count) }
 
 // Works upward from the last of the layers, and adds those of these bands, which are in order.
 pub fn Tally.work_out(
