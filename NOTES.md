@@ -6,6 +6,8 @@
 - **May one run draw a loop twice?** No, since the community wants fresh suggestions. If fewer loops qualify than were asked for, it gets them all.
 - **Where does a count overflow?** At 2^63 - 1. Nothing is drawn from that many loops, since a fair draw needs the exact number.
 - **Must a seed draw the same loops in later versions?** Yes, in case people have saved theirs. So loops are numbered by block, by length (if there's a range) and then by the order that src/order.stet gives the whole block's trails (or those within reach, if the whole is too wide), and that order mustn't change. Finding it is most of the time of a draw in a large, sparse network.
+- **Should short loops be found anywhere in a town that's too wide?** They aren't, unless there's a place to pass: a grid of 30 by 30 junctions is refused even with a maximum of four trails. Searching around each junction in turn would answer it.
+- **Should `--memory` cover the network itself, or anything limit the time?** No. The network is an allowance on top of the limit. Ordering takes time by the square of the trails that meet at one junction, about 18 s for 12,000.
 
 ## Rules that must always hold
 1. Every suggestion is one closed loop that repeats no junction.

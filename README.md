@@ -24,7 +24,7 @@
 | `--memory SIZE` | The search's memory limit, which is `1G` by default |
 | `-n N`, `--seed N` | How many different loops to draw (3 by default), and a seed to repeat a draw |
 
-The exit code is 1 for a mistake in the network, 2 for a bad option or an unreadable file, 3 for lost output, 4 if the network is too tangled, and 5 if 2^63 - 1 or more loops qualify. A lower `--max-length` or more places to pass often cures an overflow, and saves memory.
+The exit code is 1 for a mistake in the network, 2 for a bad option or an unreadable file, 3 for lost output, 4 if the network is too tangled, and 5 if 2^63 - 1 or more loops qualify. A lower `--max-length` or more places to pass often cures an overflow, and saves memory. A place to pass and a short maximum can also find loops in a network that's too tangled as a whole.
 
 ## The network
 A network is a text file such as [examples/park.txt](examples/park.txt), or `-` for standard input. A name is one word, which is declared before it's used and means one junction or one trail. A word that starts with `#` begins a comment.
@@ -76,6 +76,7 @@ The proofs cover the search's stages one at a time, for calls that don't panic. 
 **How the rest is tested**
 - Counts are compared with trying every walk on small random networks, with a plain frontier search on those and middling ones, and with published totals and formulas on large ones.
 - A maximum length loses no loop, even with no length to spare. test/pruning.py tries that with up to 121 junctions and ten places to pass, against trying every walk or a count with no maximum.
+- Trails that are out of reach change no count and no set of loops, even if they make the whole too tangled.
 - Drawing all the numbers gives each loop in the range exactly once, each number gives the loop that the plain search does, and statistical tests check the draws.
 - A search that runs out of its budget prints no partial answer, and the budget is compared with what diagrams and layers hold. test/memory.py compares the built program's real peak with `--memory` on 14 kinds of load, on both sides of the least limit that's enough, and test/shapes.py does so under small limits, on networks with and without hubs. slow/large_limits.py, which is run by hand, tries limits of about a gigabyte.
-- Reading the network and the options, and printing the answers, have examples.
+- Reading the network and the options, and printing the answers, have examples, and every kind of line ending is tried. The check on each suggestion trusts the network as it was read.
