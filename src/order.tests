@@ -77,3 +77,10 @@ test "a hub's neighbors need room, and too little is a refusal and not another o
   is_usable = List.filled_by(block.edges.size, at => at < 20)
   expect edges_among(block, is_usable, Budget { bytes_left: 1 << 20 }) fails :out_of_memory
 }
+
+// The lanes hold different arcs of the ring, so they differ in hundreds of junctions.
+test "a long ring of doubled trails is ordered with no budget" {
+  set_time_limit(120s)
+  block = blocks_of(model.necklaces([300], 1))[0]
+  expect edges(block, Budget { bytes_left: 0 }).size == 600
+}
