@@ -85,9 +85,10 @@ const unreached: u32 = 0
 const finished: u32 = 1
 const first_spot = 2
 
-// Every neighbor of a hub needs a spot. Up to `free_spots` count as part of the program itself.
+// A long ring needs about two spots for each lane, and those count as part of the program itself.
+// But every neighbor of a hub needs one too.
 const spot_bytes = 1088
-const free_spots = 256
+const free_spots = 3 * lane_count
 
 pub type Fringe {
   pub readonly spots: List<Spot>,
@@ -269,7 +270,8 @@ fn Fringe.update_spots(edit self, neighbors: [List<Neighbor>], budget: Budget) {
     var is_reached = is_visited, is_finished = @spots[at].is_everywhere
     for neighbor in neighbors[vertex] {
       if is_visited & (@places[neighbor.vertex] == unreached) {
-        if @spots.size >= free_spots { budget.allow(limits.list_bytes(spot_bytes * @spots.size)) }
+        extra = @spots.size - free_spots
+        if extra > 0 { budget.allow(limits.list_bytes(spot_bytes * extra)) }
         @add_spot(neighbor.vertex)
       }
 

@@ -68,9 +68,9 @@ test "it's the same sweep in a long strip, where searches from different starts 
 
 // Another order would make a seed's loops depend on the memory limit.
 test "a hub's neighbors need room, and too little is a refusal and not another order" {
-  var wheel = Park { junction_count: 401, trails: [] }
-  for from in 0..400 {
-    for to in [400, (from + 1) % 400] { wheel.trails.push(Track { from, to, length: 1 }) }
+  var wheel = Park { junction_count: 1001, trails: [] }
+  for from in 0..1000 {
+    for to in [1000, (from + 1) % 1000] { wheel.trails.push(Track { from, to, length: 1 }) }
   }
 
   block = blocks_of(wheel)[0]
