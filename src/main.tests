@@ -12,6 +12,9 @@ const square = """
   trail ac a c 5
   """
 
+const too_wide =
+  "too tangled: found no order of the trails with at most 16 junctions unfinished at once"
+
 fn with_tool(scene: fn()) {
   scenarios.run(main, autostart: false, files: [("square", square)], scene)
 }
@@ -60,10 +63,7 @@ test "a refused search prints no counts" with scenarios {
   with_tool(() => {
     expect run_command("count square --memory 500")
       == refusal(4, "too tangled for the memory limit of 500, which --memory can raise")
-    expect run_command("count -", input: everything_joined.text()) == refusal(
-      4,
-      "too tangled: found no order of the trails with at most 16 junctions unfinished at once",
-    )
+    expect run_command("count -", input: everything_joined.text()) == refusal(4, too_wide)
     expect run_command("count -", input: model.necklaces([63], 1).text())
       == refusal(5, "overflow: 2^63 - 1 or more loops qualify, which is too many to count exactly")
   })
@@ -107,5 +107,82 @@ test "a comment doesn't hide the lines after a lone carriage return" with scenar
       == refusal(1, "line 7: {broken}")
     expect run_command("count -", input: "# A square.\n{square}".replace("\n", "\r"))
       == refusal(1, "line 1: {broken}")
+  })
+}
+
+// 22 rows of 19 junctions. Every search for an order gets too wide, but not all in the same round.
+fn town() -> Text {
+  var junctions = "", east = "", south = ""
+  for row in 0..22 {
+    for column in 0..19 {
+      here = "r{row}c{column}"
+      junctions.add("junction {here}\n")
+      if column < 18 {
+        east.add("trail e{row}-{column} {here} r{row}c{column + 1} 100\n")
+      }
+
+      if row < 21 {
+        south.add("trail s{row}-{column} {here} r{row + 1}c{column} 100\n")
+      }
+    }
+  }
+
+  "{junctions}{east}{south}close e10-0 e11-1 e13-7 e18-17 e20-7 s9-15 s11-3 s15-10 s17-18 s20-7"
+}
+
+test "a short walk is counted in a wide town with closures" with scenarios {
+  set_time_limit(120s)
+  with_tool(() => {
+    expect run_command("count - --pass r5c5 --max-length 800", input: town())
+      == counted("400\t4\n600\t12\n800\t56\ntotal\t72")
+  })
+}
+
+test "that town is refused if there's no place to pass" with scenarios {
+  set_time_limit(120s)
+  command = each("count - --max-length 400", "draw - --seed 1")
+  with_tool(() => {
+    expect run_command(command, input: town()) == refusal(4, too_wide)
+  })
+}
+
+const tangle_of_34 = """
+  15-21 6-18 7-17 24-33 26-30 25-32 16-29 7-26 8-9 0-5 17-21 5-19 8-18 3-22 0-14 3-31 14-31 0-23
+  10-27 15-23 16-31 7-28 18-28 3-6 20-22 3-15 23-27 4-23 15-16 7-12 25-27 16-24 18-30 5-14 31-33 0-9
+  5-23 3-26 1-19 15-18 25-29 7-23 6-27 4-18 12-31 5-25 1-3 10-15 27-31 1-12 2-20 11-32 12-15 21-27
+  23-24 23-33 1-14 19-29 2-22 6-22 3-5 29-33 20-30 3-23 2-6 19-22 19-31 9-30 1-25 2-24 11-27 2-33
+  6-15 4-6 14-16 7-32 12-28 3-25 10-21 8-33 19-33 30-33 6-8 26-29 3-9 15-29 7-25 21-24 21-33 8-17
+  10-14 17-29 0-22 13-25 7-27 4-28 8-10 5-20 11-15 0-24 2-21 7-20 26-33 4-12 18-29 4-21 22-29 1-6
+  17-24 19-21 7-13 1-27 4-5 7-31 21-30 9-13 17-26 9-22 0-19 9-31 0-28 15-19 7-15 25-30 21-23 18-33
+  14-20 22-33 10-13 12-32 11-30 6-9 1-22
+  """
+
+const tangle_of_43 = """
+  13-33 4-9 13-42 25-41 29-32 20-29 0-5 34-37 14-31 28-30 0-23 6-11 24-26 41-42 18-19 1-33 7-28 2-41
+  20-22 7-37 29-34 20-31 12-27 0-7 12-36 0-16 27-36 10-29 10-38 3-8 3-17 21-41 10-22 15-18 11-39
+  25-38 16-35 12-13 20-26 12-22 14-19 5-16 21-34 12-40 14-37 27-31 10-24 10-33 1-30 12-15 6-29 20-28
+  39-41 4-20 10-17 1-14 17-32 27-42 11-25 2-31 3-14 31-39 4-22 1-16 0-18 2-15 0-27 30-40 8-40 2-42
+  3-7 4-6 12-19 5-13 14-25 21-40 12-37 37-39 28-36 19-33 0-20 0-29 11-38 15-29 5-6 16-37 7-34 1-2
+  0-4 22-34 34-36 1-11 27-30 0-13 27-39 17-38 10-32 13-25 0-40 26-31 6-28 4-10 12-23 16-39 21-35
+  3-32 11-15 11-24 8-37 9-36 2-30 26-33 18-29 1-6 34-40 22-38 3-34 0-35 6-14 32-33 6-23 1-36 25-37
+  18-31 7-31 19-23 23-39 37-38 5-33 0-19 33-34 4-7 21-23 18-42 14-29 17-28 3-38 11-21
+  """
+
+// A word such as 15-21 is a trail of length 1 from j15 to j21.
+fn network_of(junction_count: Int, pairs: Str) -> Text {
+  trails = pairs.words().map(pair => {
+    ends = pair.split('-').map(end => end.to_int() else panic("an end is a number"))
+    Track { from: ends[0], to: ends[1], length: 1 }
+  })
+
+  Park { junction_count, trails }.text()
+}
+
+test "a short walk is counted in a dense tangle" with scenarios {
+  set_time_limit(120s)
+  command = "count - --pass j0 --max-length 3"
+  with_tool(() => {
+    expect run_command(command, input: network_of(34, tangle_of_34)) == counted("3\t6\ntotal\t6")
+    expect run_command(command, input: network_of(43, tangle_of_43)) == counted("3\t9\ntotal\t9")
   })
 }
