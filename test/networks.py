@@ -1,4 +1,5 @@
 """Makes networks, and runs the built program, $PROGRAM, on them."""
+import collections
 import os
 import random
 import subprocess
@@ -14,16 +15,24 @@ def text_of(trails):
     return "\n".join([f"junction j{at}" for at in junctions] + lines)
 
 
-def run(trails, arguments, exit_code=0):
+def attempt(trails, arguments):
     command = [os.environ["PROGRAM"], *arguments.split(), "-"]
-    result = subprocess.run(command, input=text_of(trails), capture_output=True, text=True)
+    return subprocess.run(command, input=text_of(trails), capture_output=True, text=True)
+
+
+def run(trails, arguments, exit_code=0):
+    result = attempt(trails, arguments)
     assert result.returncode == exit_code, (arguments, result.returncode, result.stderr)
     return result
 
 
 def count(trails, options=""):
+    return counts_in(run(trails, f"count {options}").stdout)
+
+
+def counts_in(printed):
     """Returns the counts by length."""
-    *rows, total = [line.split() for line in run(trails, f"count {options}").stdout.splitlines()[1:]]
+    *rows, total = [line.split() for line in printed.splitlines()[1:]]
     counts = {int(length): int(loops) for length, loops in rows}
     assert total == ["total", str(sum(counts.values()))]
     return counts
@@ -43,6 +52,27 @@ def draw(trails, options):
         lengths.append(int(length))
     assert len(loops) == len(lengths)
     return lengths
+
+
+def loops_from(starts, trails, max_length):
+    """Tries every walk that's short enough. Returns each loop's length, by the names on it."""
+    ways, loops = collections.defaultdict(list), {}
+    for at, (a, b, length) in enumerate(trails):
+        ways[f"j{a}"].append((f"t{at}", f"j{b}", length))
+        ways[f"j{b}"].append((f"t{at}", f"j{a}", length))
+
+    def explore(start, here, passed, so_far):
+        for trail, junction, length in ways[here]:
+            if trail in passed or junction in passed or so_far + length > max_length:
+                continue
+            if junction == start:
+                loops[passed | {trail, junction}] = so_far + length
+            else:
+                explore(start, junction, passed | {trail, junction}, so_far + length)
+
+    for start in starts:
+        explore(start, start, frozenset(), 0)
+    return loops
 
 
 def grid(rows, columns, length=lambda: 1):

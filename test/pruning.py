@@ -2,7 +2,7 @@
 """Checks that a maximum length loses no loop, on networks that are wide enough to use all cores."""
 import collections
 
-from networks import complete, count, draw, grid, rng
+from networks import complete, count, draw, grid, loops_from, rng
 
 
 def crossed_grid(side, length):
@@ -11,26 +11,6 @@ def crossed_grid(side, length):
     falling = [(at, at + side + 1, length()) for at in rng.sample(corners, side // 2)]
     rising = [(at + 1, at + side, length()) for at in rng.sample(corners, side // 2)]
     return grid(side, side, length) + falling + rising
-
-
-def loops_from(start, trails, max_length):
-    """Tries every walk that's short enough. Returns each loop's length, by the names on it."""
-    ways, loops = collections.defaultdict(list), {}
-    for at, (a, b, length) in enumerate(trails):
-        ways[f"j{a}"].append((f"t{at}", f"j{b}", length))
-        ways[f"j{b}"].append((f"t{at}", f"j{a}", length))
-
-    def explore(here, passed, so_far):
-        for trail, junction, length in ways[here]:
-            if trail in passed or junction in passed or so_far + length > max_length:
-                continue
-            if junction == start:
-                loops[passed | {trail, junction}] = so_far + length
-            else:
-                explore(junction, passed | {trail, junction}, so_far + length)
-
-    explore(start, frozenset(), 0)
-    return loops
 
 
 def check_maximums(trails, places, expected):
@@ -51,7 +31,7 @@ def passing(places):
 # Most of each network is out of reach. The longest lengths are rounded in the outlook.
 for shortest, longest in [(1, 1), (2, 3), (200, 400), (2 << 50, 4 << 50)]:
     trails = crossed_grid(11, lambda: rng.randint(shortest, longest))
-    loops = loops_from("j60", trails, 11 * (shortest + longest) // 2)
+    loops = loops_from(["j60"], trails, 11 * (shortest + longest) // 2)
     long_loops = sorted(sorted(names) for names in loops if len(names) >= 16)
     for more_places in range(10):
         places = {"j60", *rng.sample(rng.choice(long_loops), more_places)}
