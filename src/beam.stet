@@ -109,6 +109,9 @@ pub fn Beam.take_turn(edit self, graph: Graph, rounds: Int, budget: Budget) {
 
 // Whether this beam has been just where the other one is now.
 pub fn Beam.has_passed(self, other: Beam) -> Bool {
+  // A turn ends early if its beam gets stuck, and all stuck beams have the same signature.
+  if @history.size < other.history.size { return false }
+
   other.marks.last() is some(mark) and @marks.get(other.marks.size - 1)?.signature == mark.signature
 }
 

@@ -66,6 +66,23 @@ test "it's the same sweep in a long strip, where searches from different starts 
   expect_plain_order(model.tangle(u64(each(0..3)), 20, 3))
 }
 
+test "it's the same sweep, or none, in a dense tangle where searches get stuck" {
+  set_time_limit(120s)
+  var rng = random.new(1), outcomes = Set<Bool>()
+  for _ in 0..12 {
+    var trails =
+      List.filled_by(150, _ => Track { from: rng.below(40), to: rng.below(40), length: 1 })
+
+    // These narrow the beam, which saves the plain search most of its time.
+    trails.grow_by(1000, Track { from: 0, to: 1, length: 1 })
+    park = Park { junction_count: 40, trails }
+    expect_plain_order(park)
+    outcomes.add(blocks_of(park).any(block => cheapest_sweep(block, plenty) is none))
+  }
+
+  expect outcomes.size == 2
+}
+
 // Another order would make a seed's loops depend on the memory limit.
 test "a hub's neighbors need room, and too little is a refusal and not another order" {
   var wheel = Park { junction_count: 1001, trails: [] }
