@@ -168,21 +168,13 @@ const tangle_of_43 = """
   18-31 7-31 19-23 23-39 37-38 5-33 0-19 33-34 4-7 21-23 18-42 14-29 17-28 3-38 11-21
   """
 
-// A word such as 15-21 is a trail of length 1 from j15 to j21.
-fn network_of(junction_count: Int, pairs: Str) -> Text {
-  trails = pairs.words().map(pair => {
-    ends = pair.split('-').map(end => end.to_int() else panic("an end is a number"))
-    Track { from: ends[0], to: ends[1], length: 1 }
-  })
-
-  Park { junction_count, trails }.text()
-}
-
 test "a short walk is counted in a dense tangle" with scenarios {
   set_time_limit(120s)
   command = "count - --pass j0 --max-length 3"
   with_tool(() => {
-    expect run_command(command, input: network_of(34, tangle_of_34)) == counted("3\t6\ntotal\t6")
-    expect run_command(command, input: network_of(43, tangle_of_43)) == counted("3\t9\ntotal\t9")
+    expect run_command(command, input: model.joined(34, tangle_of_34).text())
+      == counted("3\t6\ntotal\t6")
+    expect run_command(command, input: model.joined(43, tangle_of_43).text())
+      == counted("3\t9\ntotal\t9")
   })
 }

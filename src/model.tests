@@ -83,6 +83,16 @@ fn Park.explore(
   }
 }
 
+// A word such as 15-21 is a trail of length 1 from j15 to j21.
+pub fn joined(junction_count: Int, pairs: Str) -> Park {
+  trails = pairs.words().map(pair => {
+    ends = pair.split('-').map(end => end.to_int() else panic("an end is a number"))
+    Track { from: ends[0], to: ends[1], length: 1 }
+  })
+
+  Park { junction_count, trails }
+}
+
 // A rectangle of junctions, with a trail of length 1 between each pair of neighbors.
 pub fn grid(rows: Int, columns: Int) -> Park {
   var trails = List<Track>()
