@@ -15,6 +15,13 @@ test "every edge is considered once" (seed: u64) {
   }
 }
 
+test "every edge is considered once, whatever vertices the sweep has" (seed: u64, picks: List<u8>) {
+  for block in blocks_of(model.random_park(seed)) {
+    sweep: List<Size> = picks.map(pick => Int(pick) % block.vertices.size)
+    expect edges_of_sweep(block, sweep).sorted() == List.filled_by(block.edges.size, at => at)
+  }
+}
+
 fn node_count(block: Block, order: [Size]) -> Int {
   var states = Set.of([frontier.no_route]), count = 0
   for step in plan.steps(block, order) {
