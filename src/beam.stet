@@ -54,7 +54,8 @@ data Sweeps {
   fingerprints: [u64; lane_count] = [0; lane_count],  // hashes of the vertices that they've visited
 }
 
-// How a beam stood after a turn. Two with the same signature will make the same moves from then on.
+// How a beam stood after a turn. Two with the same signature will make the same moves from then on,
+// unless their hashes have collided.
 data Mark { signature: u64, least_cost: Int }
 
 pub type Beam {
@@ -99,9 +100,10 @@ pub fn Beam.take_turn(edit self, graph: Graph, rounds: Int, budget: Budget) {
     if @is_stuck() { break }
   }
 
+  // A cost mustn't be mixed by itself, or it could cancel a vertex's hash in the fingerprint.
   var signature: u64 = 0
   for lane in 0..@sweeps.size {
-    signature = splitmix.mix(signature +% u64(@sweeps.costs[lane])) ^ @sweeps.fingerprints[lane]
+    signature = splitmix.mix(signature ^ @sweeps.fingerprints[lane]) +% u64(@sweeps.costs[lane])
   }
 
   @marks.push(Mark { signature, least_cost: @least_cost })

@@ -82,15 +82,9 @@ test "the four blocks around a trailhead are counted in a town that's too wide t
   expect census_of(town, Window { low: 0, high: 4 }).rows == [Row { length: 4, count: 4 }]
 }
 
-// They narrow the beam to two sweeps. Two searches then come to differ in just one junction each,
-// and in costs that match those junctions' numbers.
 test "thousands of trails that are too long change no count" {
-  more = "0-19 0-19 1-3 2-3 4-5 6-7 8-10 8-11 9-10 11-12 11-13 12-14 14-15 14-16 14-16 17-18"
-  var park = model.grid(1, 20)
-  park.trails.extend(model.joined(20, more).trails)
-  without_them = census_of(park)
+  park = model.look_alike_searches()
+  without_them = census_of(Park { ..park, trails: park.trails.filter(track => track.length == 1) })
   expect without_them.total == 4633
-
-  park.trails.grow_by(18_000, Track { from: 2, to: 3, length: 100 })
   expect census_of(park, Window { low: 0, high: 99 }) == without_them
 }

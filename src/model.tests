@@ -170,6 +170,16 @@ pub fn Park.in_wilderness(self, new_length: Int) -> Park {
   park
 }
 
+// Its long trails narrow the beam to two sweeps. Two searches then come to differ in just one
+// junction each, and in costs that match those junctions' numbers.
+pub fn look_alike_searches() -> Park {
+  more = "0-19 0-19 1-3 2-3 4-5 6-7 8-10 8-11 9-10 11-12 11-13 12-14 14-15 14-16 14-16 17-18"
+  var park = grid(1, 20)
+  park.trails.extend(joined(20, more).trails)
+  park.trails.grow_by(18_000, Track { from: 2, to: 3, length: 100 })
+  park
+}
+
 // Blocks that meet at j0. Each is a ring whose every stretch has two trails, so a ring of n has 2^n
 // loops that go around it, and n that don't.
 pub fn necklaces(sizes: [Int], longer_length: Int) -> Park {

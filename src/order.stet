@@ -42,7 +42,7 @@ pub fn edges_outward(block: Block, start: Size) -> List<Size> {
 
 fn edges_of_sweep(block: Block, vertices: [Size]) -> List<Size> {
   var order = List<Size>(), visited = BitSet(), edges_left = block.vertices.map(v => v.edges.size)
-  for vertex in vertices {
+  for vertex in each_once(vertices, block.vertices.size) {
     visited.add(vertex)
     var back =
       block.vertices[vertex].edges.filter(at => visited.has(block.edges[at].other_end(vertex)))
@@ -58,6 +58,32 @@ fn edges_of_sweep(block: Block, vertices: [Size]) -> List<Size> {
   }
 
   order
+}
+
+// Searches are merged by their hashes, so a collision could make a sweep repeat some vertices and
+// miss others. This drops the repeats, and puts those that were missed last.
+fn each_once(sweep: [Size], vertex_count: Size) -> List<Size> {
+  claim every vertex in 0..vertex_count { result.count(listed => listed == vertex) == 1 }
+
+  var vertices = List<Size>(), is_listed = List.filled(vertex_count, false)
+  for vertex in sweep {
+    invariant every v in 0..vertex_count {
+      vertices.count(listed => listed == v) == Int(is_listed[v])
+    }
+
+    if not is_listed[vertex] { vertices.push(vertex) }
+    is_listed[vertex] = true
+  }
+
+  for vertex in 0..vertex_count {
+    invariant every v in 0..vertex_count {
+      vertices.count(listed => listed == v) == Int(is_listed[v] or v < vertex)
+    }
+
+    if not is_listed[vertex] { vertices.push(vertex) }
+  }
+
+  vertices
 }
 
 // Returns the vertices in order, unless every sweep gets too wide. Of equally cheap sweeps, it's

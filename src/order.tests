@@ -73,6 +73,11 @@ test "it's the same sweep in a long strip, where searches from different starts 
   expect_plain_order(model.tangle(u64(each(0..3)), 20, 3))
 }
 
+test "it's the same sweep where two searches only look alike" {
+  set_time_limit(120s)
+  expect_plain_order(model.look_alike_searches())
+}
+
 test "it's the same sweep, or none, in a dense tangle where searches get stuck" {
   set_time_limit(120s)
   var rng = random.new(1), outcomes = Set<Bool>()
