@@ -24,6 +24,8 @@
 | `--memory SIZE` | The search's memory limit, which is `1G` by default |
 | `-n N`, `--seed N` | How many different loops to draw (3 by default), and a seed to repeat a draw |
 
+A seed repeats a draw with the same network and options, on any number of cores, but only within one version of the program.
+
 The exit code is 1 for a mistake in the network, 2 for a bad option or an unreadable file, 3 for lost output, 4 if the network is too tangled, and 5 if 2^63 - 1 or more loops qualify. A lower `--max-length` or more places to pass often cures an overflow, and saves memory. A place to pass and a short maximum can also find loops in a network that's too tangled as a whole.
 
 ## The network
