@@ -157,7 +157,7 @@ fn explain(refusal: Refusal, options: Options) -> Failure {
   match refusal {
     :too_wide => Failure {
       problem: :too_tangled,
-      message: "too tangled: found no order of the trails with at most 16 junctions unfinished at once",
+      message: "too tangled: found no order of the trails with at most 16 junctions unfinished at once; a place to pass (--pass) with a lower --max-length may help",
     }
     :out_of_memory => Failure {
       problem: :too_tangled,

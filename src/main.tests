@@ -12,8 +12,7 @@ const square = """
   trail ac a c 5
   """
 
-const too_wide =
-  "too tangled: found no order of the trails with at most 16 junctions unfinished at once"
+const too_wide = "too tangled: found no order of the trails with at most 16 junctions unfinished at once; a place to pass (--pass) with a lower --max-length may help"
 
 fn with_tool(scene: fn()) {
   scenarios.run(main, autostart: false, files: [("square", square)], scene)
