@@ -4,8 +4,6 @@
 // A sweep visits the vertices one by one, and considers each one's edges to those before it.
 // Finding the best sweep is NP-hard, so this is a beam search from a few vertices that are far
 // apart.
-//
-// The order also numbers the loops, so a change to it changes what each seed draws.
 import bitset { BitSet }
 import ./beam { Beam, Graph }
 import ./blocks { Block }

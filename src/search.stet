@@ -25,8 +25,7 @@ const few_edges = 64
 pub fn Search.run(block: Block, lengths: Window, edit budget: Budget) -> Search {
   is_usable = reach.usable_edges(block, lengths.high)
 
-  // The order of the whole block decides how loops of the same length are numbered, and so what a
-  // seed draws. Finding it is most of a short draw's time, and isn't needed if no two are the same.
+  // Ordering the whole block is most of a short draw's time, so a quick order is tried first.
   var trial = copy budget
   if Search.without_ties(block, is_usable, lengths, edit trial) is some(quick) {
     budget = trial

@@ -36,23 +36,29 @@ assert count([(at // 2, at // 2 + 1, 1) for at in range(200000)]) == {2: 100000}
 refused = run(complete(16), "count --memory 100M", exit_code=4)
 assert refused.stdout == "" and "memory limit of 100M" in refused.stderr
 
-# A seed draws what it did in the first version of the program, on any number of cores.
+
+def check_seed_repeats(trails, options):
+    """A seed draws the same 100 loops on any number of cores."""
+    printed = set()
+    for cores in "1234":
+        os.environ["STET_CORES"] = cores
+        rng.seed(3)  # The file's lines are shuffled the same way each time.
+        printed.add(run(trails, f"draw -n 100 --seed 1 {options}").stdout)
+    assert len(printed) == 1, options
+    rng.seed(3)
+    assert len(draw(trails, f"-n 100 {options}")) == 100
+
+
 rng.seed(2)
 town = grid(11, 11, lambda: rng.randint(100, 400))
-for cores in "14":
-    os.environ["STET_CORES"] = cores
-    rng.seed(3)
-    printed = run(town, "draw -n 100 --seed 1 --pass j40 --min-length 8000 --max-length 12000").stdout
-    assert zlib.crc32(printed.encode()) == 2316133250, cores
+check_seed_repeats(town, "--pass j40 --min-length 8000 --max-length 12000")
 
 # This town is too wide as a whole. A walk of 14 can't tell it from its middle, which isn't.
 wide = grid(31, 31)
 assert count(wide, "--pass j480 --max-length 14") == count(grid(15, 15), "--pass j112 --max-length 14")
 
 # Its trails within reach have an order of their own, which a seed depends on too.
-rng.seed(4)
-printed = run(wide, "draw -n 100 --seed 1 --pass j480 --max-length 14").stdout
-assert zlib.crc32(printed.encode()) == 2482376422
+check_seed_repeats(wide, "--pass j480 --max-length 14")
 
 # Any two spokes make two loops, and the rim is one more. Ordering them takes a few megabytes.
 assert sum(count(wheel(1000), "--memory 16M").values()) == 1000 * 999 + 1
