@@ -1,7 +1,13 @@
 #!/usr/bin/env python3
 """Compares the memory that the built program, $PROGRAM, really takes with its --memory limit."""
+import peaks
 from networks import complete, grid, rng, text_of
-from peaks import MB, measure
+from peaks import MB
+
+
+def measure(name, text, arguments, limit):
+    """These loads are held to less than README.md allows, with nothing for their junctions."""
+    return peaks.measure(name, text, arguments, limit, junction_bytes=0)
 
 
 def check(name, text, arguments):
