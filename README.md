@@ -66,6 +66,7 @@ The proofs cover the search's stages one at a time, for calls that don't panic. 
 | **A step.** Skipping or walking a trail, and then freeing the finished junctions' fields, gives no junction a third trail and pairs the right loose ends. A loop closes just when the trail completes one, no other piece is left and the step's plan shows no place missed. | Making that plan: which field a junction has, when it's finished, and whether it's required |
 | **Step after step.** Every word that the search keeps is well formed, and none can be mistaken for an ending. The hash table never merges different states. | That the diagram has each route's link just once, with the right choices and next node |
 | **Trails out of reach.** No trail is left out that's on one of the block's loops that passes every place and is short enough. | Splitting the network into blocks, and joining chains of trails |
+| **The order.** The sweep that orders a block's trails has each of its junctions just once, whatever the search for an order proposed. | Turning that into an order with each trail once, and finding one that's narrow |
 | **States that are too long.** The outlook drops no state that the steps ahead can finish, by way of the last place, in the length that's left. Each band gets the outlook for the step after it. | Working out the length that's left, and later skipping the nodes and lengths that a count or a draw can't need |
 | **Sums.** Each count that `Cells.sum` returns is the exact sum of its pieces, or an overflow if that's 2^63 - 1 or more. That covers the vectors, their two ends and the change to wider cells. | Choosing those pieces, and lining them up by length |
 | **Totals.** A finished count has no overflowed row, and its total is the exact sum of its rows. | Merging the blocks' rows |
@@ -79,6 +80,7 @@ The proofs cover the search's stages one at a time, for calls that don't panic. 
 - Counts are compared with trying every walk on small random networks, with a plain frontier search on those and middling ones, and with published totals and formulas on large ones.
 - A maximum length loses no loop, even with no length to spare. test/pruning.py tries that with up to 121 junctions and ten places to pass, against trying every walk or a count with no maximum.
 - Trails that are out of reach change no count and no set of loops, even if they make the whole too tangled.
+- That no network crashes the command is only tested. test/tangles.py tries 300 random towns, forests and dense tangles, on both sides of what's too tangled, and compares each answer with trying every walk.
 - Drawing all the numbers gives each loop in the range exactly once, each number gives the loop that the plain search does, and statistical tests check the draws.
 - A search that runs out of its budget prints no partial answer, and the budget is compared with what diagrams and layers hold. test/memory.py compares the built program's real peak with `--memory` on 14 kinds of load, on both sides of the least limit that's enough, and test/shapes.py does so under small limits, on networks with and without hubs. slow/large_limits.py, which is run by hand, tries limits of about a gigabyte.
 - Reading the network and the options, and printing the answers, have examples, and every kind of line ending is tried. The check on each suggestion trusts the network as it was read.
