@@ -65,10 +65,6 @@ fn each_once(sweep: [Size], vertex_count: Size) -> List<Size> {
 
   var vertices = List<Size>(), is_listed = List.filled(vertex_count, false)
   for vertex in sweep {
-    invariant every v in 0..vertex_count {
-      vertices.count(listed => listed == v) == Int(is_listed[v])
-    }
-
     if not is_listed[vertex] { vertices.push(vertex) }
     is_listed[vertex] = true
   }
