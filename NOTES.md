@@ -6,24 +6,30 @@ None.
 ## Rules that must always hold
 1. Every suggestion is one closed loop that repeats no junction.
 2. No suggestion uses a closed trail, misses a place that it must pass, or has a length outside the range that was asked for.
-3. Every qualifying loop is counted exactly once, under its own length. A loop and its reverse are one loop.
+3. Every qualifying loop is counted exactly once, under its own length, or its own familiar length with `--by-familiar`. A loop and its reverse are one loop.
 4. A count that's too large is reported as an overflow, and never printed as a wrong number.
 5. Every qualifying loop is equally likely to be drawn.
 6. A network that's too tangled for the memory limit is refused, and never given a partial answer. No run takes more than the limit and the allowance that README.md gives.
 7. A valid network with valid options gets an exact answer, a refusal as too tangled, or a report of overflow. It never crashes the command, however tangled it is.
+8. No suggestion has the same set of trails as a walk in the log, however old, or has more familiar length than was allowed. Such loops don't qualify, so they aren't counted either.
 
 ## Other rules
 - A junction or a trail may be closed, or be a place to pass. Closing a junction closes every trail that meets it, and a loop has to pass all of the places, in any order.
 - A trail that returns to its own junction is a loop, and so are two different trails between the same two junctions. Going out and back on one trail isn't.
 - One run never draws a loop twice. If fewer loops qualify than were asked for, it gives them all.
-- A count overflows at 2^63 - 1. Nothing is drawn from that many loops, since a fair draw needs the exact number.
+- A count overflows at 2^63 - 1. Nothing is drawn from that many loops, since a fair draw needs the exact number. That's judged before the logged loops are taken away, but loops over `--max-familiar` never cause an overflow.
 - If no loop qualifies, the answer is 0 and the command succeeds. That includes a place that's both closed and required.
 - A network that has too many junctions unfinished at once is still answered if the trails within reach don't. Those are the ones that are no longer than the maximum length, and near enough to the first few places to pass.
 - With no place to pass, a network that's too wide may be refused, however short the maximum. The refusal is one line on standard error, which says that `--pass` with a lower `--max-length` may help.
 - A trail's length may be 0. All the trails' lengths, closed ones too, must add up to less than 2^63.
 - A suggestion starts at the first junction that it must pass, or else at whichever of its junctions was declared first.
-- Suggestions come in random order. With the same network, options and seed, a larger `-n` begins with the same ones.
+- Suggestions come in random order. With the same network, log, options and seed, a larger `-n` begins with the same ones.
 - Names are compared exactly, including their case, and can't have control characters.
 - Lines end with LF or CR LF. Any other line break inside a line, such as a lone CR, is a mistake, even in a comment.
+- The number that begins a logged walk is digits alone, and may be any size.
+- A line of the log is a heading if it has the form `3 of 1,234 loops (seed 5)`. Its numbers aren't checked, and the commas and the s are optional. A heading isn't a walk, but a walk that's logged twice is two of the last K.
+- A walk that goes around a loop twice, or doubles back along it, has that loop's set of trails and rules it out. One that adds a spur doesn't.
+- The log is always a file, and `-` doesn't mean standard input. It has the network's rules for line breaks and control characters.
+- `--by-familiar` is a bad option for `draw`.
 - The units of `--memory` are powers of 1,024.
-- `--memory` doesn't cover the network itself, and nothing limits the time. Ordering takes time by the square of the trails that meet at one junction, about 18 s for 12,000.
+- `--memory` doesn't cover the network or the log, and nothing limits the time. Ordering takes time by the square of the trails that meet at one junction, about 18 s for 12,000.
