@@ -18,6 +18,7 @@ pub type Network {
   total_length: Length = 0,  // Since this fits in an Int, so does the length of any route.
 }
 
+// What can be wrong with a line of a network, or of a log.
 pub type Mistake =
   | not_text
   | odd_line_break
@@ -28,7 +29,10 @@ pub type Mistake =
   | too_long
   | name_taken(Text)
   | unknown_junction(Text)
+  | unknown_trail(Text)
   | unknown_place(Text)
+  | bad_walk
+  | not_joined(trail: Text, from: Text, to: Text)
 
 pub fn Mistake.message(self) -> Text {
   match self {
@@ -41,20 +45,33 @@ pub fn Mistake.message(self) -> Text {
     :too_long => "the trails' lengths add up to 2^63 or more"
     :name_taken(name) => "there's already a junction or a trail named {name}"
     :unknown_junction(name) => "no junction named {name} has been declared"
+    :unknown_trail(name) => "no trail named {name} has been declared"
     :unknown_place(name) => "no junction or trail named {name} has been declared"
+    :bad_walk => "expected a whole number and a route, such as 900 gate -creek-> lake"
+    :not_joined(trail, from, to) => "the trail {trail} doesn't join {from} and {to}"
   }
 }
 
 pub data BadLine { number: Int, mistake: Mistake }
 
 pub fn Network.parse(text: [u8]) -> Network {
-  var network = Network {}, number = 0
+  var network = Network {}
+  each_line(text, words => network.add_line(words[0], words[1..]))
+  network
+}
+
+// Visits the words of each line that has any, apart from its comment.
+pub fn each_line(text: [u8], visit: fn([Str]) fails Mistake) {
+  var number = 0
   for line in (text.strip_prefix("\u{feff}") else text).split('\n') {
     number += 1
-    network.add_line(line) catch mistake { fail BadLine { number, mistake } }
+    {
+      words = words_of(line)
+      if not words.is_empty() { visit(words) }
+    } catch mistake {
+      fail BadLine { number, mistake }
+    }
   }
-
-  network
 }
 
 pub fn Network.close(edit self, name: Str) {
@@ -79,7 +96,7 @@ pub fn Trail.other_end(self, junction: Size) -> Size {
   if junction == @from { @to } else { @from }
 }
 
-fn Network.add_line(edit self, line: [u8]) {
+fn words_of(line: [u8]) -> List<Str> {
   text = line.utf8() else fail Mistake.not_text
 
   // A comment would hide what looks like the next line.
@@ -88,9 +105,10 @@ fn Network.add_line(edit self, line: [u8]) {
   var words = text.words().list()
   if words.find_where(word => word.starts_with("#")) is some(comment) { words.truncate(comment) }
   if words.any(word => word.chars.any(c => c.is_unsafe_to_print())) { fail Mistake.not_text }
+  words
+}
 
-  keyword = words.first() else return
-  names = words[1..]
+fn Network.add_line(edit self, keyword: Str, names: [Str]) {
   match keyword {
     "junction" | "close" | "pass" if names.is_empty() => fail Mistake.no_names(keyword)
     "junction" => for name in names { @add_junction(name) }
@@ -128,7 +146,12 @@ fn Network.place_named(self, name: Str) -> Place {
   @places.get(name) else fail Mistake.unknown_place(name)
 }
 
-fn Network.junction_named(self, name: Str) -> Size {
+pub fn Network.junction_named(self, name: Str) -> Size {
   some(:junction(at)) = @places.get(name) else fail Mistake.unknown_junction(name)
+  at
+}
+
+pub fn Network.trail_named(self, name: Str) -> Size {
+  some(:trail(at)) = @places.get(name) else fail Mistake.unknown_trail(name)
   at
 }
