@@ -1,15 +1,15 @@
 // Counts a network's loops by length.
 import ./blocks
 import ./counts { Count }
-import ./histogram { Window }
 import ./limits { Budget, Refusal }
-import ./network { Network }
+import ./request { Request }
 import ./search { Row, Search }
+import ./histogram
 
 // The rows are in order of length, and none has a count of zero.
 pub data Census { rows: List<Row>, total: Count }
 
-pub fn Census.of(network: Network, lengths: Window, limit: Budget) -> Census {
+pub fn Census.of(request: Request, limit: Budget) -> Census {
   // An overflow is never passed off as a count.
   claim if succeeds {
     every row in result.rows { row.count < counts.overflow }
@@ -19,6 +19,7 @@ pub fn Census.of(network: Network, lengths: Window, limit: Budget) -> Census {
     result.total == result.rows.sum(row => row.count) < counts.overflow
   }
 
+  Request { network, lengths } = request
   var budget = limit, found = List<Row>()
   for block in blocks.to_search(network) {
     var scratch = copy budget

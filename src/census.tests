@@ -1,7 +1,9 @@
+import ./histogram { Window }
 import ./model { Park, Track, necklaces }
+import ./network { Network }
 
 fn census_of(park: Park, lengths: Window = histogram.any_length, bytes: Int = 1 << 30) -> Census {
-  Census.of(Network.parse(park.text()), lengths, Budget { bytes_left: bytes })
+  Census.of(Request { network: Network.parse(park.text()), lengths }, Budget { bytes_left: bytes })
 }
 
 fn expected_census(park: Park) -> Census {

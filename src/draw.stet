@@ -7,8 +7,8 @@ import ./descent { Descent }
 import ./histogram { Window, any_length }
 import ./layer { Layer }
 import ./limits { Budget }
-import ./network { Network }
 import ./numbering { Group, Pick }
+import ./request { Request }
 import ./search { Search }
 import ./walk { Walk }
 
@@ -20,21 +20,13 @@ const choices_bytes = 4
 // A suggestion is kept as a bit for each trail until it's printed.
 pub type Draw {
   pub readonly total: Count,  // how many loops qualify
-  pub readonly lengths: Window,
   searches: List<Search>,
   descents: List<List<Descent>>,  // for each search
   picks: List<Pick>,
 }
 
 // Draws this many different loops, or all of them if there are fewer.
-pub fn Draw.new(
-  network: Network,
-  lengths: Window,
-  wanted: Int,
-  edit rng: Rng,
-  limit: Budget,
-) -> Draw {
-  claim if succeeds { result.lengths == lengths }
+pub fn Draw.new(request: Request, wanted: Int, edit rng: Rng, limit: Budget) -> Draw {
   claim if succeeds { result.suggestion_count() == min(wanted, result.total) }
 
   // The ranks are drawn from all that the groups have.
@@ -44,6 +36,7 @@ pub fn Draw.new(
       and drawn_from == numbering.loops_in(numbered)
   }
 
+  Request { network, lengths } = request
   var budget = copy limit, searches = List<Search>(), groups = List<Group>()
 
   // Counting leaves some layers that descents can use. They're kept for the block that has the
@@ -81,17 +74,17 @@ pub fn Draw.new(
     descent.finish(searches[at].diagram, edit own, layers, edit budget)
   }
 
-  Draw { total, lengths, searches, descents, picks }
+  Draw { total, searches, descents, picks }
 }
 
 pub fn Draw.suggestion_count(self) -> Size { @picks.size }
 
-pub fn Draw.suggestion(self, network: Network, at: Size) -> Walk {
-  claim @lengths.low <= result.length <= @lengths.high
+pub fn Draw.suggestion(self, request: Request, at: Size) -> Walk {
+  claim request.lengths.low <= result.length <= request.lengths.high
 
   pick = @picks[at]
   trails = @descents[pick.search][pick.descent].trails(@searches[pick.search].diagram)
-  Walk.along(network, @lengths, trails)
+  Walk.along(request, trails)
 }
 
 // If every length qualifies, the draw ignores lengths, which saves most of its time and memory.

@@ -1,14 +1,15 @@
 import ./model { Loop, Park }
+import ./network { Network }
 import ./plain_search { PlainSearch }
 
 const plenty = Budget { bytes_left: 1 << 30 }
 
 fn drawn(park: Park, wanted: Int, seed: u64, lengths: Window = any_length) -> List<Loop> {
-  network = Network.parse(park.text())
+  request = Request { network: Network.parse(park.text()), lengths }
   var rng = random.new(seed)
-  draw = Draw(network, lengths, wanted, edit rng, plenty)
+  draw = Draw(request, wanted, edit rng, plenty)
   List.filled_by(draw.suggestion_count(), at => {
-    walk = draw.suggestion(network, at)
+    walk = draw.suggestion(request, at)
     Loop { trails: model.trail_bits(walk.trails), length: walk.length }
   })
 }
@@ -60,7 +61,8 @@ fn expect_plain_answers(park: Park, seed: u64) {
   shortest_few = Window { low: 0, high: plain.lengths().get(3) else 0 }
   for window in [any_length, shortest_few, Window { low: 0, high: low }, Window { low, high }] {
     lengths = plain.lengths().filter(length => window.low <= length <= window.high)
-    found = census.Census.of(network, window, plenty)
+    request = Request { network, lengths: window }
+    found = census.Census.of(request, plenty)
     expect found.rows.map(row => (row.length, Int(row.count)))
       == lengths.map(length => (length, plain.count(length)))
 
@@ -72,12 +74,12 @@ fn expect_plain_answers(park: Park, seed: u64) {
 
     var rng = random.new(seed), same_rng = random.new(seed)
     wanted = [1, 5, 100][seed % 3]
-    draw = Draw(network, window, wanted, edit rng, plenty)
+    draw = Draw(request, wanted, edit rng, plenty)
     ranks = distinct_ranks(min(wanted, Int(found.total)), Int(found.total), edit same_rng)
     expect draw.total == found.total
     expect List.filled_by(
       draw.suggestion_count(),
-      at => draw.suggestion(network, at).trails.sorted(),
+      at => draw.suggestion(request, at).trails.sorted(),
     ) == ranks.map(rank => plain.loop_at(rank, groups))
   }
 }
@@ -126,7 +128,8 @@ test "trails that are out of reach change no answer, however tangled they are" (
 
   // Without a place to pass, a trail is only out of reach if it's too long by itself.
   wider = park.in_wilderness(if park.required.is_empty() { high + 1 } else { high / 2 + 1 })
-  counted = census.Census.of(Network.parse(wider.text()), Window { low, high }, plenty)
+  request = Request { network: Network.parse(wider.text()), lengths: Window { low, high } }
+  counted = census.Census.of(request, plenty)
   expect counted.rows.flat_map(row => List.filled(Int(row.count), row.length))
     == expected.map(found => found.length).sorted()
   expect drawn(wider, Int.max_value(), seed, Window { low, high }).sorted_by(found => found.trails)

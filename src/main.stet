@@ -10,6 +10,7 @@ import ./draw { Draw }
 import ./histogram { Window }
 import ./limits { Budget, Refusal }
 import ./network { Length, Network }
+import ./request { Request }
 
 // Counts and samples the circular walks of a trail network.
 data Options {
@@ -70,25 +71,31 @@ fn main() -> u8 {
 
 fn run(options: Options) {
   // Suggestions are checked against the range that was asked for.
-  claim before print_draw(_, drawn, _) {
-    drawn.lengths.low == options.min_length
-      and if options.max_length is some(most) { drawn.lengths.high == most }
+  claim before print_draw(request, _, _) {
+    request.lengths.low == options.min_length
+      and if options.max_length is some(most) { request.lengths.high == most }
   }
 
   budget = Budget { bytes_left: parse_size(options.memory) else panic("a ByteSize parses") }
-  lengths = Window { low: options.min_length, high: options.max_length else Int.max_value() }
   match options.command {
-    :count(file) => print_census(Census.of(read_network(file.path(), options), lengths, budget))
+    :count(file) => print_census(Census.of(read_request(file.path(), options), budget))
     :draw(file, asked) => {
-      park = read_network(file.path(), options)
+      request = read_request(file.path(), options)
       seed = asked.seed else Random.bytes(8).load_le64(0)
       var rng = random.new(seed)
-      print_draw(park, Draw(park, lengths, asked.number, edit rng, budget), seed)
+      print_draw(request, Draw(request, asked.number, edit rng, budget), seed)
     }
   }
 }
 
 fn parse_size(text: Str) -> Int? { settings.SizeBase.binary.parse_size(text) }
+
+fn read_request(network_file: Path?, options: Options) -> Request {
+  Request {
+    network: read_network(network_file, options),
+    lengths: Window { low: options.min_length, high: options.max_length else Int.max_value() },
+  }
+}
 
 // Reads standard input if there's no file.
 fn read_network(file: Path?, options: Options) -> Network {
@@ -121,19 +128,19 @@ fn print_census(found: Census) {
 const bytes_in_batch = 1 << 21
 const lines_for_threads = 64
 
-fn print_draw(park: Network, drawn: Draw, seed: u64) {
+fn print_draw(request: Request, drawn: Draw, seed: u64) {
   io.with_stdout(add => {
     add(
       "{drawn.suggestion_count()} of {Int(drawn.total).with_noun("loop", "loops")} (seed {seed})\n"
     )
 
-    batch_size = max(bytes_in_batch / longest_line(park), 1)
+    batch_size = max(bytes_in_batch / longest_line(request.network), 1)
     for first in 0..drawn.suggestion_count() by batch_size {
       size = min(batch_size, drawn.suggestion_count() - first)
       lines = if size < lines_for_threads {
-        List.filled_by(size, at => suggestion_line(park, drawn, first + at))
+        List.filled_by(size, at => suggestion_line(request, drawn, first + at))
       } else {
-        parallel.filled_by(size, at => suggestion_line(park, drawn, first + at))
+        parallel.filled_by(size, at => suggestion_line(request, drawn, first + at))
       }
 
       for line in lines { add(line) }
@@ -148,9 +155,9 @@ fn longest_line(park: Network) -> Int {
     + park.trails.sum(trail => trail.name.size + " --> ".size)
 }
 
-fn suggestion_line(park: Network, drawn: Draw, at: Size) -> Text {
-  walk = drawn.suggestion(park, at)
-  "{walk.length}\t{walk.directions(park)}\n"
+fn suggestion_line(request: Request, drawn: Draw, at: Size) -> Text {
+  walk = drawn.suggestion(request, at)
+  "{walk.length}\t{walk.directions(request.network)}\n"
 }
 
 fn explain(refusal: Refusal, options: Options) -> Failure {

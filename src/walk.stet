@@ -2,6 +2,7 @@
 // checks share no code with the search.
 import ./histogram { Window }
 import ./network { Network, Trail }
+import ./request { Request }
 
 // `trails[i]` leads from `junctions[i]` to `junctions[i + 1]`.
 pub type Walk {
@@ -12,11 +13,11 @@ pub type Walk {
 
 // Puts a loop's trails in walking order, from the first junction that it must pass. If there's
 // none, it starts at whichever of its junctions was declared first.
-pub fn Walk.along(network: Network, lengths: Window, loop_trails: [Size]) -> Walk {
-  claim is_one_loop(network, result)
-  claim passes_every_place(network, result)
-  claim result.length == result.trails.sum(at => network.trails[at].length)
-  claim lengths.low <= result.length <= lengths.high
+pub fn Walk.along(request: Request, loop_trails: [Size]) -> Walk {
+  claim is_one_loop(request.network, result)
+  claim passes_every_place(request.network, result)
+  claim result.length == result.trails.sum(at => request.network.trails[at].length)
+  claim request.lengths.low <= result.length <= request.lengths.high
 
   // A hiker ends up back at the start, reaches no junction twice, and never meets a closure.
   claim result.junctions.size >= 2 and result.junctions.first() == result.junctions.last()
@@ -24,9 +25,10 @@ pub fn Walk.along(network: Network, lengths: Window, loop_trails: [Size]) -> Wal
     result.junctions[earlier] != result.junctions[later]
   }
 
-  claim every at in result.trails { not network.trails[at].is_closed }
-  claim every at in result.junctions { not network.junctions[at].is_closed }
+  claim every at in result.trails { not request.network.trails[at].is_closed }
+  claim every at in result.junctions { not request.network.junctions[at].is_closed }
 
+  Request { network, lengths } = request
   (junctions, trails) = follow(network, loop_trails)
   walk = Walk { junctions, trails, length: trails.sum(at => network.trails[at].length) }
   if not is_one_loop(network, walk) { panic("the trails aren't one loop") }

@@ -13,7 +13,7 @@ const bowtie = """
 
 fn directions(trails: [Size], line: Str = "") -> Text {
   network = Network.parse("{bowtie}\n{line}")
-  walk = Walk.along(network, histogram.any_length, trails)
+  walk = Walk.along(Request { network }, trails)
   "{walk.length}: {walk.directions(network)}"
 }
 
@@ -39,12 +39,13 @@ test "the check rejects whatever isn't one loop" {
 }
 
 test "the checks reject a closure, and a missed place" {
-  walk = Walk.along(Network.parse(bowtie), histogram.any_length, [0, 1, 2])
+  walk = Walk.along(Request { network: Network.parse(bowtie) }, [0, 1, 2])
   expect not avoids_closures(Network.parse("{bowtie}\nclose {each("a", "bc")}"), walk)
   expect not passes_every_place(Network.parse("{bowtie}\npass a {each("d", "ba")}"), walk)
 }
 
 test "the check takes a length at either end of the range, and rejects one just outside" {
-  walk = Walk.along(Network.parse(bowtie), Window { low: 6, high: 6 }, [0, 1, 2])
+  request = Request { network: Network.parse(bowtie), lengths: Window { low: 6, high: 6 } }
+  walk = Walk.along(request, [0, 1, 2])
   expect not is_in_range(each(Window { low: 0, high: 5 }, Window { low: 7, high: 99 }), walk)
 }

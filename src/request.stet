@@ -1,0 +1,6 @@
+// All that decides whether a loop qualifies.
+import ./histogram { Window }
+import ./network { Network }
+
+// The network has the closures and the places to pass.
+pub data Request { network: Network, lengths: Window = histogram.any_length }
