@@ -4,6 +4,7 @@ import ./counts { Count }
 import ./limits { Budget, Refusal }
 import ./request { Request }
 import ./search { Row, Search }
+import ./walk
 import ./histogram
 
 // The rows are in order of length, and none has a count of zero.
@@ -19,7 +20,7 @@ pub fn Census.of(request: Request, limit: Budget) -> Census {
     result.total == result.rows.sum(row => row.count) < counts.overflow
   }
 
-  Request { network, lengths } = request
+  Request { network, lengths, .. } = request
   var budget = limit, found = List<Row>()
   for block in blocks.to_search(network) {
     var scratch = copy budget
@@ -32,8 +33,22 @@ pub fn Census.of(request: Request, limit: Budget) -> Census {
     found.append(more)
   }
 
-  rows = merged(found)
+  // An overflow has to be found first, since taking loops from it would make it look exact.
+  var rows = merged(found)
+  _ = exact_total(rows.map(row => row.count))
+  take_away(walk.logged_loops(request), edit rows)
   Census { rows, total: exact_total(rows.map(row => row.count)) }
+}
+
+// Takes one loop from the row for each of these lengths.
+fn take_away(lengths: [Int], edit rows: List<Row>) {
+  for length in lengths {
+    edit row = rows[rows.partition_point(row => row.length < length)]
+    if row.length != length { panic("a loop that qualifies has been counted") }
+    row.count -= 1
+  }
+
+  rows.retain(row => row.count > 0)
 }
 
 pub fn exact_total(parts: [Count]) -> Count {

@@ -1,13 +1,17 @@
+import ./diary { Diary, Route }
 import ./histogram { Window }
 import ./model { Park, Track, necklaces }
 import ./network { Network }
+import ./requests { request_of }
 
 fn census_of(park: Park, lengths: Window = histogram.any_length, bytes: Int = 1 << 30) -> Census {
   Census.of(Request { network: Network.parse(park.text()), lengths }, Budget { bytes_left: bytes })
 }
 
-fn expected_census(park: Park) -> Census {
-  lengths = park.loops().map(found => found.length).sorted()
+fn expected_census(park: Park) -> Census { census_with(park.loops().map(found => found.length)) }
+
+fn census_with(unsorted: [Int]) -> Census {
+  lengths = unsorted.sorted()
   rows = Set.of(lengths).map(length => Row { length, count: u64(lengths.count(n => n == length)) })
   Census { rows, total: u64(lengths.size) }
 }
@@ -89,4 +93,31 @@ test "thousands of trails that are too long change no count" {
   without_them = census_of(Park { ..park, trails: park.trails.filter(track => track.length == 1) })
   expect without_them.total == 4633
   expect census_of(park, Window { low: 0, high: 99 }) == without_them
+}
+
+const plenty = Budget { bytes_left: 1 << 30 }
+
+test "with a log, the counts are those of the loops that are still fresh" (seed: u64) {
+  park = model.random_park(seed)
+  past = diary.random_diary(park, seed)
+  (low, high) = each((0, Int.max_value()), model.random_range(park.loops(), seed))
+  fresh = past.fresh(park.loops()).filter(found => low <= found.length <= high)
+  expect Census.of(request_of(park, past, Window { low, high }), plenty)
+    == census_with(fresh.map(found => found.length))
+}
+
+test "taking away logged loops doesn't turn an overflow into a wrong count" {
+  around = [0, 1].map(side => Route { start: 0, trails: List.filled_by(70, at => 2 * at + side) })
+  past = Diary { routes: around, recent: 0 }
+  request = request_of(necklaces([70], 1), past, Window { low: 70, high: 70 })
+  expect Census.of(request, plenty) fails :overflow
+}
+
+test "a very long walk that isn't a loop takes nothing away" {
+  var park = model.joined(3, "0-1 1-2 1-2")
+  park.trails[0].length = 1 << 62
+  past = Diary { routes: [Route { start: 0, trails: [0, 1, 2] }], recent: 1 }
+  expect Census.of(request_of(park, past, histogram.any_length), plenty) == census_with([2])
+  spur = Diary { routes: [Route { start: 0, trails: [0, 1] }], recent: 1 }
+  expect Census.of(request_of(park, spur, histogram.any_length), plenty) == census_with([2])
 }

@@ -36,7 +36,7 @@ pub fn Draw.new(request: Request, wanted: Int, edit rng: Rng, limit: Budget) -> 
       and drawn_from == numbering.loops_in(numbered)
   }
 
-  Request { network, lengths } = request
+  Request { network, lengths, .. } = request
   var budget = copy limit, searches = List<Search>(), groups = List<Group>()
 
   // Counting leaves some layers that descents can use. They're kept for the block that has the

@@ -28,7 +28,7 @@ pub fn Walk.along(request: Request, loop_trails: [Size]) -> Walk {
   claim every at in result.trails { not request.network.trails[at].is_closed }
   claim every at in result.junctions { not request.network.junctions[at].is_closed }
 
-  Request { network, lengths } = request
+  Request { network, lengths, .. } = request
   (junctions, trails) = follow(network, loop_trails)
   walk = Walk { junctions, trails, length: trails.sum(at => network.trails[at].length) }
   if not is_one_loop(network, walk) { panic("the trails aren't one loop") }
@@ -36,6 +36,21 @@ pub fn Walk.along(request: Request, loop_trails: [Size]) -> Walk {
   if not passes_every_place(network, walk) { panic("the loop misses a place that it must pass") }
   if not is_in_range(lengths, walk) { panic("the loop's length isn't in the range") }
   walk
+}
+
+// Returns the length of each loop that would qualify if it weren't in the log.
+pub fn logged_loops(request: Request) -> List<Int> {
+  Request { network, lengths, log } = request
+  log.walks.filter_map(used => {
+    // If the trails aren't a loop, following them may take some twice, and the checks say so.
+    (junctions, trails) = follow(network, used)
+    walk = Walk { junctions, trails, length: used.sum(at => network.trails[at].length) }
+    qualifies = is_in_range(lengths, walk)
+      and is_one_loop(network, walk)
+      and avoids_closures(network, walk)
+      and passes_every_place(network, walk)
+    if qualifies { walk.length } else { none }
+  })
 }
 
 // Returns text such as "gate -ridge-> summit -steps-> gate".
@@ -98,7 +113,7 @@ fn follow(network: Network, loop_trails: [Size]) -> (List<Size>, List<Size>) {
   }
 
   lowest = trails_at.keys().min() else panic("a loop has a trail")
-  var here = network.required_junctions.keys().first() else lowest
+  var here = network.required_junctions.keys().first_where(at => trails_at.has(at)) else lowest
   var junctions: List<Size> = [here], trails = List<Size>()
   for _ in loop_trails {
     (first, last) = trails_at[here]

@@ -1,0 +1,69 @@
+// Random logs for the model's parks, and the ticket's rules for them in the slow, obvious way. It
+// calls none of the program.
+import random
+import ./model { Loop, Park }
+
+pub data Route { start: Int, trails: List<Int> }
+
+pub data Diary { routes: List<Route>, recent: Int }
+
+// Its routes are loops that qualify or don't, from any start and in either direction, and walks
+// that wander. Some go on for a few steps more, which may or may not add to their trails.
+pub fn random_diary(park: Park, seed: u64) -> Diary {
+  var rng = random.stream(seed, 3), routes = List<Route>()
+  (open_loops, all_loops) = (park.loops(), Park { ..park, closed: [], required: [] }.loops())
+  for _ in 0..rng.below(9) {
+    anywhere = u64(1) << rng.below(park.trails.size)
+    trails = match rng.below(4) {
+      0 => anywhere
+      1 => rng.choice(all_loops)?.trails else anywhere
+      else => rng.choice(open_loops)?.trails else anywhere
+    }
+
+    routes.push(route_along(park, trails, [0, 0, 1, 6][rng.below(4)], edit rng))
+  }
+
+  Diary { routes, recent: [0, 1, 2, 3, 99][rng.below(5)] }
+}
+
+// Takes each of the trails, which are a loop or just one, and then some more steps at random.
+fn route_along(park: Park, trails: u64, more_steps: Int, edit rng: random.Rng) -> Route {
+  numbers = List.filled_by(park.trails.size, at => Int(at))
+  var left = numbers.filter(at => trails >> at & 1 == 1)
+  first = park.trails[left[rng.below(left.size)]]
+  var route = Route { start: [first.from, first.to][rng.below(2)], trails: [] }, here = route.start
+  for _ in 0..left.size + more_steps {
+    ways = (if left.is_empty() { numbers } else { left }).filter(
+      at => park.trails[at].from == here or park.trails[at].to == here
+    )
+    taken = ways[rng.below(ways.size)]
+    left.retain(at => at != taken)
+    route.trails.push(taken)
+    here = park.trails[taken].from + park.trails[taken].to - here
+  }
+
+  route
+}
+
+pub fn Diary.text(self, park: Park) -> Text {
+  var text = ""
+  for route in @routes {
+    var here = route.start
+    text.add("7 j{here}")
+    for at in route.trails {
+      here = park.trails[at].from + park.trails[at].to - here
+      text.add(" -t{at}-> j{here}")
+    }
+
+    text.add("\n")
+  }
+
+  text
+}
+
+// Leaves out the loops that no longer qualify.
+pub fn Diary.fresh(self, loops: [Loop]) -> List<Loop> {
+  loops.filter(found => @routes.all(route => route.trail_bits() != found.trails))
+}
+
+fn Route.trail_bits(self) -> u64 { Set.of(@trails).keys().sum(at => u64(1) << at) }

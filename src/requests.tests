@@ -1,0 +1,12 @@
+import ./diary { Diary }
+import ./histogram { Window }
+import ./log { Log }
+import ./model { Park }
+import ./network { Network }
+import ./request { Request }
+
+// The request that the model's park and diary stand for.
+pub fn request_of(park: Park, past: Diary, lengths: Window) -> Request {
+  network = Network.parse(park.text())
+  Request { network, lengths, log: Log.parse(past.text(park), network, past.recent) }
+}
