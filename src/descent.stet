@@ -75,6 +75,9 @@ pub fn Descent.trails(self, source: Diagram) -> List<Size> {
   trails
 }
 
+// Frees the memory of a descent whose loop isn't wanted.
+pub fn Descent.forget_choices(edit self) { @choices = [] }
+
 // Goes from the first of these bands to the last, which the layer is for.
 fn Descent.go_through(edit self, bands: [Band], below: Layer) {
   spec ways = ways_from(bands, old @node, old @length_left, below)

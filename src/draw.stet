@@ -17,6 +17,9 @@ const group_bytes = 128
 const suggestion_bytes = 384
 const choices_bytes = 4
 
+// The loops that are found in case others are logged may take this much of the log's allowance.
+const spare_bytes = 1 << 20
+
 // A suggestion is kept as a bit for each trail until it's printed.
 pub type Draw {
   pub readonly total: Count,  // how many loops qualify
@@ -55,32 +58,80 @@ pub fn Draw.new(request: Request, wanted: Int, edit rng: Rng, limit: Budget) -> 
     if bytes > kept_bytes { (kept, kept_for, kept_bytes) = (layers, at, bytes) }
   }
 
-  total = census.exact_total(groups.map(group => group.count))
+  numbered = census.exact_total(groups.map(group => group.count))
+  logged = walk.logged_loops(request).size
+  total = numbered - u64(logged)
   size = min(wanted, Int(total))
   most_bands = searches.map(each => each.diagram.bands.size).max() else 0
-  budget.spend_each(size, suggestion_bytes + choices_bytes * most_bands)
+  bytes_each = suggestion_bytes + choices_bytes * most_bands
+  budget.spend_each(size, bytes_each)
 
-  ranks = distinct_ranks(size, Int(total), edit rng)
+  // Logged loops have ranks too, and are passed over, which leaves the rest in random order. These
+  // ranks are enough even if every logged loop turns up, but usually only the first are followed.
+  ranks = distinct_ranks(size + logged, Int(numbered), edit rng)
   var descents = List.filled(searches.size, List<Descent>())
-  picks = numbering.start_descents(groups, ranks, edit descents)
-  for at, edit own in descents {
-    if own.is_empty() { continue }
-    layers: List<Layer> = if at == kept_for {
-      kept.take()
-    } else {
-      [Layer.last(searches[at].diagram, edit budget)]
+  candidates = numbering.start_descents(groups, ranks, edit descents)
+  var picks = List<Pick>(), tried = 0
+  while picks.size < size {
+    missing = size - picks.size
+    spares = min(spares_for(missing, tried - picks.size, logged, total), spare_bytes / bytes_each)
+    batch = candidates[tried..].first_items(missing + spares)
+    if batch.size < missing { panic("every loop that isn't logged is fresh") }
+    tried += batch.size
+    finish(batch, searches, edit descents, kept.take(), kept_for, edit budget)
+    for pick in batch {
+      edit found = descents[pick.search][pick.descent]
+      if logged > 0 and request.log.has(found.trails(searches[pick.search].diagram)) {
+        found.forget_choices()
+      } else if picks.size < size {
+        picks.push(pick)
+      }
     }
-
-    descent.finish(searches[at].diagram, edit own, layers, edit budget)
   }
 
   Draw { total, searches, descents, picks }
+}
+
+// How many loops to find beyond those that are missing, since another batch can take as long as a
+// count. It's twice as many as are likely to be logged, and more after bad luck.
+fn spares_for(missing: Int, passed_over: Int, logged: Int, fresh: Count) -> Int {
+  passed_over + (missing.mul_div(2 * logged, Int(fresh), :ceiling) else panic("missing <= fresh"))
+}
+
+// Finishes the descents of some consecutive picks. If any layers were kept, they're for one search.
+fn finish(
+  batch: [Pick],
+  searches: [Search],
+  edit descents: [List<Descent>],
+  take kept: List<Layer>,
+  kept_for: Size?,
+  edit budget: Budget,
+) {
+  var spans = List.filled(searches.size, histogram.no_length)
+  for pick in batch {
+    spans[pick.search] = spans[pick.search].joined(Window { low: pick.descent, high: pick.descent })
+  }
+
+  for at, span in spans {
+    if span.is_empty() { continue }
+    source = searches[at].diagram
+    layers: List<Layer> = if at == kept_for and not kept.is_empty() {
+      kept.take()
+    } else {
+      [Layer.last(source, edit budget)]
+    }
+
+    descent.finish(source, edit descents[at][span.low..=span.high], layers, edit budget)
+  }
+
+  for unused in take kept { unused.free(edit budget) }
 }
 
 pub fn Draw.suggestion_count(self) -> Size { @picks.size }
 
 pub fn Draw.suggestion(self, request: Request, at: Size) -> Walk {
   claim request.lengths.low <= result.length <= request.lengths.high
+  claim not request.log.has(result.trails)
 
   pick = @picks[at]
   trails = @descents[pick.search][pick.descent].trails(@searches[pick.search].diagram)

@@ -1,11 +1,17 @@
+import ./diary
+import ./log { Log }
 import ./model { Loop, Park }
 import ./network { Network }
 import ./plain_search { PlainSearch }
+import ./requests { request_of }
 
 const plenty = Budget { bytes_left: 1 << 30 }
 
 fn drawn(park: Park, wanted: Int, seed: u64, lengths: Window = any_length) -> List<Loop> {
-  request = Request { network: Network.parse(park.text()), lengths }
+  drawn_for(Request { network: Network.parse(park.text()), lengths }, wanted, seed)
+}
+
+fn drawn_for(request: Request, wanted: Int, seed: u64) -> List<Loop> {
   var rng = random.new(seed)
   draw = Draw(request, wanted, edit rng, plenty)
   List.filled_by(draw.suggestion_count(), at => {
@@ -134,4 +140,48 @@ test "trails that are out of reach change no answer, however tangled they are" (
     == expected.map(found => found.length).sorted()
   expect drawn(wider, Int.max_value(), seed, Window { low, high }).sorted_by(found => found.trails)
     == expected
+}
+
+test "with a log, drawing every rank gives each fresh loop once, and fewer begin alike" (
+  seed: u64,
+) {
+  park = model.random_park(seed)
+  past = diary.random_diary(park, seed)
+  (low, high) = each((0, Int.max_value()), model.random_range(park.loops(), seed))
+  request = request_of(park, past, Window { low, high })
+  everything = drawn_for(request, Int.max_value(), seed)
+  expect everything.sorted_by(found => found.trails)
+    == past.fresh(park.loops()).filter(found => low <= found.length <= high)
+  for wanted in 0..=3 {
+    expect drawn_for(request, wanted, seed) == everything.first_items(wanted)
+  }
+}
+
+// Logs the loops that a seed draws first.
+fn after_walking(park: Park, walks: Int, seed: u64) -> Request {
+  var request = Request { network: Network.parse(park.text()) }, rng = random.new(seed)
+  draw = Draw(request, walks, edit rng, plenty)
+  lines =
+    List.filled_by(walks, at => "0 {draw.suggestion(request, at).directions(request.network)}")
+  request.log = Log.parse(lines.join("\n"), request.network, 0)
+  request
+}
+
+test "the last fresh loops are found behind thousands of logged ones, in little memory" {
+  set_time_limit(120s)
+  park = model.grid(5, 5)
+  request = after_walking(park, 9346, 1)
+  expect drawn_for(request, 5, 1) == drawn(park, 9349, 1)[9346..]
+  var rng = random.new(2)
+  expect Draw(request, 5, edit rng, Budget { bytes_left: 1 << 18 }).total == 3
+}
+
+test "each ordered pair of fresh loops is drawn about as often" {
+  set_time_limit(120s)
+  request = after_walking(model.necklaces([2, 3], 2), 14, 1)
+  var times = Map<List<Loop>, Int>()
+  for seed in 0..3000 { times.increment(drawn_for(request, 2, u64(seed))) }
+
+  // Three of the 17 loops are left. Each pair is expected 500 times, within four deviations.
+  expect times.size == 6 and times.all((_, count) => (count - 500).abs() < 82)
 }

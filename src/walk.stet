@@ -18,6 +18,7 @@ pub fn Walk.along(request: Request, loop_trails: [Size]) -> Walk {
   claim passes_every_place(request.network, result)
   claim result.length == result.trails.sum(at => request.network.trails[at].length)
   claim request.lengths.low <= result.length <= request.lengths.high
+  claim not request.log.has(result.trails)
 
   // A hiker ends up back at the start, reaches no junction twice, and never meets a closure.
   claim result.junctions.size >= 2 and result.junctions.first() == result.junctions.last()
@@ -28,13 +29,14 @@ pub fn Walk.along(request: Request, loop_trails: [Size]) -> Walk {
   claim every at in result.trails { not request.network.trails[at].is_closed }
   claim every at in result.junctions { not request.network.junctions[at].is_closed }
 
-  Request { network, lengths, .. } = request
+  Request { network, lengths, log } = request
   (junctions, trails) = follow(network, loop_trails)
   walk = Walk { junctions, trails, length: trails.sum(at => network.trails[at].length) }
   if not is_one_loop(network, walk) { panic("the trails aren't one loop") }
   if not avoids_closures(network, walk) { panic("the loop uses something that's closed") }
   if not passes_every_place(network, walk) { panic("the loop misses a place that it must pass") }
   if not is_in_range(lengths, walk) { panic("the loop's length isn't in the range") }
+  if log.has(walk.trails) { panic("the loop is in the log") }
   walk
 }
 
