@@ -9,6 +9,7 @@ import ./census { Census }
 import ./draw { Draw }
 import ./histogram { Window }
 import ./limits { Budget, Refusal }
+import ./log { Log }
 import ./network { Length, Network }
 import ./request { Request }
 
@@ -18,6 +19,8 @@ data Options {
   pass: List<Text>,         // a loop must pass this junction or trail
   min_length: Length = 0,   // leave out shorter loops
   max_length: Length?,      // leave out longer loops
+  log: cli.File?,           // leave out the loops that this log of past walks has
+  recent: WalkCount?,       // only this many of the log's last walks make trails familiar
   memory: ByteSize = "1G",  // the most memory that the search may use
   command: Command,
 } where min_length <= (max_length else min_length), "--min-length is above --max-length"
@@ -32,17 +35,23 @@ data DrawOptions {
 }
 
 type Wanted = Int where it >= 1
+type WalkCount = Int where it >= 0
 
 type ByteSize = Text where parse_size(it) is not none, "must be a size, such as 500M or 4G"
 
 Options is cli.Cli {
-  close as "--close NAME", pass as "--pass NAME", memory as "--memory SIZE", command as "COMMAND"
+  log as "--log FILE",
+  recent as "--recent K",
+  close as "--close NAME",
+  pass as "--pass NAME",
+  memory as "--memory SIZE",
+  command as "COMMAND"
 }
 
 DrawOptions is cli.Cli { number as "-n --number" }
 
 table Problem | exit_code: u8 {
-  bad_network | 1
+  bad_input   | 1
   bad_usage   | 2
   output_lost | 3
   too_tangled | 4
@@ -71,9 +80,13 @@ fn main() -> u8 {
 
 fn run(options: Options) {
   // Suggestions are checked against the range that was asked for.
-  claim before print_draw(request, _, _) {
+  claim before print_draw(request, _, _, _) {
     request.lengths.low == options.min_length
       and if options.max_length is some(most) { request.lengths.high == most }
+  }
+
+  if options.log is none and options.needing_log() is some(name) {
+    fail Failure { problem: :bad_usage, message: "{name} needs --log" }
   }
 
   budget = Budget { bytes_left: parse_size(options.memory) else panic("a ByteSize parses") }
@@ -82,29 +95,54 @@ fn run(options: Options) {
     :draw(file, asked) => {
       request = read_request(file.path(), options)
       seed = asked.seed else Random.bytes(8).load_le64(0)
-      var rng = random.new(seed)
-      print_draw(request, Draw(request, asked.number, edit rng, budget), seed)
+
+      // With one stream, a seed that filled the log would lead through all of it again.
+      var rng = random.stream(seed, request.log.walks.size)
+      print_draw(
+        request,
+        Draw(request, asked.number, edit rng, budget),
+        seed,
+        options.log is not none,
+      )
     }
   }
+}
+
+fn Options.needing_log(self) -> Text? {
+  if @recent is none { none } else { "--recent" }
 }
 
 fn parse_size(text: Str) -> Int? { settings.SizeBase.binary.parse_size(text) }
 
 fn read_request(network_file: Path?, options: Options) -> Request {
+  park = read_network(network_file, options)
+  recent = options.recent else Int.max_value()
+  past = if options.log is some(file) { read_log(file, park, recent) } else { Log() }
   Request {
-    network: read_network(network_file, options),
+    network: park,
+    log: past,
     lengths: Window { low: options.min_length, high: options.max_length else Int.max_value() },
   }
 }
 
 // Reads standard input if there's no file.
-fn read_network(file: Path?, options: Options) -> Network {
-  text = io.reader_or_stdin(file).read_all() catch e {
+fn read_all(file: Path?) -> List<u8> {
+  io.reader_or_stdin(file).read_all() catch e {
     fail Failure { problem: :bad_usage, message: "{e}" }
   }
+}
 
+fn read_log(file: cli.File, park: Network, recent: Int) -> Log {
+  text = read_all(file.path())
+  Log.parse(text, park, recent) catch line {
+    fail Failure { problem: :bad_input, message: "{file.text()}: {line.message()}" }
+  }
+}
+
+fn read_network(file: Path?, options: Options) -> Network {
+  text = read_all(file)
   var park = Network.parse(text) catch line {
-    fail Failure { problem: :bad_network, message: "line {line.number}: {line.mistake.message()}" }
+    fail Failure { problem: :bad_input, message: line.message() }
   }
 
   {
@@ -128,7 +166,7 @@ fn print_census(found: Census) {
 const bytes_in_batch = 1 << 21
 const lines_for_threads = 64
 
-fn print_draw(request: Request, drawn: Draw, seed: u64) {
+fn print_draw(request: Request, drawn: Draw, seed: u64, has_log: Bool) {
   io.with_stdout(add => {
     add(
       "{drawn.suggestion_count()} of {Int(drawn.total).with_noun("loop", "loops")} (seed {seed})\n"
@@ -138,9 +176,9 @@ fn print_draw(request: Request, drawn: Draw, seed: u64) {
     for first in 0..drawn.suggestion_count() by batch_size {
       size = min(batch_size, drawn.suggestion_count() - first)
       lines = if size < lines_for_threads {
-        List.filled_by(size, at => suggestion_line(request, drawn, first + at))
+        List.filled_by(size, at => suggestion_line(request, drawn, first + at, has_log))
       } else {
-        parallel.filled_by(size, at => suggestion_line(request, drawn, first + at))
+        parallel.filled_by(size, at => suggestion_line(request, drawn, first + at, has_log))
       }
 
       for line in lines { add(line) }
@@ -148,16 +186,17 @@ fn print_draw(request: Request, drawn: Draw, seed: u64) {
   })
 }
 
-// After its length, a suggestion may name every junction, and every trail inside an arrow.
+// Between its two lengths, a suggestion may name every junction, and every trail inside an arrow.
 fn longest_line(park: Network) -> Int {
-  21
+  52
     + park.junctions.sum(junction => junction.name.size)
     + park.trails.sum(trail => trail.name.size + " --> ".size)
 }
 
-fn suggestion_line(request: Request, drawn: Draw, at: Size) -> Text {
+fn suggestion_line(request: Request, drawn: Draw, at: Size, has_log: Bool) -> Text {
   walk = drawn.suggestion(request, at)
-  "{walk.length}\t{walk.directions(request.network)}\n"
+  comment = if has_log { "\t# {request.familiar_length(walk.trails)} familiar" } else { "" }
+  "{walk.length}\t{walk.directions(request.network)}{comment}\n"
 }
 
 fn explain(refusal: Refusal, options: Options) -> Failure {

@@ -177,3 +177,93 @@ test "a short walk is counted in a dense tangle" with scenarios {
       == counted("3\t9\ntotal\t9")
   })
 }
+
+const park = """
+  # A small park. Lengths are in meters.
+  junction gate meadow lake falls summit cabin
+
+  trail main-drive   gate   meadow  600
+  trail creek        gate   lake    900
+  trail boardwalk    meadow lake    500
+  trail north-shore  lake   falls   1200
+  trail south-shore  lake   falls   800
+  trail switchbacks  falls  summit  1100
+  trail ridge        summit meadow  1500
+  trail fire-road    summit cabin   700
+  trail pines        cabin  gate    1400
+  trail scramble     meadow falls   400
+
+  close scramble  # washed out
+  pass gate
+  """
+
+const walks = """
+  # Autumn
+  1 of 9 loops (seed 7)
+  4200\tgate -main-drive-> meadow -ridge-> summit -fire-road-> cabin -pines-> gate
+  2700\tgate -main-drive-> meadow -scramble-> falls -south-shore-> lake -creek-> gate  # before the flood
+
+  # The first again, backward from the cabin, by a watch that reads long
+  4350 cabin -fire-road-> summit -ridge-> meadow -main-drive-> gate -pines-> cabin
+  1 of 1 loop (seed 12)
+  2000\tgate -main-drive-> meadow -boardwalk-> lake -creek-> gate\t# 1500 familiar
+  4200\tgate -creek-> lake -north-shore-> falls -north-shore-> lake -creek-> gate  # out and back
+  """
+
+fn with_log(log_text: Str, scene: fn()) {
+  with_tool(() => {
+    scenarios.write_file("park.txt", park)
+    scenarios.write_file("walks.txt", log_text)
+    scene()
+  })
+}
+
+test "a count leaves out the loops of the whole log" with scenarios {
+  with_log(walks, () => {
+    expect run_command("count park.txt --log walks.txt --recent 1")
+      == counted("4900\t2\n5000\t1\n5100\t1\n5300\t2\n5500\t1\ntotal\t7")
+  })
+}
+
+test "with a log, a suggestion ends with its familiar length" with scenarios {
+  command = "draw square --pass d --close b --seed 7 --log walks.txt"
+  with_log("0 a -ac-> c\n0 c -cd-> d\n0 a -ab-> b", () => {
+    for (option, familiar) in [("", 8), ("--recent 2", 3), ("--recent 0", 0), ("--recent 9", 8)] {
+      expect run_command("{command} {option}").stdout
+        == "1 of 1 loop (seed 7)\n12\td -cd-> c -ac-> a -da-> d\t# {familiar} familiar\n"
+    }
+  })
+}
+
+test "a draw can be appended to an empty log, until no loop is left" with scenarios {
+  with_log("", () => {
+    var log_text = ""
+    for left in reverse 1..=9 {
+      printed = run_command("draw park.txt --log walks.txt -n 1 --seed 1").stdout
+      expect printed.starts_with("1 of {left} loop")
+      log_text.add(printed)
+      scenarios.write_file("walks.txt", log_text)
+    }
+
+    expect run_command("draw park.txt --log walks.txt --seed 1").stdout == "0 of 0 loops (seed 1)\n"
+    expect run_command("count park.txt --log walks.txt") == counted("total\t0")
+  })
+}
+
+test "a bad log is explained" with scenarios {
+  with_log(
+    "# Autumn\n2000\tgate -main-drive-> meadow -ridge-> lake -creek-> gate\n600\tgate -main-drive-> meadow\n",
+    () => {
+      expect run_command("count park.txt --log walks.txt --recent 1")
+        == refusal(1, "walks.txt: line 2: the trail ridge doesn't join meadow and lake")
+      expect run_command("draw park.txt --log x") == refusal(2, "\"x\": no such file or folder")
+      expect run_command("count square --log walks.txt --recent=-1").exit_code == 2
+    },
+  )
+}
+
+test "the options about a log need one" with scenarios {
+  with_tool(() => {
+    expect run_command("count square --recent 0") == refusal(2, "--recent needs --log")
+  })
+}

@@ -54,6 +54,8 @@ pub fn Mistake.message(self) -> Text {
 
 pub data BadLine { number: Int, mistake: Mistake }
 
+pub fn BadLine.message(self) -> Text { "line {@number}: {@mistake.message()}" }
+
 pub fn Network.parse(text: [u8]) -> Network {
   var network = Network {}
   each_line(text, words => network.add_line(words[0], words[1..]))
