@@ -48,6 +48,8 @@ pub const finished = Histogram { cells: cells.just_one }
 // What it has taken from the budget.
 pub fn Histogram.bytes(self) -> Int { @cells.bytes + run_bytes * @later_runs.size }
 
+pub fn Histogram.is_empty(self) -> Bool { @cells.size() == 0 }
+
 pub spec fn Histogram.held_at(self, length: Int) -> Int {
   claim result >= 0
 

@@ -1,0 +1,61 @@
+import random
+
+// The counts by familiar length and length.
+type Model = Map<(Int, Int), Int>
+
+fn rows_by(model: Model, key: fn(Int, Int) -> Int) -> List<(Int, Int)> {
+  var rows = Map<Int, Int>()
+  for (familiar, length), count in model { rows.get_or_insert(key(familiar, length), 0) += count }
+  rows.map((value, count) => (value, count)).sorted()
+}
+
+fn expect_same(sum: Breakdown, model: Model) {
+  var rows = List<(Int, Int)>(), budget = Budget { bytes_left: 1 << 30 }
+  sum.each_length(edit budget, (length, count, edit _) => rows.push((length, Int(count))))
+  expect budget.bytes_left == 1 << 30
+  expect rows == rows_by(model, (_, length) => length)
+  for (familiar, length), _ in model {
+    for most in [max(familiar - 1, 0), familiar] {
+      expect Int(sum.count_at(length, most))
+        == model
+          .map((key, count) => if key.0 <= most and key.1 == length { count } else { 0 })
+          .sum()
+    }
+  }
+}
+
+test "sums of many different breakdowns agree with a Map" (seed: u64) {
+  var rng = random.new(seed), budget = Budget { bytes_left: 1 << 30 }
+  var made: List<Breakdown> = [finished], models: List<Model> = [Map.of_pairs([((0, 0), 1)])]
+  for _ in 0..7 {
+    window = Window { low: rng.below(3), high: [9, 500, 1 << 60][rng.below(3)] }
+    max_familiar = [0, 3, 200, Int.max_value()][rng.below(4)]
+    var addends = List<Addend>(), model = Model()
+    for _ in 0..rng.between(1, 4) {
+      at = rng.below(made.size)
+      shifts = [0, 1].map(_ => [0, 0, 130, 1 << 50][rng.below(4)] + rng.below(2))
+      addends.push(Addend { breakdown: made[at], length: shifts[0], familiar: shifts[1] })
+      for (familiar, length), count in models[at] {
+        model.get_or_insert((familiar + shifts[1], length + shifts[0]), 0) += count
+      }
+    }
+
+    model.retain((key, _) => key.0 <= max_familiar and window.low <= key.1 <= window.high)
+    had = budget.bytes_left
+    sum = Breakdown.sum(addends, window, max_familiar, edit budget)
+    expect sum.bytes() == had - budget.bytes_left
+    expect_same(sum, model)
+    made.push(sum)
+    models.push(model)
+  }
+}
+
+test "counts that overflow together don't do so in the levels below the maximum" {
+  var sum = finished, budget = Budget { bytes_left: 1 << 30 }
+  for _ in 0..64 {
+    addends = [0, 1].map(familiar => Addend { breakdown: sum, length: 1, familiar })
+    sum = Breakdown.sum(addends, histogram.any_length, 64, edit budget)
+  }
+
+  expect sum.count_at(64, 2) == 1 + 64 + 2016 and sum.count_at(64, 64) == counts.overflow
+}
