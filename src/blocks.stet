@@ -18,12 +18,24 @@ pub type Block { pub readonly vertices: List<Vertex>, pub readonly edges: List<E
 pub data Vertex { edges: List<Size>, is_required: Bool }
 
 // An edge is one trail or a chain of them, which `trails` gives as positions in the network.
-pub data Edge { trails: List<Size>, from: Size, to: Size, length: Length, is_required: Bool }
+pub data Edge {
+  trails: List<Size>,
+  from: Size,
+  to: Size,
+  length: Length,
+  is_required: Bool,
+  familiar: Length = 0,
+}
 
 pub fn Block.new() -> Block { Block { vertices: [], edges: [] } }
 
+pub fn Block.measure_familiar(edit self, familiar_length: fn([Size]) -> Length) {
+  for edit edge in @edges { edge.familiar = familiar_length(edge.trails) }
+}
+
+// Puts each edge's familiar length in the place of its length.
 pub fn Block.ignore_lengths(edit self) {
-  for edit edge in @edges { edge.length = 0 }
+  for edit edge in @edges { (edge.length, edge.familiar) = (edge.familiar, 0) }
 }
 
 pub fn Edge.other_end(self, vertex: Size) -> Size {

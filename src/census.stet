@@ -20,14 +20,16 @@ pub fn Census.of(request: Request, limit: Budget) -> Census {
     result.total == result.rows.sum(row => row.count) < counts.overflow
   }
 
-  Request { network, lengths, .. } = request
   var budget = limit, found = List<Row>()
-  for block in blocks.to_search(network) {
+  for block in take blocks.to_search(request.network) {
     var scratch = copy budget
-    searched = Search.run(block, lengths, edit scratch)
+    searched = Search.of(block, request, :by_length, edit scratch)
 
     // If every length qualifies, an overflow can be found without any histograms.
-    if lengths == histogram.any_length { _ = exact_total([searched.diagram.total()]) }
+    if request.lengths == histogram.any_length and request.max_familiar == Int.max_value() {
+      _ = exact_total([searched.diagram.total()])
+    }
+
     (more, _) = searched.count(0, edit scratch)
     budget.spend(search.row_bytes * more.size)
     found.append(more)

@@ -101,7 +101,7 @@ test "with a log, the counts are those of the loops that are still fresh" (seed:
   park = model.random_park(seed)
   past = diary.random_diary(park, seed)
   (low, high) = each((0, Int.max_value()), model.random_range(park.loops(), seed))
-  fresh = past.fresh(park.loops()).filter(found => low <= found.length <= high)
+  fresh = past.fresh_loops(park).filter(found => low <= found.length <= high)
   expect Census.of(request_of(park, past, Window { low, high }), plenty)
     == census_with(fresh.map(found => found.length))
 }
@@ -120,4 +120,17 @@ test "a very long walk that isn't a loop takes nothing away" {
   expect Census.of(request_of(park, past, histogram.any_length), plenty) == census_with([2])
   spur = Diary { routes: [Route { start: 0, trails: [0, 1] }], recent: 1 }
   expect Census.of(request_of(park, spur, histogram.any_length), plenty) == census_with([2])
+}
+
+test "loops that are too familiar never cause an overflow" {
+  shorter_sides = Route { start: 0, trails: List.filled_by(100, at => 2 * at) }
+  past = Diary { routes: [shorter_sides], recent: 1, max_familiar: 2 }
+  lengths = each(histogram.any_length, Window { low: 0, high: 999 })
+  expect Census.of(request_of(necklaces([100], 2), past, lengths), plenty).rows
+      .map(row => row.count)
+    == [100, 4950, 100, 1]
+  expect Census.of(
+    request_of(necklaces([100], 2), Diary { ..past, max_familiar: 50 }, lengths),
+    plenty,
+  ) fails :overflow
 }

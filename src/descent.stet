@@ -11,15 +11,18 @@ import ./parts { Choices, Link }
 import ./tally { Need, Tally }
 
 // One loop's way down the diagram. Its rank is among the ways to finish from `node` that add just
-// `length_left`.
+// `length_left`, and no more familiar length than `familiar_left`.
 pub type Descent {
   node: Size = first_node,
   pub readonly rank: Count,
   pub readonly length_left: Int,
+  pub readonly familiar_left: Int,
   choices: List<Choices> = [],  // in each band so far
 }
 
-pub fn Descent.new(rank: Count, length: Int) -> Descent { Descent { rank, length_left: length } }
+pub fn Descent.new(rank: Count, length: Int, max_familiar: Int) -> Descent {
+  Descent { rank, length_left: length, familiar_left: max_familiar }
+}
 
 // Takes descents from the root down to their loops. `layers` begins with the diagram's last, and
 // may go on with any that are higher.
@@ -36,8 +39,9 @@ pub fn finish(
 ) {
   var top = 0
   while descents.any(descent => descent.node != loop_closed) {
-    var asked = List.filled(source.bands[top].node_count(), Need {})
+    var asked = List.filled(source.bands[top].node_count(), Need {}), max_familiar = 0
     for descent in descents {
+      max_familiar = max(max_familiar, descent.familiar_left)
       window = Window { low: descent.length_left, high: descent.length_left }
       asked[descent.node].add(Need { window, paths: 1.0 })
     }
@@ -56,7 +60,7 @@ pub fn finish(
       next.free(edit budget)
     } else {
       layers.push(next)
-      sums.work_out(source, edit layers, sums.stops(), edit budget)
+      sums.work_out(source, edit layers, sums.stops(), max_familiar, edit budget)
     }
 
     budget.refund(sums.bytes())
@@ -80,17 +84,26 @@ pub fn Descent.forget_choices(edit self) { @choices = [] }
 
 // Goes from the first of these bands to the last, which the layer is for.
 fn Descent.go_through(edit self, bands: [Band], below: Layer) {
-  spec ways = ways_from(bands, old @node, old @length_left, below)
+  spec ways = ways_from(bands, old @node, old @length_left, old @familiar_left, below)
   claim if old @node != loop_closed { ways.get(Int(old @rank)) is some(way) and @is_at_end_of(way) }
 
   if @node == loop_closed { return }
   @choices.grow_to(below.band, 0)
-  if not @seek(bands, @node, @length_left, below) { panic("a rank is less than its count") }
+  if not @seek(bands, @node, @length_left, @familiar_left, below) {
+    panic("a rank is less than its count")
+  }
 }
 
 // Returns whether the loop lies below this node. If not, it takes those that do off the rank.
-fn Descent.seek(edit self, bands: [Band], node: Size, length: Int, below: Layer) -> Bool {
-  spec ways = ways_from(bands, node, length, below)
+fn Descent.seek(
+  edit self,
+  bands: [Band],
+  node: Size,
+  length: Int,
+  familiar: Int,
+  below: Layer,
+) -> Bool {
+  spec ways = ways_from(bands, node, length, familiar, below)
   claim result == (old @rank < ways.size)
   claim if result {
     @has_taken(ways[old @rank], old @choices, below.band + 1 - bands.size)
@@ -102,28 +115,29 @@ fn Descent.seek(edit self, bands: [Band], node: Size, length: Int, below: Layer)
   part = bands[0].parts[at]
   prove at == part_number(bands[0], node)
   for tried, link in part.links_of(node) {
-    invariant @has_passed(ways_by_first(bands, node, length, below, tried).size, old self)
+    invariant @has_passed(ways_by_first(bands, node, length, familiar, below, tried).size, old self)
 
     spec rank_here = @rank
-    spec here = ways_by(bands, node, length, below, tried)
-    proof ways_grow(bands, node, length, below, tried + 1, part.links_of(node).size)
+    spec here = ways_by(bands, node, length, familiar, below, tried)
+    proof ways_grow(bands, node, length, familiar, below, tried + 1, part.links_of(node).size)
     (next, rest) = (Int(part.exits[link.exit()]), length - bands[0].lengths[link.choices])
-    if not bands[1].can_finish(next, rest) { continue }
+    spare = familiar - bands[0].familiar_length(link.choices)
+    if spare < 0 or not bands[1].can_finish(next, rest) { continue }
     if bands.size > 2 and next != loop_closed {
-      prove here.size == ways_from(bands[1..], next, rest, below).size
-      if not @seek(bands[1..], next, rest, below) { continue }
+      prove here.size == ways_from(bands[1..], next, rest, spare, below).size
+      if not @seek(bands[1..], next, rest, spare, below) { continue }
     } else {
       count = if next == loop_closed {
         u64(rest == 0)
       } else {
-        below.at_exit(at, link.exit()).count_at(rest)
+        below.at_exit(at, link.exit()).count_at(rest, spare)
       }
 
       prove here.size == count
       choice = choose(@rank, count)
       @rank = choice.rank
       if choice.is_later { continue }
-      (@node, @length_left) = (next, rest)
+      (@node, @length_left, @familiar_left) = (next, rest, spare)
     }
 
     spec way = here[rank_here]
@@ -138,7 +152,7 @@ fn Descent.seek(edit self, bands: [Band], node: Size, length: Int, below: Layer)
     return true
   }
 
-  prove ways == ways_by_first(bands, node, length, below, part.links_of(node).size)
+  prove ways == ways_by_first(bands, node, length, familiar, below, part.links_of(node).size)
   false
 }
 

@@ -3,26 +3,40 @@
 part of descent
 
 // A path through some bands, and one of the loops that the layer below them counts at its end.
-spec data Way { choices: List<Choices>, node: Int, length_left: Int, rank: Int }
+spec data Way { choices: List<Choices>, node: Int, length_left: Int, familiar_left: Int, rank: Int }
 
-spec fn ways_from(bands: [Band], node: Size, length: Int, below: Layer) -> [Way] {
+spec fn ways_from(bands: [Band], node: Size, length: Int, familiar: Int, below: Layer) -> [Way] {
   decreases (bands.size, 2, 0)
 
   if bands.size < 2 { return [] }
   part = bands[0].parts.get(part_number(bands[0], node)) else return []
-  ways_by_first(bands, node, length, below, part.links_at(node).size)
+  ways_by_first(bands, node, length, familiar, below, part.links_at(node).size)
 }
 
 // Those that begin with one of the node's first few links.
-spec fn ways_by_first(bands: [Band], node: Size, length: Int, below: Layer, links: Int) -> [Way] {
+spec fn ways_by_first(
+  bands: [Band],
+  node: Size,
+  length: Int,
+  familiar: Int,
+  below: Layer,
+  links: Int,
+) -> [Way] {
   decreases (bands.size, 1, max(links, 0))
 
   if links <= 0 { return [] }
-  ways_by_first(bands, node, length, below, links - 1)
-    + ways_by(bands, node, length, below, links - 1)
+  ways_by_first(bands, node, length, familiar, below, links - 1)
+    + ways_by(bands, node, length, familiar, below, links - 1)
 }
 
-spec fn ways_by(bands: [Band], node: Size, length: Int, below: Layer, number: Int) -> [Way] {
+spec fn ways_by(
+  bands: [Band],
+  node: Size,
+  length: Int,
+  familiar: Int,
+  below: Layer,
+  number: Int,
+) -> [Way] {
   decreases (bands.size, 0, 0)
 
   if bands.size < 2 { return [] }
@@ -33,15 +47,26 @@ spec fn ways_by(bands: [Band], node: Size, length: Int, below: Layer, number: In
   walked = bands[0].lengths.get(Int(link.choices)) else return []
   (next, rest) = (Int(exit_node), length - walked)
   shortest_rest = bands[1].shortest_rests.get(next) else return []
-  if rest < shortest_rest { return [] }
+  spare = familiar - (bands[0].familiar.get(Int(link.choices)) else 0)
+  if rest < shortest_rest or spare < 0 { return [] }
   if bands.size > 2 and next != loop_closed {
-    return ways_from(bands[1..], next, rest, below)
+    return ways_from(bands[1..], next, rest, spare, below)
       .map(way => Way { ..way, choices: [link.choices] + way.choices })
   }
 
-  count = if next == loop_closed { Int(rest == 0) } else { below.held_at(at, link.exit(), rest) }
-  range_list(0, count)
-    .map(rank => Way { choices: [link.choices], node: next, length_left: rest, rank })
+  count = if next == loop_closed {
+    Int(rest == 0)
+  } else {
+    below.held_at(at, link.exit(), rest, spare)
+  }
+
+  range_list(0, count).map(rank => Way {
+    choices: [link.choices],
+    node: next,
+    length_left: rest,
+    familiar_left: spare,
+    rank,
+  })
 }
 
 spec fn part_number(band: Band, node: Size) -> Int {
@@ -49,7 +74,10 @@ spec fn part_number(band: Band, node: Size) -> Int {
 }
 
 spec fn Descent.is_at_end_of(self, way: Way) -> Bool {
-  @node == way.node and @length_left == way.length_left and @rank == way.rank
+  @node == way.node
+    and @length_left == way.length_left
+    and @familiar_left == way.familiar_left
+    and @rank == way.rank
 }
 
 // The way's choices are for the bands from `first` on, and the others are as they were.
@@ -63,13 +91,24 @@ spec fn Descent.has_passed(self, ways: Int, earlier: Descent) -> Bool {
   @rank == earlier.rank - ways
     and @node == earlier.node
     and @length_left == earlier.length_left
+    and @familiar_left == earlier.familiar_left
     and @choices == earlier.choices
 }
 
-proof fn ways_grow(bands: [Band], node: Size, length: Int, below: Layer, fewer: Int, more: Int) {
+proof fn ways_grow(
+  bands: [Band],
+  node: Size,
+  length: Int,
+  familiar: Int,
+  below: Layer,
+  fewer: Int,
+  more: Int,
+) {
   require 0 <= fewer <= more
-  claim ways_by_first(bands, node, length, below, fewer)
-    .is_prefix_of(ways_by_first(bands, node, length, below, more))
+  claim ways_by_first(bands, node, length, familiar, below, fewer)
+    .is_prefix_of(ways_by_first(bands, node, length, familiar, below, more))
 
-  if fewer < more { ways_grow(bands, node, length, below, fewer, more - 1) }
+  if fewer < more {
+    ways_grow(bands, node, length, familiar, below, fewer, more - 1)
+  }
 }

@@ -39,6 +39,7 @@ const links_for_threads = 8192
 pub data Band {
   trails: List<List<Size>>,  // those of each step
   lengths: List<Int>,        // of each set of choices
+  familiar: List<Int> = [],  // the same for familiar lengths, unless they're all 0
   parts: List<Part> = [],
   shortest_rests: List<u64> = [],  // the least that each node has to add to finish a loop
 }
@@ -68,6 +69,11 @@ pub fn Diagram.build(
     var band = Band {
       trails: own_steps.map(step => step.edge.trails),
       lengths: lengths_of_choices(lengths[first..end]),
+    }
+
+    if own_steps.any(step => step.edge.familiar > 0) {
+      budget.spend(8 << own_steps.size)
+      band.familiar = lengths_of_choices(own_steps.map(step => step.edge.familiar))
     }
 
     arrival_count = arrivals.sum(some_arrivals => some_arrivals.size)
@@ -138,6 +144,12 @@ pub fn Band.part_with(self, node: Size) -> Size {
 // Whether a loop can be finished from a node by adding no more than this length.
 pub inline fn Band.can_finish(self, node: Size, length: Int) -> Bool {
   (length >= 0) & (@shortest_rests[node] <= u64.wrap(length))
+}
+
+pub inline fn Band.familiar_length(self, choices: Choices) -> Int {
+  claim result == (@familiar.get(Int(choices)) else 0)
+
+  if @familiar.is_empty() { 0 } else { @familiar[choices] }
 }
 
 pub fn Band.link_count(self) -> Int { @parts.sum(part => part.link_count()) }

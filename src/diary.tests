@@ -5,7 +5,7 @@ import ./model { Loop, Park }
 
 pub data Route { start: Int, trails: List<Int> }
 
-pub data Diary { routes: List<Route>, recent: Int }
+pub data Diary { routes: List<Route>, recent: Int, max_familiar: Int = Int.max_value() }
 
 // Its routes are loops that qualify or don't, from any start and in either direction, and walks
 // that wander. Some go on for a few steps more, which may or may not add to their trails.
@@ -23,7 +23,13 @@ pub fn random_diary(park: Park, seed: u64) -> Diary {
     routes.push(route_along(park, trails, [0, 0, 1, 6][rng.below(4)], edit rng))
   }
 
-  Diary { routes, recent: [0, 1, 2, 3, 99][rng.below(5)] }
+  // Most limits are at or next to the familiar length of some loop.
+  var past = Diary { routes, recent: [0, 1, 1, 2, 3, 99][rng.below(6)] }
+  if rng.below(4) > 0 and rng.choice(open_loops) is some(found) {
+    past.max_familiar = max(past.familiar_length(park, found) + rng.between(-1, 1), 0)
+  }
+
+  past
 }
 
 // Takes each of the trails, which are a loop or just one, and then some more steps at random.
@@ -61,9 +67,22 @@ pub fn Diary.text(self, park: Park) -> Text {
   text
 }
 
-// Leaves out the loops that no longer qualify.
-pub fn Diary.fresh(self, loops: [Loop]) -> List<Loop> {
-  loops.filter(found => @routes.all(route => route.trail_bits() != found.trails))
+// Returns the loops that still qualify.
+pub fn Diary.fresh_loops(self, park: Park) -> List<Loop> {
+  park.loops().filter(found => {
+    @routes.all(route => route.trail_bits() != found.trails)
+      and @familiar_length(park, found) <= @max_familiar
+  })
+}
+
+pub fn Diary.familiar_length(self, park: Park, found: Loop) -> Int {
+  var length = 0
+  for at, track in park.trails {
+    is_familiar = @routes.last_items(@recent).any(route => route.trails.has(at))
+    if is_familiar and found.trails >> at & 1 == 1 { length += track.length }
+  }
+
+  length
 }
 
 fn Route.trail_bits(self) -> u64 { Set.of(@trails).keys().sum(at => u64(1) << at) }

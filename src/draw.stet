@@ -1,10 +1,10 @@
 // Draws loops fairly, by numbering all that qualify and drawing numbers.
 import random { Rng }
-import ./blocks { Block }
+import ./blocks
 import ./census
 import ./counts { Count }
 import ./descent { Descent }
-import ./histogram { Window, any_length }
+import ./histogram { Window }
 import ./layer { Layer }
 import ./limits { Budget }
 import ./numbering { Group, Pick }
@@ -33,20 +33,19 @@ pub fn Draw.new(request: Request, wanted: Int, edit rng: Rng, limit: Budget) -> 
   claim if succeeds { result.suggestion_count() == min(wanted, result.total) }
 
   // The ranks are drawn from all that the groups have.
-  claim before numbering.start_descents(numbered, started, _) {
+  claim before numbering.start_descents(numbered, started, _, _) {
     last distinct_ranks(_, drawn_from, _) returned drawn
       and drawn == started
       and drawn_from == numbering.loops_in(numbered)
   }
 
-  Request { network, lengths, .. } = request
   var budget = copy limit, searches = List<Search>(), groups = List<Group>()
 
   // Counting leaves some layers that descents can use. They're kept for the block that has the
   // most.
   var kept = List<Layer>(), kept_for: Size? = none, kept_bytes = 0
-  for at, block in take blocks.to_search(network) {
-    searches.push(Search.run(as_drawn(block, lengths), lengths, edit budget))
+  for at, block in take blocks.to_search(request.network) {
+    searches.push(Search.of(block, request, :any_way, edit budget))
     (rows, layers) = searches[at].count(wanted, edit budget)
     budget.spend_each(rows.size, group_bytes)
     for row in rows {
@@ -70,7 +69,7 @@ pub fn Draw.new(request: Request, wanted: Int, edit rng: Rng, limit: Budget) -> 
   // ranks are enough even if every logged loop turns up, but usually only the first are followed.
   ranks = distinct_ranks(size + logged, Int(numbered), edit rng)
   var descents = List.filled(searches.size, List<Descent>())
-  candidates = numbering.start_descents(groups, ranks, edit descents)
+  candidates = numbering.start_descents(groups, ranks, request.max_familiar, edit descents)
   var picks = List<Pick>(), tried = 0
   while picks.size < size {
     missing = size - picks.size
@@ -132,16 +131,11 @@ pub fn Draw.suggestion_count(self) -> Size { @picks.size }
 pub fn Draw.suggestion(self, request: Request, at: Size) -> Walk {
   claim request.lengths.low <= result.length <= request.lengths.high
   claim not request.log.has(result.trails)
+  claim request.familiar_length(result.trails) <= request.max_familiar
 
   pick = @picks[at]
   trails = @descents[pick.search][pick.descent].trails(@searches[pick.search].diagram)
   Walk.along(request, trails)
-}
-
-// If every length qualifies, the draw ignores lengths, which saves most of its time and memory.
-fn as_drawn(take block: Block, lengths: Window) -> Block {
-  if lengths == any_length { block.ignore_lengths() }
-  block
 }
 
 // Returns the start of a Fisher-Yates shuffle of 0..total. Only the items that moved are stored.

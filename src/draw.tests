@@ -1,4 +1,5 @@
 import ./diary
+import ./histogram { any_length }
 import ./log { Log }
 import ./model { Loop, Park }
 import ./network { Network }
@@ -151,7 +152,7 @@ test "with a log, drawing every rank gives each fresh loop once, and fewer begin
   request = request_of(park, past, Window { low, high })
   everything = drawn_for(request, Int.max_value(), seed)
   expect everything.sorted_by(found => found.trails)
-    == past.fresh(park.loops()).filter(found => low <= found.length <= high)
+    == past.fresh_loops(park).filter(found => low <= found.length <= high)
   for wanted in 0..=3 {
     expect drawn_for(request, wanted, seed) == everything.first_items(wanted)
   }
@@ -184,4 +185,17 @@ test "each ordered pair of fresh loops is drawn about as often" {
 
   // Three of the 17 loops are left. Each pair is expected 500 times, within four deviations.
   expect times.size == 6 and times.all((_, count) => (count - 500).abs() < 82)
+}
+
+test "a limit on familiar length holds through many bands" {
+  set_time_limit(120s)
+  seed = u64(each(0..12))
+  park = model.tangle(seed, 5, 4)
+  past = diary.random_diary(park, seed)
+  (low, high) = each((0, Int.max_value()), model.random_range(park.loops(), seed))
+  request = request_of(park, past, Window { low, high })
+  everything = drawn_for(request, Int.max_value(), seed)
+  expect everything.sorted_by(found => found.trails)
+    == past.fresh_loops(park).filter(found => low <= found.length <= high)
+  expect drawn_for(request, 2, seed) == everything.first_items(2)
 }

@@ -1,15 +1,17 @@
-// The histograms of one band's nodes: how many ways each has to finish a loop in each length.
+// The histograms of one band's nodes: how many ways each has to finish a loop in each length and
+// familiar length.
 //
 // They're grouped by the part of the band above whose exits they are. One core adds up a whole part
 // while those are in its cache, and frees each after its last use, so the next layer takes their
 // place in memory.
+import ./breakdown { Addend, Breakdown }
 import ./diagram { Band, Diagram, first_node, loop_closed }
-import ./histogram { Histogram, Term, Window }
+import ./histogram { Window }
 import ./limits { Budget }
 import ./parts { Part }
 
 // This is none for an ending, and for a node that isn't needed.
-type Entry = Box<Histogram>?
+type Entry = Box<Breakdown>?
 
 const entry_bytes = 24
 const box_bytes = 160
@@ -36,16 +38,16 @@ pub fn Layer.free(take self, edit budget: Budget) {
 }
 
 // The root counts as the only exit of a part above the first band.
-pub fn Layer.at_exit(self, part: Size, exit: u32) -> read Histogram {
-  if @groups[part][exit] is some(built) { built.value } else { histogram.empty }
+pub fn Layer.at_exit(self, part: Size, exit: u32) -> read Breakdown {
+  if @groups[part][exit] is some(built) { built.value } else { breakdown.empty }
 }
 
-pub spec fn Layer.held_at(self, part: Int, exit: Int, length: Int) -> Int {
+pub spec fn Layer.held_at(self, part: Int, exit: Int, length: Int, max_familiar: Int) -> Int {
   claim result >= 0
 
   group = @groups.get(part) else return 0
   if 0 <= exit < group.size and group[exit] is some(built) {
-    built.value.held_at(length)
+    built.value.held_at(length, max_familiar)
   } else {
     0
   }
@@ -56,12 +58,13 @@ pub fn Layer.next_up(
   edit self,
   source: Diagram,
   windows: [Window],
+  max_familiar: Int,
   is_kept: Bool,
   edit budget: Budget,
 ) -> Layer {
   band = source.bands[@band - 1]
   var jobs = List<Job>()
-  for inputs in take @groups.take() { jobs.push(Job { inputs, is_kept }) }
+  for inputs in take @groups.take() { jobs.push(Job { inputs, max_familiar, is_kept }) }
 
   // A job that needs more than its share of the budget stops, and goes on afterward with all of it.
   if @bytes >= bytes_for_threads {
@@ -110,6 +113,7 @@ fn Layer.of(
 // Adds up the histograms of one part's nodes, from those of its exits.
 type Job {
   inputs: List<Entry>,
+  max_familiar: Int,
   is_kept: Bool,
   is_large: Bool = false,
   outputs: List<Entry> = [],
@@ -131,7 +135,7 @@ fn Job.run(edit self, part: Part, band: Band, windows: [Window], edit budget: Bu
     first = part.first_node + @outputs.size
     end = min(first + batch_size, part.end_node())
     sums = budget.share(end - first, @is_large, (at, edit own) => {
-      sum_for(first + at, part, band, windows, @inputs, edit own)
+      sum_for(first + at, part, band, windows, @max_familiar, @inputs, edit own)
     })
 
     @made_bytes += sums.sum(sum => bytes_of(sum))
@@ -156,25 +160,26 @@ fn sum_for(
   part: Part,
   band: Band,
   windows: [Window],
+  max_familiar: Int,
   inputs: [Entry],
   edit budget: Budget,
 ) -> Entry {
   window = windows[node]
   if window.is_empty() { return none }
 
-  var terms = List<Term>()
-  terms.reserve_exact(part.links_of(node).size)
+  var addends = List<Addend>()
+  addends.reserve_exact(part.links_of(node).size)
   for link in part.links_of(node) {
-    shift = band.lengths[link.choices]
+    (length, familiar) = (band.lengths[link.choices], band.familiar_length(link.choices))
     if inputs[link.exit()] is some(built) {
-      terms.push(Term { histogram: built.value, shift })
+      addends.push(Addend { breakdown: built.value, length, familiar })
     } else if part.exits[link.exit()] == loop_closed {
-      terms.push(Term { histogram: histogram.finished, shift })
+      addends.push(Addend { breakdown: breakdown.finished, length, familiar })
     }
   }
 
   budget.spend(box_bytes)
-  Box.of(Histogram.sum(terms, window, edit budget))
+  Box.of(Breakdown.sum(addends, window, max_familiar, edit budget))
 }
 
 fn bytes_of(entry: Entry) -> Int {

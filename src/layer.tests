@@ -1,7 +1,9 @@
 import ./blocks
 import ./descent { Descent }
+import ./diary
 import ./model
 import ./network { Network }
+import ./requests
 import ./search { Row, Search }
 
 const plenty = 1 << 30
@@ -9,7 +11,8 @@ const plenty = 1 << 30
 fn searches_of(park: model.Park, max_length: Int) -> List<Search> {
   var budget = Budget { bytes_left: plenty }
   lengths = Window { low: 0, high: max_length }
-  blocks.to_search(Network.parse(park.text())).map(block => Search.run(block, lengths, edit budget))
+  blocks.to_search(Network.parse(park.text()))
+    .map(block => Search.run(block, lengths, 0, edit budget))
 }
 
 fn Layer.bytes_held(self) -> Int {
@@ -25,7 +28,8 @@ fn audited_rows(searched: Search, bytes: Int) -> List<Row> {
   expect layers.all(kept => kept.bytes() == kept.bytes_held())
   expect budget.bytes_left == without_rows - layers.sum(kept => kept.bytes())
 
-  var descents = rows.last_items(20).map(row => Descent(row.count - 1, row.length / searched.unit))
+  var descents = rows.last_items(20)
+    .map(row => Descent(row.count - 1, row.length / searched.unit, searched.max_familiar))
   descent.finish(searched.diagram, edit descents, layers, edit budget)
   expect budget.bytes_left == without_rows
   rows
@@ -57,4 +61,13 @@ test "they do so on all cores, and a budget that's barely enough changes no coun
   }
 
   expect 8 * bytes_for_threads < too_little and enough < 1 << 25
+}
+
+test "so do layers that count familiar lengths" (seed: u64) {
+  park = model.tangle(seed, 4, 3)
+  request = requests.request_of(park, diary.random_diary(park, seed), histogram.any_length)
+  for block in blocks.to_search(request.network) {
+    var budget = Budget { bytes_left: plenty }
+    _ = audited_rows(Search.of(block, request, :by_length, edit budget), plenty)
+  }
 }

@@ -8,5 +8,10 @@ import ./request { Request }
 // The request that the model's park and diary stand for.
 pub fn request_of(park: Park, past: Diary, lengths: Window) -> Request {
   network = Network.parse(park.text())
-  Request { network, lengths, log: Log.parse(past.text(park), network, past.recent) }
+  Request {
+    network,
+    lengths,
+    log: Log.parse(past.text(park), network, past.recent),
+    max_familiar: past.max_familiar,
+  }
 }

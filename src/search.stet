@@ -8,11 +8,12 @@ import ./limits { Budget }
 import ./order
 import ./plan
 import ./reach
+import ./request { Request }
 import ./tally { Need, Tally }
 
 // The diagram's lengths are in multiples of `unit`, which keeps them close together even if every
 // trail is measured to the nearest 50 meters. `window` has those that qualify.
-pub data Search { diagram: Diagram, unit: Int, window: Window } where unit > 0
+pub data Search { diagram: Diagram, unit: Int, window: Window, max_familiar: Int } where unit > 0
 
 pub data Row { length: Int, count: Count }
 
@@ -22,17 +23,48 @@ pub const row_bytes = 64
 // Any order will do for this many edges.
 const few_edges = 64
 
-pub fn Search.run(block: Block, lengths: Window, edit budget: Budget) -> Search {
+// What the rows of a count are for. A draw can number its loops by any rows.
+pub type Listing = by_length | any_way
+
+// Counting by two measures at once takes far more time and memory than by one, and one takes far
+// more than none. So this leaves out each that neither rules out a loop nor has to be listed.
+pub fn Search.of(
+  take block: Block,
+  request: Request,
+  listing: Listing,
+  edit budget: Budget,
+) -> Search {
+  Request { lengths, max_familiar, .. } = request
+  most_familiar = block.edges.sum(edge => request.familiar_length(edge.trails))
+  if max_familiar < min(most_familiar, lengths.high) {
+    block.measure_familiar(trails => request.familiar_length(trails))
+  }
+
+  if listing == :by_length or lengths != histogram.any_length {
+    return Search.run(block, lengths, max_familiar, edit budget)
+  }
+
+  block.ignore_lengths()
+  Search.run(block, Window { low: 0, high: max_familiar }, max_familiar, edit budget)
+}
+
+pub fn Search.run(block: Block, lengths: Window, max_familiar: Int, edit budget: Budget) -> Search {
   is_usable = reach.usable_edges(block, lengths.high)
 
   // Ordering the whole block is most of a short draw's time, so a quick order is tried first.
   var trial = copy budget
-  if Search.without_ties(block, is_usable, lengths, edit trial) is some(quick) {
+  if Search.without_ties(block, is_usable, lengths, max_familiar, edit trial) is some(quick) {
     budget = trial
     return quick
   }
 
-  Search.along(order.edges_among(block, is_usable, budget), block, lengths, edit budget)
+  Search.along(
+    order.edges_among(block, is_usable, budget),
+    block,
+    lengths,
+    max_familiar,
+    edit budget,
+  )
 }
 
 // Searches a few edges of a larger block in a quick order, unless two loops have the same length.
@@ -40,26 +72,33 @@ fn Search.without_ties(
   block: Block,
   is_usable: [Bool],
   lengths: Window,
+  max_familiar: Int,
   edit budget: Budget,
 ) -> Search? {
   if is_usable.count(usable => usable) > min(few_edges, block.edges.size / 2) { return none }
 
   start = block.edges[is_usable.find(true) else 0].from
   edges = order.edges_outward(block, start).filter(at => is_usable[at])
-  quick = Search.along(edges, block, lengths, edit budget) catch _ { return none }
+  quick = Search.along(edges, block, lengths, max_familiar, edit budget) catch _ { return none }
   var scratch = copy budget
   (rows, _) = quick.count(0, edit scratch) catch _ { return none }
   if rows.all(row => row.count == 1) { quick } else { none }
 }
 
-fn Search.along(edges: [Size], block: Block, lengths: Window, edit budget: Budget) -> Search {
+fn Search.along(
+  edges: [Size],
+  block: Block,
+  lengths: Window,
+  max_familiar: Int,
+  edit budget: Budget,
+) -> Search {
   steps = plan.steps(block, edges)
   var divisor = 0
   for step in steps { divisor = divisor.gcd(step.edge.length) }
   unit = max(divisor, 1)
   window = lengths.in_units(unit)
   built = Diagram.build(steps, steps.map(step => step.edge.length / unit), window.high, edit budget)
-  Search { diagram: built, unit, window }
+  Search { diagram: built, unit, window, max_familiar }
 }
 
 // Counts the loops by length. It also returns layers from which this many descents could start.
@@ -71,11 +110,11 @@ pub fn Search.count(self, descents: Int, edit budget: Budget) -> (List<Row>, Lis
   asked.push(Need { window: @window, paths: F64(descents) })
   sums = Tally(@diagram, 0, layers[0].band, asked, edit budget)
   stops: List<Size> = if descents == 0 { [0] } else { [0] + sums.stops() }
-  sums.work_out(@diagram, edit layers, stops, edit budget)
+  sums.work_out(@diagram, edit layers, stops, @max_familiar, edit budget)
 
   top = layers.remove(layers.size - 1)
-  top.at_exit(0, 0).each((length, count) => {
-    budget.spend(row_bytes)
+  top.at_exit(0, 0).each_length(edit budget, (length, count, edit left) => {
+    left.spend(row_bytes)
     rows.push(Row { length: length * @unit, count })
   })
 

@@ -103,11 +103,13 @@ pub fn Tally.work_out(
   source: Diagram,
   edit layers: List<Layer>,
   bands: [Size],
+  max_familiar: Int,
   edit budget: Budget,
 ) {
   var is_kept = true
   for at in reverse bands[0]..@top + @windows.size - 1 {
-    above = layers[layers.size - 1].next_up(source, @windows[at - @top], is_kept, edit budget)
+    windows = @windows[at - @top]
+    above = layers[layers.size - 1].next_up(source, windows, max_familiar, is_kept, edit budget)
     if not is_kept and layers.pop() is some(spent) { spent.free(edit budget) }
     layers.push(above)
     is_kept = bands.has(Size(at))

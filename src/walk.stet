@@ -19,6 +19,7 @@ pub fn Walk.along(request: Request, loop_trails: [Size]) -> Walk {
   claim result.length == result.trails.sum(at => request.network.trails[at].length)
   claim request.lengths.low <= result.length <= request.lengths.high
   claim not request.log.has(result.trails)
+  claim request.familiar_length(result.trails) <= request.max_familiar
 
   // A hiker ends up back at the start, reaches no junction twice, and never meets a closure.
   claim result.junctions.size >= 2 and result.junctions.first() == result.junctions.last()
@@ -29,7 +30,7 @@ pub fn Walk.along(request: Request, loop_trails: [Size]) -> Walk {
   claim every at in result.trails { not request.network.trails[at].is_closed }
   claim every at in result.junctions { not request.network.junctions[at].is_closed }
 
-  Request { network, lengths, log } = request
+  Request { network, lengths, log, .. } = request
   (junctions, trails) = follow(network, loop_trails)
   walk = Walk { junctions, trails, length: trails.sum(at => network.trails[at].length) }
   if not is_one_loop(network, walk) { panic("the trails aren't one loop") }
@@ -37,12 +38,13 @@ pub fn Walk.along(request: Request, loop_trails: [Size]) -> Walk {
   if not passes_every_place(network, walk) { panic("the loop misses a place that it must pass") }
   if not is_in_range(lengths, walk) { panic("the loop's length isn't in the range") }
   if log.has(walk.trails) { panic("the loop is in the log") }
+  if not is_fresh_enough(request, walk) { panic("the loop has too much familiar length") }
   walk
 }
 
 // Returns the length of each loop that would qualify if it weren't in the log.
 pub fn logged_loops(request: Request) -> List<Int> {
-  Request { network, lengths, log } = request
+  Request { network, lengths, log, .. } = request
   log.walks.filter_map(used => {
     // If the trails aren't a loop, following them may take some twice, and the checks say so.
     (junctions, trails) = follow(network, used)
@@ -51,6 +53,7 @@ pub fn logged_loops(request: Request) -> List<Int> {
       and is_one_loop(network, walk)
       and avoids_closures(network, walk)
       and passes_every_place(network, walk)
+      and is_fresh_enough(request, walk)
     if qualifies { walk.length } else { none }
   })
 }
@@ -86,6 +89,10 @@ fn passes_every_place(network: Network, walk: Walk) -> Bool {
 }
 
 fn is_in_range(lengths: Window, walk: Walk) -> Bool { lengths.low <= walk.length <= lengths.high }
+
+fn is_fresh_enough(request: Request, walk: Walk) -> Bool {
+  request.familiar_length(walk.trails) <= request.max_familiar
+}
 
 fn joins(trail: Trail, a: Size, b: Size) -> Bool {
   (trail.from == a and trail.to == b) or (trail.from == b and trail.to == a)

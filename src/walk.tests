@@ -1,3 +1,5 @@
+import ./log { Log }
+
 // Two triangles that meet at c, a second trail from a to b, and a ring.
 const bowtie = """
   junction a b c d e
@@ -48,4 +50,11 @@ test "the check takes a length at either end of the range, and rejects one just 
   request = Request { network: Network.parse(bowtie), lengths: Window { low: 6, high: 6 } }
   walk = Walk.along(request, [0, 1, 2])
   expect not is_in_range(each(Window { low: 0, high: 5 }, Window { low: 7, high: 99 }), walk)
+}
+
+test "the check takes a familiar length at the limit, and rejects one just over" {
+  network = Network.parse(bowtie)
+  log = Log.parse("0 b -bc-> c -cd-> d -cd-> c -ca-> a", network, 1)
+  walk = Walk.along(Request { network, log, max_familiar: 5 }, [0, 1, 2])
+  expect not is_fresh_enough(Request { network, log, max_familiar: 4 }, walk)
 }
