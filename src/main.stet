@@ -21,6 +21,7 @@ data Options {
   max_length: Length?,      // leave out longer loops
   log: cli.File?,           // leave out the loops that this log of past walks has
   recent: WalkCount?,       // only this many of the log's last walks make trails familiar
+  max_familiar: Length?,    // leave out loops with more length than this on familiar trails
   memory: ByteSize = "1G",  // the most memory that the search may use
   command: Command,
 } where min_length <= (max_length else min_length), "--min-length is above --max-length"
@@ -79,10 +80,11 @@ fn main() -> u8 {
 }
 
 fn run(options: Options) {
-  // Suggestions are checked against the range that was asked for.
+  // Suggestions are checked against the range and the limit that were asked for.
   claim before print_draw(request, _, _, _) {
     request.lengths.low == options.min_length
       and if options.max_length is some(most) { request.lengths.high == most }
+      and if options.max_familiar is some(most) { request.max_familiar == most }
   }
 
   if options.log is none and options.needing_log() is some(name) {
@@ -108,8 +110,11 @@ fn run(options: Options) {
   }
 }
 
+// Returns an option that was given, and means nothing without a log.
 fn Options.needing_log(self) -> Text? {
-  if @recent is none { none } else { "--recent" }
+  if @recent is not none { return "--recent" }
+  if @max_familiar is not none { return "--max-familiar" }
+  none
 }
 
 fn parse_size(text: Str) -> Int? { settings.SizeBase.binary.parse_size(text) }
@@ -121,6 +126,7 @@ fn read_request(network_file: Path?, options: Options) -> Request {
   Request {
     network: park,
     log: past,
+    max_familiar: options.max_familiar else Int.max_value(),
     lengths: Window { low: options.min_length, high: options.max_length else Int.max_value() },
   }
 }

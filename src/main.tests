@@ -265,5 +265,50 @@ test "a bad log is explained" with scenarios {
 test "the options about a log need one" with scenarios {
   with_tool(() => {
     expect run_command("count square --recent 0") == refusal(2, "--recent needs --log")
+    expect run_command("draw square --max-familiar 1000")
+      == refusal(2, "--max-familiar needs --log")
+  })
+}
+
+test "a limit on familiar length includes its end" with scenarios {
+  with_log(walks, () => {
+    expect run_command("count park.txt --log walks.txt --recent 2 --max-familiar 1400")
+      == counted("4900\t1\n5000\t1\n5100\t1\ntotal\t3")
+    expect run_command(
+      "draw park.txt --log walks.txt --close ridge --max-familiar 3800 --seed 5"
+    ).stdout
+      == "1 of 1 loop (seed 5)\n4900\tgate -creek-> lake -south-shore-> falls -switchbacks-> summit -fire-road-> cabin -pines-> gate\t# 3800 familiar\n"
+    expect run_command("count park.txt --log walks.txt --max-familiar 0") == counted("total\t0")
+  })
+}
+
+// Goes around a necklace of 70, by the longer trails up to a junction and then by the shorter.
+fn around_necklace(longer_until: Int) -> Text {
+  steps = List.filled_by(70, at => " -t{2 * at + Int(at < longer_until)}-> j{(at + 1) % 70}")
+  "0 j0{steps.join("")}\n"
+}
+
+test "trillions of fresh loops are counted among too many that aren't" with scenarios {
+  var ring = model.necklaces([70], 500)
+  for edit track in ring.trails { track.length = max(track.length, 300) }
+  rows = """
+    800\t70
+    32600\t10638894058520
+    32800\t2163842859360
+    33000\t396704524216
+    33200\t65033528560
+    33400\t9440350920
+    33600\t1198774720
+    33800\t131115985
+    34000\t12103014
+    34200\t916895
+    34400\t54740
+    34600\t2414
+    34800\t70
+    total\t13275258289484
+    """
+  with_log(around_necklace(70) + around_necklace(68) + around_necklace(0), () => {
+    command = "count - --log walks.txt --recent 1 --max-familiar 3600"
+    expect run_command(command, input: ring.text()) == counted(rows)
   })
 }
