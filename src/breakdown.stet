@@ -68,6 +68,15 @@ pub fn Breakdown.each_length(
   budget.refund(share_bytes * @levels.size + sum.bytes())
 }
 
+// Visits the familiar lengths whose count isn't zero, least first.
+pub fn Breakdown.each_familiar<E>(self, visit: fn(Int, Count) fails E) {
+  if @fresh.total() != 0 { visit(0, @fresh.total()) }
+  for level in @levels {
+    total = level.histogram.total()
+    if total != 0 { visit(level.familiar, total) }
+  }
+}
+
 // A breakdown with these added to all of its lengths and familiar lengths.
 pub data Addend { breakdown: read Breakdown, length: Int, familiar: Int }
 

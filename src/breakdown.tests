@@ -14,6 +14,9 @@ fn expect_same(sum: Breakdown, model: Model) {
   sum.each_length(edit budget, (length, count, edit _) => rows.push((length, Int(count))))
   expect budget.bytes_left == 1 << 30
   expect rows == rows_by(model, (_, length) => length)
+  rows.clear()
+  sum.each_familiar((familiar, count) => rows.push((familiar, Int(count))))
+  expect rows == rows_by(model, (familiar, _) => familiar)
   for (familiar, length), _ in model {
     for most in [max(familiar - 1, 0), familiar] {
       expect Int(sum.count_at(length, most))

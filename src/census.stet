@@ -1,4 +1,4 @@
-// Counts a network's loops by length.
+// Counts a network's loops by length, or by familiar length.
 import ./blocks
 import ./counts { Count }
 import ./limits { Budget, Refusal }
@@ -10,7 +10,7 @@ import ./histogram
 // The rows are in order of length, and none has a count of zero.
 pub data Census { rows: List<Row>, total: Count }
 
-pub fn Census.of(request: Request, limit: Budget) -> Census {
+pub fn Census.of(request: Request, limit: Budget, by_familiar: Bool = false) -> Census {
   // An overflow is never passed off as a count.
   claim if succeeds {
     every row in result.rows { row.count < counts.overflow }
@@ -23,7 +23,8 @@ pub fn Census.of(request: Request, limit: Budget) -> Census {
   var budget = limit, found = List<Row>()
   for block in take blocks.to_search(request.network) {
     var scratch = copy budget
-    searched = Search.of(block, request, :by_length, edit scratch)
+    searched =
+      Search.of(block, request, if by_familiar { :by_familiar } else { :by_length }, edit scratch)
 
     // If every length qualifies, an overflow can be found without any histograms.
     if request.lengths == histogram.any_length and request.max_familiar == Int.max_value() {
@@ -38,7 +39,8 @@ pub fn Census.of(request: Request, limit: Budget) -> Census {
   // An overflow has to be found first, since taking loops from it would make it look exact.
   var rows = merged(found)
   _ = exact_total(rows.map(row => row.count))
-  take_away(walk.logged_loops(request), edit rows)
+  logged = walk.logged_loops(request)
+  take_away(logged.map(each => if by_familiar { each.familiar } else { each.length }), edit rows)
   Census { rows, total: exact_total(rows.map(row => row.count)) }
 }
 

@@ -102,15 +102,17 @@ test "with a log, the counts are those of the loops that are still fresh" (seed:
   past = diary.random_diary(park, seed)
   (low, high) = each((0, Int.max_value()), model.random_range(park.loops(), seed))
   fresh = past.fresh_loops(park).filter(found => low <= found.length <= high)
-  expect Census.of(request_of(park, past, Window { low, high }), plenty)
-    == census_with(fresh.map(found => found.length))
+  request = request_of(park, past, Window { low, high })
+  expect Census.of(request, plenty) == census_with(fresh.map(found => found.length))
+  expect Census.of(request, plenty, by_familiar: true)
+    == census_with(fresh.map(found => past.familiar_length(park, found)))
 }
 
 test "taking away logged loops doesn't turn an overflow into a wrong count" {
   around = [0, 1].map(side => Route { start: 0, trails: List.filled_by(70, at => 2 * at + side) })
   past = Diary { routes: around, recent: 0 }
   request = request_of(necklaces([70], 1), past, Window { low: 70, high: 70 })
-  expect Census.of(request, plenty) fails :overflow
+  expect Census.of(request, plenty, by_familiar: each(false, true)) fails :overflow
 }
 
 test "a very long walk that isn't a loop takes nothing away" {

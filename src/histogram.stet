@@ -79,6 +79,12 @@ pub fn Histogram.each<E>(self, visit: fn(Int, Count) fails E) {
   }
 }
 
+pub fn Histogram.total(self) -> Count {
+  var sum: Count = 0
+  for position in 0..@cells.size() { sum = counts.add(sum, @cells.count_at(position)) }
+  sum
+}
+
 // Returns a run and its size.
 inline fn Histogram.run(self, at: Size) -> (Run, Int) {
   run = if at == 0 { Run { first_length: @first_length, start: 0 } } else { @later_runs[at - 1] }

@@ -27,8 +27,12 @@ data Options {
 } where min_length <= (max_length else min_length), "--min-length is above --max-length"
 
 type Command =
-  | count(network: cli.FileOrDash)              // print how many loops there are of each length
-  | draw(network: cli.FileOrDash, DrawOptions)  // suggest some loops, chosen at random
+  | count(network: cli.FileOrDash, CountOptions)  // print how many loops there are of each length
+  | draw(network: cli.FileOrDash, DrawOptions)    // suggest some loops, chosen at random
+
+data CountOptions {
+  by_familiar: Bool,  // list the loops by their familiar length
+}
 
 data DrawOptions {
   number: Wanted = 3,  // how many different loops to suggest
@@ -49,6 +53,7 @@ Options is cli.Cli {
   command as "COMMAND"
 }
 
+CountOptions is cli.Cli
 DrawOptions is cli.Cli { number as "-n --number" }
 
 table Problem | exit_code: u8 {
@@ -93,7 +98,10 @@ fn run(options: Options) {
 
   budget = Budget { bytes_left: parse_size(options.memory) else panic("a ByteSize parses") }
   match options.command {
-    :count(file) => print_census(Census.of(read_request(file.path(), options), budget))
+    :count(file, asked) => {
+      found = Census.of(read_request(file.path(), options), budget, asked.by_familiar)
+      print_census(found, if asked.by_familiar { "familiar" } else { "length" })
+    }
     :draw(file, asked) => {
       request = read_request(file.path(), options)
       seed = asked.seed else Random.bytes(8).load_le64(0)
@@ -114,6 +122,7 @@ fn run(options: Options) {
 fn Options.needing_log(self) -> Text? {
   if @recent is not none { return "--recent" }
   if @max_familiar is not none { return "--max-familiar" }
+  if @command is :count(_, asked) and asked.by_familiar { return "--by-familiar" }
   none
 }
 
@@ -161,9 +170,9 @@ fn read_network(file: Path?, options: Options) -> Network {
   park
 }
 
-fn print_census(found: Census) {
+fn print_census(found: Census, heading: Str) {
   io.with_stdout(add => {
-    add("length\tloops\n")
+    add("{heading}\tloops\n")
     for row in found.rows { add("{row.length}\t{row.count}\n") }
     add("total\t{found.total}\n")
   })

@@ -265,6 +265,7 @@ test "a bad log is explained" with scenarios {
 test "the options about a log need one" with scenarios {
   with_tool(() => {
     expect run_command("count square --recent 0") == refusal(2, "--recent needs --log")
+    expect run_command("count square --by-familiar") == refusal(2, "--by-familiar needs --log")
     expect run_command("draw square --max-familiar 1000")
       == refusal(2, "--max-familiar needs --log")
   })
@@ -310,5 +311,15 @@ test "trillions of fresh loops are counted among too many that aren't" with scen
   with_log(around_necklace(70) + around_necklace(68) + around_necklace(0), () => {
     command = "count - --log walks.txt --recent 1 --max-familiar 3600"
     expect run_command(command, input: ring.text()) == counted(rows)
+  })
+}
+
+test "a count can list loops by familiar length" with scenarios {
+  with_log(walks, () => {
+    expect run_command("count park.txt --log walks.txt --recent 2 --by-familiar").stdout
+      == "familiar\tloops\n900\t1\n1100\t1\n1400\t1\n1500\t1\n2100\t1\n2300\t1\n2700\t1\ntotal\t7\n"
+    expect run_command("count park.txt --log walks.txt --recent 0 --by-familiar").stdout
+      == "familiar\tloops\n0\t7\ntotal\t7\n"
+    expect run_command("draw park.txt --log walks.txt --by-familiar").exit_code == 2
   })
 }

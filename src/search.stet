@@ -13,8 +13,15 @@ import ./tally { Need, Tally }
 
 // The diagram's lengths are in multiples of `unit`, which keeps them close together even if every
 // trail is measured to the nearest 50 meters. `window` has those that qualify.
-pub data Search { diagram: Diagram, unit: Int, window: Window, max_familiar: Int } where unit > 0
+pub data Search {
+  diagram: Diagram,
+  unit: Int,
+  window: Window,
+  max_familiar: Int,
+  is_by_familiar: Bool = false,
+} where unit > 0
 
+// In a listing by familiar length, that's the length.
 pub data Row { length: Int, count: Count }
 
 // A row takes 16 bytes, and there has to be room to move it to a longer list and to sort that.
@@ -24,7 +31,7 @@ pub const row_bytes = 64
 const few_edges = 64
 
 // What the rows of a count are for. A draw can number its loops by any rows.
-pub type Listing = by_length | any_way
+pub type Listing = by_length | by_familiar | any_way
 
 // Counting by two measures at once takes far more time and memory than by one, and one takes far
 // more than none. So this leaves out each that neither rules out a loop nor has to be listed.
@@ -36,12 +43,13 @@ pub fn Search.of(
 ) -> Search {
   Request { lengths, max_familiar, .. } = request
   most_familiar = block.edges.sum(edge => request.familiar_length(edge.trails))
-  if max_familiar < min(most_familiar, lengths.high) {
+  if listing == :by_familiar or max_familiar < min(most_familiar, lengths.high) {
     block.measure_familiar(trails => request.familiar_length(trails))
   }
 
   if listing == :by_length or lengths != histogram.any_length {
-    return Search.run(block, lengths, max_familiar, edit budget)
+    searched = Search.run(block, lengths, max_familiar, edit budget)
+    return Search { ..searched, is_by_familiar: listing == :by_familiar }
   }
 
   block.ignore_lengths()
@@ -101,7 +109,7 @@ fn Search.along(
   Search { diagram: built, unit, window, max_familiar }
 }
 
-// Counts the loops by length. It also returns layers from which this many descents could start.
+// Returns the rows of the count, and layers from which this many descents could start.
 pub fn Search.count(self, descents: Int, edit budget: Budget) -> (List<Row>, List<Layer>) {
   var rows = List<Row>(), layers: List<Layer> = [Layer.last(@diagram, edit budget)]
   if layers[0].band == 0 { return (rows, layers) }
@@ -113,10 +121,17 @@ pub fn Search.count(self, descents: Int, edit budget: Budget) -> (List<Row>, Lis
   sums.work_out(@diagram, edit layers, stops, @max_familiar, edit budget)
 
   top = layers.remove(layers.size - 1)
-  top.at_exit(0, 0).each_length(edit budget, (length, count, edit left) => {
-    left.spend(row_bytes)
-    rows.push(Row { length: length * @unit, count })
-  })
+  if @is_by_familiar {
+    top.at_exit(0, 0).each_familiar((familiar, count) => {
+      budget.spend(row_bytes)
+      rows.push(Row { length: familiar, count })
+    })
+  } else {
+    top.at_exit(0, 0).each_length(edit budget, (length, count, edit left) => {
+      left.spend(row_bytes)
+      rows.push(Row { length: length * @unit, count })
+    })
+  }
 
   budget.refund(sums.bytes() + top.bytes())
   (rows, layers)

@@ -42,8 +42,10 @@ pub fn Walk.along(request: Request, loop_trails: [Size]) -> Walk {
   walk
 }
 
-// Returns the length of each loop that would qualify if it weren't in the log.
-pub fn logged_loops(request: Request) -> List<Int> {
+pub data LoggedLoop { length: Int, familiar: Int }
+
+// Returns the loops that would qualify if they weren't in the log.
+pub fn logged_loops(request: Request) -> List<LoggedLoop> {
   Request { network, lengths, log, .. } = request
   log.walks.filter_map(used => {
     // If the trails aren't a loop, following them may take some twice, and the checks say so.
@@ -54,7 +56,8 @@ pub fn logged_loops(request: Request) -> List<Int> {
       and avoids_closures(network, walk)
       and passes_every_place(network, walk)
       and is_fresh_enough(request, walk)
-    if qualifies { walk.length } else { none }
+    if not qualifies { return none }
+    LoggedLoop { length: walk.length, familiar: request.familiar_length(used) }
   })
 }
 
