@@ -24,30 +24,51 @@ pub fn Breakdown.bytes(self) -> Int {
   @fresh.bytes() + @levels.sum(level => level_bytes + level.histogram.bytes())
 }
 
-pub spec fn Breakdown.held_at(self, length: Int, max_familiar: Int) -> Int {
+pub spec fn Breakdown.held_at(self, length: Int, familiar: Int) -> Int {
   claim result >= 0
 
-  in_levels = @levels.sum(level => level.held_at(length, max_familiar))
-  min(@fresh.held_at(length) + in_levels, counts.overflow)
+  if familiar == 0 { return @fresh.held_at(length) }
+  level = @levels.get(@levels.partition_point(lower => lower.familiar < familiar)) else return 0
+  if level.familiar == familiar { level.histogram.held_at(length) } else { 0 }
 }
 
-spec fn Level.held_at(self, length: Int, max_familiar: Int) -> Int {
-  claim result >= 0
+pub fn Breakdown.count_at(self, length: Int, familiar: Int) -> Count {
+  claim result == @held_at(length, familiar)
 
-  if @familiar <= max_familiar { @histogram.held_at(length) } else { 0 }
+  if familiar == 0 { return @fresh.count_at(length) }
+  level = @levels.get(@levels.partition_point(lower => lower.familiar < familiar)) else return 0
+  if level.familiar == familiar { level.histogram.count_at(length) } else { 0 }
 }
 
-// Counts those of one length that have no more than this much familiar length.
-pub fn Breakdown.count_at(self, length: Int, max_familiar: Int) -> Count {
-  require max_familiar >= 0
-  claim result == @held_at(length, max_familiar)
-
-  var sum = @fresh.count_at(length)
-  for level in @levels {
-    if level.familiar <= max_familiar { sum = counts.add(sum, level.histogram.count_at(length)) }
+// Ranks the loops of one length level by level. Returns the familiar length of the loop that has
+// this rank, and its rank among those that have the same.
+pub fn Breakdown.locate(self, length: Int, rank: Count) -> (Int, Count) {
+  // No level is favored: its loops have consecutive ranks, after those of the levels before it.
+  claim if rank < @fresh.held_at(length) {
+    result.0 == 0 and result.1 == rank
+  } else {
+    any at, level in @levels {
+      result.0 == level.familiar
+        and result.1 < level.histogram.held_at(length)
+        and rank == @held_below(at, length) + result.1
+    }
   }
 
-  sum
+  if rank < @fresh.count_at(length) { return (0, rank) }
+  var left: Count = rank - @fresh.count_at(length)
+  for at, level in @levels {
+    invariant rank == @held_below(at, length) + left
+
+    count = level.histogram.count_at(length)
+    if left < count { return (level.familiar, left) }
+    left -= count
+  }
+
+  panic("a rank is less than its count")
+}
+
+spec fn Breakdown.held_below(self, levels: Size, length: Int) -> Int {
+  @fresh.held_at(length) + @levels.first_items(levels).sum(level => level.histogram.held_at(length))
 }
 
 // Visits the lengths whose count isn't zero, shortest first.

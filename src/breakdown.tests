@@ -17,12 +17,16 @@ fn expect_same(sum: Breakdown, model: Model) {
   rows.clear()
   sum.each_familiar((familiar, count) => rows.push((familiar, Int(count))))
   expect rows == rows_by(model, (familiar, _) => familiar)
-  for (familiar, length), _ in model {
-    for most in [max(familiar - 1, 0), familiar] {
-      expect Int(sum.count_at(length, most))
-        == model
-          .map((key, count) => if key.0 <= most and key.1 == length { count } else { 0 })
-          .sum()
+  for (familiar, length), count in model {
+    for near in familiar - 1..=familiar + 1 {
+      expect Int(sum.count_at(length, near)) == (model.get((near, length)) else 0)
+    }
+
+    first = model
+      .map((key, others) => if key.0 < familiar and key.1 == length { others } else { 0 })
+      .sum()
+    for rank in [0, count - 1] {
+      expect sum.locate(length, u64(first + rank)) == (familiar, u64(rank))
     }
   }
 }
@@ -53,12 +57,12 @@ test "sums of many different breakdowns agree with a Map" (seed: u64) {
   }
 }
 
-test "counts that overflow together don't do so in the levels below the maximum" {
+test "an overflow in one level leaves the others exact" {
   var sum = finished, budget = Budget { bytes_left: 1 << 30 }
-  for _ in 0..64 {
+  for _ in 0..70 {
     addends = [0, 1].map(familiar => Addend { breakdown: sum, length: 1, familiar })
-    sum = Breakdown.sum(addends, histogram.any_length, 64, edit budget)
+    sum = Breakdown.sum(addends, histogram.any_length, 70, edit budget)
   }
 
-  expect sum.count_at(64, 2) == 1 + 64 + 2016 and sum.count_at(64, 64) == counts.overflow
+  expect sum.count_at(70, 2) == 2415 and sum.count_at(70, 35) == counts.overflow
 }

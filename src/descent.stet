@@ -11,18 +11,16 @@ import ./parts { Choices, Link }
 import ./tally { Need, Tally }
 
 // One loop's way down the diagram. Its rank is among the ways to finish from `node` that add just
-// `length_left`, and no more familiar length than `familiar_left`.
+// `length_left`, of which `familiar_left` is familiar. That's chosen first, as it leaves the root.
 pub type Descent {
   node: Size = first_node,
   pub readonly rank: Count,
   pub readonly length_left: Int,
-  pub readonly familiar_left: Int,
+  familiar_left: Int = 0,
   choices: List<Choices> = [],  // in each band so far
 }
 
-pub fn Descent.new(rank: Count, length: Int, max_familiar: Int) -> Descent {
-  Descent { rank, length_left: length, familiar_left: max_familiar }
-}
+pub fn Descent.new(rank: Count, length: Int) -> Descent { Descent { rank, length_left: length } }
 
 // Takes descents from the root down to their loops. `layers` begins with the diagram's last, and
 // may go on with any that are higher.
@@ -35,19 +33,17 @@ pub fn finish(
   source: Diagram,
   edit descents: [Descent],
   take layers: List<Layer>,
+  max_familiar: Int,
   edit budget: Budget,
 ) {
+  if not descents.is_empty() and source.bands.any(band => not band.familiar.is_empty()) {
+    choose_familiar(source, edit descents, edit layers, max_familiar, edit budget)
+  }
+
   var top = 0
   while descents.any(descent => descent.node != loop_closed) {
-    var asked = List.filled(source.bands[top].node_count(), Need {}), max_familiar = 0
-    for descent in descents {
-      max_familiar = max(max_familiar, descent.familiar_left)
-      window = Window { low: descent.length_left, high: descent.length_left }
-      asked[descent.node].add(Need { window, paths: 1.0 })
-    }
-
     next = layers.pop() else panic("every descent ends by the last band")
-    sums = Tally(source, top, next.band, asked, edit budget)
+    sums = Tally(source, top, next.band, needs_of(descents, source.bands[top]), edit budget)
     if sums.is_shallow() {
       bands = source.bands[top..=next.band]
       if bands.any(band => band.is_worth_threads()) {
@@ -67,6 +63,37 @@ pub fn finish(
   }
 
   for unused in take layers { unused.free(edit budget) }
+}
+
+// Gives each descent a familiar length, and its rank among the loops that have it. Looking for any
+// that's within the limit would mean adding up a node's levels at every link that's tried.
+fn choose_familiar(
+  source: Diagram,
+  edit descents: [Descent],
+  edit layers: List<Layer>,
+  max_familiar: Int,
+  edit budget: Budget,
+) {
+  bottom = layers[layers.size - 1].band
+  sums = Tally(source, 0, bottom, needs_of(descents, source.bands[0]), edit budget)
+  sums.work_out(source, edit layers, [0] + sums.stops(), max_familiar, edit budget)
+  top = layers.remove(layers.size - 1)
+  descents.parallel_each((_, edit descent) => {
+    (descent.familiar_left, descent.rank) =
+      top.at_exit(0, 0).locate(descent.length_left, descent.rank)
+  })
+
+  budget.refund(sums.bytes() + top.bytes())
+}
+
+fn needs_of(descents: [Descent], band: Band) -> List<Need> {
+  var needs = List.filled(band.node_count(), Need {})
+  for descent in descents {
+    window = Window { low: descent.length_left, high: descent.length_left }
+    needs[descent.node].add(Need { window, paths: 1.0 })
+  }
+
+  needs
 }
 
 // Returns a finished descent's trails.
@@ -121,23 +148,23 @@ fn Descent.seek(
     spec here = ways_by(bands, node, length, familiar, below, tried)
     proof ways_grow(bands, node, length, familiar, below, tried + 1, part.links_of(node).size)
     (next, rest) = (Int(part.exits[link.exit()]), length - bands[0].lengths[link.choices])
-    spare = familiar - bands[0].familiar_length(link.choices)
-    if spare < 0 or not bands[1].can_finish(next, rest) { continue }
+    familiar_rest = familiar - bands[0].familiar_length(link.choices)
+    if familiar_rest < 0 or not bands[1].can_finish(next, rest) { continue }
     if bands.size > 2 and next != loop_closed {
-      prove here.size == ways_from(bands[1..], next, rest, spare, below).size
-      if not @seek(bands[1..], next, rest, spare, below) { continue }
+      prove here.size == ways_from(bands[1..], next, rest, familiar_rest, below).size
+      if not @seek(bands[1..], next, rest, familiar_rest, below) { continue }
     } else {
       count = if next == loop_closed {
-        u64(rest == 0)
+        u64(rest == 0 and familiar_rest == 0)
       } else {
-        below.at_exit(at, link.exit()).count_at(rest, spare)
+        below.at_exit(at, link.exit()).count_at(rest, familiar_rest)
       }
 
       prove here.size == count
       choice = choose(@rank, count)
       @rank = choice.rank
       if choice.is_later { continue }
-      (@node, @length_left, @familiar_left) = (next, rest, spare)
+      (@node, @length_left, @familiar_left) = (next, rest, familiar_rest)
     }
 
     spec way = here[rank_here]

@@ -47,24 +47,24 @@ spec fn ways_by(
   walked = bands[0].lengths.get(Int(link.choices)) else return []
   (next, rest) = (Int(exit_node), length - walked)
   shortest_rest = bands[1].shortest_rests.get(next) else return []
-  spare = familiar - (bands[0].familiar.get(Int(link.choices)) else 0)
-  if rest < shortest_rest or spare < 0 { return [] }
+  familiar_rest = familiar - (bands[0].familiar.get(Int(link.choices)) else 0)
+  if rest < shortest_rest or familiar_rest < 0 { return [] }
   if bands.size > 2 and next != loop_closed {
-    return ways_from(bands[1..], next, rest, spare, below)
+    return ways_from(bands[1..], next, rest, familiar_rest, below)
       .map(way => Way { ..way, choices: [link.choices] + way.choices })
   }
 
   count = if next == loop_closed {
-    Int(rest == 0)
+    Int(rest == 0 and familiar_rest == 0)
   } else {
-    below.held_at(at, link.exit(), rest, spare)
+    below.held_at(at, link.exit(), rest, familiar_rest)
   }
 
   range_list(0, count).map(rank => Way {
     choices: [link.choices],
     node: next,
     length_left: rest,
-    familiar_left: spare,
+    familiar_left: familiar_rest,
     rank,
   })
 }

@@ -33,7 +33,7 @@ pub fn Draw.new(request: Request, wanted: Int, edit rng: Rng, limit: Budget) -> 
   claim if succeeds { result.suggestion_count() == min(wanted, result.total) }
 
   // The ranks are drawn from all that the groups have.
-  claim before numbering.start_descents(numbered, started, _, _) {
+  claim before numbering.start_descents(numbered, started, _) {
     last distinct_ranks(_, drawn_from, _) returned drawn
       and drawn == started
       and drawn_from == numbering.loops_in(numbered)
@@ -69,7 +69,7 @@ pub fn Draw.new(request: Request, wanted: Int, edit rng: Rng, limit: Budget) -> 
   // ranks are enough even if every logged loop turns up, but usually only the first are followed.
   ranks = distinct_ranks(size + logged, Int(numbered), edit rng)
   var descents = List.filled(searches.size, List<Descent>())
-  candidates = numbering.start_descents(groups, ranks, request.max_familiar, edit descents)
+  candidates = numbering.start_descents(groups, ranks, edit descents)
   var picks = List<Pick>(), tried = 0
   while picks.size < size {
     missing = size - picks.size
@@ -113,14 +113,15 @@ fn finish(
 
   for at, span in spans {
     if span.is_empty() { continue }
-    source = searches[at].diagram
+    (source, max_familiar) = (searches[at].diagram, searches[at].max_familiar)
     layers: List<Layer> = if at == kept_for and not kept.is_empty() {
       kept.take()
     } else {
       [Layer.last(source, edit budget)]
     }
 
-    descent.finish(source, edit descents[at][span.low..=span.high], layers, edit budget)
+    edit own = descents[at][span.low..=span.high]
+    descent.finish(source, edit own, layers, max_familiar, edit budget)
   }
 
   for unused in take kept { unused.free(edit budget) }

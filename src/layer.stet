@@ -42,12 +42,12 @@ pub fn Layer.at_exit(self, part: Size, exit: u32) -> read Breakdown {
   if @groups[part][exit] is some(built) { built.value } else { breakdown.empty }
 }
 
-pub spec fn Layer.held_at(self, part: Int, exit: Int, length: Int, max_familiar: Int) -> Int {
+pub spec fn Layer.held_at(self, part: Int, exit: Int, length: Int, familiar: Int) -> Int {
   claim result >= 0
 
   group = @groups.get(part) else return 0
   if 0 <= exit < group.size and group[exit] is some(built) {
-    built.value.held_at(length, max_familiar)
+    built.value.held_at(length, familiar)
   } else {
     0
   }

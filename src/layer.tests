@@ -28,9 +28,8 @@ fn audited_rows(searched: Search, bytes: Int) -> List<Row> {
   expect layers.all(kept => kept.bytes() == kept.bytes_held())
   expect budget.bytes_left == without_rows - layers.sum(kept => kept.bytes())
 
-  var descents = rows.last_items(20)
-    .map(row => Descent(row.count - 1, row.length / searched.unit, searched.max_familiar))
-  descent.finish(searched.diagram, edit descents, layers, edit budget)
+  var descents = rows.last_items(20).map(row => Descent(row.count - 1, row.length / searched.unit))
+  descent.finish(searched.diagram, edit descents, layers, searched.max_familiar, edit budget)
   expect budget.bytes_left == without_rows
   rows
 }

@@ -34,18 +34,10 @@ pub proof fn each_loop_has_one_rank(
 }
 
 // Adds a descent for each rank to those of its search, and returns where each one is.
-pub fn start_descents(
-  groups: [Group],
-  ranks: [Int],
-  max_familiar: Int,
-  edit descents: [List<Descent>],
-) -> List<Pick> {
+pub fn start_descents(groups: [Group], ranks: [Int], edit descents: [List<Descent>]) -> List<Pick> {
   proved require every rank in ranks { 0 <= rank < loops_in(groups) }
   claim result.size == ranks.size
   claim every at, pick in result { is_started(groups, ranks[at], pick, descents) }
-  claim every pick in result {
-    descents[pick.search][pick.descent].familiar_left == max_familiar
-  }
 
   firsts = first_ranks(groups)
   var picks = List<Pick>()
@@ -55,7 +47,7 @@ pub fn start_descents(
     group = groups[at]
     prove stands_for(groups, rank, at, rank - firsts[at])
     picks.push(Pick { search: group.search, descent: descents[group.search].size })
-    descents[group.search].push(Descent(u64(rank - firsts[at]), group.length, max_familiar))
+    descents[group.search].push(Descent(u64(rank - firsts[at]), group.length))
   }
 
   picks

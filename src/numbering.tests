@@ -6,7 +6,7 @@ test "the ranks at both ends of each group start in that group" {
     Group { search: 1, length: 9, count: 1 },
   ]
   var descents = List.filled(2, List<Descent>())
-  picks = start_descents(groups, [(1 << 62) + 2, 0, 2, 1, (1 << 62) + 1], 0, edit descents)
+  picks = start_descents(groups, [(1 << 62) + 2, 0, 2, 1, (1 << 62) + 1], edit descents)
   expect picks.map(pick => {
     start = descents[pick.search][pick.descent]
     (Int(pick.search), start.length_left, Int(start.rank))
