@@ -46,6 +46,9 @@ pub fn Census.of(request: Request, limit: Budget, by_familiar: Bool = false) -> 
 
 // Takes one loop from the row for each of these lengths.
 fn take_away(lengths: [Int], edit rows: List<Row>) {
+  claim rows.sum(row => row.count) == (old rows).sum(row => row.count) - lengths.size
+  claim every row in rows { row.count > 0 }
+
   for length in lengths {
     edit row = rows[rows.partition_point(row => row.length < length)]
     if row.length != length { panic("a loop that qualifies has been counted") }

@@ -149,7 +149,7 @@ fn Descent.seek(
     proof ways_grow(bands, node, length, familiar, below, tried + 1, part.links_of(node).size)
     (next, rest) = (Int(part.exits[link.exit()]), length - bands[0].lengths[link.choices])
     familiar_rest = familiar - bands[0].familiar_length(link.choices)
-    if familiar_rest < 0 or not bands[1].can_finish(next, rest) { continue }
+    if not bands[1].can_finish(next, rest) or familiar_rest < 0 { continue }
     if bands.size > 2 and next != loop_closed {
       prove here.size == ways_from(bands[1..], next, rest, familiar_rest, below).size
       if not @seek(bands[1..], next, rest, familiar_rest, below) { continue }
@@ -179,7 +179,6 @@ fn Descent.seek(
     return true
   }
 
-  prove ways == ways_by_first(bands, node, length, familiar, below, part.links_of(node).size)
   false
 }
 

@@ -7,6 +7,7 @@ import ./descent { Descent }
 import ./histogram { Window }
 import ./layer { Layer }
 import ./limits { Budget }
+import ./log { are_same_trails }
 import ./numbering { Group, Pick }
 import ./request { Request }
 import ./search { Search }
@@ -131,7 +132,7 @@ pub fn Draw.suggestion_count(self) -> Size { @picks.size }
 
 pub fn Draw.suggestion(self, request: Request, at: Size) -> Walk {
   claim request.lengths.low <= result.length <= request.lengths.high
-  claim not request.log.has(result.trails)
+  claim every walked in request.log.walks { not are_same_trails(walked, result.trails) }
   claim request.familiar_length(result.trails) <= request.max_familiar
 
   pick = @picks[at]

@@ -6,6 +6,13 @@ pub type Log {
   pub readonly walks: Set<List<Size>> = Set(),
   pub readonly familiar: Set<Size> = Set(),  // the trails of the recent walks
 }
+  claim every walk in @walks { is_ascending(walk) }
+
+spec fn is_ascending(trails: [Size]) -> Bool { trails.strictly_sorted((a, b) => a < b) }
+
+pub spec fn are_same_trails(a: [Size], b: [Size]) -> Bool {
+  (every trail in a { b.has(trail) }) and (every trail in b { a.has(trail) })
+}
 
 pub fn Log.new() -> Log { Log {} }
 
@@ -29,9 +36,22 @@ pub fn Log.parse(text: [u8], park: Network, recent: Int) -> Log {
 }
 
 // Whether a walk used just these trails, in any order.
-pub fn Log.has(self, trails: [Size]) -> Bool { @walks.has(as_set(trails)) }
+pub fn Log.has(self, trails: [Size]) -> Bool {
+  claim result == any walk in @walks { are_same_trails(walk, trails) }
+
+  set = as_set(trails)
+  prove every walk in @walks {
+    if are_same_trails(walk, trails) { walk == set }
+  } by {
+    same_members_sorted(walk, set, (a, b) => a < b)
+  }
+
+  @walks.has(set)
+}
 
 fn as_set(trails: [Size]) -> List<Size> {
+  claim is_ascending(result) and are_same_trails(result, trails)
+
   var set = trails.sorted()
   set.dedup()
   set

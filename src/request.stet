@@ -12,5 +12,16 @@ pub data Request {
 }
 
 pub fn Request.familiar_length(self, trails: [Size]) -> Length {
-  trails.sum(at => if @log.familiar.has(at) { @network.trails[at].length } else { 0 })
+  claim result == trails.filter(at => @log.familiar.has(at)).sum(at => @network.trails[at].length)
+
+  var length: Length = 0
+  for done, at in trails {
+    invariant length == trails[..done]
+      .filter(each => @log.familiar.has(each))
+      .sum(each => @network.trails[each].length)
+
+    if @log.familiar.has(at) { length += @network.trails[at].length }
+  }
+
+  length
 }

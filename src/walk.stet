@@ -1,6 +1,7 @@
 // A loop as a hiker follows it. The only way to make one checks it against the network, and the
 // checks share no code with the search.
 import ./histogram { Window }
+import ./log { are_same_trails }
 import ./network { Network, Trail }
 import ./request { Request }
 
@@ -18,8 +19,6 @@ pub fn Walk.along(request: Request, loop_trails: [Size]) -> Walk {
   claim passes_every_place(request.network, result)
   claim result.length == result.trails.sum(at => request.network.trails[at].length)
   claim request.lengths.low <= result.length <= request.lengths.high
-  claim not request.log.has(result.trails)
-  claim request.familiar_length(result.trails) <= request.max_familiar
 
   // A hiker ends up back at the start, reaches no junction twice, and never meets a closure.
   claim result.junctions.size >= 2 and result.junctions.first() == result.junctions.last()
@@ -29,6 +28,10 @@ pub fn Walk.along(request: Request, loop_trails: [Size]) -> Walk {
 
   claim every at in result.trails { not request.network.trails[at].is_closed }
   claim every at in result.junctions { not request.network.junctions[at].is_closed }
+
+  // Nor is it a walk that they've done, or more familiar than they allowed.
+  claim every walked in request.log.walks { not are_same_trails(walked, result.trails) }
+  claim request.familiar_length(result.trails) <= request.max_familiar
 
   Request { network, lengths, log, .. } = request
   (junctions, trails) = follow(network, loop_trails)
