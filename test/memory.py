@@ -11,18 +11,7 @@ def measure(name, text, arguments, limit):
 
 
 def check(name, text, arguments):
-    """Finds the least limit that's enough, to within 5%, and measures each run on the way."""
-    too_little, enough = MB, 2 * MB
-    while not (peak := measure(name, text, arguments, enough)):
-        too_little, enough = enough, 2 * enough
-        assert enough <= 1024 * MB, f"{name} was refused with the default limit"
-    while enough > 1.05 * too_little:
-        middle = (too_little + enough) // 2
-        too_little, enough = (too_little, middle) if measure(name, text, arguments, middle) else (middle, enough)
-
-    # A refund that's forgotten would refuse networks that fit.
-    assert enough <= 4 * peak, f"{name} needs a limit of {enough // MB}M, but takes {peak // MB}M"
-    print(f"{name}: limit {enough // MB}M, peak {peak // MB}M")
+    peaks.check(name, lambda limit: measure(name, text, arguments, limit))
 
 
 def meters():
