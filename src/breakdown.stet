@@ -13,7 +13,8 @@ const level_bytes = 256
 // This allows for a list that's being sorted.
 const share_bytes = 80
 
-// The levels are in order. Most searches have none, since only `fresh` has no familiar length.
+// `fresh` has the counts with no familiar length, which in most searches is all of them. The levels
+// have the rest, least familiar first.
 pub type Breakdown { fresh: Histogram = histogram.empty, levels: List<Level> = [] }
 
 pub const empty = Breakdown {}

@@ -108,12 +108,8 @@ fn run(options: Options) {
 
       // With one stream, a seed that filled the log would lead through all of it again.
       var rng = random.stream(seed, request.log.walks.size)
-      print_draw(
-        request,
-        Draw(request, asked.number, edit rng, budget),
-        seed,
-        options.log is not none,
-      )
+      drawn = Draw(request, asked.number, edit rng, budget)
+      print_draw(request, drawn, seed, has_log: options.log is not none)
     }
   }
 }
