@@ -21,12 +21,16 @@
 |-|-|
 | `--close NAME`, `--pass NAME` | Add a closure, or a place to pass, to those in the file |
 | `--min-length N`, `--max-length N` | Only loops in this range qualify, including its ends |
+| `--log FILE` | Leave out the loops in a [log of past walks](#the-log) |
+| `--recent K` | Only the log's last K walks make trails familiar. By default they all do |
+| `--max-familiar N` | Only loops with at most this length on familiar trails qualify |
+| `--by-familiar` | Have `count` list loops by their familiar length |
 | `--memory SIZE` | The search's memory limit, which is `1G` by default |
 | `-n N`, `--seed N` | How many different loops to draw (3 by default), and a seed to repeat a draw |
 
-A seed repeats a draw with the same network and options, on any number of cores, but only within one version of the program.
+A seed repeats a draw with the same network, log and options, on any number of cores, but only within one version of the program.
 
-The exit code is 1 for a mistake in the network, 2 for a bad option or an unreadable file, 3 for lost output, 4 if the network is too tangled, and 5 if 2^63 - 1 or more loops qualify. A lower `--max-length` or more places to pass often cures an overflow, and saves memory. A place to pass and a short maximum can also find loops in a network that's too tangled as a whole.
+The exit code is 1 for a mistake in the network or the log, 2 for a bad option or an unreadable file, 3 for lost output, 4 if the network is too tangled, and 5 if 2^63 - 1 or more loops qualify. A lower `--max-length` or more places to pass often cures an overflow, and saves memory. A place to pass and a short maximum can also find loops in a network that's too tangled as a whole.
 
 ## The network
 A network is a text file such as [examples/park.txt](examples/park.txt), or `-` for standard input. A name is one word, which is declared before it's used and means one junction or one trail. A word that starts with `#` begins a comment.
@@ -36,24 +40,45 @@ A network is a text file such as [examples/park.txt](examples/park.txt), or `-` 
     close NAME...               # trails or junctions that no loop may use
     pass NAME...                # junctions or trails that every loop must pass
 
+## The log
+A log such as [examples/walks.txt](examples/walks.txt) has a walk on each line, oldest first, as `draw` prints one: a whole number, which is ignored, and a route. Spacing and comments are as in a network, and `draw`'s heading is skipped, so its output can be appended as it is. A walk needn't be a loop, and may use what's now closed.
+
+A loop with the same set of trails as any logged walk no longer qualifies. A trail is familiar if a recent walk used it, and each suggestion ends with its length on such trails. `--by-familiar` shows which limits are worth asking for.
+
+    $ tmp/loops count examples/park.txt --log examples/walks.txt --recent 2 --max-length 5100 --by-familiar
+    familiar	loops
+    900	1
+    1100	1
+    1400	1
+    1500	1
+    total	4
+
+    $ tmp/loops draw examples/park.txt --log examples/walks.txt --recent 2 --max-familiar 1000 --seed 1
+    1 of 1 loop (seed 1)
+    4900	gate -creek-> lake -south-shore-> falls -switchbacks-> summit -fire-road-> cabin -pines-> gate	# 900 familiar
+
+`--log` alone adds the time to read it, which is 5 to 30 ms for a thousand walks. `--max-familiar` and `--by-familiar` take more time and memory when lengths matter too, and may be refused. With lengths in meters, that happens from a few hundred million loops, as in a town's grid. A lower `--max-familiar` or `--max-length` saves memory.
+
 ## How it works
 | In src/ | Job |
 |-|-|
+| network, log, request | Read the network and the log, and gather what makes a loop qualify |
 | blocks, reach | Split the network into blocks, and leave out trails that are too far from a place to pass |
 | order, beam, fringe, plan | Order each block's trails so that few junctions are unfinished at once |
 | frontier | Pack how a partial route's loose ends connect into the 16 four-bit fields of a word |
 | search, diagram, parts, state_table, outlook | Skip and walk a band of trails at a time, merge identical states, and drop those that can only be too long |
-| counts, cells, histogram, layer, tally, census | Count by length, in cells of one to eight bytes |
-| draw, numbering, descent, walk | Number the loops, draw numbers, find their loops and check them |
+| counts, cells, histogram, breakdown, layer, tally, census | Count by length, in cells of one to eight bytes, and by familiar length where that matters. Then take the logged loops away |
+| draw, numbering, descent, walk | Number the loops, draw numbers, find their loops, pass over those in the log and check the rest |
 
 Ordering, searching and counting use all cores, and give the same answers on any number.
 
-A network is too tangled if the best order that's found has more than 16 junctions unfinished at once, or if the search would outgrow `--memory`. That limit covers finding the order, states, counts and suggestions. The program itself takes up to about 30 MB more, and the network about 500 bytes for each trail and 200 for each junction, or ten times its file's size if that's more.
+A network is too tangled if the best order that's found has more than 16 junctions unfinished at once, or if the search would outgrow `--memory`. That limit covers finding the order, states, counts and suggestions. The program itself takes up to about 30 MB more, and the network about 500 bytes for each trail and 200 for each junction, or ten times its file's size if that's more. A log is outside the limit too, and takes up to 2 MB, 200 bytes for each walk and ten times its file's size.
 
 | Measured on four cores | Time | Peak memory |
 |-|-|-|
 | Counting all the loops of a park of 225 trails | 0.01 s | 6 to 11 MB |
 | Counting those of up to 30 km in a forest of 1,200 trails | 0.03 to 0.06 s | 16 to 23 MB |
+| Counting by familiar length, or drawing 100 within a limit on it, among that forest's 2.5 million loops of 8 to 12 km from one trailhead, after three walks | 0.4 to 0.8 s | 60 to 240 MB |
 | Drawing 100 loops of 8 to 12 km in a town's 12 by 12 grid | 0.08 to 0.23 s | 100 to 260 MB |
 | A week's 43 requests on three such maps, which `bench/week.py` times | 1.0 to 1.6 s | 100 to 260 MB |
 | Counting the loops of up to 30 trails in a 15 by 15 grid, which needs all 16 fields | 0.4 s | 80 MB |
@@ -68,13 +93,13 @@ The proofs cover the search's stages one at a time, for calls that don't panic. 
 | **Trails out of reach.** No trail is left out that's on one of the block's loops that passes every place and is short enough. | Splitting the network into blocks, and joining chains of trails |
 | **The order.** The sweep that orders a block's trails has each of its junctions just once, whatever the search for an order proposed. | Turning that into an order with each trail once, and finding one that's narrow |
 | **States that are too long.** The outlook drops no state that the steps ahead can finish, by way of the last place, in the length that's left. Each band gets the outlook for the step after it. | Working out the length that's left, and later skipping the nodes and lengths that a count or a draw can't need |
-| **Sums.** Each count that `Cells.sum` returns is the exact sum of its pieces, or an overflow if that's 2^63 - 1 or more. That covers the vectors, their two ends and the change to wider cells. | Choosing those pieces, and lining them up by length |
-| **Totals.** A finished count has no overflowed row, and its total is the exact sum of its rows. | Merging the blocks' rows |
-| **Drawn numbers.** They're all different, and are drawn from all that were counted. Each stands for one block, length and rank among those loops, and each of those has just one number. | That each number is equally likely. The generator is pseudorandom, with a 64-bit seed |
-| **Finding a loop.** Of all the ways on from a node, by any of its links and down to the next layer of counts, rank r takes way number r. So each way has just one rank. | That the layer's counts are right, going from layer to layer, and turning choices into trails |
+| **Sums.** Each count that `Cells.sum` returns is the exact sum of its pieces, or an overflow if that's 2^63 - 1 or more. That covers the vectors, their two ends and the change to wider cells. | Choosing those pieces, and lining them up by length and familiar length |
+| **Totals.** A finished count has no overflowed row, and its total is the exact sum of its rows. Taking logged loops away lowers it by one for each, and leaves no row of zero. | Merging the blocks' rows, and finding which logged walks are loops that were counted, and in which rows |
+| **Drawn numbers.** They're all different, and are drawn from all that were counted. Each stands for one block, length and rank among those loops, and each of those has just one number. | That each number is equally likely. The generator is pseudorandom, with a 64-bit seed. Passing over the numbers of logged loops |
+| **Finding a loop.** Of all the ways on from a node, by any of its links and down to the next layer of counts, rank r takes way number r. So each way has just one rank. Where familiar lengths are counted, the loops of each have consecutive ranks, after those of the ones listed before it. | That the layer's counts are right, going from layer to layer, and turning choices into trails |
 | **Memory.** The budget refuses a charge that it can't cover, and a sum of cells pays at least their size. | Every other charge, and the refunds |
 
-**Checked on every suggestion,** before it's printed: it's one closed loop, repeats no junction, uses nothing that's closed, passes every required place and has a length in the range that was asked for. One that failed would stop the program.
+**Checked on every suggestion,** before it's printed: it's one closed loop, repeats no junction, uses nothing that's closed, passes every required place, has a length in the range that was asked for, has no more familiar length than was allowed, and doesn't have the same trails as a logged walk. One that failed would stop the program.
 
 **How the rest is tested**
 - Counts are compared with trying every walk on small random networks, with a plain frontier search on those and middling ones, and with published totals and formulas on large ones.
@@ -82,5 +107,6 @@ The proofs cover the search's stages one at a time, for calls that don't panic. 
 - Trails that are out of reach change no count and no set of loops, even if they make the whole too tangled.
 - That no network crashes the command is only tested. test/tangles.py tries 300 random towns, forests and dense tangles, on both sides of what's too tangled, and compares each answer with trying every walk.
 - Drawing all the numbers gives each loop in the range exactly once, each number gives the loop that the plain search does, and statistical tests check the draws.
-- A search that runs out of its budget prints no partial answer, and the budget is compared with what diagrams and layers hold. test/memory.py compares the built program's real peak with `--memory` on 14 kinds of load, on both sides of the least limit that's enough, and test/shapes.py does so under small limits, on networks with and without hubs. slow/large_limits.py, which is run by hand, tries limits of about a gigabyte.
-- Reading the network and the options, and printing the answers, have examples, and every kind of line ending is tried. The check on each suggestion trusts the network as it was read.
+- With random logs and limits, counts, listings by familiar length and drawing all the numbers are compared with trying every walk. test/fresh.py applies the log's rules to every loop of an everyday request in a park. In a forest, and on trillions of loops in a grid, it compares the listings with each other and with draws, within the default memory.
+- A search that runs out of its budget prints no partial answer, and the budget is compared with what diagrams and layers hold. test/memory.py compares the built program's real peak with `--memory` on 14 kinds of load, on both sides of the least limit that's enough, and test/shapes.py does so under small limits, on networks with and without hubs. test/log_memory.py does so with large logs and with familiar lengths. slow/large_limits.py, which is run by hand, tries limits of about a gigabyte.
+- Reading the network, the log and the options, and printing the answers, have examples, and every kind of line ending is tried. The check on each suggestion trusts the network and the log as they were read, including which trails are familiar.
