@@ -57,7 +57,7 @@ A loop with the same set of trails as any logged walk no longer qualifies. A tra
     1 of 1 loop (seed 1)
     4900	gate -creek-> lake -south-shore-> falls -switchbacks-> summit -fire-road-> cabin -pines-> gate	# 900 familiar
 
-`--log` alone adds the time to read it, which is 5 to 30 ms for a thousand walks. `--max-familiar` and `--by-familiar` take more time and memory when lengths matter too, and may be refused. With lengths in meters, that happens from a few hundred million loops, as in a town's grid. A lower `--max-familiar` or `--max-length` saves memory.
+`--log` alone adds the time to read it, which is 5 to 30 ms for a thousand walks. `--max-familiar` and `--by-familiar` take more time and memory when lengths matter too, and may be refused. With lengths in meters, that can happen from a few hundred million loops, as in a town's grid. A lower `--max-familiar` or `--max-length` saves memory.
 
 ## How it works
 | In src/ | Job |
