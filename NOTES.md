@@ -1,7 +1,7 @@
 # Notes
 
 ## Open questions about the spec
-None.
+- Is a loop that passes two car parks one loop or two? Adding up separate `--pass` runs counts it twice. `--from` counts it once and draws it no more often than any other, as rules 3 and 5 require, so its total can be less than that sum.
 
 ## Rules that must always hold
 1. Every suggestion is one closed loop that repeats no junction.
@@ -12,6 +12,8 @@ None.
 6. A network that's too tangled for the memory limit is refused, and never given a partial answer. No run takes more than the limit and the allowance that README.md gives.
 7. A valid network with valid options gets an exact answer, a refusal as too tangled, or a report of overflow. It never crashes the command, however tangled it is.
 8. No suggestion has the same set of trails as a walk in the log, however old, or has more familiar length than was allowed. Such loops don't qualify, so they aren't counted either.
+9. With `--from`, every suggestion starts and ends at one of the car parks that were named.
+10. Naming another car park never takes a loop away.
 
 ## Other rules
 - A junction or a trail may be closed, or be a place to pass. Closing a junction closes every trail that meets it, and a loop has to pass all of the places, in any order.
@@ -22,7 +24,9 @@ None.
 - A network that has too many junctions unfinished at once is still answered if the trails within reach don't. Those are the ones that are no longer than the maximum length, and near enough to the first few places to pass.
 - With no place to pass, a network that's too wide may be refused, however short the maximum. The refusal is one line on standard error, which says that `--pass` with a lower `--max-length` may help.
 - A trail's length may be 0. All the trails' lengths, closed ones too, must add up to less than 2^63.
-- A suggestion starts at the first junction that it must pass, or else at whichever of its junctions was declared first.
+- A suggestion starts at whichever of its car parks was named first. Without `--from`, it starts at the first junction that it must pass, or else at whichever of its junctions was declared first.
+- Naming a car park again changes nothing.
+- The trails within reach are judged for each car park by itself. If any car park's are too tangled, the whole run is refused. Overflow is judged on all the car parks' loops together.
 - Suggestions come in random order. With the same network, log, options and seed, a larger `-n` begins with the same ones.
 - Names are compared exactly, including their case, and can't have control characters.
 - Lines end with LF or CR LF. Any other line break inside a line, such as a lone CR, is a mistake, even in a comment.
