@@ -14,6 +14,7 @@ pub type Network {
   pub readonly trails: List<Trail> = [],
   pub readonly required_junctions: Set<Size> = Set(),
   pub readonly required_trails: Set<Size> = Set(),
+  pub readonly car_parks: Set<Size> = Set(),  // junctions, in the order that they were named
   places: Map<Text, Place> = Map(),
   total_length: Length = 0,  // Since this fits in an Int, so does the length of any route.
 }
@@ -89,6 +90,8 @@ pub fn Network.must_pass(edit self, name: Str) {
     :trail(at) => @required_trails.add(at)
   }
 }
+
+pub fn Network.add_car_park(edit self, name: Str) { @car_parks.add(@junction_named(name)) }
 
 pub fn Network.is_open(self, trail: Trail) -> Bool {
   not (trail.is_closed or @junctions[trail.from].is_closed or @junctions[trail.to].is_closed)

@@ -3,7 +3,7 @@ import ./histogram { Window }
 import ./log { Log }
 import ./network { Length, Network }
 
-// The network has the closures and the places to pass.
+// The network has the closures, the places to pass and the car parks.
 pub data Request {
   network: Network,
   lengths: Window = histogram.any_length,

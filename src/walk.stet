@@ -12,8 +12,8 @@ pub type Walk {
   pub readonly length: Int,
 }
 
-// Puts a loop's trails in walking order, from the first junction that it must pass. If there's
-// none, it starts at whichever of its junctions was declared first.
+// Puts a loop's trails in walking order, from the first car park that's on it, or else the first
+// junction that it must pass, or else whichever of its junctions was declared first.
 pub fn Walk.along(request: Request, loop_trails: [Size]) -> Walk {
   claim is_one_loop(request.network, result)
   claim passes_every_place(request.network, result)
@@ -33,12 +33,16 @@ pub fn Walk.along(request: Request, loop_trails: [Size]) -> Walk {
   claim every walked in request.log.walks { not are_same_trails(walked, result.trails) }
   claim request.familiar_length(result.trails) <= request.max_familiar
 
+  // If they drive, it begins at a car park.
+  claim request.network.car_parks.is_empty() or request.network.car_parks.has(result.junctions[0])
+
   Request { network, lengths, log, .. } = request
   (junctions, trails) = follow(network, loop_trails)
   walk = Walk { junctions, trails, length: trails.sum(at => network.trails[at].length) }
   if not is_one_loop(network, walk) { panic("the trails aren't one loop") }
   if not avoids_closures(network, walk) { panic("the loop uses something that's closed") }
   if not passes_every_place(network, walk) { panic("the loop misses a place that it must pass") }
+  if not has_allowed_start(network, walk) { panic("the loop doesn't start at a car park") }
   if not is_in_range(lengths, walk) { panic("the loop's length isn't in the range") }
   if log.has(walk.trails) { panic("the loop is in the log") }
   if not is_fresh_enough(request, walk) { panic("the loop has too much familiar length") }
@@ -58,6 +62,7 @@ pub fn logged_loops(request: Request) -> List<LoggedLoop> {
       and is_one_loop(network, walk)
       and avoids_closures(network, walk)
       and passes_every_place(network, walk)
+      and has_allowed_start(network, walk)
       and is_fresh_enough(request, walk)
     if not qualifies { return none }
     LoggedLoop { length: walk.length, familiar: request.familiar_length(used) }
@@ -94,6 +99,10 @@ fn passes_every_place(network: Network, walk: Walk) -> Bool {
     and Set.of(walk.trails).has_all(network.required_trails)
 }
 
+fn has_allowed_start(network: Network, walk: Walk) -> Bool {
+  network.car_parks.is_empty() or network.car_parks.has(walk.junctions[0])
+}
+
 fn is_in_range(lengths: Window, walk: Walk) -> Bool { lengths.low <= walk.length <= lengths.high }
 
 fn is_fresh_enough(request: Request, walk: Walk) -> Bool {
@@ -128,7 +137,8 @@ fn follow(network: Network, loop_trails: [Size]) -> (List<Size>, List<Size>) {
   }
 
   lowest = trails_at.keys().min() else panic("a loop has a trail")
-  var here = network.required_junctions.keys().first_where(at => trails_at.has(at)) else lowest
+  preferred = network.car_parks.keys() + network.required_junctions.keys()
+  var here = preferred.first_where(at => trails_at.has(at)) else lowest
   var junctions: List<Size> = [here], trails = List<Size>()
   for _ in loop_trails {
     (first, last) = trails_at[here]

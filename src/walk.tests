@@ -58,3 +58,26 @@ test "the check takes a familiar length at the limit, and rejects one just over"
   walk = Walk.along(Request { network, log, max_familiar: 5 }, [0, 1, 2])
   expect not is_fresh_enough(Request { network, log, max_familiar: 4 }, walk)
 }
+
+fn with_car_parks(names: Str, line: Str = "") -> Network {
+  var network = Network.parse("{bowtie}\n{line}")
+  for name in names.words() { network.add_car_park(name) }
+  network
+}
+
+test "a loop starts at the first car park that's on it, even if it must pass somewhere else" {
+  network = with_car_parks(each("c", "c a", "e c b", "c b c"), each("", "pass b"))
+  expect Walk.along(Request { network }, [2, 0, 1]).directions(network)
+    == "c -bc-> b -ab-> a -ca-> c"
+}
+
+test "the check rejects a start that isn't a car park" {
+  walk = Walk.along(Request { network: Network.parse(bowtie) }, [0, 1, 2])
+  expect not has_allowed_start(with_car_parks(each("b", "d e")), walk)
+}
+
+test "a logged loop would only qualify if it passes a car park" {
+  network = with_car_parks("d e")
+  log = Log.parse("0 a -ab-> b -ba-> a\n0 c -cd-> d -de-> e -ec-> c", network, 0)
+  expect logged_loops(Request { network, log }).map(logged => logged.length) == [15]
+}
