@@ -24,6 +24,7 @@ pub data Edge {
   to: Size,
   length: Length,
   is_required: Bool,
+  is_barred: Bool = false,  // whether it meets a car park whose loops have been searched already
   familiar: Length = 0,
 }
 
@@ -42,11 +43,14 @@ pub fn Edge.other_end(self, vertex: Size) -> Size {
   if vertex == @from { @to } else { @from }
 }
 
-// Returns the blocks of open trails that have a loop, and every place that a walk must pass.
-pub fn to_search(network: Network) -> List<Block> {
+// Returns the blocks of open trails that have a loop, and every place that a walk must pass. A car
+// park is one more such place.
+pub fn to_search(network: Network, car_park: Size? = none) -> List<Block> {
+  required_count = network.required_junctions.size
+    + Int(car_park is some(junction) and not network.required_junctions.has(junction))
   group_trails(network).filter_map(trails => {
-    block = Block.of(network, trails)
-    has_every_place = block.vertices.count(v => v.is_required) == network.required_junctions.size
+    block = Block.of(network, trails, car_park)
+    has_every_place = block.vertices.count(v => v.is_required) == required_count
       and block.edges.count(edge => edge.is_required) == network.required_trails.size
     if block.edges.size >= block.vertices.size and has_every_place {
       block.with_chains_joined()
@@ -56,13 +60,14 @@ pub fn to_search(network: Network) -> List<Block> {
   })
 }
 
-fn Block.of(network: Network, trails: [Size]) -> Block {
+fn Block.of(network: Network, trails: [Size], car_park: Size?) -> Block {
   var block = Block(), vertex_of = Map<Size, Size>()
   for at in trails {
     trail = network.trails[at]
     for junction in [trail.from, trail.to] {
       if vertex_of.has(junction) { continue }
-      vertex_of[junction] = block.add_vertex(network.required_junctions.has(junction))
+      is_required = network.required_junctions.has(junction) or junction == car_park
+      vertex_of[junction] = block.add_vertex(is_required)
     }
 
     block.add_edge(Edge {
@@ -71,6 +76,7 @@ fn Block.of(network: Network, trails: [Size]) -> Block {
       to: vertex_of[trail.to],
       length: trail.length,
       is_required: network.required_trails.has(at),
+      is_barred: network.is_barred(trail.from, car_park) or network.is_barred(trail.to, car_park),
     })
   }
 
@@ -109,6 +115,7 @@ fn Block.follow_chain(self, start: Size, first: Size, edit is_used: [Bool]) -> E
     chain.to = edge.other_end(chain.to)
     chain.length += edge.length
     if edge.is_required { chain.is_required = true }
+    if edge.is_barred { chain.is_barred = true }
 
     end = @vertices[chain.to]
     if end.edges.size != 2 or chain.to == start { return chain }

@@ -20,8 +20,29 @@ pub fn Census.of(request: Request, limit: Budget, by_familiar: Bool = false) -> 
     result.total == result.rows.sum(row => row.count) < counts.overflow
   }
 
-  var budget = limit, found = List<Row>()
-  for block in take blocks.to_search(request.network) {
+  var rows = List<Row>()
+  for car_park in request.network.starts() {
+    rows = with_loops_from(car_park, rows, request, limit, by_familiar)
+  }
+
+  // An overflow has to be found first, since taking loops from it would make it look exact.
+  _ = exact_total(rows.map(row => row.count))
+  logged = walk.logged_loops(request)
+  take_away(logged.map(each => if by_familiar { each.familiar } else { each.length }), edit rows)
+  Census { rows, total: exact_total(rows.map(row => row.count)) }
+}
+
+// Adds a car park's loops to those of the ones before it.
+fn with_loops_from(
+  car_park: Size?,
+  take found: List<Row>,
+  request: Request,
+  limit: Budget,
+  by_familiar: Bool,
+) -> List<Row> {
+  var budget = copy limit
+  budget.spend(search.row_bytes * found.size)
+  for block in take blocks.to_search(request.network, car_park) {
     var scratch = copy budget
     searched =
       Search.of(block, request, if by_familiar { :by_familiar } else { :by_length }, edit scratch)
@@ -36,12 +57,7 @@ pub fn Census.of(request: Request, limit: Budget, by_familiar: Bool = false) -> 
     found.append(more)
   }
 
-  // An overflow has to be found first, since taking loops from it would make it look exact.
-  var rows = merged(found)
-  _ = exact_total(rows.map(row => row.count))
-  logged = walk.logged_loops(request)
-  take_away(logged.map(each => if by_familiar { each.familiar } else { each.length }), edit rows)
-  Census { rows, total: exact_total(rows.map(row => row.count)) }
+  merged(found)
 }
 
 // Takes one loop from the row for each of these lengths.

@@ -97,8 +97,7 @@ test "thousands of trails that are too long change no count" {
 
 const plenty = Budget { bytes_left: 1 << 30 }
 
-test "with a log, the counts are those of the loops that are still fresh" (seed: u64) {
-  park = model.random_park(seed)
+fn expect_fresh_counts(park: Park, seed: u64) {
   past = diary.random_diary(park, seed)
   (low, high) = each((0, Int.max_value()), model.random_range(park.loops(), seed))
   fresh = past.fresh_loops(park).filter(found => low <= found.length <= high)
@@ -106,6 +105,10 @@ test "with a log, the counts are those of the loops that are still fresh" (seed:
   expect Census.of(request, plenty) == census_with(fresh.map(found => found.length))
   expect Census.of(request, plenty, by_familiar: true)
     == census_with(fresh.map(found => past.familiar_length(park, found)))
+}
+
+test "with a log, the counts are those of the loops that are still fresh" (seed: u64) {
+  expect_fresh_counts(model.random_park(seed), seed)
 }
 
 test "taking away logged loops doesn't turn an overflow into a wrong count" {
@@ -135,4 +138,35 @@ test "loops that are too familiar never cause an overflow" {
     request_of(necklaces([100], 2), Diary { ..past, max_familiar: 50 }, lengths),
     plenty,
   ) fails :overflow
+}
+
+fn census_from(
+  car_parks: List<Text>,
+  park: Park,
+  lengths: Window = histogram.any_length,
+) -> Census {
+  Census.of(request_of(Park { ..park, car_parks }, diary.blank, lengths), plenty)
+}
+
+test "with car parks, each fresh loop that passes any is counted once" (seed: u64) {
+  expect_fresh_counts(model.random_park(seed).with_car_parks(seed), seed)
+}
+
+test "naming another car park, first or last, lowers no count" (seed: u64) {
+  park = model.random_park(seed).with_car_parks(seed)
+  another: List<Text> = ["j{seed % u64(park.junction_count)}"]
+  more = census_from(each(another + park.car_parks, park.car_parks + another), park)
+  for row in census_from(park.car_parks, park).rows {
+    expect more.rows.any(other => other.length == row.length and other.count >= row.count)
+  }
+}
+
+test "a car park at every junction gives every loop" (seed: u64) {
+  park = model.random_park(seed)
+  expect census_from(List.filled_by(park.junction_count, at => "j{at}"), park) == census_of(park)
+}
+
+test "an overflow is judged on the car parks' loops together, with each counted once" {
+  expect census_from(["j1", "j2", "j3"], necklaces([62, 62], 1)).total == (1 << 62) + 4
+  expect census_from(["j1", "j62"], necklaces([62, 62], 1)) fails :overflow
 }

@@ -7,11 +7,14 @@ pub data Route { start: Int, trails: List<Int> }
 
 pub data Diary { routes: List<Route>, recent: Int, max_familiar: Int = Int.max_value() }
 
+pub const blank = Diary { routes: [], recent: 0 }
+
 // Its routes are loops that qualify or don't, from any start and in either direction, and walks
 // that wander. Some go on for a few steps more, which may or may not add to their trails.
 pub fn random_diary(park: Park, seed: u64) -> Diary {
   var rng = random.stream(seed, 3), routes = List<Route>()
-  (open_loops, all_loops) = (park.loops(), Park { ..park, closed: [], required: [] }.loops())
+  (open_loops, all_loops) =
+    (park.loops(), Park { ..park, closed: [], required: [], car_parks: [] }.loops())
   for _ in 0..rng.below(9) {
     anywhere = u64(1) << rng.below(park.trails.size)
     trails = match rng.below(4) {

@@ -9,6 +9,7 @@ pub data Park {
   trails: List<Track>,
   closed: List<Text> = [],
   required: List<Text> = [],
+  car_parks: List<Text> = [],
 }
 
 // A loop is its set of trails, with a bit for each, so it's the same loop in reverse.
@@ -33,6 +34,15 @@ pub fn random_park(seed: u64) -> Park {
   closed = rng.sample(names, [0, 0, 1, 2][rng.below(4)])
   required = rng.sample(names, [0, 0, 1, 1, 2, 3][rng.below(6)])
   Park { junction_count, trails, closed, required }
+}
+
+// Names up to four car parks, which may be closed, required or named twice.
+pub fn Park.with_car_parks(self, seed: u64) -> Park {
+  var rng = random.stream(seed, 4)
+  Park {
+    ..self,
+    car_parks: List.filled_by(rng.between(1, 4), _ => "j{rng.below(@junction_count)}"),
+  }
 }
 
 pub fn Park.text(self) -> Text {
@@ -78,7 +88,9 @@ fn Park.explore(
     if next != start {
       @explore(start, next, passed + names, longer, max_length, edit found)
     } else if @required.all(name => passed.has(name) or names.has(name)) {
-      found.add(longer)
+      if @car_parks.is_empty() or @car_parks.any(name => passed.has(name) or names.has(name)) {
+        found.add(longer)
+      }
     }
   }
 }

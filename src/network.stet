@@ -93,6 +93,19 @@ pub fn Network.must_pass(edit self, name: Str) {
 
 pub fn Network.add_car_park(edit self, name: Str) { @car_parks.add(@junction_named(name)) }
 
+// The loops are searched from each car park in turn. Without any, there's one search, from none.
+pub fn Network.starts(self) -> List<Size?> {
+  if @car_parks.is_empty() { [none] } else { @car_parks.map(junction => some(junction)) }
+}
+
+// A loop belongs to the first car park that's on it, so those are barred to the ones named later.
+pub fn Network.is_barred(self, junction: Size, car_park: Size?) -> Bool {
+  own = car_park else return false
+  @car_parks.position(junction) is some(other)
+    and @car_parks.position(own) is some(turn)
+    and other < turn
+}
+
 pub fn Network.is_open(self, trail: Trail) -> Bool {
   not (trail.is_closed or @junctions[trail.from].is_closed or @junctions[trail.to].is_closed)
 }

@@ -1,4 +1,4 @@
-// Finds the edges that a loop can't use, because they're too far from a place that it must pass.
+// Finds the edges that a loop can't use, because they're barred or too far from a place to pass.
 part reach_meaning
 
 import ./blocks { Block, Edge }
@@ -48,6 +48,29 @@ pub fn usable_edges(block: Block, max_length: Length) -> List<Bool> {
 
   drop_dead_ends(block, edit is_usable)
   is_usable
+}
+
+// Returns those of these edges that are still of use without the barred ones, in the same order.
+//
+// Closing a car park would rule out the same loops. But it would change the block, and the order
+// that's found for that may be wider. This way, one car park never makes another's search too wide.
+pub fn without_barred(block: Block, edges: [Size]) -> List<Size> {
+  if not edges.any(at => block.edges[at].is_barred) { return edges }
+
+  var is_usable = List.filled(block.edges.size, false)
+  for at in edges { is_usable[at] = not block.edges[at].is_barred }
+  drop_dead_ends(block, edit is_usable)
+
+  // A search that has lost a place would find nothing, and take longer than it did with the place.
+  if has_every_place(block, is_usable) { edges.filter(at => is_usable[at]) } else { [] }
+}
+
+fn has_every_place(block: Block, is_usable: [Bool]) -> Bool {
+  for at, edge in block.edges {
+    if edge.is_required and not is_usable[at] { return false }
+  }
+
+  block.vertices.all(vertex => not vertex.is_required or vertex.edges.any(at => is_usable[at]))
 }
 
 // Dijkstra's search, as far as the limit.

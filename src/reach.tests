@@ -28,3 +28,18 @@ test "a short loop stays near its trailhead" {
   block = blocks.to_search(Network.parse(park.text()))[0]
   expect [3, 4].map(high => usable_edges(block, high).count(is_usable => is_usable)) == [0, 12]
 }
+
+// The edges that are left to the second of two car parks.
+fn left_to_search(park: model.Park, first: Str, second: Str) -> Size {
+  var network = Network.parse(park.text())
+  for name in [first, second] { network.add_car_park(name) }
+  block = blocks.to_search(network, network.starts()[1])[0]
+  without_barred(block, List.filled_by(block.edges.size, at => at)).size
+}
+
+test "nothing is searched if an earlier car park cuts off a place to pass" {
+  park = model.grid(3, 3)
+  expect left_to_search(park, "j4", "j0") == 4
+  expect left_to_search(park, "j1", "j0") == 0
+  expect left_to_search(model.Park { ..park, required: ["j4"] }, "j4", "j0") == 0
+}

@@ -7,7 +7,8 @@ import ./request { Request }
 
 // The request that the model's park and diary stand for.
 pub fn request_of(park: Park, past: Diary, lengths: Window) -> Request {
-  network = Network.parse(park.text())
+  var network = Network.parse(park.text())
+  for name in park.car_parks { network.add_car_park(name) }
   Request {
     network,
     lengths,

@@ -100,7 +100,7 @@ fn Search.along(
   max_familiar: Int,
   edit budget: Budget,
 ) -> Search {
-  steps = plan.steps(block, edges)
+  steps = plan.steps(block, reach.without_barred(block, edges))
   var divisor = 0
   for step in steps { divisor = divisor.gcd(step.edge.length) }
   unit = max(divisor, 1)
