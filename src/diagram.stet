@@ -30,6 +30,7 @@ const node_cost = 8.0
 const choices_cost = 4
 
 const band_bytes = 256
+const step_bytes = 24
 const states_in_part = 32
 
 // Fewer states or links than these take less time than sharing them out does.
@@ -133,6 +134,14 @@ pub fn Diagram.total(self) -> Count {
   }
 
   totals.get(first_node) else 0  // Without any trails, there's no root.
+}
+
+// Frees all but what turns choices into trails, and returns how many bytes that takes.
+pub fn Diagram.keep_only_trails(edit self) -> Int {
+  for edit band in @bands { band = Band { trails: band.trails.take(), lengths: [] } }
+  @bands.sum(
+    band => band_bytes + band.trails.sum(chain => step_bytes + limits.list_bytes(8 * chain.size))
+  )
 }
 
 pub fn Band.node_count(self) -> Size { @parts.last().map(part => part.end_node()) else first_node }

@@ -4,6 +4,7 @@ import ./blocks
 import ./census
 import ./counts { Count }
 import ./descent { Descent }
+import ./diagram { Diagram }
 import ./histogram { Window }
 import ./layer { Layer }
 import ./limits { Budget }
@@ -23,14 +24,37 @@ const spare_bytes = 1 << 20
 
 // A suggestion is kept as a bit for each trail until it's printed.
 pub type Draw {
-  pub readonly total: Count,  // how many loops qualify
-  searches: List<Search>,
+  pub readonly total: Count,      // how many loops qualify
+  numbered: Count,                // the same, with the logged loops
+  diagrams: List<Diagram>,        // for each search
   descents: List<List<Descent>>,  // for each search
   picks: List<Pick>,
 }
 
 // Draws this many different loops, or all of them if there are fewer.
+//
+// Each car park has a draw of its own, which is mixed with the earlier ones. Numbering all their
+// loops together would keep every diagram at once, and a town's would outgrow the default limit.
 pub fn Draw.new(request: Request, wanted: Int, edit rng: Rng, limit: Budget) -> Draw {
+  claim if succeeds { result.suggestion_count() == min(wanted, result.total) }
+
+  // Each draw and each mix has its own stream, so that wanting more doesn't change how any begins.
+  var seeds = copy rng
+  (seed, starts) = (seeds.next(), request.network.starts())
+  var drawn = Draw.from(starts[0], request, wanted, edit rng, limit)
+  for at in 1..starts.size {
+    var budget = copy limit
+    budget.spend(drawn.keep_only_suggestions())
+    var drawing = random.stream(seed, 2 * at), mixing = random.stream(seed, 2 * at + 1)
+    more = Draw.from(starts[at], request, wanted, edit drawing, budget)
+    drawn = Draw.mixed([drawn, more], wanted, edit mixing)
+  }
+
+  drawn
+}
+
+// Draws from the loops that belong to a car park, or from all of them if there's none.
+fn Draw.from(car_park: Size?, request: Request, wanted: Int, edit rng: Rng, limit: Budget) -> Draw {
   claim if succeeds { result.suggestion_count() == min(wanted, result.total) }
 
   // The ranks are drawn from all that the groups have.
@@ -45,7 +69,7 @@ pub fn Draw.new(request: Request, wanted: Int, edit rng: Rng, limit: Budget) -> 
   // Counting leaves some layers that descents can use. They're kept for the block that has the
   // most.
   var kept = List<Layer>(), kept_for: Size? = none, kept_bytes = 0
-  for at, block in take blocks.to_search(request.network) {
+  for at, block in take blocks.to_search(request.network, car_park) {
     searches.push(Search.of(block, request, :any_way, edit budget))
     (rows, layers) = searches[at].count(wanted, edit budget)
     budget.spend_each(rows.size, group_bytes)
@@ -59,7 +83,7 @@ pub fn Draw.new(request: Request, wanted: Int, edit rng: Rng, limit: Budget) -> 
   }
 
   numbered = census.exact_total(groups.map(group => group.count))
-  logged = walk.logged_loops(request).size
+  logged = walk.logged_loops(request).count(each => car_park is none or each.start == car_park)
   total = numbered - u64(logged)
   size = min(wanted, Int(total))
   most_bands = searches.map(each => each.diagram.bands.size).max() else 0
@@ -89,7 +113,45 @@ pub fn Draw.new(request: Request, wanted: Int, edit rng: Rng, limit: Budget) -> 
     }
   }
 
-  Draw { total, searches, descents, picks }
+  var diagrams = List<Diagram>()
+  for searched in take searches { diagrams.push(searched.diagram) }
+  Draw { total, numbered, diagrams, descents, picks }
+}
+
+// Frees the searches' memory, and returns how many bytes the suggestions still take.
+fn Draw.keep_only_suggestions(edit self) -> Int {
+  var bytes = 0
+  for edit source in @diagrams { bytes += source.keep_only_trails() }
+  bytes + @picks.sum(pick => suggestion_bytes + choices_bytes * @diagrams[pick.search].bands.size)
+}
+
+// Makes one draw of two that have no loop in common. Ranks are drawn from the loops of both, but
+// each only chooses a side. That side's next suggestion is as likely to be any that it has left.
+fn Draw.mixed(take sides: [Draw; 2], wanted: Int, edit rng: Rng) -> Draw {
+  claim if succeeds { result.total == (old sides)[0].total + (old sides)[1].total }
+  claim if succeeds { result.suggestion_count() == min(wanted, result.total) }
+
+  numbered = census.exact_total([sides[0].numbered, sides[1].numbered])
+  total = sides[0].total + sides[1].total
+  var diagrams = List<Diagram>(), descents = List<List<Descent>>(), picks = List<Pick>()
+  var taken = [0, 0], moved_to = Map<(Int, Size), Size>()
+  for rank in distinct_ranks(min(wanted, Int(total)), Int(total), edit rng) {
+    at = Int(rank >= Int(sides[0].total))
+    edit side = sides[at]
+    pick = side.picks[taken[at]]
+    taken[at] += 1
+
+    place = moved_to.get_or_insert((at, pick.search), diagrams.size)
+    if place == diagrams.size {
+      diagrams.push(replace(edit side.diagrams[pick.search], Diagram { bands: [] }))
+      descents.push([])
+    }
+
+    picks.push(Pick { search: place, descent: descents[place].size })
+    descents[place].push(replace(edit side.descents[pick.search][pick.descent], Descent(0, 0)))
+  }
+
+  Draw { total, numbered, diagrams, descents, picks }
 }
 
 // How many loops to find beyond those that are missing, since another batch can take as long as a
@@ -136,7 +198,7 @@ pub fn Draw.suggestion(self, request: Request, at: Size) -> Walk {
   claim request.familiar_length(result.trails) <= request.max_familiar
 
   pick = @picks[at]
-  trails = @descents[pick.search][pick.descent].trails(@searches[pick.search].diagram)
+  trails = @descents[pick.search][pick.descent].trails(@diagrams[pick.search])
   Walk.along(request, trails)
 }
 

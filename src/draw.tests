@@ -9,7 +9,7 @@ import ./requests { request_of }
 const plenty = Budget { bytes_left: 1 << 30 }
 
 fn drawn(park: Park, wanted: Int, seed: u64, lengths: Window = any_length) -> List<Loop> {
-  drawn_for(Request { network: Network.parse(park.text()), lengths }, wanted, seed)
+  drawn_for(request_of(park, diary.blank, lengths), wanted, seed)
 }
 
 fn drawn_for(request: Request, wanted: Int, seed: u64) -> List<Loop> {
@@ -143,10 +143,7 @@ test "trails that are out of reach change no answer, however tangled they are" (
     == expected
 }
 
-test "with a log, drawing every rank gives each fresh loop once, and fewer begin alike" (
-  seed: u64,
-) {
-  park = model.random_park(seed)
+fn expect_each_fresh_loop_once(park: Park, seed: u64) {
   past = diary.random_diary(park, seed)
   (low, high) = each((0, Int.max_value()), model.random_range(park.loops(), seed))
   request = request_of(park, past, Window { low, high })
@@ -158,9 +155,15 @@ test "with a log, drawing every rank gives each fresh loop once, and fewer begin
   }
 }
 
+test "with a log, drawing every rank gives each fresh loop once, and fewer begin alike" (
+  seed: u64,
+) {
+  expect_each_fresh_loop_once(model.random_park(seed), seed)
+}
+
 // Logs the loops that a seed draws first.
 fn after_walking(park: Park, walks: Int, seed: u64) -> Request {
-  var request = Request { network: Network.parse(park.text()) }, rng = random.new(seed)
+  var request = request_of(park, diary.blank, any_length), rng = random.new(seed)
   draw = Draw(request, walks, edit rng, plenty)
   lines =
     List.filled_by(walks, at => "0 {draw.suggestion(request, at).directions(request.network)}")
@@ -198,4 +201,47 @@ test "a limit on familiar length holds through many bands" {
   expect everything.sorted_by(found => found.trails)
     == past.fresh_loops(park).filter(found => low <= found.length <= high)
   expect drawn_for(request, 2, seed) == everything.first_items(2)
+}
+
+test "with car parks, each fresh loop that passes any is drawn once, and fewer begin alike" (
+  seed: u64,
+) {
+  expect_each_fresh_loop_once(model.random_park(seed).with_car_parks(seed), seed)
+}
+
+test "a suggestion starts at its first car park, and leaves by the trail that was declared first" (
+  seed: u64,
+) {
+  park = model.random_park(seed).with_car_parks(seed)
+  request = request_of(park, diary.blank, any_length)
+  var rng = random.new(seed)
+  draw = Draw(request, Int.max_value(), edit rng, plenty)
+  expect Int(draw.total) == park.loops().size
+  for at in 0..draw.suggestion_count() {
+    walk = draw.suggestion(request, at)
+    stops = walk.junctions.map(junction => "j{junction}")
+    expect park.car_parks.first_where(name => stops.has(name)) == stops[0]
+    expect walk.trails[0] <= walk.trails[walk.trails.size - 1]
+  }
+}
+
+test "a loop is no likelier for passing two car parks, or for being a car park's only one" {
+  set_time_limit(120s)
+
+  // j0 has three loops, two of which pass j1. j1 has one more, and so does j4.
+  park = Park { ..model.joined(5, "0-1 1-2 0-2 0-2 1-3 1-3 4-4"), car_parks: ["j4", "j0", "j1"] }
+  request = request_of(park, diary.blank, any_length)
+  var times = Map<List<Loop>, Int>()
+  for seed in 0..4000 { times.increment(drawn_for(request, 2, u64(seed))) }
+
+  // Each ordered pair is expected 200 times, within four deviations.
+  expect times.size == 20 and times.all((_, count) => (count - 200).abs() < 56)
+}
+
+test "nothing is drawn if the car parks' loops overflow together" {
+  park = model.necklaces([62, 62], 1)
+  on_one_ring = request_of(Park { ..park, car_parks: ["j1", "j2", "j3"] }, diary.blank, any_length)
+  var rng = random.new(0)
+  expect Draw(on_one_ring, 1, edit rng, plenty).total == (1 << 62) + 4
+  expect drawn(Park { ..park, car_parks: ["j1", "j62"] }, 1, 0) fails :overflow
 }

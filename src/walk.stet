@@ -49,7 +49,7 @@ pub fn Walk.along(request: Request, loop_trails: [Size]) -> Walk {
   walk
 }
 
-pub data LoggedLoop { length: Int, familiar: Int }
+pub data LoggedLoop { start: Size, length: Int, familiar: Int }
 
 // Returns the loops that would qualify if they weren't in the log.
 pub fn logged_loops(request: Request) -> List<LoggedLoop> {
@@ -65,7 +65,11 @@ pub fn logged_loops(request: Request) -> List<LoggedLoop> {
       and has_allowed_start(network, walk)
       and is_fresh_enough(request, walk)
     if not qualifies { return none }
-    LoggedLoop { length: walk.length, familiar: request.familiar_length(used) }
+    LoggedLoop {
+      start: walk.junctions[0],
+      length: walk.length,
+      familiar: request.familiar_length(used),
+    }
   })
 }
 
