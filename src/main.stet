@@ -17,6 +17,7 @@ import ./request { Request }
 data Options {
   close: List<Text>,        // treat this trail or junction as closed
   pass: List<Text>,         // a loop must pass this junction or trail
+  from: List<Text>,         // a loop must start at one of these junctions, the car parks
   min_length: Length = 0,   // leave out shorter loops
   max_length: Length?,      // leave out longer loops
   log: cli.File?,           // leave out the loops that this log of past walks has
@@ -49,6 +50,7 @@ Options is cli.Cli {
   recent as "--recent K",
   close as "--close NAME",
   pass as "--pass NAME",
+  from as "--from NAME",
   memory as "--memory SIZE",
   command as "COMMAND"
 }
@@ -159,6 +161,7 @@ fn read_network(file: Path?, options: Options) -> Network {
   {
     for name in options.close { park.close(name) }
     for name in options.pass { park.must_pass(name) }
+    for name in options.from { park.add_car_park(name) }
   } catch mistake {
     fail Failure { problem: :bad_usage, message: mistake.message() }
   }
