@@ -196,6 +196,8 @@ pub fn Draw.suggestion(self, request: Request, at: Size) -> Walk {
   claim request.lengths.low <= result.length <= request.lengths.high
   claim every walked in request.log.walks { not are_same_trails(walked, result.trails) }
   claim request.familiar_length(result.trails) <= request.max_familiar
+  claim result.junctions.first() == result.junctions.last()
+  claim request.network.car_parks.is_empty() or request.network.car_parks.has(result.junctions[0])
 
   pick = @picks[at]
   trails = @descents[pick.search][pick.descent].trails(@diagrams[pick.search])

@@ -91,7 +91,15 @@ pub fn Network.must_pass(edit self, name: Str) {
   }
 }
 
-pub fn Network.add_car_park(edit self, name: Str) { @car_parks.add(@junction_named(name)) }
+pub fn Network.add_car_park(edit self, name: Str) {
+  // The earlier car parks stay, and nothing more is barred to them.
+  claim every earlier in old @car_parks, junction: Size {
+    @car_parks.has(earlier)
+      and @is_barred(junction, earlier) == (old self).is_barred(junction, earlier)
+  }
+
+  @car_parks.add(@junction_named(name))
+}
 
 // The loops are searched from each car park in turn. Without any, there's one search, from none.
 pub fn Network.starts(self) -> List<Size?> {
@@ -104,6 +112,12 @@ pub fn Network.is_barred(self, junction: Size, car_park: Size?) -> Bool {
   @car_parks.position(junction) is some(other)
     and @car_parks.position(own) is some(turn)
     and other < turn
+}
+
+// Of two car parks on a loop, just one is barred to the other, so only one of them counts it.
+pub proof fn one_car_park_gives_way(network: Network, a: Size, b: Size) {
+  require network.car_parks.has(a), network.car_parks.has(b)
+  claim Int(network.is_barred(a, b)) + Int(network.is_barred(b, a)) == Int(a != b)
 }
 
 pub fn Network.is_open(self, trail: Trail) -> Bool {

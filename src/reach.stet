@@ -55,10 +55,25 @@ pub fn usable_edges(block: Block, max_length: Length) -> List<Bool> {
 // Closing a car park would rule out the same loops. But it would change the block, and the order
 // that's found for that may be wider. This way, one car park never makes another's search too wide.
 pub fn without_barred(block: Block, edges: [Size]) -> List<Size> {
+  // No barred edge is left, and no loop is lost that does without them.
+  claim every at in result { not block.edges[at].is_barred }
+  claim every found: Loop, max_length: Int {
+    if found.is_in(block)
+        and found.qualifies(block, max_length)
+        and every at in found.edges { edges.has(at) and not block.edges[at].is_barred } {
+      every at in found.edges { result.has(at) }
+    }
+  }
+
   if not edges.any(at => block.edges[at].is_barred) { return edges }
 
   var is_usable = List.filled(block.edges.size, false)
-  for at in edges { is_usable[at] = not block.edges[at].is_barred }
+  for at in edges {
+    invariant every other, usable in is_usable { not (usable and block.edges[other].is_barred) }
+
+    is_usable[at] = not block.edges[at].is_barred
+  }
+
   drop_dead_ends(block, edit is_usable)
 
   // A search that has lost a place would find nothing, and take longer than it did with the place.
@@ -66,6 +81,12 @@ pub fn without_barred(block: Block, edges: [Size]) -> List<Size> {
 }
 
 fn has_every_place(block: Block, is_usable: [Bool]) -> Bool {
+  claim every found: Loop, max_length: Int {
+    if found.is_in(block) and found.qualifies(block, max_length) and found.is_within(is_usable) {
+      result or found.edges.is_empty()
+    }
+  }
+
   for at, edge in block.edges {
     if edge.is_required and not is_usable[at] { return false }
   }
@@ -118,6 +139,8 @@ fn drop_dead_ends(block: Block, edit is_usable: [Bool]) {
   claim every found: Loop {
     if found.is_in(block) and found.is_within(old is_usable) { found.is_within(is_usable) }
   }
+
+  claim every at, usable in is_usable { not usable or (old is_usable)[at] }
 
   var ends = List.filled(block.vertices.size, 0)
   for at, edge in block.edges {
