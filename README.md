@@ -20,6 +20,7 @@
 | Option | Meaning |
 |-|-|
 | `--close NAME`, `--pass NAME` | Add a closure, or a place to pass, to those in the file |
+| `--from NAME` | Start from this junction, or any other [car park](#car-parks) that's named |
 | `--min-length N`, `--max-length N` | Only loops in this range qualify, including its ends |
 | `--log FILE` | Leave out the loops in a [log of past walks](#the-log) |
 | `--recent K` | Only the log's last K walks make trails familiar. By default they all do |
@@ -30,7 +31,7 @@
 
 A seed repeats a draw with the same network, log and options, on any number of cores, but only within one version of the program.
 
-The exit code is 1 for a mistake in the network or the log, 2 for a bad option or an unreadable file, 3 for lost output, 4 if the network is too tangled, and 5 if 2^63 - 1 or more loops qualify. A lower `--max-length` or more places to pass often cures an overflow, and saves memory. A place to pass and a short maximum can also find loops in a network that's too tangled as a whole.
+The exit code is 1 for a mistake in the network or the log, 2 for a bad option or an unreadable file, 3 for lost output, 4 if the network is too tangled, and 5 if 2^63 - 1 or more loops qualify. A lower `--max-length` or more places to pass often cures an overflow, and saves memory. A place to pass or some car parks, with a short maximum, can also find loops in a network that's too tangled as a whole.
 
 ## The network
 A network is a text file such as [examples/park.txt](examples/park.txt), or `-` for standard input. A name is one word, which is declared before it's used and means one junction or one trail. A word that starts with `#` begins a comment.
@@ -39,6 +40,16 @@ A network is a text file such as [examples/park.txt](examples/park.txt), or `-` 
     trail NAME FROM TO LENGTH   # walkable both ways, with a whole-number length
     close NAME...               # trails or junctions that no loop may use
     pass NAME...                # junctions or trails that every loop must pass
+
+## Car parks
+Give `--from` once for each car park. A loop qualifies if it passes any of them, as well as every place to pass. One that passes several is still one loop, and starts at whichever was named first. So the total can be less than the sum of separate runs with `--pass`.
+
+    $ tmp/loops draw examples/park.txt --from cabin --from lake --max-length 4200 --seed 1
+    2 of 2 loops (seed 1)
+    4200	cabin -fire-road-> summit -ridge-> meadow -main-drive-> gate -pines-> cabin
+    2000	lake -creek-> gate -main-drive-> meadow -boardwalk-> lake
+
+The car parks are searched one at a time. A run takes about as long as the separate runs together, and as much memory as the largest of them, plus the rows or suggestions so far. If any car park's search is too tangled, the run is refused.
 
 ## The log
 A log such as [examples/walks.txt](examples/walks.txt) has a walk on each line, oldest first, as `draw` prints one: a whole number, which is ignored, and a route. Spacing and comments are as in a network, and `draw`'s heading is skipped, so its output can be appended as it is. A walk needn't be a loop, and may use what's now closed.
@@ -63,12 +74,12 @@ A loop with the same set of trails as any logged walk no longer qualifies. A tra
 | In src/ | Job |
 |-|-|
 | network, log, request | Read the network and the log, and gather what makes a loop qualify |
-| blocks, reach | Split the network into blocks, and leave out trails that are too far from a place to pass |
+| blocks, reach | Split the network into blocks, and leave out trails that are too far from a place to pass, or meet an earlier car park |
 | order, beam, fringe, plan | Order each block's trails so that few junctions are unfinished at once |
 | frontier | Pack how a partial route's loose ends connect into the 16 four-bit fields of a word |
 | search, diagram, parts, state_table, outlook | Skip and walk a band of trails at a time, merge identical states, and drop those that can only be too long |
 | counts, cells, histogram, breakdown, layer, tally, census | Count by length, in cells of one to eight bytes, and by familiar length where that matters. Then take the logged loops away |
-| draw, numbering, descent, walk | Number the loops, draw numbers, find their loops, pass over those in the log and check the rest |
+| draw, numbering, descent, walk | Number the loops, draw numbers, find their loops, pass over those in the log, mix the car parks' draws and check each suggestion |
 
 Ordering, searching and counting use all cores, and give the same answers on any number.
 
@@ -91,15 +102,16 @@ The proofs cover the search's stages one at a time, for calls that don't panic. 
 | **A step.** Skipping or walking a trail, and then freeing the finished junctions' fields, gives no junction a third trail and pairs the right loose ends. A loop closes just when the trail completes one, no other piece is left and the step's plan shows no place missed. | Making that plan: which field a junction has, when it's finished, and whether it's required |
 | **Step after step.** Every word that the search keeps is well formed, and none can be mistaken for an ending. The hash table never merges different states. | That the diagram has each route's link just once, with the right choices and next node |
 | **Trails out of reach.** No trail is left out that's on one of the block's loops that passes every place and is short enough. | Splitting the network into blocks, and joining chains of trails |
+| **Car parks.** Of any two, just one is barred from the other's search, and naming another bars nothing more from the earlier ones'. Leaving out a block's barred trails keeps none of them, and loses no qualifying loop that avoids them. | Marking the trails that meet a barred car park, and putting the searches together. So that another car park never takes a loop away is only tested |
 | **The order.** The sweep that orders a block's trails has each of its junctions just once, whatever the search for an order proposed. | Turning that into an order with each trail once, and finding one that's narrow |
 | **States that are too long.** The outlook drops no state that the steps ahead can finish, by way of the last place, in the length that's left. Each band gets the outlook for the step after it. | Working out the length that's left, and later skipping the nodes and lengths that a count or a draw can't need |
 | **Sums.** Each count that `Cells.sum` returns is the exact sum of its pieces, or an overflow if that's 2^63 - 1 or more. That covers the vectors, their two ends and the change to wider cells. | Choosing those pieces, and lining them up by length and familiar length |
 | **Totals.** A finished count has no overflowed row, and its total is the exact sum of its rows. Taking logged loops away lowers it by one for each, and leaves no row of zero. | Merging the blocks' rows, and finding which logged walks are loops that were counted, and in which rows |
-| **Drawn numbers.** They're all different, and are drawn from all that were counted. Each stands for one block, length and rank among those loops, and each of those has just one number. | That each number is equally likely. The generator is pseudorandom, with a 64-bit seed. Passing over the numbers of logged loops |
+| **Drawn numbers.** They're all different, and are drawn from all that were counted. Each stands for one block, length and rank among those loops, and each of those has just one number. | That each number is equally likely. The generator is pseudorandom, with a 64-bit seed. Passing over the numbers of logged loops, and mixing the car parks' draws fairly |
 | **Finding a loop.** Of all the ways on from a node, by any of its links and down to the next layer of counts, rank r takes way number r. So each way has just one rank. Where familiar lengths are counted, the loops of each have consecutive ranks, after those of the ones listed before it. | That the layer's counts are right, going from layer to layer, and turning choices into trails |
 | **Memory.** The budget refuses a charge that it can't cover, and a sum of cells pays at least their size. | Every other charge, and the refunds |
 
-**Checked on every suggestion,** before it's printed: it's one closed loop, repeats no junction, uses nothing that's closed, passes every required place, has a length in the range that was asked for, has no more familiar length than was allowed, and doesn't have the same trails as a logged walk. One that failed would stop the program.
+**Checked on every suggestion,** before it's printed: it's one closed loop, repeats no junction, uses nothing that's closed, passes every required place, starts and ends at a car park if any were named, has a length in the range that was asked for, has no more familiar length than was allowed, and doesn't have the same trails as a logged walk. One that failed would stop the program.
 
 **How the rest is tested**
 - Counts are compared with trying every walk on small random networks, with a plain frontier search on those and middling ones, and with published totals and formulas on large ones.
@@ -108,5 +120,6 @@ The proofs cover the search's stages one at a time, for calls that don't panic. 
 - That no network crashes the command is only tested. test/tangles.py tries 300 random towns, forests and dense tangles, on both sides of what's too tangled, and compares each answer with trying every walk.
 - Drawing all the numbers gives each loop in the range exactly once, each number gives the loop that the plain search does, and statistical tests check the draws.
 - With random logs and limits, counts, listings by familiar length and drawing all the numbers are compared with trying every walk. test/fresh.py applies the log's rules to every loop of an everyday request in a park. In a forest, and on trillions of loops in a grid, it compares the listings with each other and with draws, within the default memory.
+- With random car parks, counts, draws and where each suggestion starts are compared with trying every walk, and another car park lowers no count. A statistical test checks that a loop is no likelier for passing two. test/car_parks.py tries towns that are too wide as a whole, compares large counts with separate runs, and measures the memory.
 - A search that runs out of its budget prints no partial answer, and the budget is compared with what diagrams and layers hold. test/memory.py compares the built program's real peak with `--memory` on 14 kinds of load, on both sides of the least limit that's enough, and test/shapes.py does so under small limits, on networks with and without hubs. test/log_memory.py does so with large logs and with familiar lengths. slow/large_limits.py, which is run by hand, tries limits of about a gigabyte.
-- Reading the network, the log and the options, and printing the answers, have examples, and every kind of line ending is tried. The check on each suggestion trusts the network and the log as they were read, including which trails are familiar.
+- Reading the network, the log and the options, and printing the answers, have examples, and every kind of line ending is tried. The check on each suggestion trusts the network and the log as they were read, including which junctions are car parks and which trails are familiar.
