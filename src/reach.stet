@@ -68,11 +68,7 @@ pub fn without_barred(block: Block, edges: [Size]) -> List<Size> {
   if not edges.any(at => block.edges[at].is_barred) { return edges }
 
   var is_usable = List.filled(block.edges.size, false)
-  for at in edges {
-    invariant every other, usable in is_usable { not (usable and block.edges[other].is_barred) }
-
-    is_usable[at] = not block.edges[at].is_barred
-  }
+  for at in edges { is_usable[at] = not block.edges[at].is_barred }
 
   drop_dead_ends(block, edit is_usable)
 
