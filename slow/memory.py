@@ -1,5 +1,14 @@
 #!/usr/bin/env python3
-"""Compares the memory that the built program, $PROGRAM, really takes with its --memory limit."""
+"""Compares the memory that the built program, $PROGRAM, really takes with its --memory limit.
+
+    PROGRAM=tmp/loops slow/memory.py
+
+It takes over a minute, so the gate doesn't run it.
+"""
+import os
+import sys
+
+sys.path.insert(0, os.path.join(os.path.dirname(__file__), "..", "test"))
 import peaks
 from networks import complete, grid, rng, text_of
 from peaks import MB
