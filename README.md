@@ -95,21 +95,29 @@ A network is too tangled if the best order that's found has more than 16 junctio
 | Counting the loops of up to 30 trails in a 15 by 15 grid, which needs all 16 fields | 0.4 s | 80 MB |
 
 ## What's proved and what's tested
-The proofs cover the search's stages one at a time, for calls that don't panic. **That the stages together count each loop once, and so draw it fairly, is only tested.** The longer proofs are in src/*_meaning.stet, outlook_tours.stet and pairings.stet.
+The proofs cover the search's stages one at a time, for calls that don't panic. **These rules depend on the stages together, and are only tested:**
+- Each loop that qualifies is counted once, and a count that's too large is reported as an overflow.
+- Each is equally likely to be drawn, and none is drawn twice in a run.
+- Naming another car park never takes a loop away, unless the whole run is refused.
+- A run keeps to its memory limit.
 
-| Proved | Where the proof stops, and tests take over |
+Nothing is proved about which networks are answered and which are too tangled. [REVIEWS.md](REVIEWS.md) has some requests that are refused and needn't be.
+
+In the table, a *block* is a part of the network that no one junction cuts in two, so every loop lies within one. A *state* says how a partial route's loose ends connect. The *diagram* links each state to those that can follow it. The longer proofs are in src/*_meaning.stet, outlook_tours.stet and pairings.stet.
+
+| Proved | Only tested |
 |-|-|
-| **A step.** Skipping or walking a trail, and then freeing the finished junctions' fields, gives no junction a third trail and pairs the right loose ends. A loop closes just when the trail completes one, no other piece is left and the step's plan shows no place missed. | Making that plan: which field a junction has, when it's finished, and whether it's required |
-| **Step after step.** Every word that the search keeps is well formed, and none can be mistaken for an ending. The hash table never merges different states. | That the diagram has each route's link just once, with the right choices and next node |
-| **Trails out of reach.** No trail is left out that's on one of the block's loops that passes every place and is short enough. | Splitting the network into blocks, and joining chains of trails |
-| **Car parks.** Of any two, just one is barred from the other's search, and naming another bars nothing more from the earlier ones'. Leaving out a block's barred trails keeps none of them, and loses no qualifying loop that avoids them. | Marking the trails that meet a barred car park, and putting the searches together. So that another car park never takes a loop away is only tested |
-| **The order.** The sweep that orders a block's trails has each of its junctions just once, whatever the search for an order proposed. | Turning that into an order with each trail once, and finding one that's narrow |
-| **States that are too long.** The outlook drops no state that the steps ahead can finish, by way of the last place, in the length that's left. Each band gets the outlook for the step after it. | Working out the length that's left, and later skipping the nodes and lengths that a count or a draw can't need |
-| **Sums.** Each count that `Cells.sum` returns is the exact sum of its pieces, or an overflow if that's 2^63 - 1 or more. That covers the vectors, their two ends and the change to wider cells. | Choosing those pieces, and lining them up by length and familiar length |
-| **Totals.** A finished count has no overflowed row, and its total is the exact sum of its rows. Taking logged loops away lowers it by one for each, and leaves no row of zero. | Merging the blocks' rows, and finding which logged walks are loops that were counted, and in which rows |
-| **Drawn numbers.** They're all different, and are drawn from all that were counted. Each stands for one block, length and rank among those loops, and each of those has just one number. | That each number is equally likely. The generator is pseudorandom, with a 64-bit seed. Passing over the numbers of logged loops, and mixing the car parks' draws fairly |
-| **Finding a loop.** Of all the ways on from a node, by any of its links and down to the next layer of counts, rank r takes way number r. So each way has just one rank. Where familiar lengths are counted, the loops of each have consecutive ranks, after those of the ones listed before it. | That the layer's counts are right, going from layer to layer, and turning choices into trails |
-| **Memory.** The budget refuses a charge that it can't cover, and a sum of cells pays at least their size. | Every other charge, and the refunds |
+| **A step.** Skipping or walking a trail gives no junction a third trail, and pairs the right loose ends. A loop closes just when the trail completes one, no other piece of route is left, and the step's plan shows no place missed. | Making that plan: which field a junction has, when it's finished, and whether it must be passed |
+| **Step after step.** In every state that's kept, each loose end has just one partner. No state is mistaken for a closed loop or a dead end, and different states are never merged. | That the diagram has each link just once, with the right trails and next state |
+| **Trails out of reach.** No trail is judged out of reach if it's on a loop of the block that passes every place and is short enough. | That far trails really are left out. Splitting the network into blocks, and joining chains of trails |
+| **Car parks.** Of any two, just one is told to avoid the other. Naming another gives the earlier ones nothing more to avoid. Leaving out the trails that are marked to avoid keeps none of them, and loses no qualifying loop that doesn't use them. | That every car park is searched, that the right trails are marked, and that a loop goes to the car park that was named first |
+| **The order.** The order in which a block's junctions are visited has each of them just once. | Turning that into an order with each trail in reach just once, and finding one with few junctions unfinished |
+| **Routes that are too long.** Looking ahead drops no state that the remaining trails can finish, by way of the last place to pass, in the length that's left. | Working out the length that's left, and later skipping the states and lengths that a count or a draw can't need |
+| **Sums.** When the search adds lists of counts, each sum is exact, or is marked as an overflow if it's 2^63 - 1 or more. | Choosing which counts to add, and lining them up by length and familiar length |
+| **Totals.** The total that `count` finds is the exact sum of its rows, and is below 2^63 - 1. Taking logged loops away lowers it by one for each, and leaves no row of zero. | Merging the rows of blocks and car parks. Finding which logged loops to take away, and from which rows, and that doing so hides no overflow. The total that `draw` prints |
+| **Drawn numbers.** A draw numbers the loops that it counted, for one car park at a time. Each has just one number, and no two share one. The numbers that are drawn are among those, and all differ. | That each number is equally likely. The generator is pseudorandom, with a 64-bit seed. Passing over logged loops, and mixing the car parks' draws |
+| **Finding a number's loop.** A number is followed through the diagram a stretch at a time. Each way through a stretch gets one number for each loop that's counted beyond it. Each familiar length likewise gets one for each loop that's counted under it. | That those counts are right, going from one stretch to the next, and turning the way into trails |
+| **Memory.** A charge for more memory than is left of the limit is refused. Each list of sums is charged at least its size. | Every other charge, and giving memory back |
 
 **Checked on every suggestion,** before it's printed: it's one closed loop, repeats no junction, uses nothing that's closed, passes every required place, starts and ends at a car park if any were named, has a length in the range that was asked for, has no more familiar length than was allowed, and doesn't have the same trails as a logged walk. One that failed would stop the program.
 
