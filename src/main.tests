@@ -262,6 +262,40 @@ test "a bad log is explained" with scenarios {
   )
 }
 
+const our_walks = """
+  4200\tgate -main-drive-> meadow -ridge-> summit -fire-road-> cabin -pines-> gate
+  2000\tgate -main-drive-> meadow -boardwalk-> lake -creek-> gate
+  """
+
+const their_walks = """
+  5300\tgate -creek-> lake -north-shore-> falls -switchbacks-> summit -fire-road-> cabin -pines-> gate
+  2000\tlake -boardwalk-> meadow -main-drive-> gate -creek-> lake
+  1600\tlake -south-shore-> falls -south-shore-> lake
+  """
+
+fn count_with_two_logs(ours: Str, options: Str) -> CommandResult {
+  scenarios.write_file("park.txt", park)
+  scenarios.write_file("ours.txt", ours)
+  scenarios.write_file("theirs.txt", their_walks)
+  run_command("count park.txt {options}")
+}
+
+test "two hikers' logs both count, and each has its own recent walks" with scenarios {
+  logs = each("--log ours.txt --log theirs.txt", "--log theirs.txt --log ours.txt")
+  with_tool(() => {
+    expect count_with_two_logs(our_walks, "{logs} --recent 1 --by-familiar").stdout
+      == "familiar\tloops\n1100\t1\n1400\t1\n1500\t1\n1700\t1\n1900\t1\n2300\t1\ntotal\t6\n"
+  })
+}
+
+test "a mistake is reported with its own log's name and line" with scenarios {
+  logs = each("--log ours.txt --log theirs.txt", "--log theirs.txt --log ours.txt")
+  with_tool(() => {
+    expect count_with_two_logs(our_walks.replace("boardwalk", "causeway"), logs)
+      == refusal(1, "ours.txt: line 2: no trail named causeway has been declared")
+  })
+}
+
 test "the options about a log need one" with scenarios {
   with_tool(() => {
     expect run_command("count square --recent 0") == refusal(2, "--recent needs --log")
