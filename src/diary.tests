@@ -3,7 +3,8 @@
 import random
 import ./model { Loop, Park }
 
-pub data Route { start: Int, trails: List<Int> }
+// `log` is the number of the log that it's in.
+pub data Route { start: Int, trails: List<Int>, log: Int = 0 }
 
 pub data Diary { routes: List<Route>, recent: Int, max_familiar: Int = Int.max_value() }
 
@@ -54,9 +55,15 @@ fn route_along(park: Park, trails: u64, more_steps: Int, edit rng: random.Rng) -
   route
 }
 
-pub fn Diary.text(self, park: Park) -> Text {
+// Puts each route in one of this many logs, some of which may stay empty.
+pub fn Diary.dealt(self, log_count: Int, seed: u64) -> Diary {
+  var rng = random.stream(seed, 5)
+  Diary { ..self, routes: @routes.map(route => Route { ..route, log: rng.below(log_count) }) }
+}
+
+pub fn Diary.text(self, park: Park, log: Int = 0) -> Text {
   var text = ""
-  for route in @routes {
+  for route in @routes.filter(each => each.log == log) {
     var here = route.start
     text.add("7 j{here}")
     for at in route.trails {
@@ -79,9 +86,13 @@ pub fn Diary.fresh_loops(self, park: Park) -> List<Loop> {
 }
 
 pub fn Diary.familiar_length(self, park: Park, found: Loop) -> Int {
+  logs = Set.of(@routes.map(route => route.log))
   var length = 0
   for at, track in park.trails {
-    is_familiar = @routes.last_items(@recent).any(route => route.trails.has(at))
+    is_familiar = logs.any(log => {
+      @routes.filter(each => each.log == log).last_items(@recent).any(each => each.trails.has(at))
+    })
+
     if is_familiar and found.trails >> at & 1 == 1 { length += track.length }
   }
 

@@ -1,5 +1,6 @@
 // These tests run the real main on a simulated machine.
 import server/scenarios { CommandResult, run_command }
+import ./diary
 import ./model { Park, Track }
 
 // A square with one diagonal, which has three loops.
@@ -293,6 +294,35 @@ test "a mistake is reported with its own log's name and line" with scenarios {
   with_tool(() => {
     expect count_with_two_logs(our_walks.replace("boardwalk", "causeway"), logs)
       == refusal(1, "ours.txt: line 2: no trail named causeway has been declared")
+  })
+}
+
+// Returns a printed suggestion's trails, with a bit for each, and its familiar length.
+fn read_suggestion(line: Str) -> (u64, Int) {
+  words = line.words().list()
+  trails: List<Size> = words.filter_map(word => {
+    Size.of(try (try (try word.strip_prefix("-t")).strip_suffix("->")).to_int())
+  })
+
+  (model.trail_bits(trails), words[words.size - 2].to_int() else panic("it ends with a length"))
+}
+
+test "with any logs in any order, the suggestions are the loops that are fresh to all" (seed: u64)
+    with scenarios {
+  (network, log_count) = (model.random_park(seed), 1 + Int(seed % 4))
+  past = diary.random_diary(network, seed).dealt(log_count, seed)
+  fresh = past.fresh_loops(network)
+  logs = List.filled_by(log_count, log => "--log {log}.txt")
+  options = "--recent {past.recent} --max-familiar {past.max_familiar}"
+  with_tool(() => {
+    for log in 0..log_count { scenarios.write_file("{log}.txt", past.text(network, log)) }
+    printed = [logs, logs.reversed(), logs + logs].map(given => {
+      run_command("draw - -n 99999 --seed 1 {options} {given.join(" ")}", input: network.text())
+    })
+
+    expect printed[0].stdout.lines()[1..].map(line => read_suggestion(line)).sorted()
+      == fresh.map(found => (found.trails, past.familiar_length(network, found)))
+    expect printed[1] == printed[0] and printed[2] == printed[0]
   })
 }
 
