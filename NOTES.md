@@ -11,7 +11,7 @@
 5. Every qualifying loop is equally likely to be drawn.
 6. A network that's too tangled for the memory limit is refused, and never given a partial answer. No run takes more than the limit and the allowance that README.md gives.
 7. A valid network with valid options gets an exact answer, a refusal as too tangled, or a report of overflow. It never crashes the command, however tangled it is.
-8. No suggestion has the same set of trails as a walk in the log, however old, or has more familiar length than was allowed. Such loops don't qualify, so they aren't counted either.
+8. No suggestion has the same set of trails as a walk in any log that was given, however old, or has more familiar length than was allowed. Such loops don't qualify, so they aren't counted either.
 9. With `--from`, every suggestion starts and ends at one of the car parks that were named.
 10. Naming another car park never takes a loop away.
 
@@ -27,13 +27,14 @@
 - A suggestion starts at whichever of its car parks was named first. Without `--from`, it starts at the first junction that it must pass, or else at whichever of its junctions was declared first.
 - Naming a car park again changes nothing.
 - The trails within reach are judged for each car park by itself. If any car park's are too tangled, the whole run is refused. Overflow is judged on all the car parks' loops together.
-- Suggestions come in random order. With the same network, log, options and seed, a larger `-n` begins with the same ones.
+- Suggestions come in random order. With the same network, logs, options and seed, a larger `-n` begins with the same ones.
 - Names are compared exactly, including their case, and can't have control characters.
 - Lines end with LF or CR LF. Any other line break inside a line, such as a lone CR, is a mistake, even in a comment.
 - The number that begins a logged walk is digits alone, and may be any size.
 - A line of the log is a heading if it has the form `3 of 1,234 loops (seed 5)`. Its numbers aren't checked, and the commas and the s are optional. A heading isn't a walk, but a walk that's logged twice is two of the last K.
 - A walk that goes around a loop twice, or doubles back along it, has that loop's set of trails and rules it out. One that adds a spur doesn't.
-- The log is always a file, and `-` doesn't mean standard input. It has the network's rules for line breaks and control characters.
+- The order of the logs changes no count and no seed's draw, and nor does naming one again. If several have mistakes, the first that was named is reported.
+- A log is always a file, and `-` doesn't mean standard input. It has the network's rules for line breaks and control characters.
 - `--by-familiar` is a bad option for `draw`.
 - The units of `--memory` are powers of 1,024.
-- `--memory` doesn't cover the network or the log, and nothing limits the time. Ordering takes time by the square of the trails that meet at one junction, about 18 s for 12,000.
+- `--memory` doesn't cover the network or the logs, and nothing limits the time. Ordering takes time by the square of the trails that meet at one junction, about 18 s for 12,000.

@@ -22,14 +22,14 @@
 | `--close NAME`, `--pass NAME` | Add a closure, or a place to pass, to those in the file |
 | `--from NAME` | Start from this junction, or any other [car park](#car-parks) that's named |
 | `--min-length N`, `--max-length N` | Only loops in this range qualify, including its ends |
-| `--log FILE` | Leave out the loops in a [log of past walks](#the-log) |
-| `--recent K` | Only the log's last K walks make trails familiar. By default they all do |
+| `--log FILE` | Leave out the loops in this [log of past walks](#the-log), and in any other that's named |
+| `--recent K` | Only each log's last K walks make trails familiar. By default they all do |
 | `--max-familiar N` | Only loops with at most this length on familiar trails qualify |
 | `--by-familiar` | Have `count` list loops by their familiar length |
 | `--memory SIZE` | The search's memory limit, which is `1G` by default |
 | `-n N`, `--seed N` | How many different loops to draw (3 by default), and a seed to repeat a draw |
 
-A seed repeats a draw with the same network, log and options, on any number of cores, but only within one version of the program.
+A seed repeats a draw with the same network, logs and options, on any number of cores, but only within one version of the program.
 
 The exit code is 1 for a mistake in the network or the log, 2 for a bad option or an unreadable file, 3 for lost output, 4 if the network is too tangled, and 5 if 2^63 - 1 or more loops qualify. A lower `--max-length` or more places to pass often cures an overflow, and saves memory. A place to pass or some car parks, with a short maximum, can also find loops in a network that's too tangled as a whole.
 
@@ -54,7 +54,7 @@ The car parks are searched one at a time. A run takes about as long as the separ
 ## The log
 A log such as [examples/walks.txt](examples/walks.txt) has a walk on each line, oldest first, as `draw` prints one: a whole number, which is ignored, and a route. Spacing and comments are as in a network, and `draw`'s heading is skipped, so its output can be appended as it is. A walk needn't be a loop, and may use what's now closed.
 
-A loop with the same set of trails as any logged walk no longer qualifies. A trail is familiar if a recent walk used it, and each suggestion ends with its length on such trails. `--by-familiar` shows which limits are worth asking for.
+Give `--log` once for each log, in any order. A loop with the same set of trails as a walk in any of them no longer qualifies. A trail is familiar if a recent walk of any log used it, and each suggestion ends with its length on such trails. `--by-familiar` shows which limits are worth asking for.
 
     $ tmp/loops count examples/park.txt --log examples/walks.txt --recent 2 --max-length 5100 --by-familiar
     familiar	loops
@@ -83,7 +83,7 @@ A loop with the same set of trails as any logged walk no longer qualifies. A tra
 
 Ordering, searching and counting use all cores, and give the same answers on any number.
 
-A network is too tangled if the best order that's found has more than 16 junctions unfinished at once, or if the search would outgrow `--memory`. That limit covers finding the order, states, counts and suggestions. The program itself takes up to about 30 MB more, and the network about 500 bytes for each trail and 200 for each junction, or ten times its file's size if that's more. A log is outside the limit too, and takes up to 2 MB, 200 bytes for each walk and ten times its file's size.
+A network is too tangled if the best order that's found has more than 16 junctions unfinished at once, or if the search would outgrow `--memory`. That limit covers finding the order, states, counts and suggestions. The program itself takes up to about 30 MB more, and the network about 500 bytes for each trail and 200 for each junction, or ten times its file's size if that's more. The logs are outside the limit too, and take up to 2 MB, 200 bytes for each walk and ten times their files' size.
 
 | Measured on four cores | Time | Peak memory |
 |-|-|-|

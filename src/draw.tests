@@ -1,6 +1,5 @@
 import ./diary
 import ./histogram { any_length }
-import ./log { Log }
 import ./model { Loop, Park }
 import ./network { Network }
 import ./plain_search { PlainSearch }
@@ -167,7 +166,7 @@ fn after_walking(park: Park, walks: Int, seed: u64) -> Request {
   draw = Draw(request, walks, edit rng, plenty)
   lines =
     List.filled_by(walks, at => "0 {draw.suggestion(request, at).directions(request.network)}")
-  request.log = Log.parse(lines.join("\n"), request.network, 0)
+  request.log.add(lines.join("\n"), request.network, 0)
   request
 }
 

@@ -1,4 +1,4 @@
-// A log of past walks, and the text that lists them.
+// The past walks of all the logs, and the text that lists them.
 import ./network { Mistake, Network }
 
 // All that matters of a walk is its set of trails, which are positions in the network.
@@ -16,23 +16,21 @@ pub spec fn are_same_trails(a: [Size], b: [Size]) -> Bool {
 
 pub fn Log.new() -> Log { Log {} }
 
-// Only the last few walks, as many as `recent`, make their trails familiar.
-pub fn Log.parse(text: [u8], park: Network, recent: Int) -> Log {
-  var log = Log(), walk_count = 0, last_walks: List<Int?> = List.filled(park.trails.size, none)
+// Adds one log's walks. Only its last few, as many as `recent`, make their trails familiar.
+pub fn Log.add(edit self, text: [u8], park: Network, recent: Int) {
+  var walk_count = 0, last_walks: List<Int?> = List.filled(park.trails.size, none)
   network.each_line(text, words => {
     if is_heading(words) { return }
 
     trails = trails_of_walk(words, park)
     for trail in trails { last_walks[trail] = walk_count }
-    log.walks.put(as_set(trails))
+    @walks.put(as_set(trails))
     walk_count += 1
   })
 
   for trail, last_walk in last_walks {
-    if last_walk is some(number) and walk_count - number <= recent { log.familiar.add(trail) }
+    if last_walk is some(number) and walk_count - number <= recent { @familiar.add(trail) }
   }
-
-  log
 }
 
 // Whether a walk used just these trails, in any order.

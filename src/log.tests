@@ -12,7 +12,9 @@ const triangle = """
   """
 
 fn log_of(text: [u8], recent: Int = Int.max_value()) -> Log {
-  Log.parse(text, Network.parse(triangle), recent)
+  var log = Log()
+  log.add(text, Network.parse(triangle), recent)
+  log
 }
 
 test "a walk is kept as its set of trails, wherever it goes" {

@@ -20,8 +20,8 @@ data Options {
   from: List<Text>,         // a loop must start at one of these junctions, the car parks
   min_length: Length = 0,   // leave out shorter loops
   max_length: Length?,      // leave out longer loops
-  log: cli.File?,           // leave out the loops that this log of past walks has
-  recent: WalkCount?,       // only this many of the log's last walks make trails familiar
+  log: List<cli.File>,      // leave out the loops that this log of past walks has
+  recent: WalkCount?,       // only this many of each log's last walks make trails familiar
   max_familiar: Length?,    // leave out loops with more length than this on familiar trails
   memory: ByteSize = "1G",  // the most memory that the search may use
   command: Command,
@@ -94,7 +94,7 @@ fn run(options: Options) {
       and if options.max_familiar is some(most) { request.max_familiar == most }
   }
 
-  if options.log is none and options.needing_log() is some(name) {
+  if options.log.is_empty() and options.needing_log() is some(name) {
     fail Failure { problem: :bad_usage, message: "{name} needs --log" }
   }
 
@@ -111,7 +111,7 @@ fn run(options: Options) {
       // With one stream, a seed that filled the log would lead through all of it again.
       var rng = random.stream(seed, request.log.walks.size)
       drawn = Draw(request, asked.number, edit rng, budget)
-      print_draw(request, drawn, seed, has_log: options.log is not none)
+      print_draw(request, drawn, seed, has_log: not options.log.is_empty())
     }
   }
 }
@@ -129,7 +129,8 @@ fn parse_size(text: Str) -> Int? { settings.SizeBase.binary.parse_size(text) }
 fn read_request(network_file: Path?, options: Options) -> Request {
   park = read_network(network_file, options)
   recent = options.recent else Int.max_value()
-  past = if options.log is some(file) { read_log(file, park, recent) } else { Log() }
+  var past = Log()
+  for file in options.log { read_log(file, park, recent, edit past) }
   Request {
     network: park,
     log: past,
@@ -145,9 +146,9 @@ fn read_all(file: Path?) -> List<u8> {
   }
 }
 
-fn read_log(file: cli.File, park: Network, recent: Int) -> Log {
+fn read_log(file: cli.File, park: Network, recent: Int, edit past: Log) {
   text = read_all(file.path())
-  Log.parse(text, park, recent) catch line {
+  past.add(text, park, recent) catch line {
     fail Failure { problem: :bad_input, message: "{file.text()}: {line.message()}" }
   }
 }

@@ -9,10 +9,7 @@ import ./request { Request }
 pub fn request_of(park: Park, past: Diary, lengths: Window) -> Request {
   var network = Network.parse(park.text())
   for name in park.car_parks { network.add_car_park(name) }
-  Request {
-    network,
-    lengths,
-    log: Log.parse(past.text(park), network, past.recent),
-    max_familiar: past.max_familiar,
-  }
+  var log = Log()
+  log.add(past.text(park), network, past.recent)
+  Request { network, lengths, log, max_familiar: past.max_familiar }
 }

@@ -54,7 +54,8 @@ test "the check takes a length at either end of the range, and rejects one just 
 
 test "the check takes a familiar length at the limit, and rejects one just over" {
   network = Network.parse(bowtie)
-  log = Log.parse("0 b -bc-> c -cd-> d -cd-> c -ca-> a", network, 1)
+  var log = Log()
+  log.add("0 b -bc-> c -cd-> d -cd-> c -ca-> a", network, 1)
   walk = Walk.along(Request { network, log, max_familiar: 5 }, [0, 1, 2])
   expect not is_fresh_enough(Request { network, log, max_familiar: 4 }, walk)
 }
@@ -78,6 +79,7 @@ test "the check rejects a start that isn't a car park" {
 
 test "a logged loop would only qualify if it passes a car park" {
   network = with_car_parks("d e")
-  log = Log.parse("0 a -ab-> b -ba-> a\n0 c -cd-> d -de-> e -ec-> c", network, 0)
+  var log = Log()
+  log.add("0 a -ab-> b -ba-> a\n0 c -cd-> d -de-> e -ec-> c", network, 0)
   expect logged_loops(Request { network, log }).map(logged => logged.length) == [15]
 }
