@@ -146,6 +146,56 @@ test "that town is refused if there's no place to pass" with scenarios {
   })
 }
 
+// 30 by 30 junctions, whose trails are 100 long, and some more lines.
+fn square_town(more: Str = "") -> Text {
+  var junctions = "", trails = ""
+  for row in 0..30 {
+    for column in 0..30 {
+      here = "r{row}c{column}"
+      junctions.add("junction {here}\n")
+      if column < 29 {
+        trails.add("trail e{row}-{column} {here} r{row}c{column + 1} 100\n")
+      }
+
+      if row < 29 {
+        trails.add("trail s{row}-{column} {here} r{row + 1}c{column} 100\n")
+      }
+    }
+  }
+
+  "{junctions}{trails}{more}"
+}
+
+fn expect_loops(network: Str, options: Str, rows: Str, total: Int) {
+  with_tool(() => {
+    expect run_command("count - {options}", input: network) == counted("{rows}\ntotal\t{total}")
+    drawn = run_command("draw - {options} --seed 1", input: network).stdout.lines()
+    expect drawn.size == 4 and drawn[0] == "3 of {total.with_commas()} loops (seed 1)"
+  })
+}
+
+test "a short walk is found from the middle of a town" with scenarios {
+  set_time_limit(120s)
+  rows = """
+    400\t4
+    600\t12
+    800\t56
+    1000\t280
+    1200\t1488
+    1400\t8232
+    1600\t47008
+    1800\t274824
+    2000\t1636520
+    """
+  expect_loops(square_town(), "--from r15c15 --max-length 2000", rows, 1_968_424)
+  expect_loops(
+    square_town(),
+    "--from r15c15 --max-length 2200",
+    "{rows}\n2200\t9890584",
+    11_859_008,
+  )
+}
+
 const tangle_of_34 = """
   15-21 6-18 7-17 24-33 26-30 25-32 16-29 7-26 8-9 0-5 17-21 5-19 8-18 3-22 0-14 3-31 14-31 0-23
   10-27 15-23 16-31 7-28 18-28 3-6 20-22 3-15 23-27 4-23 15-16 7-12 25-27 16-24 18-30 5-14 31-33 0-9
