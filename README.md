@@ -75,7 +75,7 @@ Give `--log` once for each log, in any order. A loop with the same set of trails
 |-|-|
 | network, log, request | Read the network and the log, and gather what makes a loop qualify |
 | blocks, reach | Split the network into blocks, and leave out trails that are too far from a place to pass, or meet an earlier car park |
-| order, beam, fringe, plan | Order each block's trails so that few junctions are unfinished at once |
+| order, beam, fringe, slope, plan | Order each block's trails so that few junctions are unfinished at once, by a beam search or else a straight sweep |
 | frontier | Pack how a partial route's loose ends connect into the 16 four-bit fields of a word |
 | search, diagram, parts, state_table, outlook | Skip and walk a band of trails at a time, merge identical states, and drop those that can only be too long |
 | counts, cells, histogram, breakdown, layer, tally, census | Count by length, in cells of one to eight bytes, and by familiar length where that matters. Then take the logged loops away |

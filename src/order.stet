@@ -8,6 +8,7 @@ import bitset { BitSet }
 import ./beam { Beam, Graph }
 import ./blocks { Block }
 import ./limits { Budget, Refusal }
+import ./slope
 
 const start_count = 8
 
@@ -27,10 +28,18 @@ pub fn edges(block: Block, budget: Budget) -> List<Size> {
 pub fn edges_among(block: Block, is_usable: [Bool], budget: Budget) -> List<Size> {
   whole = edges(block, budget) catch :too_wide {
     islands = block.islands(is_usable)
-    return islands.flat_map(island => edges(island.block, budget).map(at => island.positions[at]))
+    return islands.flat_map(island => {
+      edges_of_island(island.block, budget).map(at => island.positions[at])
+    })
   }
 
   whole.filter(at => is_usable[at])
+}
+
+// If the beam gets stuck here too, the last resort is a straight sweep.
+fn edges_of_island(block: Block, budget: Budget) -> List<Size> {
+  sweep = cheapest_sweep(block, budget) else slope.sweep(block, far_apart(block))
+  edges_of_sweep(block, sweep else fail Refusal.too_wide)
 }
 
 // An order that takes no time to find, and is good enough for the edges near the start.
