@@ -196,6 +196,22 @@ test "a short walk is found from the middle of a town" with scenarios {
   )
 }
 
+test "a short walk is found by way of long trails that every loop takes" with scenarios {
+  set_time_limit(120s)
+  way = each(1000, 2000)
+  lot = "junction lot\ntrail west lot r15c14 {way}\ntrail east lot r15c16 {way}\n"
+  lane = "trail lane lot r15c15 {way}"
+  (more, options) = each(
+    (lot + lane, "--from lot --close lane"),
+    (lot + lane, "--pass lot --close lane"),
+    (lot, "--from lot"),
+    ("trail river r15c14 r15c16 {2 * way}", "--pass river"),
+  )
+
+  rows = "{2 * way + 200}\t1\n{2 * way + 400}\t6"
+  expect_loops(square_town(more), "{options} --max-length {2 * way + 400}", rows, 7)
+}
+
 const tangle_of_34 = """
   15-21 6-18 7-17 24-33 26-30 25-32 16-29 7-26 8-9 0-5 17-21 5-19 8-18 3-22 0-14 3-31 14-31 0-23
   10-27 15-23 16-31 7-28 18-28 3-6 20-22 3-15 23-27 4-23 15-16 7-12 25-27 16-24 18-30 5-14 31-33 0-9
