@@ -1,6 +1,8 @@
 #!/usr/bin/env python3
 """Checks that the built program, $PROGRAM, answers short walks in a town that's too wide as a whole."""
-from networks import count, draw, grid, rng
+import collections
+
+from networks import count, draw, grid, loops_from, rng
 
 SIDE = 30
 
@@ -31,3 +33,34 @@ for steps in range(16, 26, 2):
         uneven = [(a, b, length + rng.randint(0, steps % 4 * 4)) for a, b, length in streets]
         options = f"--pass j{junction(rng.randint(6, 23), rng.randint(6, 23))} --max-length {100 * steps}"
         check_answered(rng.sample(uneven, len(streets) - rng.choice([0, 5, 20, 100])), options)
+
+
+def check_longer_ways():
+    """Adding length that every loop has to walk makes each that much longer, and changes no more."""
+    trails = grid(SIDE, SIDE, lambda: rng.randint(90, 110))
+    longer, named, implied, added = list(trails), [], [], 0
+    for lot in range(SIDE * SIDE, SIDE * SIDE + rng.randint(1, 2)):
+        gates = rng.sample([junction(row, column) for row in range(14, 17) for column in range(14, 17)], 4)
+        extra = rng.randint(1000, 5000)
+        if rng.random() < 0.3:
+            named.append(f"t{len(trails)}")
+            ways, extras = [(*gates[:2], 100)], [extra]
+            added += extra
+        else:
+            # A loop takes two of the car park's trails. If one stays short, no loop is short enough without it.
+            named.append(f"j{lot}")
+            ways = [(lot, gate, 100) for gate in gates[: rng.randint(2, 4)]]
+            extras = [rng.choice([0, extra])] + [extra] * (len(ways) - 1)
+            implied += [] if extras[0] else [f"t{len(trails)}"]
+            added += extras[0] + extra
+        trails += ways
+        longer += [(a, b, length + more) for (a, b, length), more in zip(ways, extras)]
+
+    loops = loops_from([f"j{trails[-1][0]}"], trails, 800)
+    expected = collections.Counter(length + added for names, length in loops.items() if names >= {*named, *implied})
+    options = " ".join(f"--pass {name}" for name in named)
+    assert check_answered(longer, f"{options} --max-length {800 + added}") == expected, options
+    return bool(expected)
+
+
+assert sum(check_longer_ways() for _ in range(40)) >= 20
