@@ -212,6 +212,20 @@ test "a short walk is found by way of long trails that every loop takes" with sc
   expect_loops(square_town(more), "{options} --max-length {2 * way + 400}", rows, 7)
 }
 
+test "every car park and place to pass narrows what's within reach" with scenarios {
+  set_time_limit(120s)
+  (places, length, total) = each(
+    ("--from r7c15 --from r29c29", 2200, 92),
+    ("--from r23c15", 2200, 92),
+    ("--pass r23c15", 2200, 92),
+    ("--from r1c15 --from r29c29", 3400, 287),
+    ("--from r29c15", 3400, 287),
+  )
+
+  options = "{places} --pass e15-14 --pass e15-16 --max-length {length}"
+  expect_loops(square_town(), options, "{length}\t{total}", total)
+}
+
 const tangle_of_34 = """
   15-21 6-18 7-17 24-33 26-30 25-32 16-29 7-26 8-9 0-5 17-21 5-19 8-18 3-22 0-14 3-31 14-31 0-23
   10-27 15-23 16-31 7-28 18-28 3-6 20-22 3-15 23-27 4-23 15-16 7-12 25-27 16-24 18-30 5-14 31-33 0-9
