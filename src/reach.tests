@@ -1,3 +1,4 @@
+import random
 import ./model
 import ./network { Network }
 
@@ -20,6 +21,49 @@ test "no trail of a qualifying loop is ruled out" (seed: u64) {
 test "nor is one when there are many places, and no length to spare" (seed: u64) {
   (park, high) = model.tight_request(seed, 5, 4)
   expect keeps_every_loop(park, high)
+}
+
+// Floyd and Warshall's shortest paths between all the vertices.
+fn all_distances(block: Block) -> List<List<i128>> {
+  size = block.vertices.size
+  var between = List.filled_by(size, a => List.filled_by(size, b => i128(Int(a != b)) << 70))
+  for edge in block.edges {
+    for (a, b) in [(edge.from, edge.to), (edge.to, edge.from)] {
+      between[a][b] = min(between[a][b], i128(edge.length))
+    }
+  }
+
+  for via in 0..size {
+    for a in 0..size {
+      for b in 0..size {
+        between[a][b] = min(between[a][b], between[a][via] + between[via][b])
+      }
+    }
+  }
+
+  between
+}
+
+test "each trail that's kept is within reach of every place" (seed: u64) {
+  var park = model.tangle(seed, 6, 6), rng = random.new(seed)
+  park.required = List.filled_by(rng.between(1, 12), _ => {
+    if rng.below(2) == 0 { "j{rng.below(36)}" } else { "t{rng.between(4, 59)}" }
+  })
+
+  for block in blocks.to_search(Network.parse(park.text())) {
+    between = all_distances(block)
+    widest = between.flat_map(row => row).max() else 0
+    high = Int(widest) * rng.between(10, 25) / 10
+    for at, is_usable in usable_edges(block, high) {
+      edge = block.edges[at]
+      if not is_usable or edge.is_required { continue }
+      for place, vertex in block.vertices {
+        if vertex.is_required or vertex.edges.any(own => block.edges[own].is_required) {
+          expect between[place][edge.from] + edge.length + between[edge.to][place] <= high
+        }
+      }
+    }
+  }
 }
 
 test "a short loop stays near its trailhead" {

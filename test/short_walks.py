@@ -64,3 +64,22 @@ def check_longer_ways():
 
 
 assert sum(check_longer_ways() for _ in range(40)) >= 20
+
+
+def check_far_places():
+    """A loop that has little length to spare stays in a strip, which is narrow enough by itself."""
+    (left, right), top = rng.choice([(2, 27), (5, 24), (27, 2)]), rng.randint(10, 12)
+    streets = grid(SIDE, SIDE, lambda: 100)
+    strip = [trail for trail in streets if all(top <= end // SIDE < top + 9 for end in trail[:2])]
+    near = [f"j{junction(top + 3 + at // 2, left + at % 2)}" for at in range(rng.randint(1, 6))]
+    far, too_far = f"j{junction(top + 4, right)}", f"j{junction(SIDE - 1, right)}"
+    most = f"--max-length {200 * abs(right - left) + 800}"
+    expected = count(strip, " ".join([most] + [f"--pass {name}" for name in [*near, far]]))
+
+    places = [f"--pass {name}" for name in near] + [rng.choice([f"--pass {far}", f"--from {far} --from {too_far}"])]
+    rng.shuffle(places)
+    assert check_answered(streets, " ".join([most, *places])) == expected != {}, places
+
+
+for _ in range(20):
+    check_far_places()
