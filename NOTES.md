@@ -22,7 +22,7 @@
 - A count overflows at 2^63 - 1. Nothing is drawn from that many loops, since a fair draw needs the exact number. That's judged before the logged loops are taken away, but loops over `--max-familiar` never cause an overflow.
 - If no loop qualifies, the answer is 0 and the command succeeds. That includes a place that's both closed and required.
 - A network that has too many junctions unfinished at once is still answered if a narrow enough order is found for the trails within reach. The best order can't always be found, so near the limit a shorter maximum may be refused where a longer one is answered.
-- The trails within reach are no longer than the maximum length, and near enough to the first few places to pass.
+- The trails within reach are no longer than the maximum length, and near enough to the car park and to every place to pass, in any order. What every loop has to walk counts against the maximum: all the trails to pass, two trails at each junction to pass, and the way between places that are far apart. If the places times the trails come to over half a million, only some narrow the reach: at least 16, beginning with those that are farthest apart.
 - With no place to pass, a network that's too wide may be refused, however short the maximum. The refusal is one line on standard error, which says that `--pass` with a lower `--max-length` may help.
 - A trail's length may be 0. All the trails' lengths, closed ones too, must add up to less than 2^63.
 - A suggestion starts at whichever of its car parks was named first. Without `--from`, it starts at the first junction that it must pass, or else at whichever of its junctions was declared first.

@@ -4,8 +4,16 @@ part reach_meaning
 import ./blocks { Block, Edge }
 import ./network { Length }
 
-// Each place takes a search of the block, and later ones seldom rule out much more.
-const places_to_try = 4
+// Trying a place takes a search of the block, so thousands of places in a huge one would take
+// minutes. That gets as many as fit in about `effort` steps, but at least this many.
+const least_tries = 16
+const effort = 1 << 19
+
+// A junction that every loop has to pass, or an edge that it has to walk, and that edge's ends.
+data Place { from: Size, to: Size, edge: Size? = none }
+
+// No path from the start to a vertex is shorter than its distance.
+data Distances { start: Size, to: List<Length> }
 
 // Returns whether each edge might be on a qualifying loop. No vertex is left with just one.
 pub fn usable_edges(block: Block, max_length: Length) -> List<Bool> {
@@ -14,40 +22,122 @@ pub fn usable_edges(block: Block, max_length: Length) -> List<Bool> {
     if found.is_in(block) and found.qualifies(block, max_length) { found.is_within(result) }
   }
 
-  var places = List<Size>(), is_usable = block.edges.map(edge => edge.length <= max_length)
-  for at, vertex in block.vertices {
-    invariant every place in places { is_a_place(block, place) }
+  var lengths: List<Length> = block.edges.map(edge => edge.length)
+  var is_usable = lengths.map(length => length <= max_length)
+  if lengths.sum() <= max_length { return is_usable }
 
-    if vertex.is_required or vertex.edges.any(edge => block.edges[edge].is_required) {
-      places.push(at)
-    }
-  }
-
-  prove every found: Loop {
-    if found.is_in(block) and found.qualifies(block, max_length) { found.is_within(is_usable) }
-  }
-
-  for place in places.first_items(places_to_try) {
-    invariant keeps_loops(block, max_length, is_usable)
-
-    distances = distances_from(place, block, max_length / 2)
-    for at, edge in block.edges {
-      if distances[edge.from] is some(there) and distances[edge.to] is some(back) {
-        if edge.length <= max_length - there - back { continue }
-      }
-
-      prove every found: Loop {
-        if found.is_in(block) and found.qualifies(block, max_length) { not found.edges.has(at) }
-      } by {
-        loop_is_in_reach(block, max_length, place, distances, found, at)
-      }
-
-      is_usable[at] = false
-    }
-  }
+  // Length that's paid in advance makes short cuts, so each of these rules out what the other
+  // can't.
+  places = places_in(block)
+  rule_out_far(block, places, lengths, max_length, edit is_usable)
+  left = max_length - pay_in_advance(block, places, edit lengths)
+  if left < 0 { return List.filled(is_usable.size, false) }
+  rule_out_far(block, places, lengths, left, edit is_usable)
 
   drop_dead_ends(block, edit is_usable)
-  is_usable
+  if has_every_place(block, is_usable) { is_usable } else { List.filled(is_usable.size, false) }
+}
+
+fn places_in(block: Block) -> List<Place> {
+  var places = List<Place>()
+  for at, vertex in block.vertices {
+    if vertex.is_required { places.push(Place { from: at, to: at }) }
+  }
+
+  for at, edge in block.edges {
+    if edge.is_required {
+      places.push(Place { from: edge.from, to: edge.to, edge: at })
+    }
+  }
+
+  places
+}
+
+inline fn Place.length(self, lengths: [Length]) -> Length {
+  if @edge is some(at) { lengths[at] } else { 0 }
+}
+
+// Takes what every loop has to walk off the edges' lengths, and returns how much that is.
+fn pay_in_advance(block: Block, places: [Place], edit lengths: [Length]) -> Length {
+  var paid: Length = 0
+  for place in places {
+    if place.edge is some(at) { paid += replace(edit lengths[at], 0) }
+  }
+
+  for place in places {
+    paid += pay_for_passing(block, place.from, edit lengths)
+    paid += pay_for_passing(block, place.to, edit lengths)
+  }
+
+  paid
+}
+
+// A loop takes two of a vertex's edges, which are at least as long as its two shortest.
+fn pay_for_passing(block: Block, vertex: Size, edit lengths: [Length]) -> Length {
+  own = block.vertices[vertex].edges
+  if own.any(at => block.edges[at].from == block.edges[at].to) { return 0 }
+
+  shortest = own.min_by(at => lengths[at]) else return 0
+  next = own.filter(at => at != shortest).min_by(at => lengths[at]) else return 0
+  (least, second) = (lengths[shortest], lengths[next])
+  for at in own { lengths[at] = max(lengths[at] - second, 0) }
+  least + second
+}
+
+// Rules out each edge that's too far for a loop to take in, along with any one place and a hub. The
+// hubs are two places that are far apart.
+fn rule_out_far(
+  block: Block,
+  places: [Place],
+  lengths: [Length],
+  max_length: Length,
+  edit is_usable: [Bool],
+) {
+  limit = max_length / 2
+  first = distances_from((places.first() else return).from, block, lengths, limit)
+  farthest = places.max_by(place => first.to[place.from]) else return
+  hubs = [first, distances_from(farthest.from, block, lengths, limit)]
+
+  // This has the longest loop that each place might need, in order to take in a usable edge. One
+  // that's near a place that has been tried can't need much more, so the farthest go first.
+  var needs = List.filled(places.size, i128.max_value())
+  for _ in 0..max(least_tries, effort / block.edges.size) {
+    next = needs.find_max_by(need => need) else return
+    if needs[next] <= max_length { return }
+
+    place = places[next]
+    ends = [place.from, place.to].map(end => distances_from(end, block, lengths, limit))
+    var longest = i128(-1)
+    for at, edge in block.edges {
+      if not is_usable[at] or edge.is_required { continue }
+      rest =
+        max(paths_between(edge, ends, hubs[0]), paths_between(edge, ends, hubs[1])) + lengths[at]
+      if rest + place.length(lengths) > max_length {
+        is_usable[at] = false
+      } else {
+        longest = max(longest, rest)
+      }
+    }
+
+    if longest < 0 { return }
+    for at, other in places {
+      detour = i128(ends[0].to[other.from]) + other.length(lengths) + ends[1].to[other.to]
+      needs[at] = min(needs[at], longest + detour)
+    }
+  }
+}
+
+// A loop goes from one end of a place to the hub, on to an edge, and from its other end back to the
+// place. Returns the least that those three paths can add up to.
+inline fn paths_between(edge: Edge, ends: [Distances], hub: Distances) -> i128 {
+  var least = i128.max_value()
+  for back in 0..2 {
+    for (near, far) in [(edge.from, edge.to), (edge.to, edge.from)] {
+      least = min(least, i128(hub.to[ends[1 - back].start]) + hub.to[near] + ends[back].to[far])
+    }
+  }
+
+  least
 }
 
 // Returns those of these edges that are still of use without the barred ones, in the same order.
@@ -90,10 +180,8 @@ fn has_every_place(block: Block, is_usable: [Bool]) -> Bool {
   block.vertices.all(vertex => not vertex.is_required or vertex.edges.any(at => is_usable[at]))
 }
 
-// Dijkstra's search, as far as the limit.
-fn distances_from(start: Size, block: Block, limit: Length) -> List<Length?> {
-  claim are_distances(block, start, limit, result)
-
+// Dijkstra's search, as far as the limit. A vertex that's beyond it counts as just past it.
+fn distances_from(start: Size, block: Block, lengths: [Length], limit: Length) -> Distances {
   var distances: List<Length?> = List.filled(block.vertices.size, none)
   var queue = Heap<(Length, Size)>()
   queue.push((0, start), (a, b) => a < b)
@@ -105,7 +193,15 @@ fn distances_from(start: Size, block: Block, limit: Length) -> List<Length?> {
     }
 
     invariant every from in 0..distances.size {
-      has_offered(block, limit, distances, queue.items(), from, block.vertices[from].edges.size)
+      has_offered(
+        block,
+        lengths,
+        limit,
+        distances,
+        queue.items(),
+        from,
+        block.vertices[from].edges.size,
+      )
     }
 
     if distances[vertex] is not none { continue }
@@ -117,18 +213,17 @@ fn distances_from(start: Size, block: Block, limit: Length) -> List<Length?> {
       invariant is_offered(distances, queue.items(), start, 0)
       invariant every from in 0..distances.size {
         edges = if from == vertex { tried } else { block.vertices[from].edges.size }
-        has_offered(block, limit, distances, queue.items(), from, edges)
+        has_offered(block, lengths, limit, distances, queue.items(), from, edges)
       }
 
-      edge = block.edges[at]
-      next = edge.other_end(vertex)
-      if distances[next] is none and edge.length <= limit - distance {
-        queue.push((distance + edge.length, next), (a, b) => a < b)
+      next = block.edges[at].other_end(vertex)
+      if distances[next] is none and lengths[at] <= limit - distance {
+        queue.push((distance + lengths[at], next), (a, b) => a < b)
       }
     }
   }
 
-  distances
+  Distances { start, to: distances.map(known => known else limit + 1) }
 }
 
 fn drop_dead_ends(block: Block, edit is_usable: [Bool]) {

@@ -14,8 +14,11 @@ pub spec fn Loop.is_in(self, block: Block) -> Bool {
 }
 
 pub spec fn Loop.qualifies(self, block: Block, max_length: Int) -> Bool {
-  @length_of_first(block, @edges.size) <= max_length
-    and (every at, vertex in block.vertices { not vertex.is_required or @stops.has(at) })
+  @length(block.edges.map(edge => edge.length)) <= max_length and @passes_all(block)
+}
+
+spec fn Loop.passes_all(self, block: Block) -> Bool {
+  (every at, vertex in block.vertices { not vertex.is_required or @stops.has(at) })
     and every at, edge in block.edges { not edge.is_required or @edges.has(at) }
 }
 
@@ -27,30 +30,21 @@ spec fn joins(edge: Edge, a: Int, b: Int) -> Bool {
   (edge.from == a and edge.to == b) or (edge.from == b and edge.to == a)
 }
 
-spec fn Loop.length_of_first(self, block: Block, count: Int) -> Int {
+spec fn Loop.length(self, lengths: [Length]) -> Int { @length_of_first(lengths, @edges.size) }
+
+spec fn Loop.length_of_first(self, lengths: [Length], count: Int) -> Int {
   claim result >= 0
 
   if count <= 0 or count > @edges.size { return 0 }
-  @length_of_first(block, count - 1) + (block.edges.get(@edges[count - 1])?.length else 0)
+  @length_of_first(lengths, count - 1) + (lengths.get(@edges[count - 1]) else 0)
 }
 
 // The rest are steps toward the claim of `usable_edges`.
-
-spec fn keeps_loops(block: Block, max_length: Int, is_usable: [Bool]) -> Bool {
-  every found: Loop {
-    if found.is_in(block) and found.qualifies(block, max_length) { found.is_within(is_usable) }
-  }
-}
 
 spec fn keeps_same_loops(block: Block, was_usable: [Bool], is_usable: [Bool]) -> Bool {
   every found: Loop {
     if found.is_in(block) and found.is_within(was_usable) { found.is_within(is_usable) }
   }
-}
-
-spec fn is_a_place(block: Block, at: Size) -> Bool {
-  vertex = block.vertices.get(at) else return false
-  vertex.is_required or any edge in vertex.edges { block.edges[edge].is_required }
 }
 
 // A vertex that wasn't reached counts as just past the limit.
@@ -60,17 +54,6 @@ spec fn distance_to(distances: [Length?], limit: Int, vertex: Int) -> Int {
   } else {
     limit + 1
   }
-}
-
-// No edge is a short cut, so no path from the start is shorter than these.
-spec fn are_distances(block: Block, start: Size, limit: Int, distances: [Length?]) -> Bool {
-  distance_to(distances, limit, start) == 0
-    and every edge in block.edges { is_no_short_cut(edge, limit, distances) }
-}
-
-spec fn is_no_short_cut(edge: Edge, limit: Int, distances: [Length?]) -> Bool {
-  gap = distance_to(distances, limit, edge.from) - distance_to(distances, limit, edge.to)
-  max(gap, -gap) <= edge.length
 }
 
 spec fn are_at_most(distances: [Length?], most: Int) -> Bool {
@@ -91,6 +74,7 @@ spec fn is_offered(
 // Whether a vertex that has been reached has offered a path along each of its first few edges.
 spec fn has_offered(
   block: Block,
+  lengths: [Length],
   limit: Int,
   distances: [Length?],
   queue: [(Length, Size)],
@@ -99,62 +83,10 @@ spec fn has_offered(
 ) -> Bool {
   from < block.vertices.size and every number, at in block.vertices[from].edges {
     edge = block.edges[at]
-    distance = distance_to(distances, limit, from) + edge.length
+    distance = distance_to(distances, limit, from) + (lengths.get(at) else 0)
     number >= edges
       or distance > limit
       or is_offered(distances, queue, edge.other_end(from), distance)
-  }
-}
-
-proof fn no_path_is_shorter(
-  block: Block,
-  start: Size,
-  limit: Int,
-  distances: [Length?],
-  found: Loop,
-  i: Int,
-  j: Int,
-) {
-  require found.is_in(block),
-    are_distances(block, start, limit, distances),
-    0 <= i <= j <= found.edges.size
-
-  spec between = found.length_of_first(block, j) - found.length_of_first(block, i)
-  claim -between
-    <= distance_to(distances, limit, found.stops[i]) - distance_to(distances, limit, found.stops[j])
-    <= between
-
-  if i < j {
-    no_path_is_shorter(block, start, limit, distances, found, i, j - 1)
-  }
-}
-
-// A loop goes from the place to one end of each of its edges, and comes back from the other.
-proof fn loop_is_in_reach(
-  block: Block,
-  max_length: Length,
-  place: Size,
-  distances: [Length?],
-  found: Loop,
-  at: Size,
-) {
-  spec limit = max_length / 2
-
-  require found.is_in(block), found.qualifies(block, max_length), at < block.edges.size
-  require is_a_place(block, place), are_distances(block, place, limit, distances)
-
-  spec there = distance_to(distances, limit, block.edges[at].from)
-  spec back = distance_to(distances, limit, block.edges[at].to)
-  claim if found.edges.has(at) {
-    there <= limit and back <= limit and there + block.edges[at].length + back <= max_length
-  }
-
-  if found.edges.find(at) is some(i) and found.stops.find(place) is some(p) {
-    (first, last) = if p <= i { (p, i + 1) } else { (i, p) }
-    (inner_first, inner_last) = if p <= i { (p, i) } else { (i + 1, p) }
-    no_path_is_shorter(block, place, limit, distances, found, 0, first)
-    no_path_is_shorter(block, place, limit, distances, found, inner_first, inner_last)
-    no_path_is_shorter(block, place, limit, distances, found, last, found.edges.size)
   }
 }
 
