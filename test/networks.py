@@ -16,8 +16,12 @@ def text_of(trails):
 
 
 def attempt(trails, arguments):
+    return attempt_text(text_of(trails), arguments)
+
+
+def attempt_text(text, arguments):
     command = [os.environ["PROGRAM"], *arguments.split(), "-"]
-    return subprocess.run(command, input=text_of(trails), capture_output=True, text=True)
+    return subprocess.run(command, input=text, capture_output=True, text=True)
 
 
 def run(trails, arguments, exit_code=0):
