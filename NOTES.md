@@ -37,5 +37,6 @@
 - The order of the logs changes no count and no seed's draw, and nor does naming one again. If several have mistakes, the first that was named is reported.
 - A log is always a file, and `-` doesn't mean standard input. It has the network's rules for line breaks and control characters.
 - `--by-familiar` is a bad option for `draw`.
+- An everyday draw is answered in the default memory wherever its count is. That's 8 to 12 km from a trailhead, in a park or forest of up to 1,200 trails measured in meters, with three recent walks and any familiar limit. The count itself may be refused in the densest forests.
 - The units of `--memory` are powers of 1,024.
 - `--memory` doesn't cover the network or the logs, and nothing limits the time. Ordering takes time by the square of the trails that meet at one junction, about 18 s for 12,000.

@@ -42,9 +42,9 @@ pub fn finish(
 
   var top = 0
   while descents.any(descent => descent.node != loop_closed) {
-    next = layers.pop() else panic("every descent ends by the last band")
-    sums = Tally(source, top, next.band, needs_of(descents, source.bands[top]), edit budget)
+    sums = tally_from(top, source, descents, edit layers, edit budget)
     if sums.is_shallow() {
+      next = layers.remove(layers.size - 1)
       bands = source.bands[top..=next.band]
       if bands.any(band => band.is_worth_threads()) {
         descents.parallel_each((_, edit descent) => descent.go_through(bands, next))
@@ -55,7 +55,6 @@ pub fn finish(
       top = next.band
       next.free(edit budget)
     } else {
-      layers.push(next)
       sums.work_out(source, edit layers, sums.stops(), max_familiar, edit budget)
     }
 
@@ -74,8 +73,7 @@ fn choose_familiar(
   max_familiar: Int,
   edit budget: Budget,
 ) {
-  bottom = layers[layers.size - 1].band
-  sums = Tally(source, 0, bottom, needs_of(descents, source.bands[0]), edit budget)
+  sums = tally_from(0, source, descents, edit layers, edit budget)
   sums.work_out(source, edit layers, [0] + sums.stops(), max_familiar, edit budget)
   top = layers.remove(layers.size - 1)
   descents.parallel_each((_, edit descent) => {
@@ -84,6 +82,20 @@ fn choose_familiar(
   })
 
   budget.refund(sums.bytes() + top.bytes())
+}
+
+// Works out what the descents need, from this band down to the nearest layer.
+fn tally_from(
+  top: Size,
+  source: Diagram,
+  descents: [Descent],
+  edit layers: List<Layer>,
+  edit budget: Budget,
+) -> Tally {
+  layer.with_room(edit layers, edit budget, (kept, edit left) => {
+    next = kept.last() else panic("every descent ends by the last band")
+    Tally(source, top, next.band, needs_of(descents, source.bands[top]), edit left)
+  })
 }
 
 fn needs_of(descents: [Descent], band: Band) -> List<Need> {

@@ -65,30 +65,36 @@ fn Draw.from(car_park: Size?, request: Request, wanted: Int, edit rng: Rng, limi
   }
 
   var budget = copy limit, searches = List<Search>(), groups = List<Group>()
-
-  // Counting leaves some layers that descents can use. They're kept for the block that has the
-  // most.
-  var kept = List<Layer>(), kept_for: Size? = none, kept_bytes = 0
-  for at, block in take blocks.to_search(request.network, car_park) {
+  for block in take blocks.to_search(request.network, car_park) {
     searches.push(Search.of(block, request, :any_way, edit budget))
-    (rows, layers) = searches[at].count(wanted, edit budget)
-    budget.spend_each(rows.size, group_bytes)
+  }
+
+  // Counting leaves some layers that descents can use. They're kept for the largest search, which
+  // is counted last so that they take no room from the others.
+  var kept = List<Layer>()
+  by_size = smallest_first(searches)
+  for at in by_size {
+    for unused in take kept.take() { unused.free(edit budget) }
+    (rows, layers) = searches[at].count(if at == by_size.last() { wanted } else { 0 }, edit budget)
+    kept = layers
+    layer.with_room(
+      edit kept,
+      edit budget,
+      (_, edit left) => left.spend_each(rows.size, group_bytes),
+    )
     for row in rows {
       groups.push(Group { search: at, length: row.length / searches[at].unit, count: row.count })
     }
-
-    bytes = layers.sum(layer => layer.bytes())
-    budget.refund(min(bytes, kept_bytes))
-    if bytes > kept_bytes { (kept, kept_for, kept_bytes) = (layers, at, bytes) }
   }
 
+  groups.sort_by_int(group => group.search)
   numbered = census.exact_total(groups.map(group => group.count))
   logged = walk.logged_loops(request).count(each => car_park is none or each.start == car_park)
   total = numbered - u64(logged)
   size = min(wanted, Int(total))
   most_bands = searches.map(each => each.diagram.bands.size).max() else 0
   bytes_each = suggestion_bytes + choices_bytes * most_bands
-  budget.spend_each(size, bytes_each)
+  layer.with_room(edit kept, edit budget, (_, edit left) => left.spend_each(size, bytes_each))
 
   // Logged loops have ranks too, and are passed over, which leaves the rest in random order. These
   // ranks are enough even if every logged loop turns up, but usually only the first are followed.
@@ -102,7 +108,7 @@ fn Draw.from(car_park: Size?, request: Request, wanted: Int, edit rng: Rng, limi
     batch = candidates[tried..].first_items(missing + spares)
     if batch.size < missing { panic("every loop that isn't logged is fresh") }
     tried += batch.size
-    finish(batch, searches, edit descents, kept.take(), kept_for, edit budget)
+    finish(batch, searches, edit descents, kept.take(), by_size, edit budget)
     for pick in batch {
       edit found = descents[pick.search][pick.descent]
       if logged > 0 and request.log.has(found.trails(searches[pick.search].diagram)) {
@@ -116,6 +122,13 @@ fn Draw.from(car_park: Size?, request: Request, wanted: Int, edit rng: Rng, limi
   var diagrams = List<Diagram>()
   for searched in take searches { diagrams.push(searched.diagram) }
   Draw { total, numbered, diagrams, descents, picks }
+}
+
+fn smallest_first(searches: [Search]) -> List<Size> {
+  links = searches.map(searched => searched.diagram.bands.sum(band => band.link_count()))
+  var order: List<Size> = List.filled_by(searches.size, at => at)
+  order.sort_by_int(at => links[at])
+  order
 }
 
 // Frees the searches' memory, and returns how many bytes the suggestions still take.
@@ -160,13 +173,14 @@ fn spares_for(missing: Int, passed_over: Int, logged: Int, fresh: Count) -> Int 
   passed_over + (missing.mul_div(2 * logged, Int(fresh), :ceiling) else panic("missing <= fresh"))
 }
 
-// Finishes the descents of some consecutive picks. If any layers were kept, they're for one search.
+// Finishes the descents of some consecutive picks. If any layers were kept, they're for the largest
+// search, which goes first.
 fn finish(
   batch: [Pick],
   searches: [Search],
   edit descents: [List<Descent>],
   take kept: List<Layer>,
-  kept_for: Size?,
+  by_size: [Size],
   edit budget: Budget,
 ) {
   var spans = List.filled(searches.size, histogram.no_length)
@@ -174,20 +188,23 @@ fn finish(
     spans[pick.search] = spans[pick.search].joined(Window { low: pick.descent, high: pick.descent })
   }
 
-  for at, span in spans {
-    if span.is_empty() { continue }
+  for at in reverse by_size {
+    span = spans[at]
+    if span.is_empty() {
+      for unused in take kept.take() { unused.free(edit budget) }
+      continue
+    }
+
     (source, max_familiar) = (searches[at].diagram, searches[at].max_familiar)
-    layers: List<Layer> = if at == kept_for and not kept.is_empty() {
-      kept.take()
-    } else {
+    layers: List<Layer> = if kept.is_empty() {
       [Layer.last(source, edit budget)]
+    } else {
+      kept.take()
     }
 
     edit own = descents[at][span.low..=span.high]
     descent.finish(source, edit own, layers, max_familiar, edit budget)
   }
-
-  for unused in take kept { unused.free(edit budget) }
 }
 
 pub fn Draw.suggestion_count(self) -> Size { @picks.size }

@@ -7,7 +7,7 @@
 import ./breakdown { Addend, Breakdown }
 import ./diagram { Band, Diagram, first_node, loop_closed }
 import ./histogram { Window }
-import ./limits { Budget }
+import ./limits { Budget, Refusal }
 import ./parts { Part }
 
 // This is none for an ending, and for a node that isn't needed.
@@ -37,6 +37,24 @@ pub fn Layer.free(take self, edit budget: Budget) {
   budget.refund(@bytes())
 }
 
+// All but the first of these layers are only kept to save time. So if the work runs out of memory,
+// this frees them and tries it again.
+pub inline fn with_room<T: Owned>(
+  edit layers: List<Layer>,
+  edit budget: Budget,
+  work: fn([Layer], edit Budget) -> T fails Refusal,
+) -> T {
+  var trial = copy budget
+  done = work(layers, edit trial) catch refusal {
+    if layers.size <= 1 { fail refusal }
+    for spare in take layers.split_off(1) { spare.free(edit budget) }
+    return work(layers, edit budget)
+  }
+
+  budget = trial
+  done
+}
+
 // The root counts as the only exit of a part above the first band.
 pub fn Layer.at_exit(self, part: Size, exit: u32) -> read Breakdown {
   if @groups[part][exit] is some(built) { built.value } else { breakdown.empty }
@@ -53,7 +71,8 @@ pub spec fn Layer.held_at(self, part: Int, exit: Int, length: Int, familiar: Int
   }
 }
 
-// Returns the layer of the band above. That uses this one up, unless it's to be kept.
+// Returns the layer of the band above. That uses this one up, even if it fails, unless it's to be
+// kept.
 pub fn Layer.next_up(
   edit self,
   source: Diagram,
@@ -81,8 +100,13 @@ pub fn Layer.next_up(
 
   var by_node: List<Entry> = [none, none], made_bytes = 0
   by_node.reserve_exact(band.node_count())
-  for at, edit job in jobs {
-    job.run(band.parts[at], band, windows, edit budget)
+  for at in 0..jobs.size {
+    edit job = jobs[at]
+    job.run(band.parts[at], band, windows, edit budget) catch refusal {
+      for edit unfinished in jobs[at..] { @groups.push(unfinished.inputs.take()) }
+      fail refusal
+    }
+
     by_node.append(job.outputs.take())
     @groups.push(job.inputs.take())
     @bytes -= job.freed_bytes

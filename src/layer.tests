@@ -70,3 +70,40 @@ test "so do layers that count familiar lengths" (seed: u64) {
     _ = audited_rows(Search.of(block, request, :by_length, edit budget), plenty)
   }
 }
+
+test "descents that have only a count's budget give up layers, and find the same loops" {
+  set_time_limit(120s)
+  searched =
+    searches_of(model.tangle(2, 6, 6), Int.max_value()).sorted_by(one => -one.diagram.bands.size)[0]
+  var budget = Budget { bytes_left: plenty }
+  (rows, layers) = searched.count(200, edit budget)
+  var bytes = 1 << 16
+  while not is_enough_to_count(searched, bytes) { bytes += bytes / 16 }
+
+  var tight = Budget { bytes_left: bytes }
+  (same_rows, fewer_layers) = searched.count(200, edit tight)
+  expect same_rows == rows and fewer_layers.size < layers.size
+  expect audited_rows(searched, bytes) == rows
+
+  // A count is over once it has its rows, but a draw holds them while it descends.
+  tight.refund(search.row_bytes * rows.size)
+  expect loops_found(searched, rows, fewer_layers, tight)
+    == loops_found(searched, rows, layers, budget)
+}
+
+fn is_enough_to_count(searched: Search, bytes: Int) -> Bool {
+  var budget = Budget { bytes_left: bytes }
+  _ = searched.count(0, edit budget) catch _ { return false }
+  true
+}
+
+fn loops_found(
+  searched: Search,
+  rows: [Row],
+  take layers: List<Layer>,
+  take budget: Budget,
+) -> List<List<Size>> {
+  var descents = rows.map(row => Descent(row.count / 2, row.length / searched.unit))
+  descent.finish(searched.diagram, edit descents, layers, searched.max_familiar, edit budget)
+  descents.map(found => found.trails(searched.diagram))
+}

@@ -111,8 +111,8 @@ fn Search.along(
 
 // Returns the rows of the count, and layers from which this many descents could start.
 pub fn Search.count(self, descents: Int, edit budget: Budget) -> (List<Row>, List<Layer>) {
-  var rows = List<Row>(), layers: List<Layer> = [Layer.last(@diagram, edit budget)]
-  if layers[0].band == 0 { return (rows, layers) }
+  var layers: List<Layer> = [Layer.last(@diagram, edit budget)]
+  if layers[0].band == 0 { return ([], layers) }
 
   var asked = List.filled(first_node, Need {})
   asked.push(Need { window: @window, paths: F64(descents) })
@@ -121,6 +121,13 @@ pub fn Search.count(self, descents: Int, edit budget: Budget) -> (List<Row>, Lis
   sums.work_out(@diagram, edit layers, stops, @max_familiar, edit budget)
 
   top = layers.remove(layers.size - 1)
+  rows = layer.with_room(edit layers, edit budget, (_, edit left) => @rows_at(top, edit left))
+  budget.refund(sums.bytes() + top.bytes())
+  (rows, layers)
+}
+
+fn Search.rows_at(self, top: Layer, edit budget: Budget) -> List<Row> {
+  var rows = List<Row>()
   if @is_by_familiar {
     top.at_exit(0, 0).each_familiar((familiar, count) => {
       budget.spend(row_bytes)
@@ -133,6 +140,5 @@ pub fn Search.count(self, descents: Int, edit budget: Budget) -> (List<Row>, Lis
     })
   }
 
-  budget.refund(sums.bytes() + top.bytes())
-  (rows, layers)
+  rows
 }

@@ -98,6 +98,9 @@ pub fn Tally.bytes(self) -> Int { @windows.sum(each => bytes_of_windows(each.siz
 fn bytes_of_windows(count: Int) -> Int { limits.list_bytes(window_bytes * count) }
 
 // Works upward from the last of the layers, and adds those of these bands, which are in order.
+//
+// All but the first of the layers, and of the bands, are only kept to save time. If memory runs out
+// it goes back to the last that was kept and gives them all up, so it needs no more than a count.
 pub fn Tally.work_out(
   self,
   source: Diagram,
@@ -107,12 +110,22 @@ pub fn Tally.work_out(
   edit budget: Budget,
 ) {
   var is_kept = true
-  for at in reverse bands[0]..@top + @windows.size - 1 {
-    windows = @windows[at - @top]
-    above = layers[layers.size - 1].next_up(source, windows, max_familiar, is_kept, edit budget)
+  while layers[layers.size - 1].band > bands[0] {
+    edit below = layers[layers.size - 1]
+    (windows, below_bytes) = (@windows[below.band - 1 - @top], below.bytes())
+    var trial = copy budget
+    above = below.next_up(source, windows, max_familiar, is_kept, edit trial) catch refusal {
+      if not is_kept and layers.pop() is not none { budget.refund(below_bytes) }
+      if layers.size == 1 { fail refusal }
+      while layers.size > 2 { layers.remove(1).free(edit budget) }
+      is_kept = false
+      continue
+    }
+
+    budget = trial
     if not is_kept and layers.pop() is some(spent) { spent.free(edit budget) }
+    is_kept = bands.has(above.band)
     layers.push(above)
-    is_kept = bands.has(Size(at))
   }
 }
 

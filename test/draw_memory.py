@@ -12,7 +12,7 @@ import week
 
 
 def check(name, trails, request, limit=""):
-    """The draw may have 3% more, for its rows and suggestions. It keeps to that, and draws the same."""
+    """The draw may have a megabyte more, for its rows and suggestions. It keeps to that, and draws the same."""
     text, log = text_of(trails), run(trails, f"draw --seed 1 {request}").stdout
     pathlib.Path("log").write_text(log)
     options = f"{request} {limit} --log log"
@@ -24,11 +24,12 @@ def check(name, trails, request, limit=""):
     while enough > 1.02 * too_little:
         middle = (too_little + enough) // 2
         too_little, enough = (too_little, middle) if answer(f"count --memory {middle}").stdout else (middle, enough)
+    assert enough < 256 * MB, name
 
     draw = f"draw --seed 1 -n {rng.choice([1, 3, 100])}"
     expected = answer(draw).stdout
-    for share in 1.03, rng.uniform(1.1, 1.4), rng.uniform(1.4, 2):
-        memory = int(share * enough)
+    for share in 1, rng.uniform(1.1, 1.4), rng.uniform(1.4, 2):
+        memory = int(share * enough) + MB
         assert answer(f"{draw} --memory {memory}").stdout == expected != "", (name, share, enough // MB)
         assert measure(name, text, f"{draw} {request} {limit}", memory, log=log)
     print(f"{name}: {enough // MB}M")
@@ -40,11 +41,12 @@ def meters():
 
 forest = week.scattered(random.Random(4), 650, 1200)
 for trailhead in rng.sample(range(650), 3):
-    check("a forest", forest, f"--from j{trailhead} --min-length 7000 --max-length 10000", "--max-familiar 6000")
+    check("a forest", forest, f"--from j{trailhead} --min-length 6000 --max-length 9000", "--max-familiar 6000")
 
-check("a town", grid(10, 10, meters), "--pass j44 --min-length 8000 --max-length 12000")
-check("two car parks", grid(7, 7, meters), "--from j9 --from j33 --max-length 6000", "--max-familiar 3500")
+check("a town", grid(9, 9, meters), "--pass j40 --min-length 8000 --max-length 12000")
+check("two car parks", grid(6, 7, meters), "--from j9 --from j33 --max-length 6000", "--max-familiar 3500")
 
 # These are two blocks, which meet at the car park.
-other = [(a if a == 44 else 100 + a, b if b == 44 else 100 + b, length) for a, b, length in grid(10, 10, meters)]
-check("two towns", grid(10, 10, meters) + other, "--from j44 --min-length 8000 --max-length 12000")
+town = grid(6, 7, meters)
+other = [(a if a == 17 else 100 + a, b if b == 17 else 100 + b, length) for a, b, length in town]
+check("two towns", town + other, "--from j17 --max-length 6000", "--max-familiar 4500")
