@@ -129,5 +129,5 @@ In the table, a *block* is a part of the network that no one junction cuts in tw
 - Drawing all the numbers gives each loop in the range exactly once, each number gives the loop that the plain search does, and statistical tests check the draws.
 - With random logs and limits, counts, listings by familiar length and drawing all the numbers are compared with trying every walk. test/fresh.py applies the log's rules to every loop of an everyday request in a park. In a forest, and on trillions of loops in a grid, it compares the listings with each other and with draws, within the default memory.
 - With random car parks, counts, draws and where each suggestion starts are compared with trying every walk, and another car park lowers no count. A statistical test checks that a loop is no likelier for passing two. test/car_parks.py tries towns that are too wide as a whole, compares large counts with separate runs, and measures the memory.
-- A search that runs out of its budget prints no partial answer, and the budget is compared with what diagrams and layers hold. slow/memory.py compares the built program's real peak with `--memory` on 14 kinds of load, on both sides of the least limit that's enough, and test/shapes.py does so under small limits, on networks with and without hubs. test/log_memory.py does so with large logs and with familiar lengths. slow/large_limits.py tries limits of about a gigabyte. The scripts in slow/ are run by hand.
+- A search that runs out of its budget prints no partial answer, and the budget is compared with what diagrams and layers hold. test/memory_counts.py and test/memory_draws.py compare the built program's real peak with `--memory` on 14 kinds of load, on both sides of the least limit that's enough, and test/shapes.py does so under small limits, on networks with and without hubs. test/log_memory.py does so with large logs and with familiar lengths. slow/large_limits.py, which is run by hand, tries limits of about a gigabyte.
 - Reading the network, the log and the options, and printing the answers, have examples, and every kind of line ending is tried. The check on each suggestion trusts the network and the log as they were read, including which junctions are car parks and which trails are familiar.
