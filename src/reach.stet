@@ -24,10 +24,17 @@ pub fn usable_edges(block: Block, max_length: Length) -> List<Bool> {
 
   var lengths: List<Length> = block.edges.map(edge => edge.length)
   var is_usable = lengths.map(length => length <= max_length)
+  prove every found: Loop {
+    if found.is_in(block) and found.qualifies(block, max_length) {
+      found.fits(block, lengths, max_length) and found.is_within(is_usable)
+    }
+  } by {
+    no_edge_is_longer(found, lengths, found.edges.size)
+  }
+
   if lengths.sum() <= max_length { return is_usable }
 
-  // Length that's paid in advance makes short cuts, so each of these rules out what the other
-  // can't.
+  // Paying in advance makes short cuts, so each of these two rules out edges that the other can't.
   places = places_in(block)
   rule_out_far(block, places, lengths, max_length, edit is_usable)
   left = max_length - pay_in_advance(block, places, edit lengths)
@@ -39,12 +46,18 @@ pub fn usable_edges(block: Block, max_length: Length) -> List<Bool> {
 }
 
 fn places_in(block: Block) -> List<Place> {
+  claim every place in result { place.is_of(block) }
+
   var places = List<Place>()
   for at, vertex in block.vertices {
+    invariant every place in places { place.is_of(block) }
+
     if vertex.is_required { places.push(Place { from: at, to: at }) }
   }
 
   for at, edge in block.edges {
+    invariant every place in places { place.is_of(block) }
+
     if edge.is_required {
       places.push(Place { from: edge.from, to: edge.to, edge: at })
     }
@@ -59,12 +72,19 @@ inline fn Place.length(self, lengths: [Length]) -> Length {
 
 // Takes what every loop has to walk off the edges' lengths, and returns how much that is.
 fn pay_in_advance(block: Block, places: [Place], edit lengths: [Length]) -> Length {
+  proved require lengths.size == block.edges.size, every place in places { place.is_of(block) }
+  claim is_paid(block, old lengths, lengths, result)
+
   var paid: Length = 0
   for place in places {
-    if place.edge is some(at) { paid += replace(edit lengths[at], 0) }
+    invariant is_paid(block, old lengths, lengths, paid)
+
+    if place.edge is some(at) { paid += pay_for_walking(block, at, edit lengths) }
   }
 
   for place in places {
+    invariant is_paid(block, old lengths, lengths, paid)
+
     paid += pay_for_passing(block, place.from, edit lengths)
     paid += pay_for_passing(block, place.to, edit lengths)
   }
@@ -72,15 +92,52 @@ fn pay_in_advance(block: Block, places: [Place], edit lengths: [Length]) -> Leng
   paid
 }
 
+fn pay_for_walking(block: Block, at: Size, edit lengths: [Length]) -> Length {
+  proved require at < lengths.size == block.edges.size, block.edges[at].is_required
+  claim is_paid(block, old lengths, lengths, result)
+
+  paid = replace(edit lengths[at], 0)
+  prove every found: Loop {
+    if found.passes_all(block) { found.length(lengths) + paid <= found.length(old lengths) }
+  } by {
+    if found.edges.find(at) is some(i) {
+      savings_add_up(found, old lengths, lengths, found.edges.size, i, -1)
+    }
+  }
+
+  paid
+}
+
 // A loop takes two of a vertex's edges, which are at least as long as its two shortest.
 fn pay_for_passing(block: Block, vertex: Size, edit lengths: [Length]) -> Length {
+  proved require lengths.size == block.edges.size, is_always_passed(block, vertex)
+  claim is_paid(block, old lengths, lengths, result)
+
   own = block.vertices[vertex].edges
   if own.any(at => block.edges[at].from == block.edges[at].to) { return 0 }
 
   shortest = own.min_by(at => lengths[at]) else return 0
   next = own.filter(at => at != shortest).min_by(at => lengths[at]) else return 0
   (least, second) = (lengths[shortest], lengths[next])
-  for at in own { lengths[at] = max(lengths[at] - second, 0) }
+  prove least <= second and every at in own {
+    lengths[at] >= if at == shortest { least } else { second }
+  }
+
+  for done, at in own {
+    invariant every other in 0..lengths.size { lengths[other] <= (old lengths)[other] }
+    invariant every other in own[..done] { lengths[other] <= max((old lengths)[other] - second, 0) }
+
+    lengths[at] = max(lengths[at] - second, 0)
+  }
+
+  prove every found: Loop {
+    if found.is_in(block) and found.passes_all(block) and not found.edges.is_empty() {
+      found.length(lengths) + least + second <= found.length(old lengths)
+    }
+  } by {
+    passing_saves(block, vertex, old lengths, lengths, shortest, least, second, found)
+  }
+
   least + second
 }
 
@@ -93,6 +150,9 @@ fn rule_out_far(
   max_length: Length,
   edit is_usable: [Bool],
 ) {
+  proved require lengths.size == block.edges.size, every place in places { place.is_of(block) }
+  claim keeps_short_loops(block, lengths, max_length, old is_usable, is_usable)
+
   limit = max_length / 2
   first = distances_from((places.first() else return).from, block, lengths, limit)
   farthest = places.max_by(place => first.to[place.from]) else return
@@ -102,42 +162,60 @@ fn rule_out_far(
   // that's near a place that has been tried can't need much more, so the farthest go first.
   var needs = List.filled(places.size, i128.max_value())
   for _ in 0..max(least_tries, effort / block.edges.size) {
+    invariant keeps_short_loops(block, lengths, max_length, old is_usable, is_usable)
+
     next = needs.find_max_by(need => need) else return
     if needs[next] <= max_length { return }
 
     place = places[next]
-    ends = [place.from, place.to].map(end => distances_from(end, block, lengths, limit))
+    start = distances_from(place.from, block, lengths, limit)
+    end = distances_from(place.to, block, lengths, limit)
     var longest = i128(-1)
     for at, edge in block.edges {
+      invariant keeps_short_loops(block, lengths, max_length, old is_usable, is_usable)
+
       if not is_usable[at] or edge.is_required { continue }
-      rest =
-        max(paths_between(edge, ends, hubs[0]), paths_between(edge, ends, hubs[1])) + lengths[at]
-      if rest + place.length(lengths) > max_length {
-        is_usable[at] = false
-      } else {
-        longest = max(longest, rest)
+      paths =
+        max(paths_between(edge, start, end, hubs[0]), paths_between(edge, start, end, hubs[1]))
+      if paths + lengths[at] + place.length(lengths) <= max_length {
+        longest = max(longest, paths + lengths[at])
+        continue
       }
+
+      prove every found: Loop {
+        if found.fits(block, lengths, max_length) { not found.edges.has(at) }
+      } by {
+        loop_is_in_reach(block, lengths, place, start, end, hubs[0], found, at)
+        loop_is_in_reach(block, lengths, place, start, end, hubs[1], found, at)
+      }
+
+      is_usable[at] = false
     }
 
     if longest < 0 { return }
     for at, other in places {
-      detour = i128(ends[0].to[other.from]) + other.length(lengths) + ends[1].to[other.to]
+      detour = i128(start.to[other.from]) + other.length(lengths) + end.to[other.to]
       needs[at] = min(needs[at], longest + detour)
     }
   }
 }
 
-// A loop goes from one end of a place to the hub, on to an edge, and from its other end back to the
-// place. Returns the least that those three paths can add up to.
-inline fn paths_between(edge: Edge, ends: [Distances], hub: Distances) -> i128 {
-  var least = i128.max_value()
-  for back in 0..2 {
-    for (near, far) in [(edge.from, edge.to), (edge.to, edge.from)] {
-      least = min(least, i128(hub.to[ends[1 - back].start]) + hub.to[near] + ends[back].to[far])
-    }
+// A loop goes from one end of a place to the hub, on to an edge, and from that edge's other end
+// back to the place's. Returns the least that those three paths can add up to.
+inline fn paths_between(edge: Edge, start: Distances, end: Distances, hub: Distances) -> i128 {
+  claim every most: Int {
+    if has_paths_within(most, edge, start, end, hub) { result <= most }
   }
 
-  least
+  min(
+    hub.to[start.start] + paths_beside(edge, hub, end),
+    hub.to[end.start] + paths_beside(edge, hub, start),
+  )
+}
+
+// The least that paths from two vertices to different ends of an edge can add up to.
+inline fn paths_beside(edge: Edge, a: Distances, b: Distances) -> i128 {
+  min(i128(a.to[edge.from]) + b.to[edge.to], i128(a.to[edge.to]) + b.to[edge.from])
 }
 
 // Returns those of these edges that are still of use without the barred ones, in the same order.
@@ -182,6 +260,9 @@ fn has_every_place(block: Block, is_usable: [Bool]) -> Bool {
 
 // Dijkstra's search, as far as the limit. A vertex that's beyond it counts as just past it.
 fn distances_from(start: Size, block: Block, lengths: [Length], limit: Length) -> Distances {
+  proved require lengths.size == block.edges.size
+  claim result.are_from(start, block, lengths)
+
   var distances: List<Length?> = List.filled(block.vertices.size, none)
   var queue = Heap<(Length, Size)>()
   queue.push((0, start), (a, b) => a < b)

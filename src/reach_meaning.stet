@@ -41,6 +41,48 @@ spec fn Loop.length_of_first(self, lengths: [Length], count: Int) -> Int {
 
 // The rest are steps toward the claim of `usable_edges`.
 
+spec fn Loop.fits(self, block: Block, lengths: [Length], max_length: Int) -> Bool {
+  @is_in(block) and @passes_all(block) and @length(lengths) <= max_length
+}
+
+spec fn keeps_short_loops(
+  block: Block,
+  lengths: [Length],
+  max_length: Int,
+  was_usable: [Bool],
+  is_usable: [Bool],
+) -> Bool {
+  every found: Loop {
+    if found.fits(block, lengths, max_length) and found.is_within(was_usable) {
+      found.is_within(is_usable)
+    }
+  }
+}
+
+spec fn Place.is_of(self, block: Block) -> Bool {
+  if @edge is some(at) {
+    edge = block.edges.get(at) else return false
+    return edge.is_required and edge.from == @from and edge.to == @to
+  }
+
+  @from == @to and @from < block.vertices.size and block.vertices[@from].is_required
+}
+
+spec fn is_always_passed(block: Block, vertex: Int) -> Bool {
+  0 <= vertex < block.vertices.size and every found: Loop {
+    if found.is_in(block) and found.passes_all(block) { found.stops.has(vertex) }
+  }
+}
+
+// Whether every loop that passes all the places is at least this much shorter than it was.
+spec fn is_paid(block: Block, before: [Length], after: [Length], paid: Int) -> Bool {
+  every found: Loop {
+    if found.is_in(block) and found.passes_all(block) and not found.edges.is_empty() {
+      found.length(after) + paid <= found.length(before)
+    }
+  }
+}
+
 spec fn keeps_same_loops(block: Block, was_usable: [Bool], is_usable: [Bool]) -> Bool {
   every found: Loop {
     if found.is_in(block) and found.is_within(was_usable) { found.is_within(is_usable) }
@@ -53,6 +95,16 @@ spec fn distance_to(distances: [Length?], limit: Int, vertex: Int) -> Int {
     distance
   } else {
     limit + 1
+  }
+}
+
+spec fn Distances.at(self, vertex: Int) -> Int { @to.get(vertex) else 0 }
+
+// No edge is a short cut, so no path from the start is shorter than these.
+spec fn Distances.are_from(self, start: Size, block: Block, lengths: [Length]) -> Bool {
+  @start == start and @at(start) == 0 and every at, edge in block.edges {
+    gap = @at(edge.from) - @at(edge.to)
+    max(gap, -gap) <= (lengths.get(at) else 0)
   }
 }
 
@@ -88,6 +140,195 @@ spec fn has_offered(
       or distance > limit
       or is_offered(distances, queue, edge.other_end(from), distance)
   }
+}
+
+proof fn no_edge_is_longer(found: Loop, lengths: [Length], count: Int) {
+  require 0 <= count <= found.edges.size
+  claim every i in 0..count {
+    (lengths.get(found.edges[i]) else 0) <= found.length_of_first(lengths, count)
+  }
+
+  if count > 0 { no_edge_is_longer(found, lengths, count - 1) }
+}
+
+// What a loop's edge at this position has lost, if it's among the first few.
+spec fn Loop.saving(self, before: [Length], after: [Length], count: Int, i: Int) -> Int {
+  if not 0 <= i < min(count, @edges.size) { return 0 }
+  (before.get(@edges[i]) else 0) - (after.get(@edges[i]) else 0)
+}
+
+// If no edge gets longer, a loop saves at least what any two of its edges do.
+proof fn savings_add_up(
+  found: Loop,
+  before: [Length],
+  after: [Length],
+  count: Int,
+  i: Int,
+  j: Int,
+) {
+  require 0 <= count <= found.edges.size, i != j, before.size == after.size
+  require every at in 0..after.size { after[at] <= before[at] }
+
+  spec saved = found.saving(before, after, count, i) + found.saving(before, after, count, j)
+  claim found.length_of_first(after, count) + saved <= found.length_of_first(before, count)
+
+  if count > 0 { savings_add_up(found, before, after, count - 1, i, j) }
+}
+
+// A loop comes to a vertex by one edge and leaves by another, so only one can be the shortest.
+proof fn passing_saves(
+  block: Block,
+  vertex: Size,
+  before: [Length],
+  after: [Length],
+  shortest: Size,
+  least: Int,
+  second: Int,
+  found: Loop,
+) {
+  require found.is_in(block), found.stops.has(vertex), not found.edges.is_empty()
+  require vertex < block.vertices.size, before.size == after.size == block.edges.size
+  require every at in 0..after.size { after[at] <= before[at] }
+  require least <= second,
+    every at in block.vertices[vertex].edges {
+      block.edges[at].from != block.edges[at].to
+        and before[at] - after[at] >= if at == shortest { least } else { second }
+    }
+
+  claim found.length(after) + least + second <= found.length(before)
+
+  if found.stops.find(vertex) is some(stop) {
+    size = found.edges.size
+    (coming, leaving) = if stop == 0 or stop == size { (size - 1, 0) } else { (stop - 1, stop) }
+    prove found.stops[coming + 1] == vertex and found.stops[leaving] == vertex
+    prove block.vertices[vertex].edges.any(at => at == found.edges[coming])
+    prove block.vertices[vertex].edges.any(at => at == found.edges[leaving])
+    savings_add_up(found, before, after, size, coming, leaving)
+  }
+}
+
+proof fn no_path_is_shorter(
+  block: Block,
+  lengths: [Length],
+  distances: Distances,
+  found: Loop,
+  i: Int,
+  j: Int,
+) {
+  require found.is_in(block), distances.are_from(distances.start, block, lengths)
+  require 0 <= i <= j <= found.edges.size
+
+  spec between = found.length_of_first(lengths, j) - found.length_of_first(lengths, i)
+  claim -between <= distances.at(found.stops[i]) - distances.at(found.stops[j]) <= between
+
+  if i < j {
+    no_path_is_shorter(block, lengths, distances, found, i, j - 1)
+  }
+}
+
+// Neither way around the loop, from the stop that the distances are from to another, is shorter.
+proof fn neither_way_is_shorter(
+  block: Block,
+  lengths: [Length],
+  distances: Distances,
+  found: Loop,
+  i: Int,
+  j: Int,
+) {
+  require found.is_in(block), 0 <= i <= found.edges.size, 0 <= j <= found.edges.size
+  require distances.are_from(distances.start, block, lengths), found.stops[i] == distances.start
+
+  spec between =
+    found.length_of_first(lengths, max(i, j)) - found.length_of_first(lengths, min(i, j))
+  claim distances.at(found.stops[j]) <= min(between, found.length(lengths) - between)
+
+  no_path_is_shorter(block, lengths, distances, found, 0, min(i, j))
+  no_path_is_shorter(block, lengths, distances, found, min(i, j), max(i, j))
+  no_path_is_shorter(block, lengths, distances, found, max(i, j), found.edges.size)
+}
+
+// Whether the paths can be this short for some way of joining a place's ends to a hub and an edge.
+spec fn has_paths_within(
+  most: Int,
+  edge: Edge,
+  start: Distances,
+  end: Distances,
+  hub: Distances,
+) -> Bool {
+  hub.at(start.start) + hub.at(edge.from) + end.at(edge.to) <= most
+    or hub.at(start.start) + hub.at(edge.to) + end.at(edge.from) <= most
+    or hub.at(end.start) + hub.at(edge.from) + start.at(edge.to) <= most
+    or hub.at(end.start) + hub.at(edge.to) + start.at(edge.from) <= most
+}
+
+// Without the place and one more edge, a loop is two paths, and the hub is on one of them.
+proof fn loop_is_in_reach(
+  block: Block,
+  lengths: [Length],
+  place: Place,
+  start: Distances,
+  end: Distances,
+  hub: Distances,
+  found: Loop,
+  at: Size,
+) {
+  require found.is_in(block), found.passes_all(block), place.is_of(block)
+  require at < lengths.size == block.edges.size, not block.edges[at].is_required
+  require start.are_from(place.from, block, lengths), end.are_from(place.to, block, lengths)
+  require hub.are_from(hub.start, block, lengths), is_always_passed(block, hub.start)
+
+  spec own = if place.edge is some(edge) { lengths[edge] } else { 0 }
+  spec rest = found.length(lengths) - lengths[at] - own
+  claim if found.edges.has(at) { has_paths_within(rest, block.edges[at], start, end, hub) }
+
+  if found.edges.find(at) is some(i) and found.stops.find(hub.start) is some(h) {
+    if place.edge is some(edge) {
+      if found.edges.find(edge) is some(p) {
+        if found.stops[p] == place.from {
+          paths_fit(block, lengths, start, end, hub, found, p, p + 1, i, h)
+        } else {
+          paths_fit(block, lengths, end, start, hub, found, p, p + 1, i, h)
+        }
+      }
+    } else if found.stops.find(place.from) is some(p) {
+      paths_fit(block, lengths, start, end, hub, found, p, p, i, h)
+    }
+  }
+}
+
+// The same by positions on the loop. The place is from stop p to q, the edge is i, and the hub is
+// h.
+proof fn paths_fit(
+  block: Block,
+  lengths: [Length],
+  start: Distances,
+  end: Distances,
+  hub: Distances,
+  found: Loop,
+  p: Int,
+  q: Int,
+  i: Int,
+  h: Int,
+) {
+  spec size = found.edges.size
+
+  require found.is_in(block), 0 <= p <= q <= min(p + 1, size), 0 <= i < size, 0 <= h <= size
+  require i < p or i >= q
+  require start.are_from(start.start, block, lengths), found.stops[p] == start.start
+  require end.are_from(end.start, block, lengths), found.stops[q] == end.start
+  require hub.are_from(hub.start, block, lengths), found.stops[h] == hub.start
+
+  spec rest = found.length(lengths)
+    - (found.length_of_first(lengths, q) - found.length_of_first(lengths, p))
+    - (found.length_of_first(lengths, i + 1) - found.length_of_first(lengths, i))
+  claim has_paths_within(rest, block.edges[found.edges[i]], start, end, hub)
+
+  neither_way_is_shorter(block, lengths, end, found, q, i)
+  neither_way_is_shorter(block, lengths, start, found, p, i + 1)
+  neither_way_is_shorter(block, lengths, hub, found, h, p)
+  neither_way_is_shorter(block, lengths, hub, found, h, q)
+  neither_way_is_shorter(block, lengths, hub, found, h, i)
+  neither_way_is_shorter(block, lengths, hub, found, h, i + 1)
 }
 
 spec fn usable_ends_of(block: Block, is_usable: [Bool], vertex: Int, at: Int) -> Int {
