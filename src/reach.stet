@@ -28,8 +28,6 @@ pub fn usable_edges(block: Block, max_length: Length) -> List<Bool> {
     if found.is_in(block) and found.qualifies(block, max_length) {
       found.fits(block, lengths, max_length) and found.is_within(is_usable)
     }
-  } by {
-    no_edge_is_longer(found, lengths, found.edges.size)
   }
 
   if lengths.sum() <= max_length { return is_usable }
@@ -50,14 +48,10 @@ fn places_in(block: Block) -> List<Place> {
 
   var places = List<Place>()
   for at, vertex in block.vertices {
-    invariant every place in places { place.is_of(block) }
-
     if vertex.is_required { places.push(Place { from: at, to: at }) }
   }
 
   for at, edge in block.edges {
-    invariant every place in places { place.is_of(block) }
-
     if edge.is_required {
       places.push(Place { from: edge.from, to: edge.to, edge: at })
     }
@@ -77,14 +71,10 @@ fn pay_in_advance(block: Block, places: [Place], edit lengths: [Length]) -> Leng
 
   var paid: Length = 0
   for place in places {
-    invariant is_paid(block, old lengths, lengths, paid)
-
     if place.edge is some(at) { paid += pay_for_walking(block, at, edit lengths) }
   }
 
   for place in places {
-    invariant is_paid(block, old lengths, lengths, paid)
-
     paid += pay_for_passing(block, place.from, edit lengths)
     paid += pay_for_passing(block, place.to, edit lengths)
   }
@@ -99,10 +89,6 @@ fn pay_for_walking(block: Block, at: Size, edit lengths: [Length]) -> Length {
   paid = replace(edit lengths[at], 0)
   prove every found: Loop {
     if found.passes_all(block) { found.length(lengths) + paid <= found.length(old lengths) }
-  } by {
-    if found.edges.find(at) is some(i) {
-      savings_add_up(found, old lengths, lengths, found.edges.size, i, -1)
-    }
   }
 
   paid
@@ -123,12 +109,7 @@ fn pay_for_passing(block: Block, vertex: Size, edit lengths: [Length]) -> Length
     lengths[at] >= if at == shortest { least } else { second }
   }
 
-  for done, at in own {
-    invariant every other in 0..lengths.size { lengths[other] <= (old lengths)[other] }
-    invariant every other in own[..done] { lengths[other] <= max((old lengths)[other] - second, 0) }
-
-    lengths[at] = max(lengths[at] - second, 0)
-  }
+  for at in own { lengths[at] = max(lengths[at] - second, 0) }
 
   prove every found: Loop {
     if found.is_in(block) and found.passes_all(block) and not found.edges.is_empty() {
@@ -162,6 +143,7 @@ fn rule_out_far(
   // that's near a place that has been tried can't need much more, so the farthest go first.
   var needs = List.filled(places.size, i128.max_value())
   for _ in 0..max(least_tries, effort / block.edges.size) {
+    // No loop is lost, whichever places are tried and however few.
     invariant keeps_short_loops(block, lengths, max_length, old is_usable, is_usable)
 
     next = needs.find_max_by(need => need) else return
@@ -172,8 +154,6 @@ fn rule_out_far(
     end = distances_from(place.to, block, lengths, limit)
     var longest = i128(-1)
     for at, edge in block.edges {
-      invariant keeps_short_loops(block, lengths, max_length, old is_usable, is_usable)
-
       if not is_usable[at] or edge.is_required { continue }
       paths =
         max(paths_between(edge, start, end, hubs[0]), paths_between(edge, start, end, hubs[1]))

@@ -142,15 +142,6 @@ spec fn has_offered(
   }
 }
 
-proof fn no_edge_is_longer(found: Loop, lengths: [Length], count: Int) {
-  require 0 <= count <= found.edges.size
-  claim every i in 0..count {
-    (lengths.get(found.edges[i]) else 0) <= found.length_of_first(lengths, count)
-  }
-
-  if count > 0 { no_edge_is_longer(found, lengths, count - 1) }
-}
-
 // What a loop's edge at this position has lost, if it's among the first few.
 spec fn Loop.saving(self, before: [Length], after: [Length], count: Int, i: Int) -> Int {
   if not 0 <= i < min(count, @edges.size) { return 0 }
@@ -200,9 +191,6 @@ proof fn passing_saves(
   if found.stops.find(vertex) is some(stop) {
     size = found.edges.size
     (coming, leaving) = if stop == 0 or stop == size { (size - 1, 0) } else { (stop - 1, stop) }
-    prove found.stops[coming + 1] == vertex and found.stops[leaving] == vertex
-    prove block.vertices[vertex].edges.any(at => at == found.edges[coming])
-    prove block.vertices[vertex].edges.any(at => at == found.edges[leaving])
     savings_add_up(found, before, after, size, coming, leaving)
   }
 }
