@@ -1,7 +1,7 @@
 # Notes
 
 ## Open questions about the spec
-- Is a loop that passes two car parks one loop or two? Adding up separate `--pass` runs counts it twice. `--from` counts it once and draws it no more often than any other, as rules 3 and 5 require, so its total can be less than that sum.
+- Does every place have to narrow the reach, even if there are thousands? Each takes a search of the network, which made a request with 10,000 places 60 times slower. So if the places times the trails come to over half a million, only some do: at least 16, beginning with those that are farthest apart. That changes no count, but might leave a request refused.
 
 ## Rules that must always hold
 1. Every suggestion is one closed loop that repeats no junction.
@@ -22,13 +22,15 @@
 - A count overflows at 2^63 - 1. Nothing is drawn from that many loops, since a fair draw needs the exact number. That's judged before the logged loops are taken away, but loops over `--max-familiar` never cause an overflow.
 - If no loop qualifies, the answer is 0 and the command succeeds. That includes a place that's both closed and required.
 - A network that has too many junctions unfinished at once is still answered if a narrow enough order is found for the trails within reach. The best order can't always be found, so near the limit a shorter maximum may be refused where a longer one is answered.
-- The trails within reach are no longer than the maximum length, and near enough to the car park and to every place to pass, in any order. What every loop has to walk counts against the maximum: all the trails to pass, two trails at each junction to pass, and the way between places that are far apart. If the places times the trails come to over half a million, only some narrow the reach: at least 16, beginning with those that are farthest apart.
+- The trails within reach are no longer than the maximum length, and near enough to the car park and to every place to pass, in any order. What every loop has to walk counts against the maximum: all the trails to pass, two trails at each junction to pass, and the way between places that are far apart.
 - With no place to pass, a network that's too wide may be refused, however short the maximum. The refusal is one line on standard error, which says that `--pass` with a lower `--max-length` may help.
 - A trail's length may be 0. All the trails' lengths, closed ones too, must add up to less than 2^63.
 - A suggestion starts at whichever of its car parks was named first. Without `--from`, it starts at the first junction that it must pass, or else at whichever of its junctions was declared first.
+- `--log`, `--from`, `--pass` and `--close` add up. If any other option is given twice, the last one counts, so one `--recent` applies to all the logs.
 - Naming a car park again changes nothing.
 - The trails within reach are judged for each car park by itself. If any car park's are too tangled, the whole run is refused. Overflow is judged on all the car parks' loops together.
 - Suggestions come in random order. With the same network, logs, options and seed, a larger `-n` begins with the same ones.
+- A network has no end mark, so one that's cut short may be read as whole.
 - Names are compared exactly, including their case, and can't have control characters.
 - Lines end with LF or CR LF. Any other line break inside a line, such as a lone CR, is a mistake, even in a comment.
 - The number that begins a logged walk is digits alone, and may be any size.
@@ -37,6 +39,6 @@
 - The order of the logs changes no count and no seed's draw, and nor does naming one again. If several have mistakes, the first that was named is reported.
 - A log is always a file, and `-` doesn't mean standard input. It has the network's rules for line breaks and control characters.
 - `--by-familiar` is a bad option for `draw`.
-- An everyday draw is answered in the default memory wherever its count is. That's 8 to 12 km from a trailhead, in a park or forest of up to 1,200 trails measured in meters, with three recent walks and any familiar limit. The count itself may be refused in the densest forests.
+- An everyday draw is answered in the default memory where its count is, unless that only just fits. That's 8 to 12 km from a trailhead, in a park or forest of up to 1,200 trails measured in meters, with three recent walks and any familiar limit. The count itself may be refused in the densest forests.
 - The units of `--memory` are powers of 1,024.
 - `--memory` doesn't cover the network or the logs, and nothing limits the time. Ordering takes time by the square of the trails that meet at one junction, about 18 s for 12,000.

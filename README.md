@@ -33,6 +33,13 @@ A seed repeats a draw with the same network, logs and options, on any number of 
 
 The exit code is 1 for a mistake in the network or the log, 2 for a bad option or an unreadable file, 3 for lost output, 4 if the network is too tangled, and 5 if 2^63 - 1 or more loops qualify. A lower `--max-length` or more places to pass often cures an overflow, and saves memory. A place to pass or some car parks, with a short maximum, can also find loops in a network that's too tangled as a whole.
 
+## What may still be refused
+- **A count that needs more than `--memory`.** With `--max-familiar` or `--by-familiar`, that can happen to an everyday walk of 8 to 12 km, from a trailhead that has billions of them. In dense forests of 1,200 trails, with three recent walks and a limit of 8000, it was 1 trailhead in 160. A lower `--max-familiar` or `--max-length` saves memory, and `--memory` gives more.
+- **A draw whose count is refused, or only just fits.** A draw takes more memory if it's there, but needs only its count's and a little more: about 200 bytes for each length that its loops have, and room for its suggestions. If the loops lie in several parts of the network that meet at single junctions, it also holds all their states at once. A draw that's short of memory takes two or three times as long as its count.
+- **A walk that has too many junctions within reach,** or any walk in a wide network with no car park or place to pass. From the middle of a large town whose streets are 100 long, the limit is at about 2,600 or 2,800. The best order of the trails can't always be found, so near that limit a shorter maximum may be refused where a longer one is answered.
+- **The whole run, if any one car park is too tangled.**
+- **A request with a huge maximum.** Even one that rules out nothing may take far more memory than giving none.
+
 ## The network
 A network is a text file such as [examples/park.txt](examples/park.txt), or `-` for standard input. A name is one word, which is declared before it's used and means one junction or one trail. A word that starts with `#` begins a comment.
 
@@ -68,13 +75,13 @@ Give `--log` once for each log, in any order. A loop with the same set of trails
     1 of 1 loop (seed 1)
     4900	gate -creek-> lake -south-shore-> falls -switchbacks-> summit -fire-road-> cabin -pines-> gate	# 900 familiar
 
-`--log` alone adds the time to read it, which is 5 to 30 ms for a thousand walks. `--max-familiar` and `--by-familiar` take more time and memory when lengths matter too, and may be refused. With lengths in meters, that can happen from a few hundred million loops, as in a town's grid. A lower `--max-familiar` or `--max-length` saves memory.
+`--log` alone adds the time to read it, which is 5 to 30 ms for a thousand walks. `--max-familiar` and `--by-familiar` take more time and memory when lengths matter too, and [may be refused](#what-may-still-be-refused). With lengths in meters, that can happen from a few hundred million loops in a town's grid.
 
 ## How it works
 | In src/ | Job |
 |-|-|
 | network, log, request | Read the network and the log, and gather what makes a loop qualify |
-| blocks, reach | Split the network into blocks, and leave out trails that are too far from a place to pass, or meet an earlier car park |
+| blocks, reach | Split the network into blocks, and leave out trails that are too far from the places to pass, given what every loop has to walk, or that meet an earlier car park |
 | order, beam, fringe, slope, plan | Order each block's trails so that few junctions are unfinished at once, by a beam search or else a straight sweep |
 | frontier | Pack how a partial route's loose ends connect into the 16 four-bit fields of a word |
 | search, diagram, parts, state_table, outlook | Skip and walk a band of trails at a time, merge identical states, and drop those that can only be too long |
@@ -90,8 +97,9 @@ A network is too tangled if the best order that's found has more than 16 junctio
 | Counting all the loops of a park of 225 trails | 0.01 s | 6 to 11 MB |
 | Counting those of up to 30 km in a forest of 1,200 trails | 0.03 to 0.06 s | 16 to 23 MB |
 | Counting by familiar length, or drawing 100 within a limit on it, among that forest's 2.5 million loops of 8 to 12 km from one trailhead, after three walks | 0.4 to 0.8 s | 60 to 240 MB |
-| Drawing 100 loops of 8 to 12 km in a town's 12 by 12 grid | 0.08 to 0.23 s | 100 to 260 MB |
-| A week's 43 requests on three such maps, which `bench/week.py` times | 1.0 to 1.6 s | 100 to 260 MB |
+| Drawing 3 of a billion such loops in a denser forest, within a limit of 6000 | 3 to 4 s | 800 MB |
+| Drawing 100 loops of 8 to 12 km in a town's 12 by 12 grid, depending on the town | 0.08 to 1.4 s | 100 to 670 MB |
+| A week's 43 requests on a park, a forest and a town, which `bench/week.py` times | 1.0 to 1.6 s | 100 to 260 MB |
 | Counting the loops of up to 30 trails in a 15 by 15 grid, which needs all 16 fields | 0.4 s | 80 MB |
 
 ## What's proved and what's tested
@@ -101,7 +109,7 @@ The proofs cover the search's stages one at a time, for calls that don't panic. 
 - Naming another car park never takes a loop away, unless the whole run is refused.
 - A run keeps to its memory limit.
 
-Nothing is proved about which networks are answered and which are too tangled. [REVIEWS.md](REVIEWS.md) has some requests that are refused and needn't be.
+Nothing is proved about which networks are answered and which are too tangled, or that a draw is answered where its count is.
 
 In the table, a *block* is a part of the network that no one junction cuts in two, so every loop lies within one. A *state* says how a partial route's loose ends connect. The *diagram* links each state to those that can follow it. The longer proofs are in src/*_meaning.stet, outlook_tours.stet and pairings.stet.
 
@@ -124,10 +132,12 @@ In the table, a *block* is a part of the network that no one junction cuts in tw
 **How the rest is tested**
 - Counts are compared with trying every walk on small random networks, with a plain frontier search on those and middling ones, and with published totals and formulas on large ones.
 - A maximum length loses no loop, even with no length to spare. test/pruning.py tries that with up to 121 junctions and ten places to pass, against trying every walk or a count with no maximum.
-- Trails that are out of reach change no count and no set of loops, even if they make the whole too tangled.
+- Trails that are out of reach change no count and no set of loops, even if they make the whole too tangled. Each trail that's kept is within reach of every place.
+- test/short_walks.py has to get answers in a town that's too wide as a whole: for walks of up to 24 streets, by way of long trails that every loop takes, and with places that are far apart, in any order.
+- test/draw_like_count.py gives a draw a megabyte more than its count needs, and has to get the same loops as with plenty. test/dense_forest.py draws from billions of loops in the default memory.
 - That no network crashes the command is only tested. test/tangles.py tries 300 random towns, forests and dense tangles, on both sides of what's too tangled, and compares each answer with trying every walk.
 - Drawing all the numbers gives each loop in the range exactly once, each number gives the loop that the plain search does, and statistical tests check the draws.
-- With random logs and limits, counts, listings by familiar length and drawing all the numbers are compared with trying every walk. test/fresh.py applies the log's rules to every loop of an everyday request in a park. In a forest, and on trillions of loops in a grid, it compares the listings with each other and with draws, within the default memory.
+- With random logs and limits, counts, listings by familiar length and drawing all the numbers are compared with trying every walk, and so are whole draws with up to four logs in any order. test/fresh.py applies the log's rules to every loop of an everyday request in a park. In a forest, and on trillions of loops in a grid, it compares the listings with each other and with draws, within the default memory.
 - With random car parks, counts, draws and where each suggestion starts are compared with trying every walk, and another car park lowers no count. A statistical test checks that a loop is no likelier for passing two. test/car_parks.py tries towns that are too wide as a whole, compares large counts with separate runs, and measures the memory.
 - A search that runs out of its budget prints no partial answer, and the budget is compared with what diagrams and layers hold. test/memory_counts.py and test/memory_draws.py compare the built program's real peak with `--memory` on 14 kinds of load, on both sides of the least limit that's enough, and test/shapes.py does so under small limits, on networks with and without hubs. test/log_memory.py does so with large logs and with familiar lengths. slow/large_limits.py, which is run by hand, tries limits of about a gigabyte.
-- Reading the network, the log and the options, and printing the answers, have examples, and every kind of line ending is tried. The check on each suggestion trusts the network and the log as they were read, including which junctions are car parks and which trails are familiar.
+- Reading the network, the logs and the options, and printing the answers, have examples, and every kind of line ending is tried. The check on each suggestion trusts the network and the logs as they were read, including which junctions are car parks and which trails are familiar.

@@ -1,4 +1,5 @@
 # Reviews
+The bugs in these two reviews have since been mended, and their questions settled. README.md and NOTES.md say what holds today.
 
 ## 2027-01-08, at fa28a50
 I found one bug, which is a wrong refusal. I saw no wrong count, bad suggestion, unfair draw, crash or run over its memory limit.
