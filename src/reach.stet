@@ -94,7 +94,8 @@ fn pay_for_walking(block: Block, at: Size, edit lengths: [Length]) -> Length {
   paid
 }
 
-// A loop takes two of a vertex's edges, which are at least as long as its two shortest.
+// A loop takes two of a vertex's edges, which are at least as long as its two shortest. The
+// exception is a ring, which is one edge.
 fn pay_for_passing(block: Block, vertex: Size, edit lengths: [Length]) -> Length {
   proved require lengths.size == block.edges.size, is_always_passed(block, vertex)
   claim is_paid(block, old lengths, lengths, result)

@@ -83,3 +83,10 @@ def check_far_places():
 
 for _ in range(20):
     check_far_places()
+
+# These are too many places to try each one. A loop takes the whole inner ring, or leaves out one trail.
+size = 5000
+rings = [(ring + at, ring + (at + 1) % size, length) for ring, length in [(0, 1), (size, 3)] for at in range(size)]
+rungs = [(at, size + at, 3) for at in range(size)]
+places = " ".join(f"--pass j{at}" for at in range(size))
+assert check_answered(rings + rungs, f"{places} --max-length {size + 8}") == {size: 1, size + 8: size}
