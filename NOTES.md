@@ -1,8 +1,5 @@
 # Notes
 
-## Open questions about the spec
-- Does every place have to narrow the reach, even if there are thousands? Each takes a search of the network, which made a request with 10,000 places 60 times slower. So if the places times the trails come to over half a million, only some do: at least 16, beginning with those that are farthest apart. That changes no count, but might leave a request refused.
-
 ## Rules that must always hold
 1. Every suggestion is one closed loop that repeats no junction.
 2. No suggestion uses a closed trail, misses a place that it must pass, or has a length outside the range that was asked for.

@@ -37,6 +37,7 @@ The exit code is 1 for a mistake in the network or the log, 2 for a bad option o
 - **A count that needs more than `--memory`.** With `--max-familiar` or `--by-familiar`, that can happen to an everyday walk of 8 to 12 km, from a trailhead that has billions of them. In dense forests of 1,200 trails, with three recent walks and a limit of 8000, it was 1 trailhead in 160. A lower `--max-familiar` or `--max-length` saves memory, and `--memory` gives more.
 - **A draw whose count is refused, or only just fits.** A draw takes more memory if it's there, but needs only its count's and a little more: about 200 bytes for each length that its loops have, and room for its suggestions. If the loops lie in several parts of the network that meet at single junctions, it also holds all their states at once. A draw that's short of memory takes two or three times as long as its count.
 - **A walk that has too many junctions within reach,** or any walk in a wide network with no car park or place to pass. From the middle of a large town whose streets are 100 long, the limit is at about 2,600 or 2,800. The best order of the trails can't always be found, so near that limit a shorter maximum may be refused where a longer one is answered.
+- **A request with very many places to pass.** If the places times the trails come to over half a million, only some of the places narrow what's within reach: at least 16, beginning with those that are farthest apart. That changes no count, but may leave too many junctions within reach.
 - **The whole run, if any one car park is too tangled.**
 - **A request with a huge maximum.** Even one that rules out nothing may take far more memory than giving none.
 
