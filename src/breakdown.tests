@@ -1,4 +1,5 @@
 import random
+import ./requests { plenty }
 
 // The counts by familiar length and length.
 type Model = Map<(Int, Int), Int>
@@ -10,7 +11,7 @@ fn rows_by(model: Model, key: fn(Int, Int) -> Int) -> List<(Int, Int)> {
 }
 
 fn expect_same(sum: Breakdown, model: Model) {
-  var rows = List<(Int, Int)>(), budget = Budget { bytes_left: 1 << 30 }
+  var rows = List<(Int, Int)>(), budget = copy plenty
   sum.each_length(edit budget, (length, count, edit _) => rows.push((length, Int(count))))
   expect budget.bytes_left == 1 << 30
   expect rows == rows_by(model, (_, length) => length)
@@ -32,7 +33,7 @@ fn expect_same(sum: Breakdown, model: Model) {
 }
 
 test "sums of many different breakdowns agree with a Map" (seed: u64) {
-  var rng = random.new(seed), budget = Budget { bytes_left: 1 << 30 }
+  var rng = random.new(seed), budget = copy plenty
   var made: List<Breakdown> = [finished], models: List<Model> = [Map.of_pairs([((0, 0), 1)])]
   for _ in 0..7 {
     window = Window { low: rng.below(3), high: [9, 500, 1 << 60][rng.below(3)] }
@@ -58,7 +59,7 @@ test "sums of many different breakdowns agree with a Map" (seed: u64) {
 }
 
 test "an overflow in one level leaves the others exact" {
-  var sum = finished, budget = Budget { bytes_left: 1 << 30 }
+  var sum = finished, budget = copy plenty
   for _ in 0..70 {
     addends = [0, 1].map(familiar => Addend { breakdown: sum, length: 1, familiar })
     sum = Breakdown.sum(addends, histogram.any_length, 70, edit budget)

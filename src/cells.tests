@@ -1,10 +1,11 @@
 import random
+import ./requests { plenty }
 
 fn Cells.list(self) -> List<Count> { List.filled_by(@size(), at => @count_at(at)) }
 
 // Each round adds up to five copies of the list, so the counts soon pass through every width.
 test "sums agree with adding one count at a time" (seed: u64) {
-  var rng = random.new(seed), made = just_one, budget = Budget { bytes_left: 1 << 30 }
+  var rng = random.new(seed), made = just_one, budget = copy plenty
   for _ in 0..50 {
     source = copy made
     pieces = List.filled_by(rng.between(2, 5), _ => {

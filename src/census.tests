@@ -1,11 +1,14 @@
 import ./diary { Diary, Route }
 import ./histogram { Window }
 import ./model { Park, Track, necklaces }
-import ./network { Network }
-import ./requests { request_of }
+import ./requests { network_of, plenty, request_of }
 
-fn census_of(park: Park, lengths: Window = histogram.any_length, bytes: Int = 1 << 30) -> Census {
-  Census.of(Request { network: Network.parse(park.text()), lengths }, Budget { bytes_left: bytes })
+fn census_of(
+  park: Park,
+  lengths: Window = histogram.any_length,
+  budget: Budget = plenty,
+) -> Census {
+  Census.of(Request { network: network_of(park), lengths }, budget)
 }
 
 fn expected_census(park: Park) -> Census { census_with(park.loops().map(found => found.length)) }
@@ -25,7 +28,7 @@ test "a small budget gives a refusal or the whole answer" (seed: u64) {
   park = model.random_park(seed)
   var bytes = 0
   loop {
-    census = census_of(park, bytes: bytes) catch Refusal(refusal) {
+    census = census_of(park, budget: Budget { bytes_left: bytes }) catch Refusal(refusal) {
       expect refusal == :out_of_memory and bytes < 1 << 20
       bytes += bytes / 2 + 64
       continue
@@ -94,8 +97,6 @@ test "thousands of trails that are too long change no count" {
   expect without_them.total == 4633
   expect census_of(park, Window { low: 0, high: 99 }) == without_them
 }
-
-const plenty = Budget { bytes_left: 1 << 30 }
 
 fn expect_fresh_counts(park: Park, seed: u64) {
   past = diary.random_diary(park, seed)

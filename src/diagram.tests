@@ -1,11 +1,10 @@
-import ./blocks
 import ./model
-import ./network { Network }
 import ./order
+import ./requests { blocks_of, plenty }
 
 // Sweeps a square grid a row at a time.
 fn grid_diagram(side: Int, bytes: Int) -> Diagram {
-  block = blocks.to_search(Network.parse(model.grid(side, side).text()))[0]
+  block = blocks_of(model.grid(side, side))[0]
   edges: List<Size> = List.filled_by(block.edges.size, at => at)
   var budget = Budget { bytes_left: bytes }
   steps = plan.steps(block, edges.sorted_by(at => block.edges[at].trails.max() else 0))
@@ -25,8 +24,8 @@ test "a diagram that outgrows its budget is refused" {
 test "a finished diagram has paid for all that it holds, and little more" (seed: u64) {
   (park, tight) = model.tight_request(seed, 6, 5)
   max_length = each(tight, 3 * tight, Int.max_value())
-  for block in blocks.to_search(Network.parse(park.text())) {
-    var budget = Budget { bytes_left: 1 << 30 }
+  for block in blocks_of(park) {
+    var budget = copy plenty
     steps = plan.steps(block, order.edges_outward(block, 0))
     built = Diagram.build(steps, steps.map(step => step.edge.length), max_length, edit budget)
     records = built.bands.sum(band => 1 + band.parts.size)
@@ -37,7 +36,9 @@ test "a finished diagram has paid for all that it holds, and little more" (seed:
         + 4 * band.parts.sum(part => part.exits.size)
     })
 
-    expect 128 * records <= (1 << 30) - budget.bytes_left - in_lists <= 256 * records + links
+    expect 128 * records
+      <= plenty.bytes_left - budget.bytes_left - in_lists
+      <= 256 * records + links
   }
 }
 
@@ -59,8 +60,8 @@ fn lengths_from(bands: [Band], node: Size) -> List<Int> {
 test "there's a path of the right length for each loop that's short enough" (seed: u64) {
   park = model.random_park(seed)
   max_length = each(Int.max_value(), model.random_range(park.loops(), seed).1)
-  var lengths = List<Int>(), budget = Budget { bytes_left: 1 << 30 }
-  for block in blocks.to_search(Network.parse(park.text())) {
+  var lengths = List<Int>(), budget = copy plenty
+  for block in blocks_of(park) {
     steps = plan.steps(block, List<Size>.filled_by(block.edges.size, at => at))
     built = Diagram.build(steps, steps.map(step => step.edge.length), max_length, edit budget)
     found = lengths_from(built.bands, first_node)

@@ -1,11 +1,8 @@
 import ./diary
 import ./histogram { any_length }
 import ./model { Loop, Park }
-import ./network { Network }
 import ./plain_search { PlainSearch }
-import ./requests { request_of }
-
-const plenty = Budget { bytes_left: 1 << 30 }
+import ./requests { network_of, plenty, request_of }
 
 fn drawn(park: Park, wanted: Int, seed: u64, lengths: Window = any_length) -> List<Loop> {
   drawn_for(request_of(park, diary.blank, lengths), wanted, seed)
@@ -61,7 +58,7 @@ test "nothing is drawn after an overflow" {
 }
 
 fn expect_plain_answers(park: Park, seed: u64) {
-  network = Network.parse(park.text())
+  network = network_of(park)
   plain = PlainSearch(network)
   (low, high) = model.random_range(plain.lengths().map(length => Loop { trails: 0, length }), seed)
   shortest_few = Window { low: 0, high: plain.lengths().get(3) else 0 }
@@ -134,7 +131,7 @@ test "trails that are out of reach change no answer, however tangled they are" (
 
   // Without a place to pass, a trail is only out of reach if it's too long by itself.
   wider = park.in_wilderness(if park.required.is_empty() { high + 1 } else { high / 2 + 1 })
-  request = Request { network: Network.parse(wider.text()), lengths: Window { low, high } }
+  request = Request { network: network_of(wider), lengths: Window { low, high } }
   counted = census.Census.of(request, plenty)
   expect counted.rows.flat_map(row => List.filled(Int(row.count), row.length))
     == expected.map(found => found.length).sorted()

@@ -1,4 +1,5 @@
 import random
+import ./requests { plenty }
 
 fn doubled(
   histogram: Histogram,
@@ -46,7 +47,7 @@ test "sums agree with a Map" (rounds: [(Shift, Shift); 6], low: Shift, width: u8
 
 // A node has a term for each of its links, and those may have several runs that interleave.
 test "sums of many different histograms agree with a Map" (seed: u64) {
-  var rng = random.new(seed), budget = Budget { bytes_left: 1 << 30 }
+  var rng = random.new(seed), budget = copy plenty
   var made: List<Histogram> = [finished]
   for _ in 0..8 {
     window = Window { low: rng.below(200), high: rng.between(200, 20_000) }

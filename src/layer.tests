@@ -1,18 +1,13 @@
-import ./blocks
 import ./descent { Descent }
 import ./diary
 import ./model
-import ./network { Network }
-import ./requests
+import ./requests { blocks_of, plenty, request_of }
 import ./search { Row, Search }
 
-const plenty = 1 << 30
-
 fn searches_of(park: model.Park, max_length: Int) -> List<Search> {
-  var budget = Budget { bytes_left: plenty }
+  var budget = copy plenty
   lengths = Window { low: 0, high: max_length }
-  blocks.to_search(Network.parse(park.text()))
-    .map(block => Search.run(block, lengths, 0, edit budget))
+  blocks_of(park).map(block => Search.run(block, lengths, 0, edit budget))
 }
 
 fn Layer.bytes_held(self) -> Int {
@@ -21,10 +16,10 @@ fn Layer.bytes_held(self) -> Int {
 }
 
 // Counts and then descends. After each, the budget has to be short by just what's still held.
-fn audited_rows(searched: Search, bytes: Int) -> List<Row> {
-  var budget = Budget { bytes_left: bytes }
+fn audited_rows(searched: Search, limit: Budget) -> List<Row> {
+  var budget = copy limit
   (rows, layers) = searched.count(20, edit budget)
-  without_rows = bytes - search.row_bytes * rows.size
+  without_rows = limit.bytes_left - search.row_bytes * rows.size
   expect layers.all(kept => kept.bytes() == kept.bytes_held())
   expect budget.bytes_left == without_rows - layers.sum(kept => kept.bytes())
 
@@ -50,7 +45,7 @@ test "they do so on all cores, and a budget that's barely enough changes no coun
   var too_little = 0, enough = 1 << 25
   while enough - too_little > enough / 50 {
     bytes = (too_little + enough) / 2
-    rows = audited_rows(searched, bytes) catch :out_of_memory {
+    rows = audited_rows(searched, Budget { bytes_left: bytes }) catch :out_of_memory {
       too_little = bytes
       continue
     }
@@ -64,9 +59,9 @@ test "they do so on all cores, and a budget that's barely enough changes no coun
 
 test "so do layers that count familiar lengths" (seed: u64) {
   park = model.tangle(seed, 4, 3)
-  request = requests.request_of(park, diary.random_diary(park, seed), histogram.any_length)
-  for block in blocks.to_search(request.network) {
-    var budget = Budget { bytes_left: plenty }
+  request = request_of(park, diary.random_diary(park, seed), histogram.any_length)
+  for block in blocks_of(park) {
+    var budget = copy plenty
     _ = audited_rows(Search.of(block, request, :by_length, edit budget), plenty)
   }
 }
@@ -75,7 +70,7 @@ test "descents that have only a count's budget give up layers, and find the same
   set_time_limit(120s)
   searched =
     searches_of(model.tangle(2, 6, 6), Int.max_value()).sorted_by(one => -one.diagram.bands.size)[0]
-  var budget = Budget { bytes_left: plenty }
+  var budget = copy plenty
   (rows, layers) = searched.count(200, edit budget)
   var bytes = 1 << 16
   while not is_enough_to_count(searched, bytes) { bytes += bytes / 16 }
@@ -83,7 +78,7 @@ test "descents that have only a count's budget give up layers, and find the same
   var tight = Budget { bytes_left: bytes }
   (same_rows, fewer_layers) = searched.count(200, edit tight)
   expect same_rows == rows and fewer_layers.size < layers.size
-  expect audited_rows(searched, bytes) == rows
+  expect audited_rows(searched, Budget { bytes_left: bytes }) == rows
 
   // A count is over once it has its rows, but a draw holds them while it descends.
   tight.refund(search.row_bytes * rows.size)

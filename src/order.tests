@@ -1,13 +1,9 @@
 import random
 import ./frontier
 import ./model { Park, Track }
-import ./network { Network }
 import ./plain_beam
 import ./plan
-
-const plenty = Budget { bytes_left: 1 << 30 }
-
-fn blocks_of(park: Park) -> List<Block> { blocks.to_search(Network.parse(park.text())) }
+import ./requests { blocks_of, plenty }
 
 test "every edge is considered once" (seed: u64) {
   for block in blocks_of(model.random_park(seed)) {

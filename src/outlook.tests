@@ -1,8 +1,7 @@
 import random
-import ./blocks
 import ./model
-import ./network { Network }
 import ./order
+import ./requests { blocks_of }
 
 // Tries every way on from every state, and notes the least that each has to add to finish a loop.
 type Trial { steps: List<Step>, shortest_rests: Map<(Size, State), Int?> = Map() }
@@ -34,7 +33,7 @@ test "in any order of the trails, no state that can be finished in time is ruled
   park = model.random_park(seed)
   (_, max_length) = model.random_range(park.loops(), seed)
   var rng = random.new(seed)
-  for block in blocks.to_search(Network.parse(park.text())) {
+  for block in blocks_of(park) {
     var shuffled: List<Size> = List.filled_by(block.edges.size, at => at)
     rng.shuffle(edit shuffled)
     expect_no_state_lost(plan.steps(block, shuffled), max_length)
@@ -43,7 +42,7 @@ test "in any order of the trails, no state that can be finished in time is ruled
 
 test "nor is one in a larger park with many places" (seed: u64) {
   (park, max_length) = model.tight_request(seed, 7, 6)
-  for block in blocks.to_search(Network.parse(park.text())) {
+  for block in blocks_of(park) {
     expect_no_state_lost(plan.steps(block, order.edges_outward(block, 0)), max_length)
   }
 }
@@ -51,7 +50,7 @@ test "nor is one in a larger park with many places" (seed: u64) {
 // The proofs would pass an outlook that ruled out nothing.
 test "a state is ruled out if its ends are just too far apart" {
   trails = [5, 7, 9].map(length => model.Track { from: 0, to: 1, length })
-  block = blocks.to_search(Network.parse(model.Park { junction_count: 2, trails }.text()))[0]
+  block = blocks_of(model.Park { junction_count: 2, trails })[0]
   steps =
     plan.steps(block, List<Size>.filled_by(3, at => at).sorted_by(at => block.edges[at].length))
   ahead = before_steps([1], steps, [5, 7, 9], 12)[0]

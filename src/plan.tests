@@ -1,6 +1,6 @@
 import random
 import ./model
-import ./network { Network }
+import ./requests { blocks_of }
 
 // Follows both choices at every step, and merges nothing.
 fn collect(steps: [Step], outcome: Outcome, trails: u64, edit found: List<u64>) {
@@ -17,7 +17,7 @@ fn collect(steps: [Step], outcome: Outcome, trails: u64, edit found: List<u64>) 
 test "in any order of the trails, the steps accept each qualifying loop once" (seed: u64) {
   park = model.random_park(seed)
   var rng = random.new(seed), found = List<u64>()
-  for block in blocks.to_search(Network.parse(park.text())) {
+  for block in blocks_of(park) {
     var order: List<Size> = List.filled_by(block.edges.size, at => at)
     rng.shuffle(edit order)
     collect(steps(block, order), :open(frontier.no_route), 0, edit found)

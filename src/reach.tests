@@ -1,10 +1,10 @@
 import random
 import ./model
-import ./network { Network }
+import ./requests { blocks_of, network_of }
 
 fn keeps_every_loop(park: model.Park, high: Int) -> Bool {
   var kept: u64 = 0
-  for block in blocks.to_search(Network.parse(park.text())) {
+  for block in blocks_of(park) {
     for at, is_usable in usable_edges(block, high) {
       if is_usable { kept |= model.trail_bits(block.edges[at].trails) }
     }
@@ -50,7 +50,7 @@ test "each trail that's kept is within reach of every place" (seed: u64) {
     if rng.below(2) == 0 { "j{rng.below(36)}" } else { "t{rng.between(4, 59)}" }
   })
 
-  for block in blocks.to_search(Network.parse(park.text())) {
+  for block in blocks_of(park) {
     between = all_distances(block)
     widest = between.flat_map(row => row).max() else 0
     high = Int(widest) * rng.between(10, 25) / 10
@@ -69,14 +69,13 @@ test "each trail that's kept is within reach of every place" (seed: u64) {
 test "a short loop stays near its trailhead" {
   var park = model.grid(9, 9)
   park.required = ["j40"]
-  block = blocks.to_search(Network.parse(park.text()))[0]
+  block = blocks_of(park)[0]
   expect [3, 4].map(high => usable_edges(block, high).count(is_usable => is_usable)) == [0, 12]
 }
 
 // The edges that are left to the second of two car parks.
 fn left_to_search(park: model.Park, first: Str, second: Str) -> Size {
-  var network = Network.parse(park.text())
-  for name in [first, second] { network.add_car_park(name) }
+  network = network_of(model.Park { ..park, car_parks: [first, second] })
   block = blocks.to_search(network, network.starts()[1])[0]
   without_barred(block, List.filled_by(block.edges.size, at => at)).size
 }
