@@ -1,5 +1,5 @@
-// Random logs for the model's parks, and the ticket's rules for them in the slow, obvious way. It
-// calls none of the program.
+// Random logs for the model's parks, and the slow, obvious way to find which loops are still fresh
+// and how familiar each is. It calls none of the program.
 import random
 import ./model { Loop, Park }
 

@@ -91,7 +91,7 @@ test "a seed draws the loops that the plain search gives those ranks" (seed: u64
   expect_plain_answers(model.random_park(seed), seed)
 }
 
-test "it does so in a park with many bands" {
+test "a seed draws the plain search's loops in a park with many bands" {
   set_time_limit(120s)
   seed = u64(each(0..8))
   var park = model.tangle(seed, 6, 4)
@@ -102,7 +102,7 @@ test "it does so in a park with many bands" {
   expect_plain_answers(park, seed)
 }
 
-test "it does so with many places to pass" (seed: u64) {
+test "a seed draws the plain search's loops with many places to pass" (seed: u64) {
   set_time_limit(120s)
   expect_plain_answers(model.tight_request(seed, 5, 4).0, seed)
 }

@@ -37,7 +37,7 @@ test "layers give back just what they took from the budget" (seed: u64) {
 }
 
 // These layers are large enough to share out. Near the limit, jobs outgrow their shares and resume.
-test "they do so on all cores, and a budget that's barely enough changes no count" {
+test "layers give back what they took on all cores, and a tight budget changes no count" {
   set_time_limit(120s)
   searched =
     searches_of(model.tangle(2, 7, 7), Int.max_value()).sorted_by(one => -one.diagram.bands.size)[0]
@@ -57,7 +57,7 @@ test "they do so on all cores, and a budget that's barely enough changes no coun
   expect 8 * bytes_for_threads < too_little and enough < 1 << 25
 }
 
-test "so do layers that count familiar lengths" (seed: u64) {
+test "layers that count familiar lengths give back just what they took" (seed: u64) {
   park = model.tangle(seed, 4, 3)
   request = request_of(park, diary.random_diary(park, seed), histogram.any_length)
   for block in blocks_of(park) {

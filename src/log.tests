@@ -53,7 +53,7 @@ fn mistake_in(line: [u8]) -> Mistake? {
   none
 }
 
-test "a line of any other form is a mistake, even in an old walk" {
+test "a line that isn't a walk or a heading is a mistake, even among the old walks" {
   expect mistake_in(
     each(
       "5",
@@ -86,7 +86,7 @@ test "a line of any other form is a mistake, even in an old walk" {
   expect mistake_in("# Wet\r1 a -ab-> b") == :odd_line_break
 }
 
-test "so is an unknown name, or a trail that doesn't join its junctions" {
+test "an unknown name is a mistake, and so is a trail that doesn't join its junctions" {
   expect mistake_in("5 d -ab-> b") == :unknown_junction("d")
   expect mistake_in("5 a -ab-> bc") == :unknown_junction("bc")
   expect mistake_in("5 a -AB-> b") == :unknown_trail("AB")

@@ -138,7 +138,7 @@ test "a short walk is counted in a wide town with closures" with scenarios {
   })
 }
 
-test "that town is refused if there's no place to pass" with scenarios {
+test "a wide town is refused if there's no place to pass" with scenarios {
   set_time_limit(120s)
   command = each("count - --max-length 400", "draw - --seed 1")
   with_tool(() => {

@@ -1,7 +1,7 @@
 import random
 import ./model
 
-test "it reads junctions, trails, closures and places to pass" {
+test "a network has junctions, trails, closures and places to pass" {
   network = Network.parse("""
     # A comment, and then a blank line.
 
@@ -19,7 +19,7 @@ test "it reads junctions, trails, closures and places to pass" {
   expect network.required_junctions.keys() == [1] and network.required_trails.keys() == [0]
 }
 
-test "it reads a file that was saved on Windows" {
+test "a network that was saved on Windows is read" {
   expect Network.parse("\u{feff}junction a\r\ntrail t\ta a 5\r\n").trails[0].length == 5
 }
 

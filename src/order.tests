@@ -52,29 +52,29 @@ test "the sweep is the one that the plain search finds" (seed: u64) {
   expect_plain_order(model.random_park(seed))
 }
 
-test "it's the same sweep when the beam is full" {
+test "the sweep is the plain search's when the beam is full" {
   set_time_limit(120s)
   expect_plain_order(model.tangle(u64(each(0..4)), 6, 5))
 }
 
-test "it's the same sweep when a junction has hundreds of trails, and the beam is narrow" {
+test "the sweep is the plain search's when a junction's hundreds of trails narrow the beam" {
   set_time_limit(120s)
   var park = model.tangle(1, 5, 4)
   for at in 0..each(300, 3000) { park.trails.push(Track { from: 7, to: at % 5, length: 1 }) }
   expect_plain_order(park)
 }
 
-test "it's the same sweep in a long strip, where searches from different starts merge" {
+test "the sweep is the plain search's in a long strip, where different starts merge" {
   set_time_limit(120s)
   expect_plain_order(model.tangle(u64(each(0..3)), 20, 3))
 }
 
-test "it's the same sweep where two searches only look alike" {
+test "the sweep is the plain search's where two searches only look alike" {
   set_time_limit(120s)
   expect_plain_order(model.look_alike_searches())
 }
 
-test "it's the same sweep, or none, in a dense tangle where searches get stuck" {
+test "the sweep is the plain search's, or both find none, in a dense tangle" {
   set_time_limit(120s)
   var rng = random.new(1), outcomes = Set<Bool>()
   for _ in 0..12 {

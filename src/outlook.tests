@@ -40,7 +40,7 @@ test "in any order of the trails, no state that can be finished in time is ruled
   }
 }
 
-test "nor is one in a larger park with many places" (seed: u64) {
+test "in a park with many places, no state that can be finished in time is ruled out" (seed: u64) {
   (park, max_length) = model.tight_request(seed, 7, 6)
   for block in blocks_of(park) {
     expect_no_state_lost(plan.steps(block, order.edges_outward(block, 0)), max_length)

@@ -18,7 +18,7 @@ test "no trail of a qualifying loop is ruled out" (seed: u64) {
   expect keeps_every_loop(park, model.random_range(park.loops(), seed).1)
 }
 
-test "nor is one when there are many places, and no length to spare" (seed: u64) {
+test "with many places and no length to spare, no loop's trail is ruled out" (seed: u64) {
   (park, high) = model.tight_request(seed, 5, 4)
   expect keeps_every_loop(park, high)
 }

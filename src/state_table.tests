@@ -1,6 +1,6 @@
 // The states come from a small range, so that many are repeated, and the table is just large
 // enough.
-test "it numbers states as the built-in Set orders them" (bytes: List<u8>) {
+test "a state table numbers states as the built-in Set orders them" (bytes: List<u8>) {
   states = bytes.map(byte => u64(byte) << 56)
   distinct = Set.of(states).keys()
   var table = StateTable()
