@@ -32,6 +32,26 @@ test "count prints a row for each length" with scenarios {
   })
 }
 
+test "one trail can be a loop, and so can two between the same junctions, at any length"
+    with scenarios {
+  saved_on_windows = """
+    \u{feff}# Saved on Windows
+    junction gate
+    junction pond
+    junction hut
+    trail ring pond pond 300
+    trail high gate pond 500
+    trail low pond gate 0
+    trail steps gate pond 300
+    trail spur pond hut 700
+    trail dot hut hut 0
+    """
+  with_tool(() => {
+    expect run_command("count -", input: "{saved_on_windows}\n".replace("\n", "\r\n"))
+      == counted("0\t1\n300\t2\n500\t1\n800\t1\ntotal\t5")
+  })
+}
+
 test "options add to the file's closures and places" with scenarios {
   with_tool(() => {
     expect run_command("count square --close ac") == counted("10\t1\ntotal\t1")
@@ -45,6 +65,8 @@ test "a range of lengths includes both of its ends" with scenarios {
   with_tool(() => {
     expect run_command("count square --min-length 10") == counted("10\t1\n12\t1\ntotal\t2")
     expect run_command("count square --max-length 10") == counted("8\t1\n10\t1\ntotal\t2")
+    expect run_command("count square --min-length 8 --max-length 10")
+      == counted("8\t1\n10\t1\ntotal\t2")
     backward = run_command("count square --min-length 3 --max-length 2")
     expect backward.exit_code == 2
       and backward.stderr.contains("--min-length is above --max-length")
@@ -63,6 +85,15 @@ test "draw prints each loop's length and directions" with scenarios {
   })
 }
 
+test "a draw gives all the loops that qualify if there are too few, or none" with scenarios {
+  with_tool(() => {
+    expect run_command("draw square --close b -n 5 --seed 7")
+      == CommandResult { stdout: "1 of 1 loop (seed 7)\n12\ta -da-> d -cd-> c -ac-> a\n" }
+    expect run_command("draw - --close b --seed 7", input: "{square}\npass b")
+      == CommandResult { stdout: "0 of 0 loops (seed 7)\n" }
+  })
+}
+
 test "each draw has a fresh seed, which repeats it" with scenarios {
   with_tool(() => {
     first = run_command("draw square -n 2")
@@ -77,6 +108,8 @@ test "bad input is explained" with scenarios {
     expect run_command("count x") == refusal(2, "\"x\": no such file or folder")
     expect run_command("count -", input: "junction a\ntrail t a b 1")
       == refusal(1, "line 2: no junction named b has been declared")
+    expect run_command("count -", input: "{square}\ntrail b a d 6")
+      == refusal(1, "line 7: there's already a junction or a trail named b")
     expect run_command("count square --close bd")
       == refusal(2, "no junction or trail named bd has been declared")
     for size in ["lots", "-1", "99999999999G"] {

@@ -51,6 +51,17 @@ test "a count leaves out the loops of the whole log" with scenarios {
   })
 }
 
+test "a walk that doubles back along a loop rules it out, but one with a spur doesn't"
+    with scenarios {
+  log_text = """
+    13\ta -ab-> b -bc-> c -ac-> a -ac-> c
+    16\ta -da-> d -cd-> c -bc-> b -bc-> c -ac-> a
+    """
+  with_log(log_text, () => {
+    expect run_command("count square --log walks.txt") == counted("10\t1\n12\t1\ntotal\t2")
+  })
+}
+
 test "a draw can be appended to an empty log, until no loop is left" with scenarios {
   with_log("", () => {
     var log_text = ""
