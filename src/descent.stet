@@ -2,6 +2,7 @@
 // numbered first, and so on, so each rank leads to a different loop.
 part descent_meaning
 
+import ./checkpoints { Checkpoints }
 import ./counts { Count }
 import ./diagram { Band, Diagram, first_node, loop_closed }
 import ./histogram { Window }
@@ -22,8 +23,7 @@ pub type Descent {
 
 pub fn Descent.new(rank: Count, length: Int) -> Descent { Descent { rank, length_left: length } }
 
-// Takes descents from the root down to their loops. `layers` begins with the diagram's last, and
-// may go on with any that are higher.
+// Takes descents from the root down to their loops. It frees the checkpoints as it passes them.
 //
 // Histograms are built from the bottom up and used from the top down, and keeping them all would
 // take far more memory than counting does. So only a few layers are kept. If the next is near, the
@@ -32,19 +32,19 @@ pub fn Descent.new(rank: Count, length: Int) -> Descent { Descent { rank, length
 pub fn finish(
   source: Diagram,
   edit descents: [Descent],
-  take layers: List<Layer>,
+  take kept: Checkpoints,
   max_familiar: Int,
   edit budget: Budget,
 ) {
   if not descents.is_empty() and source.bands.any(band => not band.familiar.is_empty()) {
-    choose_familiar(source, edit descents, edit layers, max_familiar, edit budget)
+    choose_familiar(source, edit descents, edit kept, max_familiar, edit budget)
   }
 
   var top = 0
   while descents.any(descent => descent.node != loop_closed) {
-    sums = tally_from(top, source, descents, edit layers, edit budget)
+    sums = tally_from(top, source, descents, edit kept, edit budget)
     if sums.is_shallow() {
-      next = layers.remove(layers.size - 1)
+      next = kept.highest()
       bands = source.bands[top..=next.band]
       if bands.any(band => band.is_worth_threads()) {
         descents.parallel_each((_, edit descent) => descent.go_through(bands, next))
@@ -53,15 +53,15 @@ pub fn finish(
       }
 
       top = next.band
-      next.free(edit budget)
+      kept.free_highest_spare(edit budget)
     } else {
-      sums.work_out(source, edit layers, sums.stops(), max_familiar, edit budget)
+      kept.add_spares(source, sums, max_familiar, edit budget)
     }
 
     budget.refund(sums.bytes())
   }
 
-  for unused in take layers { unused.free(edit budget) }
+  kept.free(edit budget)
 }
 
 // Gives each descent a familiar length, and its rank among the loops that have it. Looking for any
@@ -69,13 +69,13 @@ pub fn finish(
 fn choose_familiar(
   source: Diagram,
   edit descents: [Descent],
-  edit layers: List<Layer>,
+  edit kept: Checkpoints,
   max_familiar: Int,
   edit budget: Budget,
 ) {
-  sums = tally_from(0, source, descents, edit layers, edit budget)
-  sums.work_out(source, edit layers, [0] + sums.stops(), max_familiar, edit budget)
-  top = layers.remove(layers.size - 1)
+  sums = tally_from(0, source, descents, edit kept, edit budget)
+  kept.add_spares(source, sums, max_familiar, edit budget)
+  top = kept.work_out(0, source, sums, max_familiar, edit budget)
   descents.parallel_each((_, edit descent) => {
     (descent.familiar_left, descent.rank) =
       top.at_exit(0, 0).locate(descent.length_left, descent.rank)
@@ -89,12 +89,11 @@ fn tally_from(
   top: Size,
   source: Diagram,
   descents: [Descent],
-  edit layers: List<Layer>,
+  edit kept: Checkpoints,
   edit budget: Budget,
 ) -> Tally {
-  layer.with_room(edit layers, edit budget, (kept, edit left) => {
-    next = kept.last() else panic("every descent ends by the last band")
-    Tally(source, top, next.band, needs_of(descents, source.bands[top]), edit left)
+  kept.with_room(edit budget, (nearest, edit left) => {
+    Tally(source, top, nearest, needs_of(descents, source.bands[top]), edit left)
   })
 }
 

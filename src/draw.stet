@@ -2,11 +2,11 @@
 import random { Rng }
 import ./blocks
 import ./census
+import ./checkpoints { Checkpoints }
 import ./counts { Count }
 import ./descent { Descent }
 import ./diagram { Diagram }
 import ./histogram { Window }
-import ./layer { Layer }
 import ./limits { Budget }
 import ./log { are_same_trails }
 import ./numbering { Group, Pick }
@@ -71,17 +71,13 @@ fn Draw.from(car_park: Size?, request: Request, wanted: Int, edit rng: Rng, limi
 
   // Counting leaves some layers that descents can use. They're kept for the largest search, which
   // is counted last so that they take no room from the others.
-  var kept = List<Layer>()
+  var kept: Checkpoints? = none
   by_size = smallest_first(searches)
   for at in by_size {
-    for unused in take kept.take() { unused.free(edit budget) }
+    if kept.take() is some(unused) { unused.free(edit budget) }
     (rows, layers) = searches[at].count(if at == by_size.last() { wanted } else { 0 }, edit budget)
     kept = layers
-    layer.with_room(
-      edit kept,
-      edit budget,
-      (_, edit left) => left.spend_each(rows.size, group_bytes),
-    )
+    spend_each(rows.size, group_bytes, edit kept, edit budget)
     for row in rows {
       groups.push(Group { search: at, length: row.length / searches[at].unit, count: row.count })
     }
@@ -94,7 +90,7 @@ fn Draw.from(car_park: Size?, request: Request, wanted: Int, edit rng: Rng, limi
   size = min(wanted, Int(total))
   most_bands = searches.map(each => each.diagram.bands.size).max() else 0
   bytes_each = suggestion_bytes + choices_bytes * most_bands
-  layer.with_room(edit kept, edit budget, (_, edit left) => left.spend_each(size, bytes_each))
+  spend_each(size, bytes_each, edit kept, edit budget)
 
   // Logged loops have ranks too, and are passed over, which leaves the rest in random order. These
   // ranks are enough even if every logged loop turns up, but usually only the first are followed.
@@ -122,6 +118,14 @@ fn Draw.from(car_park: Size?, request: Request, wanted: Int, edit rng: Rng, limi
   var diagrams = List<Diagram>()
   for searched in take searches { diagrams.push(searched.diagram) }
   Draw { total, numbered, diagrams, descents, picks }
+}
+
+fn spend_each(count: Int, bytes: Int, edit kept: Checkpoints?, edit budget: Budget) {
+  if edit kept is some(layers) {
+    layers.with_room(edit budget, (_, edit left) => left.spend_each(count, bytes))
+  } else {
+    budget.spend_each(count, bytes)
+  }
 }
 
 fn smallest_first(searches: [Search]) -> List<Size> {
@@ -179,7 +183,7 @@ fn finish(
   batch: [Pick],
   searches: [Search],
   edit descents: [List<Descent>],
-  take kept: List<Layer>,
+  take kept: Checkpoints?,
   by_size: [Size],
   edit budget: Budget,
 ) {
@@ -191,17 +195,12 @@ fn finish(
   for at in reverse by_size {
     span = spans[at]
     if span.is_empty() {
-      for unused in take kept.take() { unused.free(edit budget) }
+      if kept.take() is some(unused) { unused.free(edit budget) }
       continue
     }
 
     (source, max_familiar) = (searches[at].diagram, searches[at].max_familiar)
-    layers: List<Layer> = if kept.is_empty() {
-      [Layer.last(source, edit budget)]
-    } else {
-      kept.take()
-    }
-
+    layers = kept.take() else Checkpoints(source, edit budget)
     edit own = descents[at][span.low..=span.high]
     descent.finish(source, edit own, layers, max_familiar, edit budget)
   }

@@ -7,8 +7,9 @@
 import ./breakdown { Addend, Breakdown }
 import ./diagram { Band, Diagram, first_node, loop_closed }
 import ./histogram { Window }
-import ./limits { Budget, Refusal }
+import ./limits { Budget }
 import ./parts { Part }
+import ./tally { Tally }
 
 // This is none for an ending, and for a node that isn't needed.
 type Entry = Box<Breakdown>?
@@ -37,24 +38,6 @@ pub fn Layer.free(take self, edit budget: Budget) {
   budget.refund(@bytes())
 }
 
-// All but the first of these layers are only kept to save time. So if the work runs out of memory,
-// this frees them and tries it again.
-pub inline fn with_room<T: Owned>(
-  edit layers: List<Layer>,
-  edit budget: Budget,
-  work: fn([Layer], edit Budget) -> T fails Refusal,
-) -> T {
-  var trial = copy budget
-  done = work(layers, edit trial) catch refusal {
-    if layers.size <= 1 { fail refusal }
-    for spare in take layers.split_off(1) { spare.free(edit budget) }
-    return work(layers, edit budget)
-  }
-
-  budget = trial
-  done
-}
-
 // The root counts as the only exit of a part above the first band.
 pub fn Layer.at_exit(self, part: Size, exit: u32) -> read Breakdown {
   if @groups[part][exit] is some(built) { built.value } else { breakdown.empty }
@@ -71,17 +54,39 @@ pub spec fn Layer.held_at(self, part: Int, exit: Int, length: Int, familiar: Int
   }
 }
 
-// Returns the layer of the band above. That uses this one up, even if it fails, unless it's to be
-// kept.
+// Returns the layer of the band above, and leaves this one as it was, even if that fails.
 pub fn Layer.next_up(
   edit self,
   source: Diagram,
-  windows: [Window],
+  sums: Tally,
+  max_familiar: Int,
+  edit budget: Budget,
+) -> Layer {
+  @add_up(source, sums, max_familiar, is_kept: true, budget: edit budget)
+}
+
+// Does the same in less memory, by freeing this layer's histograms as it goes.
+pub fn Layer.into_next_up(
+  take self,
+  source: Diagram,
+  sums: Tally,
+  max_familiar: Int,
+  edit budget: Budget,
+) -> Layer {
+  above = @add_up(source, sums, max_familiar, is_kept: false, budget: edit budget)
+  @free(edit budget)
+  above
+}
+
+fn Layer.add_up(
+  edit self,
+  source: Diagram,
+  sums: Tally,
   max_familiar: Int,
   is_kept: Bool,
   edit budget: Budget,
 ) -> Layer {
-  band = source.bands[@band - 1]
+  (band, windows) = (source.bands[@band - 1], sums.windows_in(@band - 1))
   var jobs = List<Job>()
   for inputs in take @groups.take() { jobs.push(Job { inputs, max_familiar, is_kept }) }
 

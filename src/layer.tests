@@ -1,3 +1,4 @@
+import ./checkpoints { Checkpoints, layers_in }
 import ./descent { Descent }
 import ./diary
 import ./model
@@ -20,8 +21,8 @@ fn audited_rows(searched: Search, limit: Budget) -> List<Row> {
   var budget = copy limit
   (rows, layers) = searched.count(20, edit budget)
   without_rows = limit.bytes_left - search.row_bytes * rows.size
-  expect layers.all(kept => kept.bytes() == kept.bytes_held())
-  expect budget.bytes_left == without_rows - layers.sum(kept => kept.bytes())
+  expect layers_in(layers).all(kept => kept.bytes() == kept.bytes_held())
+  expect budget.bytes_left == without_rows - layers_in(layers).sum(kept => kept.bytes())
 
   var descents = rows.last_items(20).map(row => Descent(row.count - 1, row.length / searched.unit))
   descent.finish(searched.diagram, edit descents, layers, searched.max_familiar, edit budget)
@@ -77,7 +78,7 @@ test "descents that have only a count's budget give up layers, and find the same
 
   var tight = Budget { bytes_left: bytes }
   (same_rows, fewer_layers) = searched.count(200, edit tight)
-  expect same_rows == rows and fewer_layers.size < layers.size
+  expect same_rows == rows and layers_in(fewer_layers).size < layers_in(layers).size
   expect audited_rows(searched, Budget { bytes_left: bytes }) == rows
 
   // A count is over once it has its rows, but a draw holds them while it descends.
@@ -95,7 +96,7 @@ fn is_enough_to_count(searched: Search, bytes: Int) -> Bool {
 fn loops_found(
   searched: Search,
   rows: [Row],
-  take layers: List<Layer>,
+  take layers: Checkpoints,
   take budget: Budget,
 ) -> List<List<Size>> {
   var descents = rows.map(row => Descent(row.count / 2, row.length / searched.unit))

@@ -1,5 +1,6 @@
 // Takes one block through the stages of the search.
 import ./blocks { Block }
+import ./checkpoints { Checkpoints }
 import ./counts { Count }
 import ./diagram { Diagram, first_node }
 import ./histogram { Window }
@@ -109,21 +110,21 @@ fn Search.along(
   Search { diagram: built, unit, window, max_familiar }
 }
 
-// Returns the rows of the count, and layers from which this many descents could start.
-pub fn Search.count(self, descents: Int, edit budget: Budget) -> (List<Row>, List<Layer>) {
-  var layers: List<Layer> = [Layer.last(@diagram, edit budget)]
-  if layers[0].band == 0 { return ([], layers) }
+// Returns the rows of the count, and checkpoints that suit this many descents.
+pub fn Search.count(self, descents: Int, edit budget: Budget) -> (List<Row>, Checkpoints) {
+  var kept = Checkpoints(@diagram, edit budget)
+  bottom = kept.highest().band
+  if bottom == 0 { return ([], kept) }
 
   var asked = List.filled(first_node, Need {})
   asked.push(Need { window: @window, paths: F64(descents) })
-  sums = Tally(@diagram, 0, layers[0].band, asked, edit budget)
-  stops: List<Size> = if descents == 0 { [0] } else { [0] + sums.stops() }
-  sums.work_out(@diagram, edit layers, stops, @max_familiar, edit budget)
+  sums = Tally(@diagram, 0, bottom, asked, edit budget)
+  if descents > 0 { kept.add_spares(@diagram, sums, @max_familiar, edit budget) }
 
-  top = layers.remove(layers.size - 1)
-  rows = layer.with_room(edit layers, edit budget, (_, edit left) => @rows_at(top, edit left))
+  top = kept.work_out(0, @diagram, sums, @max_familiar, edit budget)
+  rows = kept.with_room(edit budget, (_, edit left) => @rows_at(top, edit left))
   budget.refund(sums.bytes() + top.bytes())
-  (rows, layers)
+  (rows, kept)
 }
 
 fn Search.rows_at(self, top: Layer, edit budget: Budget) -> List<Row> {

@@ -1,8 +1,7 @@
-// Works out which lengths are needed from each of the diagram's nodes, and builds layers with just
+// Works out which lengths are needed from each of the diagram's nodes. Layers are built with just
 // those, since histograms are most of a search's time and memory.
 import ./diagram { Band, Diagram }
 import ./histogram { Window }
-import ./layer { Layer }
 import ./limits { Budget }
 import ./parts { Part }
 
@@ -71,6 +70,9 @@ fn Tally.add_band(edit self, needs: [Need]) {
   @paths.push(needs.sum(need => need.paths))
 }
 
+// The lengths that are needed from each of a band's nodes.
+pub fn Tally.windows_in(self, band: Size) -> [Window] { @windows[band - @top] }
+
 // Whether it's quicker for descents to try every path to the bottom than to work out a nearer
 // layer.
 pub fn Tally.is_shallow(self) -> Bool {
@@ -96,38 +98,6 @@ pub fn Tally.stops(self) -> List<Size> {
 pub fn Tally.bytes(self) -> Int { @windows.sum(each => bytes_of_windows(each.size)) }
 
 fn bytes_of_windows(count: Int) -> Int { limits.list_bytes(window_bytes * count) }
-
-// Works upward from the last of the layers, and adds those of these bands, which are in order.
-//
-// All but the first of the layers, and of the bands, are only kept to save time. If memory runs out
-// it goes back to the last that was kept and gives them all up, so it needs no more than a count.
-pub fn Tally.work_out(
-  self,
-  source: Diagram,
-  edit layers: List<Layer>,
-  bands: [Size],
-  max_familiar: Int,
-  edit budget: Budget,
-) {
-  var is_kept = true
-  while layers[layers.size - 1].band > bands[0] {
-    edit below = layers[layers.size - 1]
-    (windows, below_bytes) = (@windows[below.band - 1 - @top], below.bytes())
-    var trial = copy budget
-    above = below.next_up(source, windows, max_familiar, is_kept, edit trial) catch refusal {
-      if not is_kept and layers.pop() is not none { budget.refund(below_bytes) }
-      if layers.size == 1 { fail refusal }
-      while layers.size > 2 { layers.remove(1).free(edit budget) }
-      is_kept = false
-      continue
-    }
-
-    budget = trial
-    if not is_kept and layers.pop() is some(spent) { spent.free(edit budget) }
-    is_kept = bands.has(above.band)
-    layers.push(above)
-  }
-}
 
 // Also returns how many links are needed.
 fn needs_at_exits(part: Part, band: Band, below: Band, needs: [Need]) -> (List<Need>, Int) {
