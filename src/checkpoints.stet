@@ -19,9 +19,17 @@ pub fn Checkpoints.highest(self) -> edit Layer {
   if @spares.is_empty() { @bottom } else { @spares[@spares.size - 1] }
 }
 
+pub fn Checkpoints.has_spares(self) -> Bool { not @spares.is_empty() }
+
 // Frees the highest layer, unless it's the bottom.
 pub fn Checkpoints.free_highest_spare(edit self, edit budget: Budget) {
   if @spares.pop() is some(spare) { spare.free(edit budget) }
+}
+
+pub fn Checkpoints.free_lower_spares(edit self, edit budget: Budget) {
+  highest = @spares.pop() else return
+  @free_spares(edit budget)
+  @spares.push(highest)
 }
 
 pub fn Checkpoints.free(take self, edit budget: Budget) {

@@ -7,7 +7,7 @@ import ./counts { Count }
 import ./diagram { Band, Diagram, first_node, loop_closed }
 import ./histogram { Window }
 import ./layer { Layer }
-import ./limits { Budget }
+import ./limits { Budget, Refusal }
 import ./parts { Choices, Link }
 import ./tally { Need, Tally }
 
@@ -42,26 +42,47 @@ pub fn finish(
 
   var top = 0
   while descents.any(descent => descent.node != loop_closed) {
-    sums = tally_from(top, source, descents, edit kept, edit budget)
-    if sums.is_shallow() {
-      next = kept.highest()
-      bands = source.bands[top..=next.band]
-      if bands.any(band => band.is_worth_threads()) {
-        descents.parallel_each((_, edit descent) => descent.go_through(bands, next))
-      } else {
-        for edit descent in descents { descent.go_through(bands, next) }
-      }
-
-      top = next.band
-      kept.free_highest_spare(edit budget)
+    sums = bring_a_layer_near(top, source, descents, edit kept, max_familiar, edit budget)
+    next = kept.highest()
+    bands = source.bands[top..=next.band]
+    if bands.any(band => band.is_worth_threads()) {
+      descents.parallel_each((_, edit descent) => descent.go_through(bands, next))
     } else {
-      kept.add_spares(source, sums, max_familiar, edit budget)
+      for edit descent in descents { descent.go_through(bands, next) }
     }
 
+    top = next.band
+    kept.free_highest_spare(edit budget)
     budget.refund(sums.bytes())
   }
 
   kept.free(edit budget)
+}
+
+// Adds spares until it's quicker to try every path to the highest, and returns the tally to that.
+//
+// The spares may leave no room for the next tally, and be given up for it. Making the same ones
+// again would never end, so the second start from the bottom keeps just the highest, and there's no
+// third.
+fn bring_a_layer_near(
+  top: Size,
+  source: Diagram,
+  descents: [Descent],
+  edit kept: Checkpoints,
+  max_familiar: Int,
+  edit budget: Budget,
+) -> Tally {
+  var starts = 0
+  loop {
+    sums = tally_from(top, source, descents, edit kept, edit budget)
+    if sums.is_shallow() { return sums }
+    if not kept.has_spares() { starts += 1 }
+    if starts > 2 { fail Refusal.out_of_memory }
+
+    kept.add_spares(source, sums, max_familiar, edit budget)
+    if starts == 2 { kept.free_lower_spares(edit budget) }
+    budget.refund(sums.bytes())
+  }
 }
 
 // Gives each descent a familiar length, and its rank among the loops that have it. Looking for any

@@ -9,12 +9,14 @@ fn drawn(park: Park, wanted: Int, seed: u64, lengths: Window = any_length) -> Li
 }
 
 fn drawn_for(request: Request, wanted: Int, seed: u64) -> List<Loop> {
+  walks_for(request, wanted, seed, plenty)
+    .map(walk => Loop { trails: model.trail_bits(walk.trails), length: walk.length })
+}
+
+fn walks_for(request: Request, wanted: Int, seed: u64, limit: Budget) -> List<Walk> {
   var rng = random.new(seed)
-  draw = Draw(request, wanted, edit rng, plenty)
-  List.filled_by(draw.suggestion_count(), at => {
-    walk = draw.suggestion(request, at)
-    Loop { trails: model.trail_bits(walk.trails), length: walk.length }
-  })
+  draw = Draw(request, wanted, edit rng, limit)
+  List.filled_by(draw.suggestion_count(), at => draw.suggestion(request, at))
 }
 
 // So each loop has exactly one rank, and is as likely as any other.
@@ -51,6 +53,15 @@ test "each ordered pair of different ranks is drawn about as often" {
 
 test "more suggestions than fit in memory are refused" {
   expect drawn(model.necklaces([62], 1), each(1 << 30, Int.max_value()), 0) fails :out_of_memory
+}
+
+test "a draw ends even if its spare layers leave no room to use them" {
+  set_time_limit(120s)
+  park = Park { ..model.tangle(136, 9, 9), required: ["j43"] }
+  request = request_of(park, diary.blank, Window { low: 0, high: 14 })
+  expect walks_for(request, 3, 1, Budget { bytes_left: 180_224 })
+    == walks_for(request, 3, 1, plenty)
+  expect walks_for(request, 3, 1, Budget { bytes_left: 178_176 }) fails :out_of_memory
 }
 
 test "nothing is drawn after an overflow" {
