@@ -1,26 +1,18 @@
 // Draws loops fairly, by numbering all that qualify and drawing numbers.
 import random { Rng }
-import ./blocks
 import ./census
-import ./checkpoints { Checkpoints }
 import ./counts { Count }
 import ./descent { Descent }
 import ./diagram { Diagram }
-import ./histogram { Window }
+import ./finder { Finder }
 import ./limits { Budget }
-import ./log { are_same_trails }
-import ./numbering { Group, Pick }
+import ./log { Log, are_same_trails }
+import ./numbering { Pick }
 import ./request { Request }
-import ./search { Search }
 import ./walk { Walk }
 
-// What a group and a suggestion take, with room for the lists that hold them to grow.
-const group_bytes = 128
-const suggestion_bytes = 384
-const choices_bytes = 4
-
 // The loops that are found in case others are logged may take this much of the log's allowance.
-const spare_bytes = 1 << 20
+const extra_loops_bytes = 1 << 20
 
 // A suggestion is kept as a bit for each trail until it's printed.
 pub type Draw {
@@ -64,82 +56,76 @@ fn Draw.from(car_park: Size?, request: Request, wanted: Int, edit rng: Rng, limi
       and drawn_from == numbering.loops_in(numbered)
   }
 
-  var budget = copy limit, searches = List<Search>(), groups = List<Group>()
-  for block in take blocks.to_search(request.network, car_park) {
-    searches.push(Search.of(block, request, :any_way, edit budget))
-  }
-
-  // Counting leaves some layers that descents can use. They're kept for the largest search, which
-  // is counted last so that they take no room from the others.
-  var kept: Checkpoints? = none
-  by_size = smallest_first(searches)
-  for at in by_size {
-    if kept.take() is some(unused) { unused.free(edit budget) }
-    (rows, layers) = searches[at].count(if at == by_size.last() { wanted } else { 0 }, edit budget)
-    kept = layers
-    spend_each(rows.size, group_bytes, edit kept, edit budget)
-    for row in rows {
-      groups.push(Group { search: at, length: row.length / searches[at].unit, count: row.count })
-    }
-  }
-
-  groups.sort_by_int(group => group.search)
+  var budget = copy limit
+  var loops = Finder(request, car_park, edit budget)
+  groups = loops.count(wanted, edit budget)
   numbered = census.exact_total(groups.map(group => group.count))
   logged = walk.logged_loops(request).count(each => car_park is none or each.start == car_park)
   total = numbered - u64(logged)
   size = min(wanted, Int(total))
-  most_bands = searches.map(each => each.diagram.bands.size).max() else 0
-  bytes_each = suggestion_bytes + choices_bytes * most_bands
-  spend_each(size, bytes_each, edit kept, edit budget)
 
   // Logged loops have ranks too, and are passed over, which leaves the rest in random order. These
   // ranks are enough even if every logged loop turns up, but usually only the first are followed.
-  ranks = distinct_ranks(size + logged, Int(numbered), edit rng)
-  var descents = List.filled(searches.size, List<Descent>())
-  candidates = numbering.start_descents(groups, ranks, edit descents)
+  bytes_each = suggestion_bytes(loops.most_bands())
+  loops.spend_each(size, bytes_each, edit budget)
+  candidates = loops.start(groups, distinct_ranks(size + logged, Int(numbered), edit rng))
+  odds = Odds { logged, fresh: total, most_extra: extra_loops_bytes / bytes_each }
+  picks = first_fresh(size, candidates, request.log, odds, edit loops, edit budget)
+
+  (diagrams, descents) = loops.into_found()
+  Draw { total, numbered, diagrams, descents, picks }
+}
+
+// What a suggestion takes, with its choices in each band, and room for its lists to grow.
+fn suggestion_bytes(bands: Size) -> Int { 384 + 4 * bands }
+
+// Returns the first candidates whose loops aren't in the log. It finds their loops in batches.
+fn first_fresh(
+  size: Int,
+  candidates: [Pick],
+  log: Log,
+  odds: Odds,
+  edit loops: Finder,
+  edit budget: Budget,
+) -> List<Pick> {
+  require size >= 0
+  claim if succeeds { result.size == size }
+
   var picks = List<Pick>(), tried = 0
   while picks.size < size {
     missing = size - picks.size
-    spares = min(spares_for(missing, tried - picks.size, logged, total), spare_bytes / bytes_each)
-    batch = candidates[tried..].first_items(missing + spares)
+    batch = candidates[tried..].first_items(missing + odds.extra_loops(missing, tried - picks.size))
     if batch.size < missing { panic("every loop that isn't logged is fresh") }
     tried += batch.size
-    finish(batch, searches, edit descents, kept.take(), by_size, edit budget)
+    loops.find(batch, edit budget)
     for pick in batch {
-      edit found = descents[pick.search][pick.descent]
-      if logged > 0 and request.log.has(found.trails(searches[pick.search].diagram)) {
-        found.forget_choices()
+      if odds.logged > 0 and log.has(loops.trails(pick)) {
+        loops.forget(pick)
       } else if picks.size < size {
         picks.push(pick)
       }
     }
   }
 
-  var diagrams = List<Diagram>()
-  for searched in take searches { diagrams.push(searched.diagram) }
-  Draw { total, numbered, diagrams, descents, picks }
+  picks
 }
 
-fn spend_each(count: Int, bytes: Int, edit kept: Checkpoints?, edit budget: Budget) {
-  if edit kept is some(layers) {
-    layers.with_room(edit budget, (_, edit left) => left.spend_each(count, bytes))
-  } else {
-    budget.spend_each(count, bytes)
-  }
-}
+// How many of the numbered loops are logged and how many aren't, and how many extra a batch may
+// have.
+data Odds { logged: Int, fresh: Count, most_extra: Int }
 
-fn smallest_first(searches: [Search]) -> List<Size> {
-  links = searches.map(searched => searched.diagram.bands.sum(band => band.link_count()))
-  var order: List<Size> = List.filled_by(searches.size, at => at)
-  order.sort_by_int(at => links[at])
-  order
+// How many loops to find beyond those that are missing, since another batch can take as long as a
+// count. It's twice as many as are likely to be logged, and more after bad luck.
+fn Odds.extra_loops(self, missing: Int, passed_over: Int) -> Int {
+  margin = missing.mul_div(2 * @logged, Int(@fresh), :ceiling) else panic("missing <= fresh")
+  min(passed_over + margin, @most_extra)
 }
 
 // Frees the searches' memory, and returns how many bytes the suggestions still take.
 fn Draw.keep_only_suggestions(edit self) -> Int {
   var bytes = 0
   for edit source in @diagrams { bytes += source.keep_only_trails() }
-  bytes + @picks.sum(pick => suggestion_bytes + choices_bytes * @diagrams[pick.search].bands.size)
+  bytes + @picks.sum(pick => suggestion_bytes(@diagrams[pick.search].bands.size))
 }
 
 // Makes one draw of two that have no loop in common. Ranks are drawn from the loops of both, but
@@ -169,41 +155,6 @@ fn Draw.mixed(take sides: [Draw; 2], wanted: Int, edit rng: Rng) -> Draw {
   }
 
   Draw { total, numbered, diagrams, descents, picks }
-}
-
-// How many loops to find beyond those that are missing, since another batch can take as long as a
-// count. It's twice as many as are likely to be logged, and more after bad luck.
-fn spares_for(missing: Int, passed_over: Int, logged: Int, fresh: Count) -> Int {
-  passed_over + (missing.mul_div(2 * logged, Int(fresh), :ceiling) else panic("missing <= fresh"))
-}
-
-// Finishes the descents of some consecutive picks. If any layers were kept, they're for the largest
-// search, which goes first.
-fn finish(
-  batch: [Pick],
-  searches: [Search],
-  edit descents: [List<Descent>],
-  take kept: Checkpoints?,
-  by_size: [Size],
-  edit budget: Budget,
-) {
-  var spans = List.filled(searches.size, histogram.no_length)
-  for pick in batch {
-    spans[pick.search] = spans[pick.search].joined(Window { low: pick.descent, high: pick.descent })
-  }
-
-  for at in reverse by_size {
-    span = spans[at]
-    if span.is_empty() {
-      if kept.take() is some(unused) { unused.free(edit budget) }
-      continue
-    }
-
-    (source, max_familiar) = (searches[at].diagram, searches[at].max_familiar)
-    layers = kept.take() else Checkpoints(source, edit budget)
-    edit own = descents[at][span.low..=span.high]
-    descent.finish(source, edit own, layers, max_familiar, edit budget)
-  }
 }
 
 pub fn Draw.suggestion_count(self) -> Size { @picks.size }

@@ -1,5 +1,5 @@
 import ./diary
-import ./histogram { any_length }
+import ./histogram { Window, any_length }
 import ./model { Loop, Park }
 import ./plain_search { PlainSearch }
 import ./requests { network_of, plenty, request_of }
