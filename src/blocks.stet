@@ -30,13 +30,8 @@ pub data Edge {
 
 pub fn Block.new() -> Block { Block { vertices: [], edges: [] } }
 
-pub fn Block.measure_familiar(edit self, familiar_length: fn([Size]) -> Length) {
-  for edit edge in @edges { edge.familiar = familiar_length(edge.trails) }
-}
-
-// Puts each edge's familiar length in the place of its length.
-pub fn Block.ignore_lengths(edit self) {
-  for edit edge in @edges { (edge.length, edge.familiar) = (edge.familiar, 0) }
+pub fn Block.set_familiar(edit self, familiar: [Length]) {
+  for at, edit edge in @edges { edge.familiar = familiar[at] }
 }
 
 pub fn Edge.other_end(self, vertex: Size) -> Size {

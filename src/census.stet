@@ -3,11 +3,11 @@ import ./blocks
 import ./counts { Count }
 import ./limits { Budget, Refusal }
 import ./request { Request }
-import ./search { Row, Search }
+import ./search { Listing, Row, Search }
 import ./walk
 import ./histogram
 
-// The rows are in order of length, and none has a count of zero.
+// The rows are in order of their values, and none has a count of zero.
 pub data Census { rows: List<Row>, total: Count }
 
 pub fn Census.of(request: Request, limit: Budget, by_familiar: Bool = false) -> Census {
@@ -20,9 +20,10 @@ pub fn Census.of(request: Request, limit: Budget, by_familiar: Bool = false) -> 
     result.total == result.rows.sum(row => row.count) < counts.overflow
   }
 
+  listing: Listing = if by_familiar { :by_familiar } else { :by_length }
   var rows = List<Row>()
   for car_park in request.network.starts() {
-    rows = with_loops_from(car_park, rows, request, limit, by_familiar)
+    rows = with_loops_from(car_park, rows, request, limit, listing)
   }
 
   // An overflow has to be found first, since taking loops from it would make it look exact.
@@ -38,21 +39,20 @@ fn with_loops_from(
   take found: List<Row>,
   request: Request,
   limit: Budget,
-  by_familiar: Bool,
+  listing: Listing,
 ) -> List<Row> {
   var budget = copy limit
   budget.spend(search.row_bytes * found.size)
   for block in take blocks.to_search(request.network, car_park) {
     var scratch = copy budget
-    searched =
-      Search.of(block, request, if by_familiar { :by_familiar } else { :by_length }, edit scratch)
+    searched = Search.of(block, request, listing, edit scratch)
 
     // If every length qualifies, an overflow can be found without any histograms.
     if request.lengths == histogram.any_length and request.max_familiar == Int.max_value() {
       _ = exact_total([searched.diagram.total()])
     }
 
-    (more, _) = searched.count(0, edit scratch)
+    (more, _) = searched.count(listing, 0, edit scratch)
     budget.spend(search.row_bytes * more.size)
     found.append(more)
   }
@@ -60,14 +60,14 @@ fn with_loops_from(
   merged(found)
 }
 
-// Takes one loop from the row for each of these lengths.
-fn take_away(lengths: [Int], edit rows: List<Row>) {
-  claim rows.sum(row => row.count) == (old rows).sum(row => row.count) - lengths.size
+// Takes one loop from the row for each of these values.
+fn take_away(values: [Int], edit rows: List<Row>) {
+  claim rows.sum(row => row.count) == (old rows).sum(row => row.count) - values.size
   claim every row in rows { row.count > 0 }
 
-  for length in lengths {
-    edit row = rows[rows.partition_point(row => row.length < length)]
-    if row.length != length { panic("a loop that qualifies has been counted") }
+  for value in values {
+    edit row = rows[rows.partition_point(row => row.value < value)]
+    if row.value != value { panic("a loop that qualifies has been counted") }
     row.count -= 1
   }
 
@@ -83,12 +83,12 @@ pub fn exact_total(parts: [Count]) -> Count {
   total
 }
 
-// Sorts the rows, and adds together those of the same length.
+// Sorts the rows, and adds together those of the same value.
 fn merged(take rows: List<Row>) -> List<Row> {
-  rows.sort_by_int(row => row.length)
+  rows.sort_by_int(row => row.value)
   var distinct = List<Row>()
   for row in rows {
-    if edit distinct.last() is some(last) and last.length == row.length {
+    if edit distinct.last() is some(last) and last.value == row.value {
       last.count = counts.add(last.count, row.count)
     } else {
       distinct.push(row)

@@ -15,7 +15,8 @@ fn expected_census(park: Park) -> Census { census_with(park.loops().map(found =>
 
 fn census_with(unsorted: [Int]) -> Census {
   lengths = unsorted.sorted()
-  rows = Set.of(lengths).map(length => Row { length, count: u64(lengths.count(n => n == length)) })
+  rows = Set.of(lengths)
+    .map(length => Row { value: length, count: u64(lengths.count(n => n == length)) })
   Census { rows, total: u64(lengths.size) }
 }
 
@@ -41,9 +42,9 @@ test "a small budget gives a refusal or the whole answer" (seed: u64) {
 
 test "huge counts are exact" {
   expect census_of(necklaces([62, 61], 1)).rows == [
-    Row { length: 2, count: 123 },
-    Row { length: 61, count: 1 << 61 },
-    Row { length: 62, count: 1 << 62 },
+    Row { value: 2, count: 123 },
+    Row { value: 61, count: 1 << 61 },
+    Row { value: 62, count: 1 << 62 },
   ]
 }
 
@@ -55,14 +56,14 @@ test "an overflow is reported, whether it's in one length, across lengths or acr
 test "the longest possible lengths are exact" {
   longest = Int.max_value()
   trails = [1, 0, longest - 1].map(length => Track { from: 0, to: 1, length })
-  expect census_of(Park { junction_count: 2, trails }).rows.map(row => row.length)
+  expect census_of(Park { junction_count: 2, trails }).rows.map(row => row.value)
     == [1, longest - 1, longest]
 }
 
 test "a range keeps just the rows that are in it" (seed: u64) {
   park = model.random_park(seed)
   (low, high) = model.random_range(park.loops(), seed)
-  rows = expected_census(park).rows.filter(row => low <= row.length <= high)
+  rows = expected_census(park).rows.filter(row => low <= row.value <= high)
   expect census_of(park, Window { low, high }) == Census { rows, total: rows.sum(row => row.count) }
 }
 
@@ -88,7 +89,7 @@ test "a block's only loop is left out if it's not in the range" {
 test "the four blocks around a trailhead are counted in a town that's too wide to search" {
   var town = model.grid(17, 17)
   town.required = ["j144"]
-  expect census_of(town, Window { low: 0, high: 4 }).rows == [Row { length: 4, count: 4 }]
+  expect census_of(town, Window { low: 0, high: 4 }).rows == [Row { value: 4, count: 4 }]
 }
 
 test "thousands of trails that are too long change no count" {
@@ -158,7 +159,7 @@ test "naming another car park, first or last, lowers no count" (seed: u64) {
   another: List<Text> = ["j{seed % u64(park.junction_count)}"]
   more = census_from(each(another + park.car_parks, park.car_parks + another), park)
   for row in census_from(park.car_parks, park).rows {
-    expect more.rows.any(other => other.length == row.length and other.count >= row.count)
+    expect more.rows.any(other => other.value == row.value and other.count >= row.count)
   }
 }
 

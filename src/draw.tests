@@ -77,7 +77,7 @@ fn expect_plain_answers(park: Park, seed: u64) {
     lengths = plain.lengths().filter(length => window.low <= length <= window.high)
     request = Request { network, lengths: window }
     found = census.Census.of(request, plenty)
-    expect found.rows.map(row => (row.length, Int(row.count)))
+    expect found.rows.map(row => (row.value, Int(row.count)))
       == lengths.map(length => (length, plain.count(length)))
 
     groups: List<Int?> = if window == any_length {
@@ -144,7 +144,7 @@ test "trails that are out of reach change no answer, however tangled they are" (
   wider = park.in_wilderness(if park.required.is_empty() { high + 1 } else { high / 2 + 1 })
   request = Request { network: network_of(wider), lengths: Window { low, high } }
   counted = census.Census.of(request, plenty)
-  expect counted.rows.flat_map(row => List.filled(Int(row.count), row.length))
+  expect counted.rows.flat_map(row => List.filled(Int(row.count), row.value))
     == expected.map(found => found.length).sorted()
   expect drawn(wider, Int.max_value(), seed, Window { low, high }).sorted_by(found => found.trails)
     == expected

@@ -44,11 +44,11 @@ pub fn Finder.count(edit self, wanted: Int, edit budget: Budget) -> List<Group> 
   var groups = List<Group>()
   for at in @smallest_first {
     (searched, is_largest) = (@searches[at], at == @smallest_first.last())
-    var (rows, kept) = searched.count(if is_largest { wanted } else { 0 }, edit budget)
+    var (rows, kept) = searched.count(:any_way, if is_largest { wanted } else { 0 }, edit budget)
     kept.with_room(edit budget, (_, edit left) => left.spend_each(rows.size, group_bytes))
     if is_largest { @kept = kept } else { kept.free(edit budget) }
     for row in rows {
-      groups.push(Group { search: at, length: row.length / searched.unit, count: row.count })
+      groups.push(Group { search: at, length: row.value / searched.unit, count: row.count })
     }
   }
 

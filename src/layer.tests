@@ -7,8 +7,8 @@ import ./search { Row, Search }
 
 fn searches_of(park: model.Park, max_length: Int) -> List<Search> {
   var budget = copy plenty
-  lengths = Window { low: 0, high: max_length }
-  blocks_of(park).map(block => Search.run(block, lengths, 0, edit budget))
+  request = request_of(park, diary.blank, Window { low: 0, high: max_length })
+  blocks_of(park).map(block => Search.of(block, request, :by_length, edit budget))
 }
 
 fn Layer.bytes_held(self) -> Int {
@@ -19,12 +19,12 @@ fn Layer.bytes_held(self) -> Int {
 // Counts and then descends. After each, the budget has to be short by just what's still held.
 fn audited_rows(searched: Search, limit: Budget) -> List<Row> {
   var budget = copy limit
-  (rows, layers) = searched.count(20, edit budget)
+  (rows, layers) = searched.count(:any_way, 20, edit budget)
   without_rows = limit.bytes_left - search.row_bytes * rows.size
   expect layers_in(layers).all(kept => kept.bytes() == kept.bytes_held())
   expect budget.bytes_left == without_rows - layers_in(layers).sum(kept => kept.bytes())
 
-  var descents = rows.last_items(20).map(row => Descent(row.count - 1, row.length / searched.unit))
+  var descents = rows.last_items(20).map(row => Descent(row.count - 1, row.value / searched.unit))
   descent.finish(searched.diagram, edit descents, layers, searched.max_familiar, edit budget)
   expect budget.bytes_left == without_rows
   rows
@@ -72,12 +72,12 @@ test "descents that have only a count's budget give up layers, and find the same
   searched =
     searches_of(model.tangle(2, 6, 6), Int.max_value()).sorted_by(one => -one.diagram.bands.size)[0]
   var budget = copy plenty
-  (rows, layers) = searched.count(200, edit budget)
+  (rows, layers) = searched.count(:any_way, 200, edit budget)
   var bytes = 1 << 16
   while not is_enough_to_count(searched, bytes) { bytes += bytes / 16 }
 
   var tight = Budget { bytes_left: bytes }
-  (same_rows, fewer_layers) = searched.count(200, edit tight)
+  (same_rows, fewer_layers) = searched.count(:any_way, 200, edit tight)
   expect same_rows == rows and layers_in(fewer_layers).size < layers_in(layers).size
   expect audited_rows(searched, Budget { bytes_left: bytes }) == rows
 
@@ -89,7 +89,7 @@ test "descents that have only a count's budget give up layers, and find the same
 
 fn is_enough_to_count(searched: Search, bytes: Int) -> Bool {
   var budget = Budget { bytes_left: bytes }
-  _ = searched.count(0, edit budget) catch _ { return false }
+  _ = searched.count(:any_way, 0, edit budget) catch _ { return false }
   true
 }
 
@@ -99,7 +99,7 @@ fn loops_found(
   take layers: Checkpoints,
   take budget: Budget,
 ) -> List<List<Size>> {
-  var descents = rows.map(row => Descent(row.count / 2, row.length / searched.unit))
+  var descents = rows.map(row => Descent(row.count / 2, row.value / searched.unit))
   descent.finish(searched.diagram, edit descents, layers, searched.max_familiar, edit budget)
   descents.map(found => found.trails(searched.diagram))
 }

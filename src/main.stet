@@ -173,7 +173,7 @@ fn read_network(file: Path?, options: Options) -> Network {
 fn print_census(found: Census, heading: Str) {
   io.with_stdout(add => {
     add("{heading}\tloops\n")
-    for row in found.rows { add("{row.length}\t{row.count}\n") }
+    for row in found.rows { add("{row.value}\t{row.count}\n") }
     add("total\t{found.total}\n")
   })
 }

@@ -15,19 +15,19 @@ data Place { from: Size, to: Size, edge: Size? = none }
 // No path from the start to a vertex is shorter than its distance.
 data Distances { start: Size, to: List<Length> }
 
-// Returns whether each edge might be on a qualifying loop. No vertex is left with just one.
-pub fn usable_edges(block: Block, max_length: Length) -> List<Bool> {
+// Returns whether each edge might be on a qualifying loop, if the edges have these lengths. No
+// vertex is left with just one.
+pub fn usable_edges(block: Block, lengths: [Length], max_length: Length) -> List<Bool> {
+  require lengths.size == block.edges.size
+
   // No edge of a qualifying loop is ruled out.
   claim every found: Loop {
-    if found.is_in(block) and found.qualifies(block, max_length) { found.is_within(result) }
+    if found.fits(block, lengths, max_length) { found.is_within(result) }
   }
 
-  var lengths: List<Length> = block.edges.map(edge => edge.length)
   var is_usable = lengths.map(length => length <= max_length)
   prove every found: Loop {
-    if found.is_in(block) and found.qualifies(block, max_length) {
-      found.fits(block, lengths, max_length) and found.is_within(is_usable)
-    }
+    if found.fits(block, lengths, max_length) { found.is_within(is_usable) }
   }
 
   if lengths.sum() <= max_length { return is_usable }
@@ -35,9 +35,10 @@ pub fn usable_edges(block: Block, max_length: Length) -> List<Bool> {
   // Paying in advance makes short cuts, so each of these two rules out edges that the other can't.
   places = places_in(block)
   rule_out_far(block, places, lengths, max_length, edit is_usable)
-  left = max_length - pay_in_advance(block, places, edit lengths)
+  var unpaid: List<Length> = copy lengths
+  left = max_length - pay_in_advance(block, places, edit unpaid)
   if left < 0 { return List.filled(is_usable.size, false) }
-  rule_out_far(block, places, lengths, left, edit is_usable)
+  rule_out_far(block, places, unpaid, left, edit is_usable)
 
   drop_dead_ends(block, edit is_usable)
   if has_every_place(block, is_usable) { is_usable } else { List.filled(is_usable.size, false) }
@@ -206,9 +207,9 @@ inline fn paths_beside(edge: Edge, a: Distances, b: Distances) -> i128 {
 pub fn without_barred(block: Block, edges: [Size]) -> List<Size> {
   // No barred edge is left, and no loop is lost that does without them.
   claim every at in result { not block.edges[at].is_barred }
-  claim every found: Loop, max_length: Int {
+  claim every found: Loop {
     if found.is_in(block)
-        and found.qualifies(block, max_length)
+        and found.passes_all(block)
         and every at in found.edges { edges.has(at) and not block.edges[at].is_barred } {
       every at in found.edges { result.has(at) }
     }
@@ -226,8 +227,8 @@ pub fn without_barred(block: Block, edges: [Size]) -> List<Size> {
 }
 
 fn has_every_place(block: Block, is_usable: [Bool]) -> Bool {
-  claim every found: Loop, max_length: Int {
-    if found.is_in(block) and found.qualifies(block, max_length) and found.is_within(is_usable) {
+  claim every found: Loop {
+    if found.is_in(block) and found.passes_all(block) and found.is_within(is_usable) {
       result or found.edges.is_empty()
     }
   }

@@ -2,10 +2,14 @@ import random
 import ./model
 import ./requests { blocks_of, network_of }
 
+fn usable_within(block: Block, high: Int) -> List<Bool> {
+  usable_edges(block, block.edges.map(edge => edge.length), high)
+}
+
 fn keeps_every_loop(park: model.Park, high: Int) -> Bool {
   var kept: u64 = 0
   for block in blocks_of(park) {
-    for at, is_usable in usable_edges(block, high) {
+    for at, is_usable in usable_within(block, high) {
       if is_usable { kept |= model.trail_bits(block.edges[at].trails) }
     }
   }
@@ -54,7 +58,7 @@ test "each trail that's kept is within reach of every place" (seed: u64) {
     between = all_distances(block)
     widest = between.flat_map(row => row).max() else 0
     high = Int(widest) * rng.between(10, 25) / 10
-    for at, is_usable in usable_edges(block, high) {
+    for at, is_usable in usable_within(block, high) {
       edge = block.edges[at]
       if not is_usable or edge.is_required { continue }
       for place, vertex in block.vertices {
@@ -70,7 +74,7 @@ test "a short loop stays near its trailhead" {
   var park = model.grid(9, 9)
   park.required = ["j40"]
   block = blocks_of(park)[0]
-  expect [3, 4].map(high => usable_edges(block, high).count(is_usable => is_usable)) == [0, 12]
+  expect [3, 4].map(high => usable_within(block, high).count(is_usable => is_usable)) == [0, 12]
 }
 
 // The edges that are left to the second of two car parks.

@@ -13,11 +13,11 @@ pub spec fn Loop.is_in(self, block: Block) -> Bool {
     and every later in 0..@edges.size, earlier in 0..later { @edges[earlier] != @edges[later] }
 }
 
-pub spec fn Loop.qualifies(self, block: Block, max_length: Int) -> Bool {
-  @length(block.edges.map(edge => edge.length)) <= max_length and @passes_all(block)
+pub spec fn Loop.fits(self, block: Block, lengths: [Length], max_length: Int) -> Bool {
+  @is_in(block) and @passes_all(block) and @length(lengths) <= max_length
 }
 
-spec fn Loop.passes_all(self, block: Block) -> Bool {
+pub spec fn Loop.passes_all(self, block: Block) -> Bool {
   (every at, vertex in block.vertices { not vertex.is_required or @stops.has(at) })
     and every at, edge in block.edges { not edge.is_required or @edges.has(at) }
 }
@@ -40,10 +40,6 @@ spec fn Loop.length_of_first(self, lengths: [Length], count: Int) -> Int {
 }
 
 // The rest are steps toward the claim of `usable_edges`.
-
-spec fn Loop.fits(self, block: Block, lengths: [Length], max_length: Int) -> Bool {
-  @is_in(block) and @passes_all(block) and @length(lengths) <= max_length
-}
 
 spec fn keeps_short_loops(
   block: Block,
