@@ -4,13 +4,13 @@ part reach_meaning
 import ./blocks { Block, Edge }
 import ./network { Length }
 
-// Trying a place takes a search of the block, so thousands of places in a huge one would take
+// Trying a waypoint takes a search of the block, so thousands of them in a huge one would take
 // minutes. That gets as many as fit in about `effort` steps, but at least this many.
 const least_tries = 16
 const effort = 1 << 19
 
-// A junction that every loop has to pass, or an edge that it has to walk, and that edge's ends.
-data Place { from: Size, to: Size, edge: Size? = none }
+// A place to pass, as a block has it: a required vertex, or a required edge and its ends.
+data Waypoint { from: Size, to: Size, edge: Size? = none }
 
 // No path from the start to a vertex is shorter than its distance.
 data Distances { start: Size, to: List<Length> }
@@ -33,51 +33,52 @@ pub fn usable_edges(block: Block, lengths: [Length], max_length: Length) -> List
   if lengths.sum() <= max_length { return is_usable }
 
   // Paying in advance makes short cuts, so each of these two rules out edges that the other can't.
-  places = places_in(block)
-  rule_out_far(block, places, lengths, max_length, edit is_usable)
+  waypoints = waypoints_in(block)
+  rule_out_far(block, waypoints, lengths, max_length, edit is_usable)
   var unpaid: List<Length> = copy lengths
-  left = max_length - pay_in_advance(block, places, edit unpaid)
+  left = max_length - pay_in_advance(block, waypoints, edit unpaid)
   if left < 0 { return List.filled(is_usable.size, false) }
-  rule_out_far(block, places, unpaid, left, edit is_usable)
+  rule_out_far(block, waypoints, unpaid, left, edit is_usable)
 
   drop_dead_ends(block, edit is_usable)
   if has_every_place(block, is_usable) { is_usable } else { List.filled(is_usable.size, false) }
 }
 
-fn places_in(block: Block) -> List<Place> {
-  claim every place in result { place.is_of(block) }
+fn waypoints_in(block: Block) -> List<Waypoint> {
+  claim every waypoint in result { waypoint.is_of(block) }
 
-  var places = List<Place>()
+  var waypoints = List<Waypoint>()
   for at, vertex in block.vertices {
-    if vertex.is_required { places.push(Place { from: at, to: at }) }
+    if vertex.is_required { waypoints.push(Waypoint { from: at, to: at }) }
   }
 
   for at, edge in block.edges {
     if edge.is_required {
-      places.push(Place { from: edge.from, to: edge.to, edge: at })
+      waypoints.push(Waypoint { from: edge.from, to: edge.to, edge: at })
     }
   }
 
-  places
+  waypoints
 }
 
-inline fn Place.length(self, lengths: [Length]) -> Length {
+inline fn Waypoint.length(self, lengths: [Length]) -> Length {
   if @edge is some(at) { lengths[at] } else { 0 }
 }
 
 // Takes what every loop has to walk off the edges' lengths, and returns how much that is.
-fn pay_in_advance(block: Block, places: [Place], edit lengths: [Length]) -> Length {
-  proved require lengths.size == block.edges.size, every place in places { place.is_of(block) }
+fn pay_in_advance(block: Block, waypoints: [Waypoint], edit lengths: [Length]) -> Length {
+  proved require lengths.size == block.edges.size,
+    every waypoint in waypoints { waypoint.is_of(block) }
   claim is_paid(block, old lengths, lengths, result)
 
   var paid: Length = 0
-  for place in places {
-    if place.edge is some(at) { paid += pay_for_walking(block, at, edit lengths) }
+  for waypoint in waypoints {
+    if waypoint.edge is some(at) { paid += pay_for_walking(block, at, edit lengths) }
   }
 
-  for place in places {
-    paid += pay_for_passing(block, place.from, edit lengths)
-    paid += pay_for_passing(block, place.to, edit lengths)
+  for waypoint in waypoints {
+    paid += pay_for_passing(block, waypoint.from, edit lengths)
+    paid += pay_for_passing(block, waypoint.to, edit lengths)
   }
 
   paid
@@ -124,74 +125,136 @@ fn pay_for_passing(block: Block, vertex: Size, edit lengths: [Length]) -> Length
   least + second
 }
 
-// Rules out each edge that's too far for a loop to take in, along with any one place and a hub. The
-// hubs are two places that are far apart.
+// Rules out the edges that are too far from any one waypoint.
 fn rule_out_far(
   block: Block,
-  places: [Place],
+  waypoints: [Waypoint],
   lengths: [Length],
   max_length: Length,
   edit is_usable: [Bool],
 ) {
-  proved require lengths.size == block.edges.size, every place in places { place.is_of(block) }
+  proved require lengths.size == block.edges.size
+  proved require every waypoint in waypoints { waypoint.is_of(block) }
   claim keeps_short_loops(block, lengths, max_length, old is_usable, is_usable)
 
   limit = max_length / 2
-  first = distances_from((places.first() else return).from, block, lengths, limit)
-  farthest = places.max_by(place => first.to[place.from]) else return
-  hubs = [first, distances_from(farthest.from, block, lengths, limit)]
-
-  // This has the longest loop that each place might need, in order to take in a usable edge. One
-  // that's near a place that has been tried can't need much more, so the farthest go first.
-  var needs = List.filled(places.size, i128.max_value())
+  landmarks = choose_landmarks(block, waypoints, lengths, limit) else return
+  var needs = Needs(waypoints.size)
   for _ in 0..max(least_tries, effort / block.edges.size) {
-    // No loop is lost, whichever places are tried and however few.
+    // No loop is lost, whichever waypoints are tried and however few.
     invariant keeps_short_loops(block, lengths, max_length, old is_usable, is_usable)
 
-    next = needs.find_max_by(need => need) else return
-    if needs[next] <= max_length { return }
-
-    place = places[next]
-    start = distances_from(place.from, block, lengths, limit)
-    end = distances_from(place.to, block, lengths, limit)
-    var longest = i128(-1)
-    for at, edge in block.edges {
-      if not is_usable[at] or edge.is_required { continue }
-      paths =
-        max(paths_between(edge, start, end, hubs[0]), paths_between(edge, start, end, hubs[1]))
-      if paths + lengths[at] + place.length(lengths) <= max_length {
-        longest = max(longest, paths + lengths[at])
-        continue
-      }
-
-      prove every found: Loop {
-        if found.fits(block, lengths, max_length) { not found.edges.has(at) }
-      } by {
-        loop_is_in_reach(block, lengths, place, start, end, hubs[0], found, at)
-        loop_is_in_reach(block, lengths, place, start, end, hubs[1], found, at)
-      }
-
-      is_usable[at] = false
-    }
-
-    if longest < 0 { return }
-    for at, other in places {
-      detour = i128(start.to[other.from]) + other.length(lengths) + end.to[other.to]
-      needs[at] = min(needs[at], longest + detour)
-    }
+    next = needs.greatest_over(max_length) else return
+    survey = Survey.of(waypoints[next], block, lengths, limit)
+    longest = survey.rule_out(block, landmarks, lengths, max_length, edit is_usable) else return
+    needs.lower(waypoints, lengths, survey, longest)
   }
 }
 
-// A loop goes from one end of a place to the hub, on to an edge, and from that edge's other end
-// back to the place's. Returns the least that those three paths can add up to.
-inline fn paths_between(edge: Edge, start: Distances, end: Distances, hub: Distances) -> i128 {
+// The landmarks are at two waypoints that are far apart. Every loop passes both, so the
+// way to each counts against its length.
+fn choose_landmarks(
+  block: Block,
+  waypoints: [Waypoint],
+  lengths: [Length],
+  limit: Length,
+) -> [Distances; 2]? {
+  proved require lengths.size == block.edges.size
+  proved require every waypoint in waypoints { waypoint.is_of(block) }
+  claim if result is some(landmarks) {
+    every landmark in landmarks { landmark.is_landmark(block, lengths) }
+  }
+
+  first = distances_from((try waypoints.first()).from, block, lengths, limit)
+  farthest = try waypoints.max_by(waypoint => first.to[waypoint.from])
+  [first, distances_from(farthest.from, block, lengths, limit)]
+}
+
+// The distances from both ends of a waypoint.
+data Survey { waypoint: Waypoint, start: Distances, end: Distances }
+
+fn Survey.of(waypoint: Waypoint, block: Block, lengths: [Length], limit: Length) -> Survey {
+  proved require lengths.size == block.edges.size, waypoint.is_of(block)
+  claim result.is_of(block, lengths)
+
+  Survey {
+    waypoint,
+    start: distances_from(waypoint.from, block, lengths, limit),
+    end: distances_from(waypoint.to, block, lengths, limit),
+  }
+}
+
+// Rules out each edge that's too far for a loop to take in, along with the waypoint and a landmark.
+// Returns the most that any edge that's left needs beside the waypoint's own length, or none if
+// only required edges are left.
+fn Survey.rule_out(
+  self,
+  block: Block,
+  landmarks: [Distances; 2],
+  lengths: [Length],
+  max_length: Length,
+  edit is_usable: [Bool],
+) -> i128? {
+  proved require lengths.size == block.edges.size, @is_of(block, lengths)
+  proved require every landmark in landmarks { landmark.is_landmark(block, lengths) }
+  claim keeps_short_loops(block, lengths, max_length, old is_usable, is_usable)
+
+  var longest = i128(-1)
+  for at, edge in block.edges {
+    if not is_usable[at] or edge.is_required { continue }
+    paths = max(
+      paths_between(edge, @start, @end, landmarks[0]),
+      paths_between(edge, @start, @end, landmarks[1]),
+    )
+    if paths + lengths[at] + @waypoint.length(lengths) <= max_length {
+      longest = max(longest, paths + lengths[at])
+      continue
+    }
+
+    prove every found: Loop {
+      if found.fits(block, lengths, max_length) { not found.edges.has(at) }
+    } by {
+      loop_is_in_reach(block, lengths, @waypoint, @start, @end, landmarks[0], found, at)
+      loop_is_in_reach(block, lengths, @waypoint, @start, @end, landmarks[1], found, at)
+    }
+
+    is_usable[at] = false
+  }
+
+  if longest < 0 { none } else { longest }
+}
+
+// Decides which waypoint to try next. It has the longest loop that each might need, in order to
+// take in a usable edge. Only one that might need more than the maximum can rule anything out.
+type Needs { longest: List<i128> }
+
+fn Needs.new(waypoint_count: Size) -> Needs {
+  Needs { longest: List.filled(waypoint_count, i128.max_value()) }
+}
+
+fn Needs.greatest_over(self, max_length: Length) -> Size? {
+  at = try @longest.find_max_by(need => need)
+  if @longest[at] > max_length { at } else { none }
+}
+
+// A waypoint that's near the one that was tried can't need much more, so the farthest go first.
+fn Needs.lower(edit self, waypoints: [Waypoint], lengths: [Length], tried: Survey, longest: i128) {
+  for at, other in waypoints {
+    detour = i128(tried.start.to[other.from]) + other.length(lengths) + tried.end.to[other.to]
+    @longest[at] = min(@longest[at], longest + detour)
+  }
+}
+
+// A loop goes from one end of a waypoint to the landmark, on to an edge, and from that edge's other
+// end back to the waypoint's. Returns the least that those three paths can add up to.
+inline fn paths_between(edge: Edge, start: Distances, end: Distances, landmark: Distances) -> i128 {
   claim every most: Int {
-    if has_paths_within(most, edge, start, end, hub) { result <= most }
+    if has_paths_within(most, edge, start, end, landmark) { result <= most }
   }
 
   min(
-    hub.to[start.start] + paths_beside(edge, hub, end),
-    hub.to[end.start] + paths_beside(edge, hub, start),
+    landmark.to[start.start] + paths_beside(edge, landmark, end),
+    landmark.to[end.start] + paths_beside(edge, landmark, start),
   )
 }
 

@@ -55,7 +55,7 @@ spec fn keeps_short_loops(
   }
 }
 
-spec fn Place.is_of(self, block: Block) -> Bool {
+spec fn Waypoint.is_of(self, block: Block) -> Bool {
   if @edge is some(at) {
     edge = block.edges.get(at) else return false
     return edge.is_required and edge.from == @from and edge.to == @to
@@ -102,6 +102,16 @@ spec fn Distances.are_from(self, start: Size, block: Block, lengths: [Length]) -
     gap = @at(edge.from) - @at(edge.to)
     max(gap, -gap) <= (lengths.get(at) else 0)
   }
+}
+
+spec fn Distances.is_landmark(self, block: Block, lengths: [Length]) -> Bool {
+  @are_from(@start, block, lengths) and is_always_passed(block, @start)
+}
+
+spec fn Survey.is_of(self, block: Block, lengths: [Length]) -> Bool {
+  @waypoint.is_of(block)
+    and @start.are_from(@waypoint.from, block, lengths)
+    and @end.are_from(@waypoint.to, block, lengths)
 }
 
 spec fn are_at_most(distances: [Length?], most: Int) -> Bool {
@@ -231,88 +241,91 @@ proof fn neither_way_is_shorter(
   no_path_is_shorter(block, lengths, distances, found, max(i, j), found.edges.size)
 }
 
-// Whether the paths can be this short for some way of joining a place's ends to a hub and an edge.
+// Whether the paths can be this short for some way of joining a waypoint's ends to a landmark and
+// an edge.
 spec fn has_paths_within(
   most: Int,
   edge: Edge,
   start: Distances,
   end: Distances,
-  hub: Distances,
+  landmark: Distances,
 ) -> Bool {
-  hub.at(start.start) + hub.at(edge.from) + end.at(edge.to) <= most
-    or hub.at(start.start) + hub.at(edge.to) + end.at(edge.from) <= most
-    or hub.at(end.start) + hub.at(edge.from) + start.at(edge.to) <= most
-    or hub.at(end.start) + hub.at(edge.to) + start.at(edge.from) <= most
+  landmark.at(start.start) + landmark.at(edge.from) + end.at(edge.to) <= most
+    or landmark.at(start.start) + landmark.at(edge.to) + end.at(edge.from) <= most
+    or landmark.at(end.start) + landmark.at(edge.from) + start.at(edge.to) <= most
+    or landmark.at(end.start) + landmark.at(edge.to) + start.at(edge.from) <= most
 }
 
-// Without the place and one more edge, a loop is two paths, and the hub is on one of them.
+// Without the waypoint and one more edge, a loop is two paths, and the landmark is on one of them.
 proof fn loop_is_in_reach(
   block: Block,
   lengths: [Length],
-  place: Place,
+  waypoint: Waypoint,
   start: Distances,
   end: Distances,
-  hub: Distances,
+  landmark: Distances,
   found: Loop,
   at: Size,
 ) {
-  require found.is_in(block), found.passes_all(block), place.is_of(block)
+  require found.is_in(block), found.passes_all(block), waypoint.is_of(block)
   require at < lengths.size == block.edges.size, not block.edges[at].is_required
-  require start.are_from(place.from, block, lengths), end.are_from(place.to, block, lengths)
-  require hub.are_from(hub.start, block, lengths), is_always_passed(block, hub.start)
+  require start.are_from(waypoint.from, block, lengths), end.are_from(waypoint.to, block, lengths)
+  require landmark.are_from(landmark.start, block, lengths), is_always_passed(block, landmark.start)
 
-  spec own = if place.edge is some(edge) { lengths[edge] } else { 0 }
+  spec own = if waypoint.edge is some(edge) { lengths[edge] } else { 0 }
   spec rest = found.length(lengths) - lengths[at] - own
-  claim if found.edges.has(at) { has_paths_within(rest, block.edges[at], start, end, hub) }
+  claim if found.edges.has(at) {
+    has_paths_within(rest, block.edges[at], start, end, landmark)
+  }
 
-  if found.edges.find(at) is some(i) and found.stops.find(hub.start) is some(h) {
-    if place.edge is some(edge) {
+  if found.edges.find(at) is some(i) and found.stops.find(landmark.start) is some(m) {
+    if waypoint.edge is some(edge) {
       if found.edges.find(edge) is some(p) {
-        if found.stops[p] == place.from {
-          paths_fit(block, lengths, start, end, hub, found, p, p + 1, i, h)
+        if found.stops[p] == waypoint.from {
+          paths_fit(block, lengths, start, end, landmark, found, p, p + 1, i, m)
         } else {
-          paths_fit(block, lengths, end, start, hub, found, p, p + 1, i, h)
+          paths_fit(block, lengths, end, start, landmark, found, p, p + 1, i, m)
         }
       }
-    } else if found.stops.find(place.from) is some(p) {
-      paths_fit(block, lengths, start, end, hub, found, p, p, i, h)
+    } else if found.stops.find(waypoint.from) is some(p) {
+      paths_fit(block, lengths, start, end, landmark, found, p, p, i, m)
     }
   }
 }
 
-// The same by positions on the loop. The place is from stop p to q, the edge is i, and the hub is
-// h.
+// The same by positions on the loop. The waypoint is from stop p to q, the edge is i, and the
+// landmark is m.
 proof fn paths_fit(
   block: Block,
   lengths: [Length],
   start: Distances,
   end: Distances,
-  hub: Distances,
+  landmark: Distances,
   found: Loop,
   p: Int,
   q: Int,
   i: Int,
-  h: Int,
+  m: Int,
 ) {
   spec size = found.edges.size
 
-  require found.is_in(block), 0 <= p <= q <= min(p + 1, size), 0 <= i < size, 0 <= h <= size
+  require found.is_in(block), 0 <= p <= q <= min(p + 1, size), 0 <= i < size, 0 <= m <= size
   require i < p or i >= q
   require start.are_from(start.start, block, lengths), found.stops[p] == start.start
   require end.are_from(end.start, block, lengths), found.stops[q] == end.start
-  require hub.are_from(hub.start, block, lengths), found.stops[h] == hub.start
+  require landmark.are_from(landmark.start, block, lengths), found.stops[m] == landmark.start
 
   spec rest = found.length(lengths)
     - (found.length_of_first(lengths, q) - found.length_of_first(lengths, p))
     - (found.length_of_first(lengths, i + 1) - found.length_of_first(lengths, i))
-  claim has_paths_within(rest, block.edges[found.edges[i]], start, end, hub)
+  claim has_paths_within(rest, block.edges[found.edges[i]], start, end, landmark)
 
   neither_way_is_shorter(block, lengths, end, found, q, i)
   neither_way_is_shorter(block, lengths, start, found, p, i + 1)
-  neither_way_is_shorter(block, lengths, hub, found, h, p)
-  neither_way_is_shorter(block, lengths, hub, found, h, q)
-  neither_way_is_shorter(block, lengths, hub, found, h, i)
-  neither_way_is_shorter(block, lengths, hub, found, h, i + 1)
+  neither_way_is_shorter(block, lengths, landmark, found, m, p)
+  neither_way_is_shorter(block, lengths, landmark, found, m, q)
+  neither_way_is_shorter(block, lengths, landmark, found, m, i)
+  neither_way_is_shorter(block, lengths, landmark, found, m, i + 1)
 }
 
 spec fn usable_ends_of(block: Block, is_usable: [Bool], vertex: Int, at: Int) -> Int {
