@@ -1,4 +1,4 @@
-"""Times a week's requests, which is the load that TICKET.md describes.
+"""Times a week's requests: on a park, a forest and a town, a count and draws from five trailheads.
 
     python3 bench/week.py [--maps SEED] [--rounds N] [-v] PROGRAM...
 
@@ -6,58 +6,14 @@ It writes the three maps to tmp/, runs each request as a process of its own, and
 programs print the same.
 """
 import argparse
-import math
 import os
 import random
 import subprocess
+import sys
 import time
 
-
-def crosses(p, q, r, s):
-    def side(a, b, c):
-        return (b[0] - a[0]) * (c[1] - a[1]) - (b[1] - a[1]) * (c[0] - a[0])
-
-    return side(p, q, r) * side(p, q, s) < 0 and side(r, s, p) * side(r, s, q) < 0
-
-
-def scattered(rng, junction_count, trail_count):
-    """Joins near neighbors: first into a tree, and then wherever a junction has too few trails."""
-    width, points = 420 * math.sqrt(junction_count), []
-    while len(points) < junction_count:
-        point = (rng.uniform(0, width), rng.uniform(0, width))
-        if all(math.dist(point, other) >= 100 for other in points):
-            points.append(point)
-
-    pairs = [(math.dist(points[a], points[b]), a, b) for a in range(junction_count) for b in range(a)]
-    pairs = sorted(pair for pair in pairs if pair[0] <= 1100)
-    trails, degree, part = {}, [0] * junction_count, list(range(junction_count))
-
-    def add(distance, a, b):
-        trails[a, b] = round(distance * rng.uniform(1, 1.1))
-        degree[a] += 1
-        degree[b] += 1
-
-    for distance, a, b in pairs:
-        if part[a] != part[b]:
-            part = [part[a] if each == part[b] else each for each in part]
-            add(distance, a, b)
-
-    for fewer, more in [(1, 3), (2, 2), (2, 3), (3, 3)]:
-        for distance, a, b in pairs:
-            has_room = min(degree[a], degree[b]) <= fewer and max(degree[a], degree[b]) <= more
-            if len(trails) == trail_count or (a, b) in trails or not has_room:
-                continue
-            is_crossing = any(crosses(points[a], points[b], points[c], points[d]) for c, d in trails)
-            if not is_crossing or rng.random() < 0.03:
-                add(distance, a, b)
-
-    return [(a, b, length) for (a, b), length in trails.items()]
-
-
-def town(rng, side):
-    across = [(at - 1, at) for at in range(side * side) if at % side]
-    down = [(at - side, at) for at in range(side, side * side)]
-    return [(a, b, rng.randint(100, 400)) for a, b in across + down]
+sys.path.insert(0, os.path.join(os.path.dirname(__file__), "..", "test"))
+from networks import grid, meters, scattered
 
 
 def write_map(rng, path, trails):
@@ -79,7 +35,7 @@ def requests(seed):
     for name, trails, limit, ranges in [
         ("park", scattered(rng, 150, 225), "", [short, middle, long]),
         ("forest", scattered(rng, 800, 1200), "--max-length 30000", [short, middle, long]),
-        ("town", town(rng, 12), "--max-length 10000", [short, middle]),
+        ("town", grid(12, 12, lambda: meters(rng)), "--max-length 10000", [short, middle]),
     ]:
         path = f"tmp/{name}{seed}.txt"
         trailheads = write_map(rng, path, trails)

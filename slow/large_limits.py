@@ -9,7 +9,7 @@ import os
 import sys
 
 sys.path.insert(0, os.path.join(os.path.dirname(__file__), "..", "test"))
-from networks import complete, grid, rng, text_of
+from networks import complete, grid, meters, rng, text_of
 from peaks import MB, measure
 
 
@@ -27,4 +27,4 @@ sweep("a wide grid", grid(15, 15), "count --max-length 44")
 sweep("a long strip", grid(14, rng.randint(200, 300)), "count --max-length 30")
 sweep("a draw from a strip", grid(13, rng.randint(200, 300)), "draw --seed 1 -n 100 --max-length 34")
 sweep("a draw from a tangle", complete(14), "draw --seed 1 -n 100")
-sweep("a town", grid(13, 13, lambda: rng.randint(100, 400)), "draw --seed 1 -n 100 --pass j84 --max-length 11500")
+sweep("a town", grid(13, 13, meters), "draw --seed 1 -n 100 --pass j84 --max-length 11500")

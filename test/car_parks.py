@@ -2,13 +2,9 @@
 """Runs the built program, $PROGRAM, from several car parks in large networks."""
 import collections
 
-import peaks
-from networks import count, grid, loops_from, rng, run, text_of
-from peaks import MB, measure
-
-
-def each(option, names):
-    return " ".join(f"{option} {name}" for name in names)
+from networks import grid, huge, loops_from, meters, rng, text_of
+from peaks import MB, check, measure
+from program import count, each, run
 
 
 def check_against_every_walk(trails, car_parks, max_length):
@@ -33,18 +29,13 @@ def check_against_separate_runs(trails, car_parks, options):
         assert count(trails, f"{options} {each('--from', names)}") == expected, names
 
 
-def check_memory(name, trails, car_parks, arguments):
-    text = text_of(trails)
-    peaks.check(name, lambda limit: measure(name, text, f"{arguments} {each('--from', car_parks)}", limit))
-
-
 # These towns are too wide as a whole. Two car parks are neighbors, and the others may be anywhere.
 for _ in range(20):
     streets = rng.sample(grid(24, 24, lambda: rng.randint(80, 120)), 1080)
     first, *others = rng.sample(range(24 * 24 - 1), 3)
     check_against_every_walk(streets, [f"j{at}" for at in rng.sample([first, first + 1, *others], 4)], 1000)
 
-town = grid(10, 10, lambda: rng.randint(100, 400))
+town = grid(10, 10, meters)
 lots = ["j0", "j44", "j45", "j97"]
 check_against_separate_runs(town, lots, "--min-length 8000 --max-length 12000")
 check_against_separate_runs(town, lots, "--pass j45 --pass t7 --max-length 10000")
@@ -57,5 +48,6 @@ while not all(measure("one car park", text, f"{everyday} --pass {name}", limit) 
 assert measure("four car parks", text, f"{everyday} {each('--from', lots)}", limit + limit // 8)
 
 # These are what one car park leaves in memory while the next is searched.
-check_memory("rows", grid(6, 6, lambda: rng.randint(1, 10**14)), ["j0", "j35", "j14"], "count")
-check_memory("suggestions", grid(6, 6), ["j0", "j35", "j14"], "draw --seed 1 -n 250000")
+three_lots = each("--from", ["j0", "j35", "j14"])
+check("rows", text_of(grid(6, 6, huge)), f"count {three_lots}")
+check("suggestions", text_of(grid(6, 6)), f"draw --seed 1 -n 250000 {three_lots}")

@@ -1,13 +1,9 @@
 #!/usr/bin/env python3
 """Checks that the built program, $PROGRAM, answers everyday draws in a dense forest."""
-import os
-import pathlib
 import random
-import subprocess
-import sys
 
-sys.path.insert(0, str(pathlib.Path(__file__).parent.parent / "bench"))
-import week
+from networks import scattered
+from program import run
 
 # The trails of three walks from j604.
 WALKS = [
@@ -31,23 +27,15 @@ def log_of(trails, start, walks):
     return "".join(lines)
 
 
-forest = week.scattered(random.Random(4), 650, 1200)
+forest = scattered(random.Random(4), 650, 1200)
 lines = [f"junction j{at}" for at in range(650)] + [f"trail t{at} j{a} j{b} {n}" for at, (a, b, n) in enumerate(forest)]
-pathlib.Path("forest").write_text("\n".join(lines))
-pathlib.Path("log").write_text(log_of(forest, 604, WALKS))
+text, log = "\n".join(lines), log_of(forest, 604, WALKS)
 
-
-def run(arguments):
-    command = [os.environ["PROGRAM"], *f"{arguments} forest --from j604 --log log".split()]
-    result = subprocess.run(command, capture_output=True, text=True)
-    assert result.returncode == 0, (arguments, result.stderr)
-    return result.stdout
-
-
-assert run("count --max-length 3000 --max-familiar 1200") == (
+assert run(text, "count --from j604 --max-length 3000 --max-familiar 1200", log).stdout == (
     "length\tloops\n931\t1\n1071\t1\n1394\t1\n1476\t1\n1799\t1\n2504\t1\n2846\t1\ntotal\t7\n"
 )
 
+everyday = "draw --seed 1 --from j604 --min-length 8000 --max-length 12000"
 for limit, total in (6000, "1,012,691,575"), (9000, "2,550,769,055"):
-    heading, *suggestions = run(f"draw --seed 1 --min-length 8000 --max-length 12000 --max-familiar {limit}").splitlines()
+    heading, *suggestions = run(text, f"{everyday} --max-familiar {limit}", log).stdout.splitlines()
     assert heading == f"3 of {total} loops (seed 1)" and len(set(suggestions)) == 3

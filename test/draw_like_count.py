@@ -1,24 +1,18 @@
 #!/usr/bin/env python3
 """Checks that the built program, $PROGRAM, answers a draw in about the memory that its count needs."""
-import pathlib
 import random
-import sys
 
-from networks import attempt_text, grid, rng, run, text_of
+from networks import grid, meters, rng, scattered, text_of
 from peaks import MB, measure
-
-sys.path.insert(0, str(pathlib.Path(__file__).parent.parent / "bench"))
-import week
+from program import attempt, new_log
 
 
 def check(name, trails, request, limit=""):
     """The draw may have a megabyte more, for its rows and suggestions. It keeps to that, and draws the same."""
-    text, log = text_of(trails), run(trails, f"draw --seed 1 {request}").stdout
-    pathlib.Path("log").write_text(log)
-    options = f"{request} {limit} --log log"
+    text, log = text_of(trails), new_log(trails, request)
 
     def answer(arguments):
-        return attempt_text(text, f"{arguments} {options}")
+        return attempt(text, f"{arguments} {request} {limit}", log)
 
     too_little, enough = 0, 256 * MB
     while enough > 1.02 * too_little:
@@ -35,11 +29,7 @@ def check(name, trails, request, limit=""):
     print(f"{name}: {enough // MB}M")
 
 
-def meters():
-    return rng.randint(100, 400)
-
-
-forest = week.scattered(random.Random(4), 650, 1200)
+forest = scattered(random.Random(4), 650, 1200)
 for trailhead in rng.sample(range(650), 3):
     check("a forest", forest, f"--from j{trailhead} --min-length 6000 --max-length 9000", "--max-familiar 6000")
 

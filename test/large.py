@@ -3,27 +3,23 @@
 import collections
 import math
 import os
-import zlib
 
-from networks import complete, count, draw, grid, rng, run, wheel
+from networks import complete, grid, meters, rng, wheel
+from program import check_follows, count, draw, run
 
 # A grid with lengths in meters. Its total is from sequence A140517 of the OEIS.
-park = grid(9, 9, lambda: rng.randint(100, 400))
+park = grid(9, 9, meters)
 park_counts = count(park)
 assert sum(park_counts.values()) == 2_318_527_339_461_265
 
-# The lengths of a fair draw follow the counts. The bound is Kolmogorov's, for one chance in 1,000.
 in_range = {length: loops for length, loops in park_counts.items() if 9000 <= length <= 15000}
 drawn = collections.Counter(draw(park, "-n 10000 --min-length 9000 --max-length 15000"))
-assert sum(drawn.values()) == 10000 and drawn.keys() <= in_range.keys()
-qualifying, difference = sum(in_range.values()), 0
-for length, loops in in_range.items():
-    difference += drawn[length] / 10000 - loops / qualifying
-    assert abs(difference) < 1.95 / math.sqrt(10000), length
+assert sum(drawn.values()) == 10000
+check_follows(drawn, in_range)
 
 # Every loop has a length of its own.
-scattered = count(grid(6, 6, lambda: rng.randint(1, 10**17)))
-assert len(scattered) == sum(scattered.values()) == 1_222_363
+far_apart = count(grid(6, 6, lambda: rng.randint(1, 10**17)))
+assert len(far_apart) == sum(far_apart.values()) == 1_222_363
 
 # Trails cross, as they do at bridges.
 assert count(complete(12)) == {size: math.perm(12, size) // (2 * size) for size in range(3, 13)}
@@ -50,7 +46,7 @@ def check_seed_repeats(trails, options):
 
 
 rng.seed(2)
-town = grid(11, 11, lambda: rng.randint(100, 400))
+town = grid(11, 11, meters)
 check_seed_repeats(town, "--pass j40 --min-length 8000 --max-length 12000")
 
 # This town is too wide as a whole. A walk of 14 can't tell it from its middle, which isn't.

@@ -1,8 +1,7 @@
-"""Makes networks, and runs the built program, $PROGRAM, on them."""
+"""Makes networks, and finds their loops by trying every walk."""
 import collections
-import os
+import math
 import random
-import subprocess
 
 rng = random.Random(1)
 
@@ -13,49 +12,6 @@ def text_of(trails):
     lines = [f"trail t{at} j{a} j{b} {length}" for at, (a, b, length) in enumerate(trails)]
     rng.shuffle(lines)
     return "\n".join([f"junction j{at}" for at in junctions] + lines)
-
-
-def attempt(trails, arguments):
-    return attempt_text(text_of(trails), arguments)
-
-
-def attempt_text(text, arguments):
-    command = [os.environ["PROGRAM"], *arguments.split(), "-"]
-    return subprocess.run(command, input=text, capture_output=True, text=True)
-
-
-def run(trails, arguments, exit_code=0):
-    result = attempt(trails, arguments)
-    assert result.returncode == exit_code, (arguments, result.returncode, result.stderr)
-    return result
-
-
-def count(trails, options=""):
-    return counts_in(run(trails, f"count {options}").stdout)
-
-
-def counts_in(printed):
-    """Returns the counts by length."""
-    *rows, total = [line.split() for line in printed.splitlines()[1:]]
-    counts = {int(length): int(loops) for length, loops in rows}
-    assert total == ["total", str(sum(counts.values()))]
-    return counts
-
-
-def draw(trails, options):
-    """Checks that the suggestions are different loops, and returns their lengths."""
-    loops, lengths = set(), []
-    for line in run(trails, f"draw --seed 1 {options}").stdout.splitlines()[1:]:
-        length, *words = line.split()
-        stops = [int(word[1:]) for word in words[0::2]]
-        taken = [int(word[2:-2]) for word in words[1::2]]
-        assert stops[0] == stops[-1] and len(set(stops)) == len(set(taken)) == len(taken), line
-        assert all({a, b} == set(trails[at][:2]) for a, b, at in zip(stops, stops[1:], taken)), line
-        assert int(length) == sum(trails[at][2] for at in taken), line
-        loops.add(frozenset(taken))
-        lengths.append(int(length))
-    assert len(loops) == len(lengths)
-    return lengths
 
 
 def loops_from(starts, trails, max_length):
@@ -79,6 +35,16 @@ def loops_from(starts, trails, max_length):
     return loops
 
 
+def meters(source=rng):
+    """The length of a town's street."""
+    return source.randint(100, 400)
+
+
+def huge():
+    """A length that's so large that hardly any two loops have the same."""
+    return rng.randint(1, 10**14)
+
+
 def grid(rows, columns, length=lambda: 1):
     size = rows * columns
     across = [(at - 1, at, length()) for at in range(size) if at % columns]
@@ -91,3 +57,48 @@ def complete(size):
 
 def wheel(spokes):
     return [(at, end, 1) for at in range(spokes) for end in (spokes, (at + 1) % spokes)]
+
+
+def side_by_side(parts):
+    return [(1000 * at + a, 1000 * at + b, length) for at, part in enumerate(parts) for a, b, length in part]
+
+
+def crosses(p, q, r, s):
+    def side(a, b, c):
+        return (b[0] - a[0]) * (c[1] - a[1]) - (b[1] - a[1]) * (c[0] - a[0])
+
+    return side(p, q, r) * side(p, q, s) < 0 and side(r, s, p) * side(r, s, q) < 0
+
+
+def scattered(source, junction_count, trail_count):
+    """A park or a forest: near neighbors are joined into a tree, and then where a junction has too few trails."""
+    width, points = 420 * math.sqrt(junction_count), []
+    while len(points) < junction_count:
+        point = (source.uniform(0, width), source.uniform(0, width))
+        if all(math.dist(point, other) >= 100 for other in points):
+            points.append(point)
+
+    pairs = [(math.dist(points[a], points[b]), a, b) for a in range(junction_count) for b in range(a)]
+    pairs = sorted(pair for pair in pairs if pair[0] <= 1100)
+    trails, degree, part = {}, [0] * junction_count, list(range(junction_count))
+
+    def add(distance, a, b):
+        trails[a, b] = round(distance * source.uniform(1, 1.1))
+        degree[a] += 1
+        degree[b] += 1
+
+    for distance, a, b in pairs:
+        if part[a] != part[b]:
+            part = [part[a] if each == part[b] else each for each in part]
+            add(distance, a, b)
+
+    for fewer, more in [(1, 3), (2, 2), (2, 3), (3, 3)]:
+        for distance, a, b in pairs:
+            has_room = min(degree[a], degree[b]) <= fewer and max(degree[a], degree[b]) <= more
+            if len(trails) == trail_count or (a, b) in trails or not has_room:
+                continue
+            is_crossing = any(crosses(points[a], points[b], points[c], points[d]) for c, d in trails)
+            if not is_crossing or source.random() < 0.03:
+                add(distance, a, b)
+
+    return [(a, b, length) for (a, b), length in trails.items()]

@@ -1,8 +1,7 @@
 """Measures the memory that the built program, $PROGRAM, really takes."""
-import os
-import pathlib
-import subprocess
 import sys
+
+from program import attempt
 
 MB = 1 << 20
 
@@ -24,11 +23,7 @@ print(code, 1024 * resource.getrusage(resource.RUSAGE_CHILDREN).ru_maxrss)
 
 def measure(name, text, arguments, limit, junction_bytes=JUNCTION_BYTES, log=None):
     """Checks that a run keeps to its limit. Returns its peak, or None if it was refused."""
-    command = [sys.executable, "-c", MEASURE, os.environ["PROGRAM"], *arguments.split(), f"--memory={limit}", "-"]
-    if log is not None:
-        pathlib.Path("log").write_text(log)
-        command += ["--log", "log"]
-    result = subprocess.run(command, input=text, capture_output=True, text=True)
+    result = attempt(text, f"{arguments} --memory={limit}", log, launcher=[sys.executable, "-c", MEASURE])
     code, peak = map(int, result.stdout.split())
     assert code == 0 or (code == 4 and "memory limit" in result.stderr), (name, code, result.stderr)
     allowance = PROGRAM_BYTES + TRAIL_BYTES * text.count("trail ") + junction_bytes * text.count("junction ")
@@ -38,8 +33,12 @@ def measure(name, text, arguments, limit, junction_bytes=JUNCTION_BYTES, log=Non
     return peak if code == 0 else None
 
 
-def check(name, measure_at):
+def check(name, text, arguments, junction_bytes=JUNCTION_BYTES, log=None):
     """Finds the least limit that's enough, to within 5%, and measures each run on the way."""
+
+    def measure_at(limit):
+        return measure(name, text, arguments, limit, junction_bytes, log)
+
     too_little, enough = MB, 2 * MB
     while not (peak := measure_at(enough)):
         too_little, enough = enough, 2 * enough

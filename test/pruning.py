@@ -2,7 +2,8 @@
 """Checks that a maximum length loses no loop, on networks that are wide enough to use all cores."""
 import collections
 
-from networks import complete, count, draw, grid, loops_from, rng
+from networks import complete, grid, loops_from, rng
+from program import count, draw, each
 
 
 def crossed_grid(side, length):
@@ -18,14 +19,10 @@ def check_maximums(trails, places, expected):
     lengths = sorted(expected)
     for most in {lengths[0], lengths[len(lengths) // 8], max(rng.choice(lengths) - 1, 0), lengths[-1]}:
         kept = {length: loops for length, loops in expected.items() if length <= most}
-        options = f"{passing(places)} --max-length {most}"
+        options = f"{each('--pass', places)} --max-length {most}"
         assert count(trails, options) == kept, options
         if sum(kept.values()) <= 2000:
             assert collections.Counter(draw(trails, f"-n 9999 {options}")) == kept, options
-
-
-def passing(places):
-    return " ".join(f"--pass {name}" for name in places)
 
 
 # Most of each network is out of reach. The longest lengths are rounded in the outlook.
@@ -51,7 +48,7 @@ for shortest, longest in [(1, 1), (0, 3), (100, 400)]:
             # Each loop either passes the next place, or is still there when that's closed.
             at = rng.randrange(len(trails))
             place = rng.choice([f"t{at}", f"j{trails[at][0]}", f"j{trails[at][1]}"])
-            avoiding = count(trails, f"{passing(places)} --close {place}")
+            avoiding = count(trails, f"{each('--pass', places)} --close {place}")
             places.append(place)
-            before, expected = expected, count(trails, passing(places))
+            before, expected = expected, count(trails, each("--pass", places))
             assert collections.Counter(expected) + collections.Counter(avoiding) == before, places

@@ -2,7 +2,8 @@
 """Checks that the built program, $PROGRAM, answers short walks in a town that's too wide as a whole."""
 import collections
 
-from networks import count, draw, grid, loops_from, rng
+from networks import grid, loops_from, rng
+from program import count, draw, each
 
 SIDE = 30
 
@@ -58,7 +59,7 @@ def check_longer_ways():
 
     loops = loops_from([f"j{trails[-1][0]}"], trails, 800)
     expected = collections.Counter(length + added for names, length in loops.items() if names >= {*named, *implied})
-    options = " ".join(f"--pass {name}" for name in named)
+    options = each("--pass", named)
     assert check_answered(longer, f"{options} --max-length {800 + added}") == expected, options
     return bool(expected)
 
@@ -74,7 +75,7 @@ def check_far_places():
     near = [f"j{junction(top + 3 + at // 2, left + at % 2)}" for at in range(rng.randint(1, 6))]
     far, too_far = f"j{junction(top + 4, right)}", f"j{junction(SIDE - 1, right)}"
     most = f"--max-length {200 * abs(right - left) + 800}"
-    expected = count(strip, " ".join([most] + [f"--pass {name}" for name in [*near, far]]))
+    expected = count(strip, f"{most} {each('--pass', [*near, far])}")
 
     places = [f"--pass {name}" for name in near] + [rng.choice([f"--pass {far}", f"--from {far} --from {too_far}"])]
     rng.shuffle(places)

@@ -2,7 +2,8 @@
 """Runs the built program, $PROGRAM, on uneven networks on both sides of what's too tangled."""
 import collections
 
-from networks import attempt, complete, count, counts_in, draw, grid, loops_from, rng
+from networks import complete, grid, loops_from, rng
+from program import attempt, count, counts_in, draw
 
 NETWORKS_OF_EACH_KIND = 100
 
