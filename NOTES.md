@@ -13,29 +13,17 @@
 10. Naming another car park never takes a loop away.
 
 ## Other rules
-- A junction or a trail may be closed, or be a place to pass. Closing a junction closes every trail that meets it, and a loop has to pass all of the places, in any order.
 - A trail that returns to its own junction is a loop, and so are two different trails between the same two junctions. Going out and back on one trail isn't.
-- One run never draws a loop twice. If fewer loops qualify than were asked for, it gives them all.
-- A count overflows at 2^63 - 1. Nothing is drawn from that many loops, since a fair draw needs the exact number. That's judged before the logged loops are taken away, but loops over `--max-familiar` never cause an overflow.
 - If no loop qualifies, the answer is 0 and the command succeeds. That includes a place that's both closed and required.
-- A network that has too many junctions unfinished at once is still answered if a narrow enough order is found for the trails within reach. The best order can't always be found, so near the limit a shorter maximum may be refused where a longer one is answered.
-- The trails within reach are no longer than the maximum length, and near enough to the car park and to every place to pass, in any order. What every loop has to walk counts against the maximum: all the trails to pass, two trails at each junction to pass, and the way between places that are far apart.
-- With no place to pass, a network that's too wide may be refused, however short the maximum. The refusal is one line on standard error, which says that `--pass` with a lower `--max-length` may help.
-- A trail's length may be 0. All the trails' lengths, closed ones too, must add up to less than 2^63.
-- A suggestion starts at whichever of its car parks was named first. Without `--from`, it starts at the first junction that it must pass, or else at whichever of its junctions was declared first.
-- `--log`, `--from`, `--pass` and `--close` add up. If any other option is given twice, the last one counts, so one `--recent` applies to all the logs.
-- Naming a car park again changes nothing.
-- The trails within reach are judged for each car park by itself. If any car park's are too tangled, the whole run is refused. Overflow is judged on all the car parks' loops together.
+- An overflow is judged on all the car parks' loops together, before the logged loops are taken away. Loops over `--max-familiar` never cause one. Nothing is drawn after an overflow, since a fair draw needs the exact number.
+- The trails within reach are judged for each car park by itself. They're no longer than the maximum length, and near enough to the car park and to the places to pass, in any order. What every loop has to walk counts against the maximum: all the trails to pass, two trails at each junction to pass, and the way between places that are far apart.
+- A network that's too wide as a whole is answered if a narrow enough order is found for the trails within reach. Otherwise the refusal is one line on standard error, which says that `--pass` with a lower `--max-length` may help.
+- An everyday draw is answered in the default memory where its count is, unless that only just fits. That's 8 to 12 km from a trailhead, in a park or forest of up to 1,200 trails measured in meters, with three recent walks and any familiar limit.
 - Suggestions come in random order. With the same network, logs, options and seed, a larger `-n` begins with the same ones.
-- A network has no end mark, so one that's cut short may be read as whole.
-- Names are compared exactly, including their case, and can't have control characters.
-- Lines end with LF or CR LF. Any other line break inside a line, such as a lone CR, is a mistake, even in a comment.
+- `--log`, `--from`, `--pass` and `--close` add up, and naming the same one again changes nothing. If any other option is given twice, the last one counts.
+- The order of the logs changes no count and no seed's draw. If several have mistakes, the first that was named is reported. A log is always a file, so `-` doesn't mean standard input.
+- A trail's length may be 0. All the trails' lengths, closed ones too, must add up to less than 2^63.
+- In a network or a log, names are compared exactly, including their case, and can't have control characters. Lines end with LF or CR LF. Any other line break, such as a lone CR, is a mistake, even in a comment.
 - The number that begins a logged walk is digits alone, and may be any size.
-- A line of the log is a heading if it has the form `3 of 1,234 loops (seed 5)`. Its numbers aren't checked, and the commas and the s are optional. A heading isn't a walk, but a walk that's logged twice is two of the last K.
+- A line of a log is a heading if it has the form `3 of 1,234 loops (seed 5)`. Its numbers aren't checked, and the commas and the s are optional. A heading isn't a walk, but a walk that's logged twice is two of the last K.
 - A walk that goes around a loop twice, or doubles back along it, has that loop's set of trails and rules it out. One that adds a spur doesn't.
-- The order of the logs changes no count and no seed's draw, and nor does naming one again. If several have mistakes, the first that was named is reported.
-- A log is always a file, and `-` doesn't mean standard input. It has the network's rules for line breaks and control characters.
-- `--by-familiar` is a bad option for `draw`.
-- An everyday draw is answered in the default memory where its count is, unless that only just fits. That's 8 to 12 km from a trailhead, in a park or forest of up to 1,200 trails measured in meters, with three recent walks and any familiar limit. The count itself may be refused in the densest forests.
-- The units of `--memory` are powers of 1,024.
-- `--memory` doesn't cover the network or the logs, and nothing limits the time. Ordering takes time by the square of the trails that meet at one junction, about 18 s for 12,000.
