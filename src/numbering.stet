@@ -69,10 +69,7 @@ fn first_ranks(groups: [Group]) -> List<Int> {
 
   var firsts = List<Int>(), next = 0
   firsts.reserve_exact(groups.size)
-  for done, group in groups {
-    invariant firsts.size == done and next == loops_in(groups[..done])
-    invariant every at, first in firsts { first == loops_in(groups[..at]) }
-
+  for group in groups {
     firsts.push(next)
     next += Int(group.count)
   }

@@ -69,6 +69,8 @@ pub proof fn no_loop_is_lost(
     prove any x in 0..16 { degree(state, x) == 1 } by bits
     the_rest_is_paths(steps, lengths, walked, at, ahead.shift, state)
     shifting_rounds_down(lengths, walked, at, ahead.shift, length_left)
+
+    // The outlook's bounds hold for every way to finish, so they hold for this one.
     prove ahead.bounds_paths(steps, lengths, walked, at)
     prove ahead.allows_for(state, paths)
   }
