@@ -94,8 +94,8 @@ pub inline fn Checkpoints.with_room<T: Owned>(
 }
 
 // If the work runs out of memory, this gives up the spares and tries it once more. The highest is
-// handed to that second try, which has to free it or use it up. That spares work that was going
-// upward from starting again at the bottom.
+// handed to that second try, which has to free it or use it up. Then work that was going
+// upward needn't start again from the bottom.
 inline fn Checkpoints.retry_without_spares<T: Owned>(
   edit self,
   edit budget: Budget,
